@@ -1,0 +1,51 @@
+// The boxes and arrows that are on the floor, and the janitor's sweep.
+import ./reach { Arrow, Node, is_reachable }
+
+pub type Memory { pub readonly boxes: List<Node>, pub readonly arrows: List<Arrow> }
+  // There's never any garbage: a handle reaches every box, and the start of every arrow.
+  claim every box in @boxes { is_reachable(@arrows, box) }
+  claim every arrow in @arrows { is_reachable(@arrows, arrow.owner) }
+  // No arrow is ever left pointing at a box that was swept.
+  claim every arrow in @arrows { @boxes.has(arrow.target) }
+
+// What's left of some boxes and arrows once the janitor has been.
+pub fn sweep(boxes: [Node], arrows: [Arrow]) -> Memory {
+  proved require every arrow in arrows { boxes.has(arrow.target) }
+  claim every box: Node {
+    result.boxes.has(box) == (boxes.has(box) and is_reachable(arrows, box))
+  }
+
+  claim every arrow: Arrow {
+    result.arrows.has(arrow) == (arrows.has(arrow) and is_reachable(arrows, arrow.owner))
+  }
+
+  marks = reach.mark(arrows)
+  kept = arrows.filter(arrow => marks.has(arrow.owner))
+  proof reach.sweeping_keeps_chains(arrows, kept)
+  Memory { boxes: boxes.filter(box => marks.has(box)), arrows: kept }
+}
+
+// The memory that has these arrows and the boxes that they point at, less any garbage.
+pub fn Memory.new(arrows: [Arrow]) -> Memory {
+  var boxes = List<Node>()
+  for at, arrow in arrows {
+    invariant every earlier in arrows[..at] { boxes.has(earlier.target) }
+
+    if not boxes.has(arrow.target) { boxes.push(arrow.target) }
+  }
+
+  sweep(boxes, arrows)
+}
+
+// Whether both have the same boxes and the same arrows, in any order.
+pub fn Memory.matches(self, other: Memory) -> Bool {
+  claim result
+    == ((every box: Node { @boxes.has(box) == other.boxes.has(box) })
+      and (every arrow: Arrow { @arrows.has(arrow) == other.arrows.has(arrow) }))
+
+  @is_within(other) and other.is_within(self)
+}
+
+fn Memory.is_within(self, other: Memory) -> Bool {
+  @boxes.all(box => other.boxes.has(box)) and @arrows.all(arrow => other.arrows.has(arrow))
+}

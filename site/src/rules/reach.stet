@@ -1,0 +1,122 @@
+// What it means for a box to be held, and the search that finds the boxes that are.
+
+// A handle or a box, which goes by the character that's printed on it.
+pub type Node = Char
+
+pub const handles: List<Node> = ['p', 'q']
+
+pub fn is_handle(node: Node) -> Bool { node is 'p' | 'q' }
+
+// Tells the arrows of one box apart. A handle's only arrow is its `next`.
+pub type Field = next | prev | item | left | right
+
+pub data Arrow { owner: Node, field: Field, target: Node }
+
+// A chain starts at a handle, and each of its arrows starts where the one before it ended. A handle
+// is reached by the chain of no arrows.
+pub spec fn is_chain(arrows: [Arrow], chain: [Arrow], end: Node) -> Bool {
+  last = chain.last() else return is_handle(end)
+  arrows.has(last) and last.target == end and is_chain(arrows, chain[..chain.size - 1], last.owner)
+}
+
+pub spec fn is_reachable(arrows: [Arrow], node: Node) -> Bool {
+  any chain: List<Arrow> { is_chain(arrows, chain, node) }
+}
+
+// For each node that a handle reaches, a chain of arrows that leads to it.
+pub type Marks = Map<Node, List<Arrow>>
+
+// The mark phase of the collector. It spreads out from the handles one arrow at a time, so each
+// chain that it finds is a shortest one.
+pub fn mark(arrows: [Arrow]) -> Marks {
+  claim every node: Node { result.has(node) == is_reachable(arrows, node) }
+  claim every node, chain in result { is_chain(arrows, chain, node) }
+  claim is_closed(arrows, result)
+
+  var marks = Marks()
+  marks['p'] = []
+  marks['q'] = []
+  loop {
+    invariant marks.has('p') and marks.has('q')
+    invariant every node, chain in marks { is_chain(arrows, chain, node) }
+
+    frontier = arrows.filter(arrow => marks.has(arrow.owner) and not marks.has(arrow.target))
+    if frontier.is_empty() {
+      proof marks_are_complete(arrows, marks)
+      return marks
+    }
+
+    for arrow in frontier {
+      invariant marks.has('p') and marks.has('q')
+      invariant every node, chain in marks { is_chain(arrows, chain, node) }
+
+      if marks.has(arrow.target) { continue }
+      var chain = marks.get(arrow.owner) else panic("the frontier's owners are marked")
+      chain.push(arrow)
+      prove is_chain(arrows, chain, arrow.target)
+      marks[arrow.target] = chain
+    }
+  }
+}
+
+// The handles are marked, and no arrow leads from a marked node to an unmarked one.
+pub spec fn is_closed(arrows: [Arrow], marks: Marks) -> Bool {
+  marks.has('p') and marks.has('q') and every arrow in arrows {
+    if marks.has(arrow.owner) { marks.has(arrow.target) }
+  }
+}
+
+proof fn chain_stays_marked(arrows: [Arrow], marks: Marks, chain: [Arrow], end: Node) {
+  require is_closed(arrows, marks)
+  claim if is_chain(arrows, chain, end) { marks.has(end) }
+
+  if chain.last() is some(last) {
+    chain_stays_marked(arrows, marks, chain[..chain.size - 1], last.owner)
+  }
+}
+
+proof fn marks_are_complete(arrows: [Arrow], marks: Marks) {
+  require is_closed(arrows, marks)
+  claim every node: Node {
+    if is_reachable(arrows, node) { marks.has(node) }
+  }
+
+  prove every node: Node {
+    every chain: List<Arrow> {
+      if is_chain(arrows, chain, node) { marks.has(node) }
+    }
+  } by {
+    chain_stays_marked(arrows, marks, chain, node)
+  }
+}
+
+// Removing the arrows of unreachable boxes breaks no chain, so one sweep is always enough.
+pub proof fn sweeping_keeps_chains(arrows: [Arrow], kept: [Arrow]) {
+  require every arrow in arrows {
+    if is_reachable(arrows, arrow.owner) { kept.has(arrow) }
+  }
+
+  claim every node: Node {
+    if is_reachable(arrows, node) { is_reachable(kept, node) }
+  }
+
+  prove every node: Node {
+    every chain: List<Arrow> {
+      if is_chain(arrows, chain, node) { is_chain(kept, chain, node) }
+    }
+  } by {
+    chain_is_kept(arrows, kept, chain, node)
+  }
+}
+
+proof fn chain_is_kept(arrows: [Arrow], kept: [Arrow], chain: [Arrow], end: Node) {
+  require every arrow in arrows {
+    if is_reachable(arrows, arrow.owner) { kept.has(arrow) }
+  }
+
+  claim if is_chain(arrows, chain, end) { is_chain(kept, chain, end) }
+
+  if chain.last() is some(last) {
+    chain_is_kept(arrows, kept, chain[..chain.size - 1], last.owner)
+  }
+}
