@@ -38,13 +38,7 @@ pub fn Memory.new(arrows: [Arrow]) -> Memory {
 }
 
 // Whether both have the same boxes and the same arrows, in any order.
-pub fn Memory.matches(self, other: Memory) -> Bool {
-  claim result
-    == ((every box: Node { @boxes.has(box) == other.boxes.has(box) })
-      and (every arrow: Arrow { @arrows.has(arrow) == other.arrows.has(arrow) }))
-
-  @is_within(other) and other.is_within(self)
-}
+pub fn Memory.matches(self, other: Memory) -> Bool { @is_within(other) and other.is_within(self) }
 
 fn Memory.is_within(self, other: Memory) -> Bool {
   @boxes.all(box => other.boxes.has(box)) and @arrows.all(arrow => other.arrows.has(arrow))

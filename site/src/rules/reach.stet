@@ -12,6 +12,11 @@ pub type Field = next | prev | item | left | right
 
 pub data Arrow { owner: Node, field: Field, target: Node }
 
+// Whether both are the same field of the same owner, wherever they point.
+pub fn Arrow.shares_tail(self, other: Arrow) -> Bool {
+  @owner == other.owner and @field == other.field
+}
+
 // A chain starts at a handle, and each of its arrows starts where the one before it ended. A handle
 // is reached by the chain of no arrows.
 pub spec fn is_chain(arrows: [Arrow], chain: [Arrow], end: Node) -> Bool {

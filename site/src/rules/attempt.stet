@@ -1,0 +1,79 @@
+// One try at a level: the memory as it is now, and the moves that led there.
+import ./floor { Floor }
+import ./memory { Memory }
+import ./moves
+import ./reach { Arrow, Node, is_handle }
+
+pub data Puzzle { floor: Floor, start: Memory, goal: Memory }
+
+pub data Turn { before: Memory, move: Arrow, swept: List<Node> }
+
+pub type Attempt {
+  pub readonly puzzle: Puzzle,
+  pub readonly memory: Memory,
+  pub readonly turns: List<Turn>,
+}
+
+pub fn Attempt.new(puzzle: Puzzle) -> Attempt {
+  Attempt { puzzle, memory: puzzle.start, turns: [] }
+}
+
+// Makes a move and sweeps. Returns false, and changes nothing, if the move isn't legal.
+pub fn Attempt.play(edit self, move: Arrow) -> Bool {
+  claim result == moves.is_legal(@puzzle.floor, old @memory, move)
+  claim if result {
+    moves.is_outcome(old @memory, move, @memory)
+  } else {
+    identical(self, old self)
+  }
+
+  claim if result { @turns.size == old @turns.size + 1 }
+
+  // No box goes missing: each one is either still on the floor or reported as swept.
+  claim if result {
+    every box in old @memory.boxes {
+      @memory.boxes.has(box) != @turns[@turns.size - 1].swept.has(box)
+    }
+  }
+
+  // A box is safe for as long as a handle is left pointing at it.
+  claim every arrow in old @memory.arrows {
+    if is_handle(arrow.owner) and arrow.owner != move.owner { @memory.boxes.has(arrow.target) }
+  }
+
+  if not moves.is_legal(@puzzle.floor, @memory, move) { return false }
+  after = moves.outcome(@memory, move)
+  swept = @memory.boxes.filter(box => not after.boxes.has(box))
+  @turns.push(Turn { before: @memory, move, swept })
+  @memory = after
+  true
+}
+
+// Takes back the latest move, if there is one.
+pub fn Attempt.undo(edit self) {
+  if @turns.pop() is some(turn) { @memory = turn.before }
+}
+
+// Undo brings back everything exactly as it was, including the earlier turns. So that holds for any
+// number of moves and as many undos. Nothing calls this, since it's here to be proved.
+pub fn undo_restores(take attempt: Attempt, move: Arrow) -> ProofOnly<Bool> {
+  claim result
+
+  spec before = attempt
+  if attempt.play(move) { attempt.undo() }
+  proof_only(identical(attempt, before))
+}
+
+pub fn Attempt.is_won(self) -> Bool {
+  claim result
+    == ((every box: Node { @memory.boxes.has(box) == @puzzle.goal.boxes.has(box) })
+      and (every arrow: Arrow { @memory.arrows.has(arrow) == @puzzle.goal.arrows.has(arrow) }))
+
+  @memory.matches(@puzzle.goal)
+}
+
+// Every box that has been swept, in the order that they went.
+pub fn Attempt.dustpan(self) -> List<Node> { @turns.flat_map(turn => turn.swept) }
+
+// The swept boxes that the goal needs. While there are any, only Undo can help.
+pub fn Attempt.losses(self) -> List<Node> { @dustpan().filter(box => @puzzle.goal.boxes.has(box)) }
