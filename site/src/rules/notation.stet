@@ -1,6 +1,6 @@
 // A short way to write arrows, for levels and tests. `p>A>B` says that p points at A, and that A's
 // next is B. Spaces separate such runs.
-import ./reach { Arrow, Field }
+import ./reach { Arrow, Field, Node }
 
 table field_of(sign: Char) -> Field? {
   '>'  => :next
@@ -29,3 +29,16 @@ expect arrows(`p>4/× 4\5`) == [
   Arrow { owner: '4', field: :left, target: '×' },
   Arrow { owner: '4', field: :right, target: '5' },
 ]
+
+// Reads where the nodes stand, as in `p@80,150 A@220,250`.
+pub fn places(text: Str) -> List<(Node, Int, Int)> {
+  text.split(' ').list().map(word => place(word) else panic("a place looks like A@220,250"))
+}
+
+fn place(word: Str) -> (Node, Int, Int)? {
+  (name, some(spot)) = word.cut('@') else return none
+  (x, some(y)) = spot.cut(',') else return none
+  (try name.chars.list().first(), try x.to_int(), try y.to_int())
+}
+
+expect places("p@80,150 ★@220,5") == [('p', 80, 150), ('★', 220, 5)]
