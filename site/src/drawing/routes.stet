@@ -1,0 +1,68 @@
+// The curves along which arrows are drawn.
+import vectors { Vec2, vec2 }
+import ../rules/floor { Floor }
+import ../rules/reach { Arrow, Node, is_handle }
+
+pub type Point = Vec2<F64>
+
+const half_box = 31.0
+const handle_radius = 27.0
+const lane_gap = 70.0
+const head_length = 15.0
+
+pub fn center(floor: Floor, node: Node) -> Point {
+  spot = floor.spot(node)
+  vec2(F64(spot.x), F64(spot.y))
+}
+
+// A quadratic curve, which is pulled toward `bend`.
+pub data Route { tail: Point, bend: Point, tip: Point }
+
+// Arrows that join the same two nodes bow apart, each in a lane of its own. `drawn` has all the
+// arrows in the picture, including this one.
+pub fn route(floor: Floor, arrow: Arrow, drawn: [Arrow]) -> Route {
+  sharing = drawn.filter(other => ends(other) == ends(arrow))
+  lane = sharing.count(other => (other.owner, Int(other.field)) < (arrow.owner, Int(arrow.field)))
+  offset = (F64(sharing.size - 1) / 2.0 - F64(lane)) * lane_gap
+
+  (one, other) = (center(floor, ends(arrow).0), center(floor, ends(arrow).1))
+  bend = one.mix(other, 0.5) + (other - one).normalize_or_zero().perpendicular() * offset
+  Route {
+    tail: rim(floor, arrow.owner, toward: bend),
+    bend,
+    tip: rim(floor, arrow.target, toward: bend, margin: 4.0),
+  }
+}
+
+// The same pair, whichever way the arrow points.
+fn ends(arrow: Arrow) -> (Node, Node) {
+  (min(arrow.owner, arrow.target), max(arrow.owner, arrow.target))
+}
+
+// Where a line from a node's middle crosses its edge. A box's rounded square is close to the curve
+// x⁴ + y⁴ = r⁴.
+fn rim(floor: Floor, node: Node, toward: Point, margin: F64 = 0.0) -> Point {
+  way = (toward - center(floor, node)).normalize() else vec2(1.0, 0.0)
+  radius = if is_handle(node) {
+    handle_radius
+  } else {
+    half_box / (way.x.powi(4) + way.y.powi(4)).pow(0.25)
+  }
+
+  center(floor, node) + way * (radius + margin)
+}
+
+// An SVG path for the shaft, which stops inside the head so that the point stays sharp.
+pub fn Route.shaft(self) -> Text {
+  "M {pair(@tail)} Q {pair(@bend)} {pair(@tip - @heading() * (head_length - 3.0))}"
+}
+
+pub fn Route.head(self) -> Text {
+  base = @tip - @heading() * head_length
+  wing = @heading().perpendicular() * (head_length / 2.0)
+  "M {pair(base + wing)} L {pair(@tip)} L {pair(base - wing)} Z"
+}
+
+fn Route.heading(self) -> Point { (@tip - @bend).normalize_or_zero() }
+
+fn pair(point: Point) -> Text { "{point.x.to_fixed(1)} {point.y.to_fixed(1)}" }

@@ -1,0 +1,56 @@
+// The shapes that the board and the small pictures of it share. Nodes are drawn around the origin.
+import ../drawing/routes { Point, Route, center, route }
+import ../rules/floor { Floor, height, width }
+import ../rules/memory { Memory }
+import ../rules/reach { Arrow, Field, Node, handles, is_handle }
+
+pub fn translate(point: Point) -> Text { "translate({point.x} {point.y})" }
+
+pub view Carton(box: Node) {
+  <rect class="carton-side" x="-31" y="-27" width="62" height="62" rx="10"/>
+  <rect class="carton" x="-31" y="-31" width="62" height="60" rx="10"/>
+  <path class="tape" d="M -8 -31 h 16 v 13 l -4 -3 l -4 3 l -4 -3 l -4 3 z"/>
+  <text class="letter" y="16">"{box}"</text>
+}
+
+pub view Handle(handle: Node) {
+  <circle class="handle-side" cy="4" r="27"/>
+  <circle class="handle" r="27"/>
+  <circle class="handle-face" r="20"/>
+  <text class="letter variable" y="6">"{handle}"</text>
+}
+
+// Fields differ by this mark on the arrow's tail, as well as by color.
+table tail_mark(field: Field) -> Str {
+  :next  => ""
+  :prev  => "‹"
+  :item  => "•"
+  :left  => "L"
+  :right => "R"
+}
+
+pub view ArrowShape(arrow: Arrow, line: Route) {
+  <g class="arrow field-{arrow.field.name}" class.from-handle={is_handle(arrow.owner)}>
+    <path class="shaft" d={line.shaft()}/>
+    <path class="head" d={line.head()}/>
+    <g transform={translate(line.tail)}>
+      <circle class="tail" r={if arrow.field == :next { 6 } else { 10 }}/>
+      <text class="tail-mark" y="4.5">{tail_mark(arrow.field)}</text>
+    </g>
+  </g>
+}
+
+// A still picture of some memory.
+pub view Diagram(floor: Floor, memory: Memory, ...svg) {
+  <svg class="diagram" viewBox="0 0 {width} {height}" ...>
+    for handle in handles {
+      <g transform={translate(center(floor, handle))}><Handle handle={handle}/></g>
+    }
+    for box in memory.boxes {
+      <g transform={translate(center(floor, box))}><Carton box={box}/></g>
+    }
+    for at, arrow in memory.arrows key at {
+      <ArrowShape arrow={arrow} line={route(floor, arrow, memory.arrows)}/>
+    }
+  </svg>
+}
