@@ -7,12 +7,15 @@
   --radius: 10px;
   --font-heading: Rockwell, "Roboto Slab", "DejaVu Serif", Georgia, serif;
   --floor: #1b3d47;
+  --hall: #122b33;
   --ink: #33230f;
   --brass: #ffcb47;
   --chalk: #e6f4f1;
 }
 
-body { background: light-dark(#f7f1e5, #11191c) }
+html, body { background: light-dark(#f7f1e5, #11191c) }
+h1, h2, h3 { font-family: var(--font-heading) }
+h1, h2, h3, p { margin: 0 }
 
 .page { max-width: 84rem; margin: auto; padding: 0 1.5rem 1rem }
 .page > header { display: flex; align-items: center; gap: 0.5rem; min-height: 4rem }
@@ -28,12 +31,42 @@ main {
   gap: 1.1rem 2rem;
 }
 
-.play { grid-area: play }
+.play { grid-area: play; display: grid; gap: 0.75rem; align-content: start }
 .brief { grid-area: brief; display: grid; gap: 0.35rem }
 .brief h2 { font-size: 1.7rem; line-height: 1.15 }
 .brief h2 + p { font-size: 1rem; line-height: 1.45 }
 aside { grid-area: aside; display: flex; flex-direction: column; gap: 1.1rem; min-width: 0 }
 aside > section { display: flex; flex-direction: column; gap: 0.5rem }
+
+.room {
+  position: relative;
+  container-type: inline-size;
+  overflow: hidden;
+  border-radius: 18px;
+  background: var(--hall);
+}
+
+/* The janitor's words lie between him and the dustpan, or under them if there's no room. */
+.remark {
+  position: absolute;
+  inset: auto 37% 2.5% 14%;
+  display: grid;
+  align-items: center;
+  min-height: 13%;
+  padding: 0.3rem 0.9rem;
+  border-radius: 14px 14px 14px 3px;
+  background: #fffaf0;
+  color: var(--ink);
+  font-size: 0.97rem;
+  line-height: 1.3;
+  pointer-events: none;
+}
+
+.remark.alarm { background: #ffd9cf }
+
+@container (max-width: 42rem) {
+  .remark { position: static; min-height: 4.4rem; margin: 0 0.6rem 0.6rem; border-radius: 3px 14px 14px }
+}
 
 .eyebrow {
   color: var(--muted-foreground);

@@ -2,15 +2,18 @@
 import icons { Icon }
 import site
 import ./levels/course
+import ./play
+import ./views/board { Board }
 import ./views/pieces { Diagram }
+import ./views/toolbar { Toolbar, press_key }
 import ./words
 
 const config = site.Config { base: "./" }
 
 view Page() {
-  level = course.levels[0]
+  level = play.current
 
-  <div class="page">
+  <div class="page" on.keydown={press_key(event)}>
     <header>
       <h1><Icon name={icons.brush_cleaning}/>"Sweep What Nobody Holds"</h1>
     </header>
@@ -21,7 +24,13 @@ view Page() {
         <p>{level.brief}</p>
       </section>
       <section class="play" aria-label="Memory">
-        <Diagram floor={level.puzzle.floor} memory={level.puzzle.start}/>
+        <div class="room">
+          <Board/>
+          <p class="remark" class.alarm={not play.game.losses().is_empty()} role="status">
+            {words.remark(play.game, play.held, play.notice)}
+          </p>
+        </div>
+        <Toolbar/>
       </section>
       <aside>
         <section class="goal">

@@ -1,6 +1,7 @@
 // How the page puts boxes and arrows into sentences.
+import ./rules/attempt { Attempt }
 import ./rules/memory { Memory }
-import ./rules/reach { Arrow, is_handle }
+import ./rules/reach { Arrow, Node, is_handle }
 
 // An arrow's name, such as "p" or "A.next".
 pub fn name(arrow: Arrow) -> Text {
@@ -10,3 +11,47 @@ pub fn name(arrow: Arrow) -> Text {
 pub fn statement(arrow: Arrow) -> Text { "{name(arrow)} points at {arrow.target}" }
 
 pub fn description(memory: Memory) -> Text { memory.arrows.map(statement).join(", ") }
+
+// A list such as "A, B and C".
+pub fn listing(boxes: [Node], joiner: Str = "and") -> Text {
+  names = boxes.map(box => "{box}")
+  if names.size < 2 { return names.join("") }
+  "{names[..names.size - 1].join(", ")} {joiner} {names[names.size - 1]}"
+}
+
+expect [listing(['A']), listing(['A', 'B'], joiner: "or"), listing(['A', 'B', 'C'])]
+  == ["A", "A or B", "A, B and C"]
+
+// The answer to something that the player did, which changed nothing on the floor.
+pub type Notice = no_arrow(Node) | too_far(Arrow)
+
+// What the janitor has to say.
+pub fn remark(game: Attempt, held: Arrow?, notice: Notice?) -> Text {
+  match (notice, held) {
+    (some(:no_arrow(box)), _) => "Box {box} has no arrow of its own to move."
+    (some(:too_far(move)), _) =>
+      "Box {move.target} is too far from {move.owner}. An arrow only stretches so far."
+    (none, some(arrow)) => offer(arrow, game.targets(arrow))
+    (none, none) => report(game)
+  }
+}
+
+fn offer(arrow: Arrow, targets: [Node]) -> Text {
+  if targets.is_empty() { return "No other box is near enough for {name(arrow)}." }
+  "You have {name(arrow)} in hand. Choose {listing(targets, joiner: "or")} to point it at."
+}
+
+fn report(game: Attempt) -> Text {
+  turn = game.turns.last()
+    else return "Drag an arrow to a nearby box. Or click where it starts, and then where it should point."
+  chore = if turn.swept.is_empty() {
+    "Every box is still held."
+  } else {
+    "Nobody held {listing(turn.swept, joiner: "or")}, so I swept up."
+  }
+
+  if game.is_won() { return "{chore} And that’s the goal. Spotless!" }
+  if game.losses().is_empty() { return chore }
+  warning = "The goal needs {listing(game.losses())}, so you’d best undo."
+  if turn.swept.is_empty() { warning } else { "{chore} {warning}" }
+}

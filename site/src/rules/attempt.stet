@@ -72,6 +72,11 @@ pub fn Attempt.is_won(self) -> Bool {
   @memory.matches(@puzzle.goal)
 }
 
+// The boxes that an arrow could be moved to.
+pub fn Attempt.targets(self, arrow: Arrow) -> List<Node> {
+  moves.choices(@puzzle.floor, @memory, arrow).map(move => move.target)
+}
+
 // Every box that has been swept, in the order that they went.
 pub fn Attempt.dustpan(self) -> List<Node> { @turns.flat_map(turn => turn.swept) }
 

@@ -37,6 +37,10 @@ pub fn Memory.new(arrows: [Arrow]) -> Memory {
   sweep(boxes, arrows)
 }
 
+pub fn Memory.arrows_from(self, node: Node) -> List<Arrow> {
+  @arrows.filter(arrow => arrow.owner == node)
+}
+
 // Whether both have the same boxes and the same arrows, in any order.
 pub fn Memory.matches(self, other: Memory) -> Bool { @is_within(other) and other.is_within(self) }
 

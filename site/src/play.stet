@@ -1,0 +1,63 @@
+// The game in progress, and what the player can do to it.
+import ./levels/course
+import ./rules/attempt { Attempt }
+import ./rules/moves
+import ./rules/reach { Arrow, Node, is_handle }
+import ./words { Notice }
+
+pub var current = course.levels[0]
+pub var game = Attempt(@current.puzzle)
+
+// The arrow that the player has picked up. It still points where it did, until it's put on a box.
+pub var held: Arrow? = none
+pub var notice: Notice? = none
+
+pub live is_won = @game.is_won()
+pub live targets = @held.map(arrow => @game.targets(arrow)) else []
+
+pub fn pick_up(arrow: Arrow) {
+  if @is_won or not @game.memory.arrows.has(arrow) { return }
+  @held = arrow
+  @notice = none
+}
+
+pub fn put_down() {
+  @held = none
+  @notice = none
+}
+
+// A click on a node picks up its arrow, or else points the held arrow at it.
+pub fn touch(node: Node) {
+  if @is_won { return }
+  if @held is some(arrow) and node != arrow.owner and not is_handle(node) {
+    point_at(node)
+    return
+  }
+
+  // A second click on the owner changes to its other arrow, if it has two.
+  own = @game.memory.arrows_from(node)
+  if own.first_where(arrow => arrow != @held) is some(arrow) {
+    pick_up(arrow)
+  } else {
+    put_down()
+    if own.is_empty() { @notice = :no_arrow(node) }
+  }
+}
+
+pub fn point_at(target: Node) {
+  arrow = @held else return
+  move = Arrow { ..arrow, target }
+  is_refused = move != arrow and not @game.play(move)
+  put_down()
+  if is_refused { @notice = :too_far(move) }
+}
+
+pub fn undo() {
+  put_down()
+  @game.undo()
+}
+
+pub fn start_over() {
+  put_down()
+  @game = Attempt(@current.puzzle)
+}

@@ -1,0 +1,18 @@
+// What the page's tests share.
+import test_tabs { BrowserTab, css }
+import ./rules/notation
+import ./rules/reach { is_handle }
+
+// Makes each move by clicking. It takes a box's first arrow, or its second for `\` and `~`.
+pub fn make_moves(tab: BrowserTab, moves: Str) {
+  for move in notation.arrows(moves) {
+    owner = if is_handle(move.owner) { "Handle {move.owner}" } else { "Box {move.owner}" }
+    tab.click(owner)
+    if move.field is :right | :prev { tab.click(owner) }
+    tab.click("Box {move.target}")
+  }
+}
+
+pub fn on_floor(tab: BrowserTab) -> Text { tab.texts(css(".piece:not(.swept) .letter")).join("") }
+pub fn remark(tab: BrowserTab) -> Text { tab.texts(css(".remark")).join("") }
+pub fn tally(tab: BrowserTab) -> Text { tab.texts(css(".tally")).join("") }

@@ -1,0 +1,25 @@
+.board { display: block; width: 100%; user-select: none; -webkit-tap-highlight-color: transparent }
+.floor { fill: var(--floor); transition: fill 0.8s }
+.won .floor { fill: #1b4f48 }
+.tile { fill: #fff; opacity: 0.028 }
+
+.reach {
+  fill: #ffffff12;
+  stroke: #ffffff55;
+  stroke-width: 1.5;
+  animation: spread 0.2s ease-out;
+}
+
+@keyframes spread { from { scale: 0.3; opacity: 0 } }
+
+.piece { cursor: pointer; outline: none; transition: opacity 0.15s }
+.halo { fill: transparent; stroke: transparent; stroke-width: 3 }
+.holding .piece:not(.target, [aria-pressed="true"]) { opacity: 0.55 }
+.target .halo { fill: #9dffb822; stroke: #9dffb8 }
+.piece:focus-visible .halo { stroke: #fff; stroke-width: 5 }
+
+.pointer { cursor: grab }
+.grip { fill: none; stroke: transparent; stroke-width: 26 }
+.holding .pointer:not(.held) { opacity: 0.45 }
+.held, .pointer:hover { filter: drop-shadow(0 0 5px #fff9) }
+.won .piece, .won .pointer { cursor: default }

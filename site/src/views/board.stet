@@ -1,0 +1,87 @@
+// The floor on which the game is played.
+import ../drawing/routes { center, route }
+import ../play
+import ../rules/floor { height, stretch, width }
+import ../rules/reach { Node, handles, is_handle }
+import ../words
+import ./pieces { ArrowShape, Carton, Handle, translate }
+
+// The janitor and his dustpan stand in a hall below the floor.
+const hall_height = 120
+
+live room = play.game.puzzle.floor
+
+pub view Board() {
+  <svg
+    class="board"
+    class.holding={play.held is not none}
+    class.won={play.is_won}
+    viewBox="0 0 {width} {height + hall_height}"
+    role="group"
+    aria-label="Boxes and arrows"
+  >
+    <Tiles/>
+    for node in handles + play.game.memory.boxes { <Piece node={node}/> }
+    <Arrows/>
+  </svg>
+}
+
+// This is an svg of its own, so that it clips the circle that shows an arrow's reach.
+view Tiles() {
+  <svg width={width} height={height} aria-hidden="true" on.click={play.put_down()}>
+    <pattern id="tiles" width="152" height="125" patternUnits="userSpaceOnUse">
+      <path class="tile" d="M 0 0 h 76 v 125 h 76 v -62.5 h -152 z"/>
+    </pattern>
+    <rect class="floor" width={width} height={height}/>
+    <rect fill="url(#tiles)" width={width} height={height}/>
+    if play.held is some(arrow) {
+      <g key={arrow.owner} transform={translate(center(@room, arrow.owner))}>
+        <circle class="reach" r={stretch}/>
+      </g>
+    }
+  </svg>
+}
+
+view Piece(node: Node) {
+  live own = play.game.memory.arrows_from(node)
+
+  <g
+    class="piece"
+    class.target={play.targets.has(node)}
+    transform={translate(center(@room, node))}
+    role="button"
+    tabindex="0"
+    aria-label={if is_handle(node) { "Handle {node}" } else { "Box {node}" }}
+    aria-description={@own.map(words.statement).join(", ")}
+    aria-pressed={play.held?.owner == node}
+    on.click={play.touch(node)}
+    on.keydown.enter.prevent={play.touch(node)}
+    on.keydown.space.prevent={play.touch(node)}
+  >
+    <rect
+      class="halo"
+      x="-40"
+      y="-39"
+      width="80"
+      height="82"
+      rx={if is_handle(node) { 41 } else { 17 }}
+    />
+    if is_handle(node) { <Handle handle={node}/> } else { <Carton box={node}/> }
+  </g>
+}
+
+view Arrows() {
+  for arrow in play.game.memory.arrows key words.statement(arrow) {
+    line = route(@room, arrow, play.game.memory.arrows)
+    <g
+      class="pointer"
+      class.held={play.held == arrow}
+      aria-hidden="true"
+      data-arrow={words.name(arrow)}
+      on.click={play.pick_up(arrow)}
+    >
+      <path class="grip" d={line.shaft()}/>
+      <ArrowShape arrow={arrow} line={line}/>
+    </g>
+  }
+}

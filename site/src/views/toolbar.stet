@@ -1,0 +1,45 @@
+// The buttons under the board, and the keys that do the same.
+import icons { Icon }
+import widgets/shortcuts { Command }
+import ../play
+
+type Order = undo | start_over | put_down
+
+pub const commands: List<Command<Order>> = [
+  Command { id: :undo, label: "Undo", keys: "u" },
+  Command { id: :undo, label: "Undo", keys: "mod+z" },
+  Command { id: :start_over, label: "Start over", keys: "r" },
+  Command { id: :put_down, label: "Put the arrow back", keys: "escape" },
+]
+
+var listener = shortcuts.Listener()
+
+pub fn press_key(event: KeyEvent) {
+  order = @listener.press(event, commands) else return
+  match order {
+    :undo => play.undo()
+    :start_over => play.start_over()
+    :put_down => play.put_down()
+  }
+}
+
+pub view Toolbar() {
+  live moves = play.game.turns.size
+
+  <div class="toolbar">
+    <p class="tally">
+      <b>{@moves.with_noun("move", "moves")}</b>" "
+      <span class="muted">"par {play.current.par}"</span>
+    </p>
+    <button
+      class.primary={not play.game.losses().is_empty()}
+      disabled={@moves == 0}
+      on.click={play.undo()}
+    >
+      <Icon name={icons.undo_2}/>"Undo"
+    </button>
+    <button disabled={@moves == 0} on.click={play.start_over()}>
+      <Icon name={icons.rotate_ccw}/>"Start over"
+    </button>
+  </div>
+}
