@@ -34,6 +34,12 @@ pub fn route(floor: Floor, arrow: Arrow, drawn: [Arrow]) -> Route {
   }
 }
 
+// A straight route for an arrow that's being dragged.
+pub fn loose_route(floor: Floor, owner: Node, tip: Point) -> Route {
+  tail = rim(floor, owner, toward: tip)
+  Route { tail, bend: tail.mix(tip, 0.5), tip }
+}
+
 // The same pair, whichever way the arrow points.
 fn ends(arrow: Arrow) -> (Node, Node) {
   (min(arrow.owner, arrow.target), max(arrow.owner, arrow.target))

@@ -1,4 +1,12 @@
-.board { display: block; width: 100%; user-select: none; -webkit-tap-highlight-color: transparent }
+.board {
+  display: block;
+  width: 100%;
+  touch-action: pinch-zoom;
+  user-select: none;
+  -webkit-user-select: none;
+  -webkit-tap-highlight-color: transparent;
+}
+
 .floor { fill: var(--floor); transition: fill 0.8s }
 .won .floor { fill: #1b4f48 }
 .tile { fill: #fff; opacity: 0.028 }
@@ -16,10 +24,14 @@
 .halo { fill: transparent; stroke: transparent; stroke-width: 3 }
 .holding .piece:not(.target, [aria-pressed="true"]) { opacity: 0.55 }
 .target .halo { fill: #9dffb822; stroke: #9dffb8 }
+.target:is(:hover, .aimed-at) .halo { fill: #9dffb877; stroke-width: 6 }
 .piece:focus-visible .halo { stroke: #fff; stroke-width: 5 }
 
 .pointer { cursor: grab }
 .grip { fill: none; stroke: transparent; stroke-width: 26 }
 .holding .pointer:not(.held) { opacity: 0.45 }
 .held, .pointer:hover { filter: drop-shadow(0 0 5px #fff9) }
+.dragging .held { opacity: 0.2 }
+.dragging .piece, .dragging .pointer { cursor: grabbing }
+.loose { pointer-events: none; filter: drop-shadow(0 4px 3px #0008) }
 .won .piece, .won .pointer { cursor: default }

@@ -1,9 +1,10 @@
 // The floor on which the game is played.
-import ../drawing/routes { center, route }
+import ../drawing/routes { center, loose_route, route }
 import ../play
 import ../rules/floor { height, stretch, width }
 import ../rules/reach { Node, handles, is_handle }
 import ../words
+import ./dragging
 import ./pieces { ArrowShape, Carton, Handle, translate }
 
 // The janitor and his dustpan stand in a hall below the floor.
@@ -15,14 +16,21 @@ pub view Board() {
   <svg
     class="board"
     class.holding={play.held is not none}
+    class.dragging={dragging.tip is not none}
     class.won={play.is_won}
     viewBox="0 0 {width} {height + hall_height}"
     role="group"
     aria-label="Boxes and arrows"
+    on.pointermove={dragging.follow(event)}
+    on.pointerup={dragging.release(event)}
+    on.pointercancel={dragging.cancel()}
   >
     <Tiles/>
     for node in handles + play.game.memory.boxes { <Piece node={node}/> }
     <Arrows/>
+    if play.held is some(arrow) and dragging.tip is some(tip) {
+      <g class="loose"><ArrowShape arrow={arrow} line={loose_route(@room, arrow.owner, tip)}/></g>
+    }
   </svg>
 }
 
@@ -42,19 +50,23 @@ view Tiles() {
   </svg>
 }
 
+// The empty on.pointermove makes a piece keep hold of the pointer when a drag leaves the board.
 view Piece(node: Node) {
   live own = play.game.memory.arrows_from(node)
 
   <g
     class="piece"
     class.target={play.targets.has(node)}
+    class.aimed-at={dragging.box_under_tip == node}
     transform={translate(center(@room, node))}
     role="button"
     tabindex="0"
     aria-label={if is_handle(node) { "Handle {node}" } else { "Box {node}" }}
     aria-description={@own.map(words.statement).join(", ")}
     aria-pressed={play.held?.owner == node}
-    on.click={play.touch(node)}
+    on.pointerdown={dragging.press(event, @own)}
+    on.pointermove={}
+    on.click={if dragging.accept_click() { play.touch(node) }}
     on.keydown.enter.prevent={play.touch(node)}
     on.keydown.space.prevent={play.touch(node)}
   >
@@ -78,7 +90,9 @@ view Arrows() {
       class.held={play.held == arrow}
       aria-hidden="true"
       data-arrow={words.name(arrow)}
-      on.click={play.pick_up(arrow)}
+      on.pointerdown={dragging.press(event, [arrow])}
+      on.pointermove={}
+      on.click={if dragging.accept_click() { play.pick_up(arrow) }}
     >
       <path class="grip" d={line.shaft()}/>
       <ArrowShape arrow={arrow} line={line}/>

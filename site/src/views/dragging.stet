@@ -1,0 +1,93 @@
+// Dragging an arrow, with a mouse or a finger.
+import vectors { vec2 }
+import ../drawing/routes { Point, center, route }
+import ../play
+import ../rules/floor { width }
+import ../rules/reach { Arrow, Node }
+
+// A press that wanders by fewer of the screen's pixels than this is still a click.
+const slack = 10.0
+
+// An arrow that's let go this close to a box's middle lands on it.
+const catch_radius = 58.0
+
+data Press { pointer: Int, on_screen: Point, arrows: List<Arrow> }
+data Drag { pointer: Int, arrow: Arrow, tip: Point }
+type Gesture = idle | pressed(Press) | dragging(Drag) | dropped
+
+var gesture = Gesture.idle
+
+// Where the dragged arrow ends. Escape or Undo takes it out of the hand while the button is down.
+pub live tip: Point? = match @gesture {
+  :dragging(drag) if play.held == drag.arrow => drag.tip
+  else => none
+}
+
+pub live box_under_tip: Node? = box_at(@tip)
+
+fn box_at(point: Point?) -> Node? {
+  at = try point
+  play.game.memory.boxes.first_where(
+    box => (center(play.game.puzzle.floor, box) - at).length() < catch_radius
+  )
+}
+
+// Begins a press on something that has these arrows. A second finger calls off the first one's
+// drag.
+pub fn press(event: PointerEvent, arrows: List<Arrow>) {
+  cancel()
+  if event.button == 0 {
+    @gesture = :pressed(Press { pointer: event.id, on_screen: on_screen(event), arrows })
+  }
+}
+
+// The event has to be the board's own, since its position is measured from the board's corner.
+pub fn follow(event: PointerEvent) {
+  scale = F64(width) / event.width
+  point = vec2(event.x, event.y) * scale
+  match @gesture {
+    :pressed(start) if start.pointer == event.id => {
+      moved = on_screen(event) - start.on_screen
+      if moved.length() < slack { return }
+      arrow = nearest(start.arrows, point - moved * scale) else return
+      play.pick_up(arrow)
+      @gesture = :dragging(Drag { pointer: event.id, arrow, tip: point })
+    }
+    :dragging(drag) if drag.pointer == event.id => @gesture = :dragging(Drag { ..drag, tip: point })
+    else => return
+  }
+}
+
+pub fn release(event: PointerEvent) {
+  match @gesture {
+    :pressed(start) if start.pointer == event.id => @gesture = :idle
+    :dragging(drag) if drag.pointer == event.id => {
+      match @box_under_tip {
+        // A drag that ends on its own box was probably meant as a click, so the arrow stays in
+        // hand.
+        some(box) => if box != drag.arrow.owner { play.point_at(box) }
+        none => play.put_down()
+      }
+
+      @gesture = :dropped
+    }
+    else => return
+  }
+}
+
+pub fn cancel() {
+  if @tip is not none { play.put_down() }
+  @gesture = :idle
+}
+
+// The browser sends a click at the end of a drag too, and this is false for that one.
+pub fn accept_click() -> Bool { replace(edit @gesture, :idle) is not :dropped }
+
+fn on_screen(event: PointerEvent) -> Point { vec2(event.client_x, event.client_y) }
+
+fn nearest(arrows: [Arrow], point: Point) -> Arrow? {
+  game = play.game
+  arrows.min_by(
+    arrow => (route(game.puzzle.floor, arrow, game.memory.arrows).tail - point).length()
+  )
+}

@@ -1,0 +1,56 @@
+import test_tabs { BrowserTab, css, open_tab }
+import ../steps { on_floor, remark, tally }
+
+with test_tabs
+
+const board = css(".board")
+
+// In the first level, C is at (240, 280), A at (420, 320), R at (530, 150) and T at (640, 320).
+fn begin_drag(tab: BrowserTab, from: (F64, F64), to: (F64, F64)) {
+  tab.point_at(board, from.0, from.1)
+  tab.pointer_down()
+  tab.point_at(board, to.0, to.1)
+}
+
+test "an arrow can be dragged by its box or by its shaft" {
+  tab = open_tab("/")
+  begin_drag(tab, from: each((420.0, 320.0), (475.0, 235.0)), to: (250.0, 300.0))
+  expect tab.count(css(".loose")) == 1 and tab.texts(css(".aimed-at")) == ["C"]
+  tab.pointer_up()
+  expect on_floor(tab) == "pqCA" and tab.count(css(".held, .loose")) == 0
+}
+
+test "an arrow that's dropped on bare floor, or off the board, goes back" {
+  tab = open_tab("/")
+  begin_drag(tab, from: (420.0, 320.0), to: each((420.0, 450.0), (900.0, 320.0)))
+  tab.pointer_up()
+  expect tally(tab) == "0 moves par 1" and tab.count(css(".held, .loose")) == 0
+  tab.click("Box A")
+  expect tab.count(css(".held")) == 1
+}
+
+test "a drop on a distant box is refused" {
+  tab = open_tab("/")
+  begin_drag(tab, from: (240.0, 280.0), to: (640.0, 320.0))
+  tab.pointer_up()
+  expect remark(tab).starts_with("Box T is too far from C.") and on_floor(tab) == "pqCART"
+}
+
+test "Escape calls off a drag" {
+  tab = open_tab("/")
+  begin_drag(tab, from: (420.0, 320.0), to: (640.0, 320.0))
+  tab.press("escape")
+  tab.pointer_up()
+  expect on_floor(tab) == "pqCART" and tab.count(css(".held, .loose")) == 0
+}
+
+test "a finger drags too, unless it's interrupted" {
+  tab = open_tab("/")
+  for is_interrupted in [true, false] {
+    tab.finger_down(board, 420.0, 320.0)
+    tab.finger_move(board, 640.0, 320.0)
+    if is_interrupted { tab.cancel_touch() } else { tab.finger_up() }
+    expect on_floor(tab) == (if is_interrupted { "pqCART" } else { "pqCAT" })
+    expect tab.count(css(".held, .loose")) == 0
+  }
+}
