@@ -13,6 +13,6 @@ pub fn make_moves(tab: BrowserTab, moves: Str) {
   }
 }
 
-pub fn on_floor(tab: BrowserTab) -> Text { tab.texts(css(".piece:not(.swept) .letter")).join("") }
+pub fn on_floor(tab: BrowserTab) -> Text { tab.texts(css(".piece .letter")).join("") }
 pub fn remark(tab: BrowserTab) -> Text { tab.texts(css(".remark")).join("") }
 pub fn tally(tab: BrowserTab) -> Text { tab.texts(css(".tally")).join("") }

@@ -20,6 +20,13 @@
 
 @keyframes spread { from { scale: 0.3; opacity: 0 } }
 
+.placed { transition: transform 0.55s cubic-bezier(0.2, 0.7, 0.3, 1) }
+.tumbler { transition: scale 0.55s, rotate 0.55s }
+.in-pan { scale: 0.55; rotate: 368deg }
+.placed:nth-child(odd) .in-pan { rotate: 350deg }
+.swept { --carton: #b9bdb8; --carton-side: #7d8583 }
+.litter { filter: grayscale(1); opacity: 0.5; pointer-events: none }
+
 .piece { cursor: pointer; outline: none; transition: opacity 0.15s }
 .halo { fill: transparent; stroke: transparent; stroke-width: 3 }
 .holding .piece:not(.target, [aria-pressed="true"]) { opacity: 0.55 }

@@ -5,6 +5,7 @@ import ../rules/floor { height, stretch, width }
 import ../rules/reach { Node, handles, is_handle }
 import ../words
 import ./dragging
+import ./janitor { Dustpan, Janitor }
 import ./pieces { ArrowShape, Carton, Handle, translate }
 
 // The janitor and his dustpan stand in a hall below the floor.
@@ -26,8 +27,15 @@ pub view Board() {
     on.pointercancel={dragging.cancel()}
   >
     <Tiles/>
-    for node in handles + play.game.memory.boxes { <Piece node={node}/> }
+    <Dustpan/>
+    <g class="litter" aria-hidden="true">
+      for arrow in janitor.litter key words.name(arrow) {
+        <ArrowShape arrow={arrow} line={route(@room, arrow, janitor.litter)}/>
+      }
+    </g>
+    for node in handles + play.game.puzzle.start.boxes { <Placed node={node}/> }
     <Arrows/>
+    <Janitor/>
     if play.held is some(arrow) and dragging.tip is some(tip) {
       <g class="loose"><ArrowShape arrow={arrow} line={loose_route(@room, arrow.owner, tip)}/></g>
     }
@@ -50,6 +58,21 @@ view Tiles() {
   </svg>
 }
 
+// A box keeps this element when it's swept, so that it slides to the dustpan, and back on Undo.
+view Placed(node: Node) {
+  live spot = janitor.place_in_pan(node) else center(@room, node)
+
+  <g class="placed" style.transform="translate({@spot.x}px, {@spot.y}px)">
+    <g class="tumbler" class.in-pan={janitor.in_pan.has(node)}>
+      if is_handle(node) or play.game.memory.boxes.has(node) {
+        <Piece node={node}/>
+      } else {
+        <g class="swept" role="img" aria-label="Swept box {node}"><Carton box={node}/></g>
+      }
+    </g>
+  </g>
+}
+
 // The empty on.pointermove makes a piece keep hold of the pointer when a drag leaves the board.
 view Piece(node: Node) {
   live own = play.game.memory.arrows_from(node)
@@ -58,7 +81,6 @@ view Piece(node: Node) {
     class="piece"
     class.target={play.targets.has(node)}
     class.aimed-at={dragging.box_under_tip == node}
-    transform={translate(center(@room, node))}
     role="button"
     tabindex="0"
     aria-label={if is_handle(node) { "Handle {node}" } else { "Box {node}" }}
