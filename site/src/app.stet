@@ -4,6 +4,7 @@ import site
 import ./levels/course
 import ./play
 import ./views/board { Board }
+import ./views/outcome { Outcome }
 import ./views/pieces { Diagram }
 import ./views/toolbar { Toolbar, press_key }
 import ./words
@@ -25,7 +26,7 @@ view Page() {
       </section>
       <section class="play" aria-label="Memory">
         <div class="room">
-          <Board/>
+          <Board key={level.id}/>
           <p class="remark" class.alarm={not play.game.losses().is_empty()} role="status">
             {words.remark(play.game, play.held, play.notice)}
           </p>
@@ -33,16 +34,22 @@ view Page() {
         <Toolbar/>
       </section>
       <aside>
-        <section class="goal">
-          <h3 class="eyebrow">"Goal"</h3>
-          <Diagram
-            floor={level.puzzle.floor}
-            memory={level.puzzle.goal}
-            role="img"
-            aria-label={words.description(level.puzzle.goal)}
-          />
-        </section>
+        if play.is_won { <Outcome/> } else { <Goal/> }
       </aside>
     </main>
   </div>
+}
+
+view Goal() {
+  puzzle = play.game.puzzle
+
+  <section class="goal">
+    <h3 class="eyebrow">"Goal"</h3>
+    <Diagram
+      floor={puzzle.floor}
+      memory={puzzle.goal}
+      role="img"
+      aria-label={words.description(puzzle.goal)}
+    />
+  </section>
 }

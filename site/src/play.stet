@@ -1,11 +1,15 @@
 // The game in progress, and what the player can do to it.
+import router
 import ./levels/course
+import ./progress
 import ./rules/attempt { Attempt }
 import ./rules/moves
 import ./rules/reach { Arrow, Node, is_handle }
 import ./words { Notice }
 
-pub var current = course.levels[0]
+live addressed = course.find(router.query("level") else "")
+
+pub var current = @addressed else progress.first_unwon()
 pub var game = Attempt(@current.puzzle)
 
 // The arrow that the player has picked up. It still points where it did, until it's put on a box.
@@ -14,6 +18,15 @@ pub var notice: Notice? = none
 
 pub live is_won = @game.is_won()
 pub live targets = @held.map(arrow => @game.targets(arrow)) else []
+
+// Each level has an address, so that it can be linked to, and Back returns to it.
+task follow_address {
+  restart on @addressed
+
+  @current = @addressed else progress.first_unwon()
+  start_over()
+  if @addressed is none { router.replace("?level={@current.id}") }
+}
 
 pub fn pick_up(arrow: Arrow) {
   if @is_won or not @game.memory.arrows.has(arrow) { return }
@@ -50,6 +63,7 @@ pub fn point_at(target: Node) {
   is_refused = move != arrow and not @game.play(move)
   put_down()
   if is_refused { @notice = :too_far(move) }
+  if @is_won { progress.record_win(@current, @game.turns.size) }
 }
 
 pub fn undo() {

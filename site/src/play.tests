@@ -64,3 +64,16 @@ test "it can be played by the keyboard" {
   tab.press(each("u", "ctrl+z", "r"))
   expect on_floor(tab) == "pqCART"
 }
+
+test "a second click on a box takes its other arrow" {
+  tab = open_tab("/?level=prune")
+  make_moves(tab, `5\6`)
+  expect on_floor(tab) == "pq5214367"
+  expect tab.attribute("Box 5", "aria-description") == "5.left points at 2, 5.right points at 6"
+}
+
+test "a ring is swept although its boxes point at each other" {
+  tab = open_tab("/?level=ring")
+  make_moves(tab, "G>O")
+  expect on_floor(tab) == "pqGO" and tab.texts(css(".swept")) == ["A", "B", "C", "D"]
+}

@@ -54,3 +54,10 @@ test "a finger drags too, unless it's interrupted" {
     expect tab.count(css(".held, .loose")) == 0
   }
 }
+
+test "a drag from a box with two arrows takes the one on that side" {
+  tab = open_tab("/?level=prune")
+  (x, name) = each((368.0, "5.left"), (392.0, "5.right"))
+  begin_drag(tab, from: (x, 95.0), to: (380.0, 220.0))
+  expect tab.attribute(css(".held"), "data-arrow") == name
+}

@@ -1,0 +1,30 @@
+// The card that takes the goal's place once it has been reached.
+import icons { Icon }
+import ../levels/course
+import ../play
+import ../progress
+import ../rules/scores { most_stars }
+import ./stars { Stars }
+
+pub view Outcome() {
+  live moves = play.game.turns.size
+  live par = play.current.par
+
+  <section class="outcome">
+    <Stars earned={scores.stars(@moves, @par)} is_fresh={true}/>
+    <h3>
+      "Won in {@moves.with_noun("move", "moves")}. "
+      if @moves <= @par { "Nobody can do it in fewer." } else { "It can be done in {@par}." }
+    </h3>
+    <p>{play.current.lesson}</p>
+    if course.after(play.current) is some(next) {
+      <a class="button primary" href="?level={next.id}" autofocus>
+        "Next level"<Icon name={icons.arrow_right}/>
+      </a>
+    } else {
+      <strong>
+        "That was the last level. You have {progress.total_stars} of {most_stars * course.levels.size} stars."
+      </strong>
+    }
+  </section>
+}
