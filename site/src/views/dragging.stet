@@ -43,6 +43,7 @@ pub fn press(event: PointerEvent, arrows: List<Arrow>) {
 
 // The event has to be the board's own, since its position is measured from the board's corner.
 pub fn follow(event: PointerEvent) {
+  if @gesture is :idle | :dropped { return }
   scale = F64(width) / event.width
   point = vec2(event.x, event.y) * scale
   match @gesture {
