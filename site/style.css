@@ -6,6 +6,7 @@
 :root {
   --radius: 10px;
   --font-heading: Rockwell, "Roboto Slab", "DejaVu Serif", Georgia, serif;
+  --paper: #f7f1e5;
   --floor: #1b3d47;
   --hall: #122b33;
   --ink: #33230f;
@@ -13,13 +14,15 @@
   --chalk: #e6f4f1;
 }
 
-html, body { background: light-dark(#f7f1e5, #11191c) }
+@media (prefers-color-scheme: dark) {
+  :root { --paper: #0d1417 }
+}
+
+html, body { background: var(--paper) }
 h1, h2, h3 { font-family: var(--font-heading) }
 h1, h2, h3, p { margin: 0 }
 
 .page { max-width: 84rem; margin: auto; padding: 0 1.5rem 1rem }
-.page > header { display: flex; align-items: center; gap: 0.5rem; min-height: 4rem }
-h1 { display: flex; align-items: center; gap: 0.5rem; margin: 0 auto 0 0; font-size: 1.3rem }
 
 /* The board takes as much width as the window's height allows. */
 main {
@@ -68,6 +71,8 @@ aside > section { display: flex; flex-direction: column; gap: 0.5rem }
   .remark { position: static; min-height: 4.4rem; margin: 0 0.6rem 0.6rem; border-radius: 3px 14px 14px }
 }
 
+dialog > header { display: flex; align-items: center; justify-content: space-between }
+
 .eyebrow {
   color: var(--muted-foreground);
   font: 700 0.75rem var(--font-sans);
@@ -77,7 +82,6 @@ aside > section { display: flex; flex-direction: column; gap: 0.5rem }
 
 @media (max-width: 52rem) {
   .page { padding-inline: 0.6rem }
-  h1 { font-size: 1rem }
   main { grid-template: "brief" "play" "aside" / minmax(0, 1fr) }
   .brief h2 { font-size: 1.35rem }
 }

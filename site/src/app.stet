@@ -1,5 +1,4 @@
 // Sweep What Nobody Holds, a puzzle about pointers and garbage collection.
-import icons { Icon }
 import site
 import ./levels/course
 import ./play
@@ -7,6 +6,7 @@ import ./views/board { Board }
 import ./views/outcome { Outcome }
 import ./views/pieces { Diagram }
 import ./views/toolbar { Toolbar, press_key }
+import ./views/top_bar { TopBar }
 import ./words
 
 const config = site.Config { base: "./" }
@@ -15,9 +15,7 @@ view Page() {
   level = play.current
 
   <div class="page" on.keydown={press_key(event)}>
-    <header>
-      <h1><Icon name={icons.brush_cleaning}/>"Sweep What Nobody Holds"</h1>
-    </header>
+    <TopBar/>
     <main>
       <section class="brief">
         <p class="eyebrow">"Level {course.number(level)} of {course.levels.size}"</p>

@@ -4,6 +4,8 @@ import ./levels/course
 import ./levels/level { Level }
 import ./rules/scores { Scores }
 
+pub const possible_stars = scores.most_stars * course.levels.size
+
 live saved = storage.slot("scores", Scores {})
 
 pub live total_stars = course.levels.sum(one => stars(one))

@@ -58,8 +58,8 @@ pub const levels: List<Level> = [
   },
   Level {
     id: "wedding",
-    title: "Two rings, one wedding",
-    brief: "Join the rings into one. Only two arrows are wrong, but neither can move yet.",
+    title: "Wedding rings",
+    brief: "Join the rings into one. Only two arrows are wrong, but neither is safe to move yet.",
     lesson: "With no variable to spare, you kept a box safe in another box’s arrow. Any pointer "
       + "can be a temporary, if you put it back.",
     par: 6,

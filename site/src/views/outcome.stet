@@ -3,7 +3,7 @@ import icons { Icon }
 import ../levels/course
 import ../play
 import ../progress
-import ../rules/scores { most_stars }
+import ../rules/scores
 import ./stars { Stars }
 
 pub view Outcome() {
@@ -23,7 +23,7 @@ pub view Outcome() {
       </a>
     } else {
       <strong>
-        "That was the last level. You have {progress.total_stars} of {most_stars * course.levels.size} stars."
+        "That was the last level. You have {progress.total_stars} of {progress.possible_stars} stars."
       </strong>
     }
   </section>

@@ -1,4 +1,4 @@
-.stars { display: inline-flex; gap: 0.1em; color: light-dark(#c9c0ae, #56605f) }
+.stars { display: inline-flex; gap: 0.1em; color: #8a857a99 }
 .stars > span { display: flex }
 .earned { color: #c98f00 }
 .earned :global(svg) { fill: var(--brass) }
