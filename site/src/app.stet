@@ -3,6 +3,7 @@ import site
 import ./levels/course
 import ./play
 import ./views/board { Board }
+import ./views/goal { Goal }
 import ./views/outcome { Outcome }
 import ./views/pieces { Diagram }
 import ./views/toolbar { Toolbar, press_key }
@@ -36,18 +37,4 @@ view Page() {
       </aside>
     </main>
   </div>
-}
-
-view Goal() {
-  puzzle = play.game.puzzle
-
-  <section class="goal">
-    <h3 class="eyebrow">"Goal"</h3>
-    <Diagram
-      floor={puzzle.floor}
-      memory={puzzle.goal}
-      role="img"
-      aria-label={words.description(puzzle.goal)}
-    />
-  </section>
 }

@@ -22,6 +22,13 @@ pub fn listing(boxes: [Node], joiner: Str = "and") -> Text {
 expect [listing(['A']), listing(['A', 'B'], joiner: "or"), listing(['A', 'B', 'C'])]
   == ["A", "A or B", "A, B and C"]
 
+// How far the floor is from the goal, as in "2 arrows to place, 1 box to lose".
+pub fn work_left(game: Attempt) -> Text {
+  (arrows, boxes) = (game.missing().size, game.unwanted().size)
+  to_place = "{arrows.with_noun("arrow", "arrows")} to place"
+  if boxes == 0 { to_place } else { "{to_place}, {boxes.with_noun("box", "boxes")} to lose" }
+}
+
 // The answer to something that the player did, which changed nothing on the floor.
 pub type Notice = no_arrow(Node) | too_far(Arrow)
 

@@ -77,6 +77,16 @@ pub fn Attempt.targets(self, arrow: Arrow) -> List<Node> {
   moves.choices(@puzzle.floor, @memory, arrow).map(move => move.target)
 }
 
+// The goal's arrows that aren't in place yet.
+pub fn Attempt.missing(self) -> List<Arrow> {
+  @puzzle.goal.arrows.filter(arrow => not @memory.arrows.has(arrow))
+}
+
+// The boxes that still have to go.
+pub fn Attempt.unwanted(self) -> List<Node> {
+  @memory.boxes.filter(box => not @puzzle.goal.boxes.has(box))
+}
+
 // Every box that has been swept, in the order that they went.
 pub fn Attempt.dustpan(self) -> List<Node> { @turns.flat_map(turn => turn.swept) }
 

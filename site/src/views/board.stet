@@ -5,6 +5,7 @@ import ../rules/floor { height, stretch, width }
 import ../rules/reach { Node, handles, is_handle }
 import ../words
 import ./dragging
+import ./goal
 import ./janitor { Dustpan, Janitor }
 import ./pieces { ArrowShape, Carton, Handle, translate }
 
@@ -34,6 +35,7 @@ pub view Board() {
       }
     </g>
     for node in handles + play.game.puzzle.start.boxes { <Placed node={node}/> }
+    <goal.ChalkMarks/>
     <Arrows/>
     <Janitor/>
     if play.held is some(arrow) and dragging.tip is some(tip) {
@@ -106,7 +108,7 @@ view Piece(node: Node) {
 
 view Arrows() {
   for arrow in play.game.memory.arrows key words.statement(arrow) {
-    line = route(@room, arrow, play.game.memory.arrows)
+    line = route(@room, arrow, goal.drawn_arrows)
     <g
       class="pointer"
       class.held={play.held == arrow}

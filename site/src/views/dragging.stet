@@ -4,6 +4,7 @@ import ../drawing/routes { Point, center, route }
 import ../play
 import ../rules/floor { width }
 import ../rules/reach { Arrow, Node }
+import ./goal
 
 // A press that wanders by fewer of the screen's pixels than this is still a click.
 const slack = 10.0
@@ -87,8 +88,6 @@ pub fn accept_click() -> Bool { replace(edit @gesture, :idle) is not :dropped }
 fn on_screen(event: PointerEvent) -> Point { vec2(event.client_x, event.client_y) }
 
 fn nearest(arrows: [Arrow], point: Point) -> Arrow? {
-  game = play.game
-  arrows.min_by(
-    arrow => (route(game.puzzle.floor, arrow, game.memory.arrows).tail - point).length()
-  )
+  room = play.game.puzzle.floor
+  arrows.min_by(arrow => (route(room, arrow, goal.drawn_arrows).tail - point).length())
 }

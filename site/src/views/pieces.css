@@ -18,6 +18,12 @@ text { text-anchor: middle; fill: var(--ink) }
 .head { fill: currentColor; stroke: currentColor; stroke-width: 3; stroke-linejoin: round }
 .tail { fill: currentColor; stroke: var(--floor); stroke-width: 2 }
 
+.chalk { opacity: 0.6 }
+.chalk .shaft { stroke-width: 3; stroke-dasharray: 1 8 }
+.chalk .head, .chalk .tail { fill: var(--floor); stroke: currentColor; stroke-width: 2 }
+.chalk.field-next .tail { display: none }
+.chalk .tail-mark { fill: currentColor }
+
 /* A diagram is drawn small, so its lines are heavier. */
 .diagram { display: block; width: 100%; border-radius: 12px; background: var(--floor) }
 .diagram .shaft { stroke-width: 7 }

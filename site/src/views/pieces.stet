@@ -29,8 +29,12 @@ table tail_mark(field: Field) -> Str {
   :right => "R"
 }
 
-pub view ArrowShape(arrow: Arrow, line: Route) {
-  <g class="arrow field-{arrow.field.name}" class.from-handle={is_handle(arrow.owner)}>
+pub view ArrowShape(arrow: Arrow, line: Route, is_chalk: Bool = false) {
+  <g
+    class="arrow field-{arrow.field.name}"
+    class.from-handle={is_handle(arrow.owner)}
+    class.chalk={is_chalk}
+  >
     <path class="shaft" d={line.shaft()}/>
     <path class="head" d={line.head()}/>
     <g transform={translate(line.tail)}>

@@ -1,0 +1,57 @@
+// The goal, as a small picture and as chalk marks on the floor.
+import storage
+import ../drawing/routes { center, route }
+import ../play
+import ../words
+import ./pieces { ArrowShape, Diagram, translate }
+
+live shows_chalk = storage.slot("chalk", true)
+live chalked = if @shows_chalk.value { play.game.missing() } else { [] }
+
+// Real and chalked arrows share their lanes, so that neither hides the other.
+pub live drawn_arrows = play.game.memory.arrows + @chalked
+
+pub view Goal() {
+  puzzle = play.game.puzzle
+
+  <section class="goal">
+    <header>
+      <h3 class="eyebrow">"Goal"</h3>
+      <small class="work-left muted">{words.work_left(play.game)}</small>
+    </header>
+    <Diagram
+      floor={puzzle.floor}
+      memory={puzzle.goal}
+      role="img"
+      aria-label={words.description(puzzle.goal)}
+    />
+    <label>
+      <input
+        type="checkbox"
+        role="switch"
+        checked={@shows_chalk.value}
+        on.change={@shows_chalk.set(checked)}
+      />
+      "Chalk the goal on the floor"
+    </label>
+  </section>
+}
+
+pub view ChalkMarks() {
+  room = play.game.puzzle.floor
+
+  if @shows_chalk.value {
+    <g class="chalk-marks" aria-hidden="true">
+      for arrow in @chalked key words.name(arrow) {
+        <ArrowShape arrow={arrow} line={route(room, arrow, @drawn_arrows)} is_chalk={true}/>
+      }
+      for box in play.game.unwanted() {
+        <path
+          class="cross"
+          transform={translate(center(room, box))}
+          d="M 33 -47 l 14 14 m 0 -14 l -14 14"
+        />
+      }
+    </g>
+  }
+}
