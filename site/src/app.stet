@@ -6,6 +6,7 @@ import ./views/board { Board }
 import ./views/goal { Goal }
 import ./views/outcome { Outcome }
 import ./views/pieces { Diagram }
+import ./views/program { Program }
 import ./views/toolbar { Toolbar, press_key }
 import ./views/top_bar { TopBar }
 import ./words
@@ -34,6 +35,7 @@ view Page() {
       </section>
       <aside>
         if play.is_won { <Outcome/> } else { <Goal/> }
+        <Program/>
       </aside>
     </main>
   </div>

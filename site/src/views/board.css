@@ -37,7 +37,7 @@
 .pointer { cursor: grab }
 .grip { fill: none; stroke: transparent; stroke-width: 26 }
 .holding .pointer:not(.held) { opacity: 0.45 }
-.held, .pointer:hover { filter: drop-shadow(0 0 5px #fff9) }
+.held, .traced, .pointer:hover { filter: brightness(1.2) drop-shadow(0 0 6px #fffc) }
 .dragging .held { opacity: 0.2 }
 .dragging .piece, .dragging .pointer { cursor: grabbing }
 .loose { pointer-events: none; filter: drop-shadow(0 4px 3px #0008) }

@@ -8,6 +8,7 @@ import ./dragging
 import ./goal
 import ./janitor { Dustpan, Janitor }
 import ./pieces { ArrowShape, Carton, Handle, translate }
+import ./program
 
 // The janitor and his dustpan stand in a hall below the floor.
 const hall_height = 120
@@ -28,6 +29,7 @@ pub view Board() {
     on.pointercancel={dragging.cancel()}
   >
     <Tiles/>
+    <program.Caption/>
     <Dustpan/>
     <g class="litter" aria-hidden="true">
       for arrow in janitor.litter key words.name(arrow) {
@@ -91,6 +93,8 @@ view Piece(node: Node) {
     on.pointerdown={dragging.press(event, @own)}
     on.pointermove={}
     on.click={if dragging.accept_click() { play.touch(node) }}
+    on.pointerenter={program.inspect(node)}
+    on.pointerleave={program.inspect(none)}
     on.keydown.enter.prevent={play.touch(node)}
     on.keydown.space.prevent={play.touch(node)}
   >
@@ -111,6 +115,7 @@ view Arrows() {
     line = route(@room, arrow, goal.drawn_arrows)
     <g
       class="pointer"
+      class.traced={program.traced.has(arrow)}
       class.held={play.held == arrow}
       aria-hidden="true"
       data-arrow={words.name(arrow)}

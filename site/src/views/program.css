@@ -1,0 +1,9 @@
+.caption { fill: var(--chalk); font: 16px ui-monospace, monospace; text-anchor: middle; pointer-events: none }
+
+.program {
+  max-height: 13rem;
+  overflow: auto;
+  border: 1px solid var(--border);
+  border-radius: 12px;
+  background: var(--card);
+}

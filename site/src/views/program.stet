@@ -1,0 +1,46 @@
+// The player's moves as code, and the chain that holds the box under the pointer.
+import extra/code_view
+import ../play
+import ../rules/floor { height, width }
+import ../rules/reach { Arrow, Node }
+import ../rules/script
+
+var inspected: Node? = none
+
+pub live traced: List<Arrow> = match @inspected {
+  some(node) if play.held is none => script.chain_to(play.game.memory, node) else []
+  else => []
+}
+
+pub fn inspect(node: Node?) { @inspected = node }
+
+pub view Caption() {
+  // A box that goes with its level never hears the pointer leave.
+  task forget_last_level { inspect(none) }
+
+  if @traced.last() is some(last) {
+    <text class="caption" x={width / 2} y={height - 9}>
+      "{last.target} is held as {script.expression(@traced)}"
+    </text>
+  }
+}
+
+pub view Program() {
+  turns = play.game.turns
+
+  <section>
+    <h3 class="eyebrow">"Your moves, as code"</h3>
+    if turns.is_empty() {
+      <p class="muted">"Each move is one assignment. They’ll be written out here."</p>
+    } else {
+      <div class="program" follow={turns.size}>
+        <code_view.Lines
+          text={script.program(turns)}
+          language="python"
+          line_numbers={false}
+          wrap={true}
+        />
+      </div>
+    }
+  </section>
+}
