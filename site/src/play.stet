@@ -5,6 +5,7 @@ import ./progress
 import ./rules/attempt { Attempt }
 import ./rules/moves
 import ./rules/reach { Arrow, Node, is_handle }
+import ./rules/solver
 import ./words { Notice }
 
 live addressed = course.find(router.query("level") else "")
@@ -18,6 +19,12 @@ pub var notice: Notice? = none
 
 pub live is_won = @game.is_won()
 pub live targets = @held.map(arrow => @game.targets(arrow)) else []
+
+pub live hinted_box: Node? = if @notice is some(:hint(:try_move(move, _))) {
+  move.target
+} else {
+  none
+}
 
 // Each level has an address, so that it can be linked to, and Back returns to it.
 task follow_address {
@@ -64,6 +71,17 @@ pub fn point_at(target: Node) {
   put_down()
   if is_refused { @notice = :too_far(move) }
   if @is_won { progress.record_win(@current, @game.turns.size) }
+}
+
+// A hint puts the right arrow in the player's hand, and leaves the move to them.
+pub fn ask_for_hint() {
+  hint = solver.hint(@game) else return
+  @held = match hint {
+    :try_move(move, _) => @game.memory.arrows.first_where(arrow => arrow.shares_tail(move))
+    :go_back(_) => none
+  }
+
+  @notice = :hint(hint)
 }
 
 pub fn undo() {

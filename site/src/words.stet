@@ -2,6 +2,7 @@
 import ./rules/attempt { Attempt }
 import ./rules/memory { Memory }
 import ./rules/reach { Arrow, Node, is_handle }
+import ./rules/solver { Hint }
 
 // An arrow's name, such as "p" or "A.next".
 pub fn name(arrow: Arrow) -> Text {
@@ -30,7 +31,7 @@ pub fn work_left(game: Attempt) -> Text {
 }
 
 // The answer to something that the player did, which changed nothing on the floor.
-pub type Notice = no_arrow(Node) | too_far(Arrow)
+pub type Notice = no_arrow(Node) | too_far(Arrow) | hint(Hint)
 
 // What the janitor has to say.
 pub fn remark(game: Attempt, held: Arrow?, notice: Notice?) -> Text {
@@ -38,8 +39,17 @@ pub fn remark(game: Attempt, held: Arrow?, notice: Notice?) -> Text {
     (some(:no_arrow(box)), _) => "Box {box} has no arrow of its own to move."
     (some(:too_far(move)), _) =>
       "Box {move.target} is too far from {move.owner}. An arrow only stretches so far."
+    (some(:hint(hint)), _) => advice(hint)
     (none, some(arrow)) => offer(arrow, game.targets(arrow))
     (none, none) => report(game)
+  }
+}
+
+fn advice(hint: Hint) -> Text {
+  match hint {
+    :try_move(move, left) => "Between us, I’d point {name(move)} at {move.target}. You’re {left.with_noun("move", "moves")} from the goal."
+    :go_back(moves) =>
+      "There’s no way to the goal from here. Undo {moves.with_noun("move", "moves")}."
   }
 }
 

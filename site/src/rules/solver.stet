@@ -1,5 +1,5 @@
 // Finds the shortest way to the goal, for hints and for checking each level's par.
-import ./attempt { Puzzle }
+import ./attempt { Attempt, Puzzle }
 import ./memory { Memory }
 import ./moves
 import ./reach { Arrow }
@@ -23,4 +23,20 @@ pub fn solve(puzzle: Puzzle, memory: Memory) -> List<Arrow>? {
   }
 
   none
+}
+
+// Either the next move of a shortest win, or how many moves have to be undone before there is one.
+pub type Hint = try_move(move: Arrow, moves_to_win: Int) | go_back(moves: Int)
+
+// This is none if the attempt is already won.
+pub fn hint(take game: Attempt) -> Hint? {
+  for undone in 0..=game.turns.size {
+    if solve(game.puzzle, game.memory) is some(path) {
+      return if undone > 0 { :go_back(undone) } else { :try_move(try path.first(), path.size) }
+    }
+
+    game.undo()
+  }
+
+  panic("every level can be won from its start")
 }

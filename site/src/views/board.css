@@ -32,6 +32,7 @@
 .holding .piece:not(.target, [aria-pressed="true"]) { opacity: 0.55 }
 .target .halo { fill: #9dffb822; stroke: #9dffb8 }
 .target:is(:hover, .aimed-at) .halo { fill: #9dffb877; stroke-width: 6 }
+.hinted .halo { fill: #ffcb4755; stroke: var(--brass); stroke-width: 6 }
 .piece:focus-visible .halo { stroke: #fff; stroke-width: 5 }
 
 .pointer { cursor: grab }

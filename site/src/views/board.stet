@@ -84,6 +84,7 @@ view Piece(node: Node) {
   <g
     class="piece"
     class.target={play.targets.has(node)}
+    class.hinted={play.hinted_box == node}
     class.aimed-at={dragging.box_under_tip == node}
     role="button"
     tabindex="0"

@@ -3,12 +3,13 @@ import icons { Icon }
 import widgets/shortcuts { Command }
 import ../play
 
-type Order = undo | start_over | put_down
+type Order = undo | start_over | hint | put_down
 
 pub const commands: List<Command<Order>> = [
   Command { id: :undo, label: "Undo", keys: "u" },
   Command { id: :undo, label: "Undo", keys: "mod+z" },
   Command { id: :start_over, label: "Start over", keys: "r" },
+  Command { id: :hint, label: "Hint", keys: "h" },
   Command { id: :put_down, label: "Put the arrow back", keys: "escape" },
 ]
 
@@ -19,6 +20,7 @@ pub fn press_key(event: KeyEvent) {
   match order {
     :undo => play.undo()
     :start_over => play.start_over()
+    :hint => play.ask_for_hint()
     :put_down => play.put_down()
   }
 }
@@ -31,6 +33,9 @@ pub view Toolbar() {
       <b>{@moves.with_noun("move", "moves")}</b>" "
       <span class="muted">"par {play.current.par}"</span>
     </p>
+    <button class="ghost" disabled={play.is_won} on.click={play.ask_for_hint()}>
+      <Icon name={icons.lightbulb}/>"Hint"
+    </button>
     <button
       class.primary={not play.game.losses().is_empty()}
       disabled={@moves == 0}
