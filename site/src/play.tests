@@ -77,3 +77,13 @@ test "a ring is swept although its boxes point at each other" {
   make_moves(tab, "G>O")
   expect on_floor(tab) == "pqGO" and tab.texts(css(".swept")) == ["A", "B", "C", "D"]
 }
+
+test "the janitor goes on warning of a loss after later moves" {
+  tab = open_tab("/?level=carpet")
+  make_moves(tab, "R>!")
+  expect remark(tab)
+    == "Nobody held P, E or T, so I swept up. The goal needs them, so you’d best undo."
+  make_moves(tab, "R>A")
+  expect remark(tab)
+    == "Nobody held !, so I swept up. The goal needs P, E, T and !, so you’d best undo."
+}

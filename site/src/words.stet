@@ -69,6 +69,10 @@ fn report(game: Attempt) -> Text {
 
   if game.is_won() { return "{chore} And that’s the goal. Spotless!" }
   if game.losses().is_empty() { return chore }
+  if game.losses() == turn.swept and turn.swept.size > 1 {
+    return "{chore} The goal needs them, so you’d best undo."
+  }
+
   warning = "The goal needs {listing(game.losses())}, so you’d best undo."
   if turn.swept.is_empty() { warning } else { "{chore} {warning}" }
 }

@@ -7,8 +7,12 @@ pub type Point = Vec2<F64>
 
 const half_box = 31.0
 const handle_radius = 27.0
-const lane_gap = 70.0
 const head_length = 15.0
+
+// These are fractions of an arrow's length. Lanes crowd together before they spread any wider, or
+// they'd run into the arrows that go to the next box along.
+const lane_gap = 0.32
+const all_lanes = 0.8
 
 pub fn center(floor: Floor, node: Node) -> Point {
   spot = floor.spot(node)
@@ -23,9 +27,9 @@ pub data Route { tail: Point, bend: Point, tip: Point }
 pub fn route(floor: Floor, arrow: Arrow, drawn: [Arrow]) -> Route {
   sharing = drawn.filter(other => ends(other) == ends(arrow))
   lane = sharing.count(other => (other.owner, Int(other.field)) < (arrow.owner, Int(arrow.field)))
-  offset = (F64(sharing.size - 1) / 2.0 - F64(lane)) * lane_gap
-
   (one, other) = (center(floor, ends(arrow).0), center(floor, ends(arrow).1))
+  gap = (other - one).length() * min(lane_gap, all_lanes / F64(sharing.size))
+  offset = (F64(sharing.size - 1) / 2.0 - F64(lane)) * gap
   bend = one.mix(other, 0.5) + (other - one).normalize_or_zero().perpendicular() * offset
   Route {
     tail: rim(floor, arrow.owner, toward: bend),
@@ -68,6 +72,8 @@ pub fn Route.head(self) -> Text {
   wing = @heading().perpendicular() * (head_length / 2.0)
   "M {pair(base + wing)} L {pair(@tip)} L {pair(base - wing)} Z"
 }
+
+pub fn Route.middle(self) -> Point { @tail.mix(@tip, 0.5).mix(@bend, 0.5) }
 
 fn Route.heading(self) -> Point { (@tip - @bend).normalize_or_zero() }
 

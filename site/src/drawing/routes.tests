@@ -13,7 +13,8 @@ test "a lone arrow runs straight from one box's edge to just short of the other'
 
 test "arrows between the same boxes each get a lane" {
   drawn = arrows("A>B>A A~B")
-  expect drawn.map(arrow => route(row, arrow, drawn).bend.y) == [170.0, 30.0, 100.0]
+  expect drawn.map(arrow => route(row, arrow, drawn).bend.y.to_fixed(2))
+    == ["153.33", "46.67", "100.00"]
 }
 
 test "no arrow that a level allows has a third box in its way" {

@@ -60,8 +60,8 @@ pub const levels: List<Level> = [
   Level {
     id: "salt",
     title: "Pass the salt",
-    brief: "This chain is linked both ways, by next and by prev. Turn SALT into SLAT in both "
-      + "directions.",
+    brief: "This chain is linked both ways, with next in blue and prev in pink. Turn SALT into "
+      + "SLAT in both directions. A second click on a box takes its other arrow.",
     lesson: "A doubly linked list is harder to lose, since each box is held from both sides. "
       + "The price is twice the arrows to keep right.",
     par: 6,

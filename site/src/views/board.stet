@@ -29,6 +29,7 @@ pub view Board() {
     on.pointercancel={dragging.cancel()}
   >
     <Tiles/>
+    <goal.ChalkMarks/>
     <program.Caption/>
     <Dustpan/>
     <g class="litter" aria-hidden="true">
@@ -37,7 +38,6 @@ pub view Board() {
       }
     </g>
     for node in handles + play.game.puzzle.start.boxes { <Placed node={node}/> }
-    <goal.ChalkMarks/>
     <Arrows/>
     <Janitor/>
     if play.held is some(arrow) and dragging.tip is some(tip) {

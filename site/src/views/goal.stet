@@ -45,6 +45,17 @@ pub view ChalkMarks() {
       for arrow in @chalked key words.name(arrow) {
         <ArrowShape arrow={arrow} line={route(room, arrow, @drawn_arrows)} is_chalk={true}/>
       }
+      for box in play.game.losses() {
+        <rect
+          class="outline"
+          transform={translate(center(room, box))}
+          x="-30"
+          y="-30"
+          width="60"
+          height="60"
+          rx="10"
+        />
+      }
       for box in play.game.unwanted() {
         <path
           class="cross"

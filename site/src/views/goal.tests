@@ -25,3 +25,9 @@ test "the chalk can be wiped, and stays wiped" {
   tab.reload()
   expect tab.count(css(".chalk, .cross")) == 0
 }
+
+test "a swept box that the goal needs leaves its outline" {
+  tab = open_tab("/")
+  make_moves(tab, "A>C")
+  expect tab.attribute(css(".outline"), "transform") == "translate(640 320)"
+}

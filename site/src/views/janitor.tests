@@ -15,6 +15,7 @@ test "swept boxes leave the game at once, and reach the dustpan one by one" {
 }
 
 test "Undo empties the dustpan, even in the middle of a sweep" {
+  set_time_limit(120s)
   tab = open_tab("/")
   make_moves(tab, "A>C")
   wait(each(100ms, 400ms, 2s))

@@ -18,9 +18,10 @@ text { text-anchor: middle; fill: var(--ink) }
 .head { fill: currentColor; stroke: currentColor; stroke-width: 3; stroke-linejoin: round }
 .tail { fill: currentColor; stroke: var(--floor); stroke-width: 2 }
 
-.chalk { opacity: 0.6 }
+.chalk { opacity: 0.7 }
 .chalk .shaft { stroke-width: 3; stroke-dasharray: 1 8 }
-.chalk .head, .chalk .tail { fill: var(--floor); stroke: currentColor; stroke-width: 2 }
+.chalk .head { fill: var(--floor); stroke-width: 2 }
+.chalk .tail { fill: var(--floor); scale: 0.7 }
 .chalk.field-next .tail { display: none }
 .chalk .tail-mark { fill: currentColor }
 

@@ -23,7 +23,7 @@ pub view Handle(handle: Node) {
 // Fields differ by this mark on the arrow's tail, as well as by color.
 table tail_mark(field: Field) -> Str {
   :next  => ""
-  :prev  => "‹"
+  :prev  => "P"
   :item  => "•"
   :left  => "L"
   :right => "R"
@@ -37,7 +37,7 @@ pub view ArrowShape(arrow: Arrow, line: Route, is_chalk: Bool = false) {
   >
     <path class="shaft" d={line.shaft()}/>
     <path class="head" d={line.head()}/>
-    <g transform={translate(line.tail)}>
+    <g transform={translate(if is_chalk { line.middle() } else { line.tail })}>
       <circle class="tail" r={if arrow.field == :next { 6 } else { 10 }}/>
       <text class="tail-mark" y="4.5">{tail_mark(arrow.field)}</text>
     </g>

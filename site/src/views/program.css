@@ -7,3 +7,7 @@
   border-radius: 12px;
   background: var(--card);
 }
+
+@media (max-width: 30rem) {
+  .caption { font-size: 22px }
+}

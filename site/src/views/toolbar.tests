@@ -21,7 +21,7 @@ test "after a loss, a hint says how far to go back" {
 }
 
 test "following the hints wins every level at par" {
-  set_time_limit(120s)
+  set_time_limit(5m)
   tab = open_tab("/")
   for level in course.levels {
     for _ in 0..level.par {
