@@ -1,4 +1,5 @@
 import test_tabs { css, open_tab }
+import ./steps { make_moves, on_floor }
 
 with test_tabs
 
@@ -9,4 +10,30 @@ test "the page opens on the first level, and shows its goal" {
   expect tab.texts(css(".goal .letter")) == ["p", "q", "C", "A", "T"]
   expect tab.name_of(css(".goal .diagram"))
     == "p points at C, C.next points at A, A.next points at T, q points at C"
+}
+
+test "the game's keys rest while the help is open, and work again afterward" {
+  tab = open_tab("/")
+  make_moves(tab, "A>C")
+  tab.click("Help")
+  expect tab.has_text(css("dialog"), "Put the arrow back")
+  tab.press("u")
+  tab.click("Close")
+  expect on_floor(tab) == "pqCA"
+  tab.press("u")
+  expect on_floor(tab) == "pqCART"
+}
+
+test "the page fits a small phone" {
+  tab = open_tab("/?level=friend")
+  tab.resize(340, 700)
+  make_moves(tab, "D>N")
+  expect not tab.overflows_horizontally(css("html"))
+  tab.click("Levels")
+  expect not tab.overflows_horizontally(css("dialog"))
+}
+
+test "random use never breaks the page" {
+  set_time_limit(120s)
+  open_tab("/?level=prune").run_random_steps(60)
 }
