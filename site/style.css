@@ -22,15 +22,20 @@ html, body { background: var(--paper) }
 h1, h2, h3 { font-family: var(--font-heading) }
 h1, h2, h3, p { margin: 0 }
 
-.page { max-width: 84rem; margin: auto; padding: 0 1.5rem 1rem }
+/* The board takes as much width as the window's height allows, once the bars have had theirs. */
+.page {
+  --board-width: clamp(35rem, (100dvh - 8.75rem) * 760 / 620, 62rem);
+  max-width: calc(var(--board-width) + 29rem);
+  margin: auto;
+  padding: 0 1.5rem 1rem;
+}
 
-/* The board takes as much width as the window's height allows. */
 main {
   display: grid;
   grid-template:
     "play brief" auto
     "play aside" 1fr
-    / minmax(0, max(30rem, (100dvh - 8.75rem) * 1.226)) minmax(19rem, 1fr);
+    / minmax(0, var(--board-width)) minmax(19rem, 1fr);
   gap: 1.1rem 2rem;
 }
 
@@ -60,15 +65,21 @@ aside > section { display: flex; flex-direction: column; gap: 0.5rem }
   border-radius: 14px 14px 14px 3px;
   background: #fffaf0;
   color: var(--ink);
-  font-size: 0.97rem;
+  font-size: max(0.8rem, 2cqi);
   line-height: 1.3;
   pointer-events: none;
 }
 
 .remark.alarm { background: #ffd9cf }
 
-@container (max-width: 42rem) {
-  .remark { position: static; min-height: 4.4rem; margin: 0 0.6rem 0.6rem; border-radius: 3px 14px 14px }
+@container (max-width: 34rem) {
+  .remark {
+    position: static;
+    min-height: 4.4rem;
+    margin: 0 0.6rem 0.6rem;
+    border-radius: 3px 14px 14px;
+    font-size: 0.95rem;
+  }
 }
 
 dialog > header { display: flex; align-items: center; justify-content: space-between }

@@ -61,7 +61,7 @@ test "it can be played by the keyboard" {
   tab.press_in("Box A", "space")
   tab.press_in("Box C", "enter")
   expect on_floor(tab) == "pqCA"
-  tab.press(each("u", "ctrl+z", "r"))
+  tab.press(each("u", "ctrl+z", "shift+r"))
   expect on_floor(tab) == "pqCART"
 }
 

@@ -5,8 +5,8 @@ pub const levels: List<Level> = [
   Level {
     id: "ring",
     title: "Holding hands",
-    brief: "Every box in this ring has an arrow pointing at it. Keep only G and O, and see "
-      + "whether that saves the others.",
+    brief: "Point G straight at O. Each box of the ring will still have an arrow pointing at it. "
+      + "Will that save them?",
     lesson: "Counting the arrows into each box would keep that ring forever. The janitor starts "
       + "from the handles instead, and never gets there.",
     par: 1,

@@ -38,6 +38,11 @@
 .pointer { cursor: grab }
 .grip { fill: none; stroke: transparent; stroke-width: 26 }
 .holding .pointer:not(.held) { opacity: 0.45 }
+
+/* An arrow's tail overlaps its box, and mustn't take a click that's aimed at the box. */
+.holding .pointer { pointer-events: none }
+.holding .grip { pointer-events: stroke }
+
 .held, .traced, .pointer:hover { filter: brightness(1.2) drop-shadow(0 0 6px #fffc) }
 .dragging .held { opacity: 0.2 }
 .dragging .piece, .dragging .pointer { cursor: grabbing }

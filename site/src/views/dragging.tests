@@ -61,3 +61,12 @@ test "a drag from a box with two arrows takes the one on that side" {
   begin_drag(tab, from: (x, 95.0), to: (380.0, 220.0))
   expect tab.attribute(css(".held"), "data-arrow") == name
 }
+
+test "with an arrow in hand, a click on another arrow's tail chooses the box under it" {
+  tab = open_tab("/")
+  tab.click("Box A")
+  tab.point_at(board, 268.0, 286.0)
+  tab.pointer_down()
+  tab.pointer_up()
+  expect on_floor(tab) == "pqCA"
+}

@@ -8,7 +8,7 @@ type Order = undo | start_over | hint | put_down
 pub const commands: List<Command<Order>> = [
   Command { id: :undo, label: "Undo", keys: "u" },
   Command { id: :undo, label: "Undo", keys: "mod+z" },
-  Command { id: :start_over, label: "Start over", keys: "r" },
+  Command { id: :start_over, label: "Start over", keys: "shift+r" },
   Command { id: :hint, label: "Hint", keys: "h" },
   Command { id: :put_down, label: "Put the arrow back", keys: "escape" },
 ]
