@@ -27,6 +27,7 @@ pub fn Attempt.play(edit self, move: Arrow) -> Bool {
     identical(self, old self)
   }
 
+  claim identical(@puzzle, old @puzzle)
   claim if result { @turns.size == old @turns.size + 1 }
 
   // No box goes missing: each one is either still on the floor or reported as swept.

@@ -37,6 +37,8 @@ pub fn mark(arrows: [Arrow]) -> Marks {
   claim every node: Node { result.has(node) == is_reachable(arrows, node) }
   claim every node, chain in result { is_chain(arrows, chain, node) }
   claim is_closed(arrows, result)
+  claim never panics
+  claim terminates
 
   var marks = Marks()
   marks['p'] = []
@@ -44,6 +46,7 @@ pub fn mark(arrows: [Arrow]) -> Marks {
   loop {
     invariant marks.has('p') and marks.has('q')
     invariant every node, chain in marks { is_chain(arrows, chain, node) }
+    decreases unmarked(arrows, marks)
 
     frontier = arrows.filter(arrow => marks.has(arrow.owner) and not marks.has(arrow.target))
     if frontier.is_empty() {
@@ -51,7 +54,10 @@ pub fn mark(arrows: [Arrow]) -> Marks {
       return marks
     }
 
-    for arrow in frontier {
+    spec before = marks
+    for at, arrow in frontier {
+      invariant every node, _ in before { marks.has(node) }
+      invariant at == 0 or marks.has(frontier[0].target)
       invariant marks.has('p') and marks.has('q')
       invariant every node, chain in marks { is_chain(arrows, chain, node) }
 
@@ -61,6 +67,23 @@ pub fn mark(arrows: [Arrow]) -> Marks {
       prove is_chain(arrows, chain, arrow.target)
       marks[arrow.target] = chain
     }
+
+    proof marking_makes_progress(arrows, before, marks, frontier[0])
+  }
+}
+
+spec fn unmarked(arrows: [Arrow], marks: Marks) -> Int {
+  arrows.count(arrow => not marks.has(arrow.target))
+}
+
+proof fn marking_makes_progress(arrows: [Arrow], before: Marks, after: Marks, followed: Arrow) {
+  require every node, _ in before { after.has(node) }
+  require after.has(followed.target) and not before.has(followed.target)
+  claim unmarked(arrows, after) <= unmarked(arrows, before)
+  claim if arrows.has(followed) { unmarked(arrows, after) < unmarked(arrows, before) }
+
+  if arrows.size > 0 {
+    marking_makes_progress(arrows[..arrows.size - 1], before, after, followed)
   }
 }
 

@@ -48,7 +48,7 @@ pub view Board() {
 
 // This is an svg of its own, so that it clips the circle that shows an arrow's reach.
 view Tiles() {
-  <svg width={width} height={height} aria-hidden="true" on.click={play.put_down()}>
+  <svg width={width} height={height} role="presentation" on.click={play.put_down()}>
     <pattern id="tiles" width="152" height="125" patternUnits="userSpaceOnUse">
       <path class="tile" d="M 0 0 h 76 v 125 h 76 v -62.5 h -152 z"/>
     </pattern>
@@ -111,6 +111,7 @@ view Piece(node: Node) {
   </g>
 }
 
+// The keyboard reaches each arrow through its owner, so these are only for the pointer.
 view Arrows() {
   for arrow in play.game.memory.arrows key words.statement(arrow) {
     line = route(@room, arrow, goal.drawn_arrows)
@@ -118,6 +119,7 @@ view Arrows() {
       class="pointer"
       class.traced={program.traced.has(arrow)}
       class.held={play.held == arrow}
+      role="presentation"
       aria-hidden="true"
       data-arrow={words.name(arrow)}
       on.pointerdown={dragging.press(event, [arrow])}
