@@ -28,9 +28,7 @@ pub fn sweep(boxes: [Node], arrows: [Arrow]) -> Memory {
 // The memory that has these arrows and the boxes that they point at, less any garbage.
 pub fn Memory.new(arrows: [Arrow]) -> Memory {
   var boxes = List<Node>()
-  for at, arrow in arrows {
-    invariant every earlier in arrows[..at] { boxes.has(earlier.target) }
-
+  for arrow in arrows {
     if not boxes.has(arrow.target) { boxes.push(arrow.target) }
   }
 

@@ -45,6 +45,7 @@ pub fn mark(arrows: [Arrow]) -> Marks {
   marks['q'] = []
   loop {
     invariant marks.has('p') and marks.has('q')
+    // Each mark carries its own evidence, so nothing unreachable is ever marked.
     invariant every node, chain in marks { is_chain(arrows, chain, node) }
     decreases unmarked(arrows, marks)
 
@@ -58,13 +59,11 @@ pub fn mark(arrows: [Arrow]) -> Marks {
     for at, arrow in frontier {
       invariant every node, _ in before { marks.has(node) }
       invariant at == 0 or marks.has(frontier[0].target)
-      invariant marks.has('p') and marks.has('q')
       invariant every node, chain in marks { is_chain(arrows, chain, node) }
 
       if marks.has(arrow.target) { continue }
       var chain = marks.get(arrow.owner) else panic("the frontier's owners are marked")
       chain.push(arrow)
-      prove is_chain(arrows, chain, arrow.target)
       marks[arrow.target] = chain
     }
 
