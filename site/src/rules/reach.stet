@@ -45,6 +45,7 @@ pub fn mark(arrows: [Arrow]) -> Marks {
   marks['q'] = []
   loop {
     invariant marks.has('p') and marks.has('q')
+
     // Each mark carries its own evidence, so nothing unreachable is ever marked.
     invariant every node, chain in marks { is_chain(arrows, chain, node) }
     decreases unmarked(arrows, marks)
