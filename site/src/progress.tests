@@ -1,4 +1,4 @@
-import test_tabs { css, open_blank_tab, open_tab }
+import test_tabs { css, open_blank_tab, open_tab, wait }
 import ./steps { make_moves, on_floor, tally }
 
 with test_tabs
@@ -7,7 +7,9 @@ test "a win leads on to the next level, and Back returns to a fresh start" {
   tab = open_tab("/")
   make_moves(tab, "A>T")
   expect tab.texts(css(".outcome h3")) == ["Won in 1 move. Nobody can do it in fewer."]
-  expect tab.count(css(".outcome .earned")) == 3 and tab.is_focused("Next level")
+  expect tab.count(css(".outcome .earned")) == 3 and not tab.is_focused("Next level")
+  wait(1s)
+  expect tab.is_focused("Next level")
   tab.click("Next level")
   expect tab.address() == "/?level=carpet" and tab.is_visible("Level 2 of 18")
   expect on_floor(tab) == "pqCARPET!" and tally(tab) == "0 moves par 2"

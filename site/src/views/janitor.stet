@@ -19,6 +19,7 @@ var visiting: Point? = none
 
 live swept = play.game.dustpan()
 pub live in_pan = @swept.filter(box => @carried.has(box))
+pub live is_done = @in_pan == @swept and @visiting is none
 
 // The arrows of swept boxes that he hasn't reached yet.
 pub live litter: List<Arrow> = play.game.turns

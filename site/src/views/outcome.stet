@@ -4,6 +4,7 @@ import ../levels/course
 import ../play
 import ../progress
 import ../rules/scores
+import ./janitor
 import ./stars { Stars }
 
 pub view Outcome() {
@@ -18,7 +19,8 @@ pub view Outcome() {
     </h3>
     <p>{play.current.lesson}</p>
     if course.after(play.current) is some(next) {
-      <a class="button primary" href="?level={next.id}" autofocus>
+      // The focus scrolls a phone down to this, so it waits until the sweep has been seen.
+      <a class="button primary" href="?level={next.id}" autofocus={janitor.is_done}>
         "Next level"<Icon name={icons.arrow_right}/>
       </a>
     } else {
