@@ -20,13 +20,14 @@ pub fn Attempt.new(puzzle: Puzzle) -> Attempt {
 
 // Makes a move and sweeps. Returns false, and changes nothing, if the move isn't legal.
 pub fn Attempt.play(edit self, move: Arrow) -> Bool {
-  claim result == moves.is_legal(@puzzle.floor, old @memory, move)
+  claim result == moves.is_allowed(@puzzle.floor, old @memory, move)
   claim if result {
     moves.is_outcome(old @memory, move, @memory)
   } else {
     identical(self, old self)
   }
 
+  claim if result { moves.changes_one_arrow(old @memory, move, @memory) }
   claim identical(@puzzle, old @puzzle)
   claim if result { @turns.size == old @turns.size + 1 }
 
@@ -44,6 +45,7 @@ pub fn Attempt.play(edit self, move: Arrow) -> Bool {
 
   if not moves.is_legal(@puzzle.floor, @memory, move) { return false }
   after = moves.outcome(@memory, move)
+  proof moves.only_one_arrow_changes(@memory, move, after)
   swept = @memory.boxes.filter(box => not after.boxes.has(box))
   @turns.push(Turn { before: @memory, move, swept })
   @memory = after
@@ -73,8 +75,12 @@ pub fn Attempt.is_won(self) -> Bool {
   @memory.matches(@puzzle.goal)
 }
 
-// The boxes that an arrow could be moved to.
+// The boxes that an arrow could be moved to, which are lit while it's in hand.
 pub fn Attempt.targets(self, arrow: Arrow) -> List<Node> {
+  claim every target: Node {
+    result.has(target) == moves.is_allowed(@puzzle.floor, @memory, Arrow { ..arrow, target })
+  }
+
   moves.choices(@puzzle.floor, @memory, arrow).map(move => move.target)
 }
 

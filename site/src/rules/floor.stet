@@ -19,7 +19,16 @@ pub fn Floor.spot(self, node: Node) -> Spot {
   @spots.get(node) else panic("a level places each of its nodes")
 }
 
+// What "nearby" means to a claim. It has its own 240, so that a slip in `stretch` is noticed.
+pub spec fn Floor.are_neighbors(self, one: Node, other: Node) -> Bool {
+  @spots.get(one) is some(a)
+    and @spots.get(other) is some(b)
+    and (a.x - b.x) * (a.x - b.x) + (a.y - b.y) * (a.y - b.y) <= 240 * 240
+}
+
 pub fn Floor.is_near(self, one: Node, other: Node) -> Bool {
+  claim result == @are_neighbors(one, other)
+
   from = @spots.get(one) else return false
   to = @spots.get(other) else return false
   (across, down) = (to.x - from.x, to.y - from.y)

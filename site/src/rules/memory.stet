@@ -1,5 +1,5 @@
 // The boxes and arrows that are on the floor, and the janitor's sweep.
-import ./reach { Arrow, Node, is_reachable }
+import ./reach { Arrow, Node, is_handle, is_reachable }
 
 pub type Memory { pub readonly boxes: List<Node>, pub readonly arrows: List<Arrow> }
   // There's never any garbage: a handle reaches every box, and the start of every arrow.
@@ -34,6 +34,9 @@ pub fn Memory.new(arrows: [Arrow]) -> Memory {
 
   sweep(boxes, arrows)
 }
+
+// Whether a node is a handle, or a box that's still on the floor.
+pub spec fn Memory.holds(self, node: Node) -> Bool { is_handle(node) or @boxes.has(node) }
 
 pub fn Memory.arrows_from(self, node: Node) -> List<Arrow> {
   @arrows.filter(arrow => arrow.owner == node)
