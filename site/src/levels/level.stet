@@ -1,7 +1,6 @@
-import ../rules/attempt { Puzzle }
 import ../rules/floor { Floor }
-import ../rules/memory { Memory }
 import ../rules/notation
+import ../rules/puzzle { Puzzle }
 
 pub data Level {
   // This is in the level's address and in saved scores, so it mustn't change.
@@ -15,10 +14,7 @@ pub data Level {
   puzzle: Puzzle,
 }
 
+// The levels are constants, so a flaw in one stops the build.
 pub fn puzzle(places: Str, start: Str, goal: Str) -> Puzzle {
-  Puzzle {
-    floor: Floor(notation.places(places)),
-    start: Memory(notation.arrows(start)),
-    goal: Memory(notation.arrows(goal)),
-  }
+  Puzzle(Floor(notation.places(places)), notation.arrows(start), notation.arrows(goal))
 }

@@ -1,10 +1,8 @@
 // One try at a level: the memory as it is now, and the moves that led there.
-import ./floor { Floor }
 import ./memory { Memory }
 import ./moves
+import ./puzzle { Puzzle }
 import ./reach { Arrow, Node, is_handle }
-
-pub data Puzzle { floor: Floor, start: Memory, goal: Memory }
 
 pub data Turn { before: Memory, move: Arrow, swept: List<Node> }
 

@@ -1,3 +1,4 @@
+import ./floor { Floor }
 import ./notation { arrows }
 
 // A, B and C are all near each other, and D is only near C.
@@ -5,11 +6,7 @@ fn fresh() -> Attempt {
   floor = Floor([
     ('p', 0, 0), ('q', 0, 200), ('A', 100, 100), ('B', 200, 200), ('C', 300, 100), ('D', 500, 100),
   ])
-  Attempt(Puzzle {
-    floor,
-    start: Memory(arrows("p>A>B>C>D q>A")),
-    goal: Memory(arrows("p>A>C>D q>A")),
-  })
+  Attempt(Puzzle(floor, start: arrows("p>A>B>C>D q>A"), goal: arrows("p>A>C>D q>A")))
 }
 
 fn after(text: Str) -> Attempt {

@@ -27,6 +27,8 @@ pub fn sweep(boxes: [Node], arrows: [Arrow]) -> Memory {
 
 // The memory that has these arrows and the boxes that they point at, less any garbage.
 pub fn Memory.new(arrows: [Arrow]) -> Memory {
+  claim result.arrows == arrows.filter(arrow => is_reachable(arrows, arrow.owner))
+
   var boxes = List<Node>()
   for arrow in arrows {
     if not boxes.has(arrow.target) { boxes.push(arrow.target) }

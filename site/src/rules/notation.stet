@@ -12,17 +12,23 @@ table field_of(sign: Char) -> Field? {
 }
 
 pub fn arrows(text: Str) -> List<Arrow> {
+  text.split(' ').list().flat_map(word => run(word) else panic("a run looks like p>A>B"))
+}
+
+// A node by itself is refused, since it would make no arrow and vanish.
+fn run(word: Str) -> List<Arrow>? {
+  chars = word.chars.list()
+  if chars.size == 1 { return none }
   var found = List<Arrow>()
-  for run in text.split(' ') {
-    chars = run.chars.list()
-    for at in 1..chars.size by 2 {
-      field = field_of(chars[at]) else panic("a sign stands between each two nodes")
-      found.push(Arrow { owner: chars[at - 1], field, target: chars[at + 1] })
-    }
+  for at in 1..chars.size by 2 {
+    (field, target) = (try field_of(chars[at]), try chars.get(at + 1))
+    found.push(Arrow { owner: chars[at - 1], field, target })
   }
 
   found
 }
+
+expect ["A", "AB", "A>", "A>BC", "A-B"].all(word => run(word) is none)
 
 expect arrows(`p>4/× 4\5`) == [
   Arrow { owner: 'p', field: :next, target: '4' },

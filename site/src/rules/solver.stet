@@ -1,7 +1,8 @@
 // Finds the shortest way to the goal, for hints and for checking each level's par.
-import ./attempt { Attempt, Puzzle }
+import ./attempt { Attempt }
 import ./memory { Memory }
 import ./moves
+import ./puzzle { Puzzle }
 import ./reach { Arrow }
 
 // The fewest moves that lead from `memory` to the goal, or none if no moves do. Arrows are short,

@@ -4,7 +4,7 @@ import ./notation { arrows }
 // The boxes stand in a row, and each is only near its neighbors. Only q is near B.
 fn solve_row(start: Str, goal: Str) -> List<Arrow>? {
   floor = Floor([('p', 0, 0), ('q', 300, 150), ('A', 200, 0), ('B', 400, 0), ('C', 600, 0)])
-  puzzle = Puzzle { floor, start: Memory(arrows(start)), goal: Memory(arrows(goal)) }
+  puzzle = Puzzle(floor, arrows(start), arrows(goal))
   solve(puzzle, puzzle.start)
 }
 

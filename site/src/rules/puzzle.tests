@@ -1,0 +1,18 @@
+import ./notation { arrows }
+
+// Reads the text as a level's start, and again as its goal.
+fn read_level(text: Str) -> Puzzle {
+  (start, goal) = each((text, "p>A q>A"), ("p>A q>A", text))
+  Puzzle(Floor([]), arrows(start), arrows(goal))
+}
+
+fn flaw_in(text: Str) -> Flaw? {
+  _ = read_level(text) catch flaw { return flaw }
+  none
+}
+
+test "a level is refused if no handle reaches part of it" {
+  expect flaw_in("p>C>O O>T q>C") is none
+  expect flaw_in("p>C>O 0>T q>C") == :unreachable(arrows("0>T")[0])
+  expect flaw_in("p>A q>A B>C>B") == :unreachable(arrows("B>C")[0])
+}
