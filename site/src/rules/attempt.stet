@@ -11,6 +11,8 @@ pub type Attempt {
   pub readonly memory: Memory,
   pub readonly turns: List<Turn>,
 }
+  claim @memory.is_well_formed()
+  claim every turn in @turns { turn.before.is_well_formed() }
 
 pub fn Attempt.new(puzzle: Puzzle) -> Attempt {
   Attempt { puzzle, memory: puzzle.start, turns: [] }

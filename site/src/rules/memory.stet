@@ -8,6 +8,18 @@ pub type Memory { pub readonly boxes: List<Node>, pub readonly arrows: List<Arro
   // No arrow is ever left pointing at a box that was swept.
   claim every arrow in @arrows { @boxes.has(arrow.target) }
 
+// Each field has one arrow, and so does each handle. Every arrow points at a box other than its
+// own. The janitor copes without this, but every position in a game has it.
+pub spec fn is_well_formed(arrows: [Arrow]) -> Bool {
+  arrows.all_distinct(arrow => (arrow.owner, arrow.field))
+    and (any arrow in arrows { arrow.owner == 'p' })
+    and (any arrow in arrows { arrow.owner == 'q' })
+    and (every arrow in arrows {
+      if is_handle(arrow.owner) { arrow.field == :next }
+    })
+    and (every arrow in arrows { arrow.target != arrow.owner and not is_handle(arrow.target) })
+}
+
 // What's left of some boxes and arrows once the janitor has been.
 pub fn sweep(boxes: [Node], arrows: [Arrow]) -> Memory {
   proved require every arrow in arrows { boxes.has(arrow.target) }
@@ -19,6 +31,10 @@ pub fn sweep(boxes: [Node], arrows: [Arrow]) -> Memory {
     result.arrows.has(arrow) == (arrows.has(arrow) and is_reachable(arrows, arrow.owner))
   }
 
+  claim result.arrows == arrows.filter(arrow => is_reachable(arrows, arrow.owner))
+  claim if is_well_formed(arrows) { is_well_formed(result.arrows) }
+  claim if boxes.all_distinct(box => box) { result.boxes.all_distinct(box => box) }
+
   marks = reach.mark(arrows)
   kept = arrows.filter(arrow => marks.has(arrow.owner))
   proof reach.sweeping_keeps_chains(arrows, kept)
@@ -28,13 +44,26 @@ pub fn sweep(boxes: [Node], arrows: [Arrow]) -> Memory {
 // The memory that has these arrows and the boxes that they point at, less any garbage.
 pub fn Memory.new(arrows: [Arrow]) -> Memory {
   claim result.arrows == arrows.filter(arrow => is_reachable(arrows, arrow.owner))
+  claim if is_well_formed(arrows) { result.is_well_formed() }
 
   var boxes = List<Node>()
   for arrow in arrows {
+    invariant boxes.all_distinct(box => box)
+    invariant every box in boxes {
+      any pointer in arrows { pointer.target == box }
+    }
+
     if not boxes.has(arrow.target) { boxes.push(arrow.target) }
   }
 
   sweep(boxes, arrows)
+}
+
+// Its arrows are well formed, no box is listed twice, and no handle counts as a box.
+pub spec fn Memory.is_well_formed(self) -> Bool {
+  is_well_formed(@arrows)
+    and @boxes.all_distinct(box => box)
+    and every box in @boxes { not is_handle(box) }
 }
 
 // Whether a node is a handle, or a box that's still on the floor.

@@ -1,6 +1,6 @@
 // A move points one arrow at another nearby box. It's written as the arrow that it makes.
 import ./floor { Floor }
-import ./memory { Memory, sweep }
+import ./memory { Memory, is_well_formed, sweep }
 import ./reach { Arrow, Node, is_chain, is_reachable }
 
 // A move takes an arrow that's there, and points it at another nearby box that's still on the
@@ -73,12 +73,21 @@ pub spec fn changes_one_arrow(before: Memory, move: Arrow, after: Memory) -> Boo
 pub fn outcome(before: Memory, move: Arrow) -> Memory {
   require before.boxes.has(move.target)
   claim is_outcome(before, move, result)
+  claim if before.is_well_formed() and move.target != move.owner { result.is_well_formed() }
 
+  proof rewiring_keeps_form(before, move)
   sweep(before.boxes, before.arrows.map(arrow => if arrow.shares_tail(move) {
     move
   } else {
     arrow
   }))
+}
+
+proof fn rewiring_keeps_form(before: Memory, move: Arrow) {
+  require before.boxes.has(move.target)
+  claim if before.is_well_formed() and move.target != move.owner {
+    is_well_formed(rewired(before, move))
+  }
 }
 
 pub proof fn only_one_arrow_changes(before: Memory, move: Arrow, after: Memory) {
