@@ -13,8 +13,20 @@ pub type Attempt {
 }
   claim @memory.is_well_formed()
   claim every turn in @turns { turn.before.is_well_formed() }
+  claim is_history(@puzzle, @turns, @memory)
+
+// The turns lead from the puzzle's start to `now`, each by an allowed move and its sweep.
+spec fn is_history(puzzle: Puzzle, turns: [Turn], now: Memory) -> Bool {
+  last = turns.last() else return now == puzzle.start
+  moves.is_allowed(puzzle.floor, last.before, last.move)
+    and moves.is_outcome(last.before, last.move, now)
+    and is_permutation(now.boxes + last.swept, last.before.boxes)
+    and is_history(puzzle, turns[..turns.size - 1], last.before)
+}
 
 pub fn Attempt.new(puzzle: Puzzle) -> Attempt {
+  claim identical(result.puzzle, puzzle) and result.turns.is_empty()
+
   Attempt { puzzle, memory: puzzle.start, turns: [] }
 }
 
@@ -30,6 +42,11 @@ pub fn Attempt.play(edit self, move: Arrow) -> Bool {
   claim if result { moves.changes_one_arrow(old @memory, move, @memory) }
   claim identical(@puzzle, old @puzzle)
   claim if result { @turns.size == old @turns.size + 1 }
+
+  // The new turn records this move, and the memory that it was made in.
+  claim if result {
+    @turns.last() is some(turn) and turn.move == move and turn.before == old @memory
+  }
 
   // No box goes missing: each one is either still on the floor or reported as swept.
   claim if result {
@@ -47,6 +64,11 @@ pub fn Attempt.play(edit self, move: Arrow) -> Bool {
   after = moves.outcome(@memory, move)
   proof moves.only_one_arrow_changes(@memory, move, after)
   swept = @memory.boxes.filter(box => not after.boxes.has(box))
+  proof permutation_partition(
+    @memory.boxes,
+    box => after.boxes.has(box),
+    box => not after.boxes.has(box),
+  )
   @turns.push(Turn { before: @memory, move, swept })
   @memory = after
   true
@@ -54,6 +76,13 @@ pub fn Attempt.play(edit self, move: Arrow) -> Bool {
 
 // Takes back the latest move, if there is one.
 pub fn Attempt.undo(edit self) {
+  claim identical(@puzzle, old @puzzle)
+  claim if (old @turns).last() is some(turn) {
+    @turns + [turn] == old @turns and @memory == turn.before
+  } else {
+    identical(self, old self)
+  }
+
   if @turns.pop() is some(turn) { @memory = turn.before }
 }
 
@@ -95,7 +124,32 @@ pub fn Attempt.unwanted(self) -> List<Node> {
 }
 
 // Every box that has been swept, in the order that they went.
-pub fn Attempt.dustpan(self) -> List<Node> { @turns.flat_map(turn => turn.swept) }
+pub fn Attempt.dustpan(self) -> List<Node> {
+  // Between them, the floor and the dustpan have each starting box exactly once, and nothing else.
+  claim every box: Node {
+    @memory.boxes.count_of(box) + result.count_of(box) == Int(@puzzle.start.boxes.has(box))
+  }
+
+  prove every box: Node {
+    @memory.boxes.count_of(box) + @turns.flat_map(turn => turn.swept).count_of(box)
+      == Int(@puzzle.start.boxes.has(box))
+  } by {
+    box_is_in_one_place(@puzzle, @turns, @memory, box)
+  }
+
+  @turns.flat_map(turn => turn.swept)
+}
+
+proof fn box_is_in_one_place(puzzle: Puzzle, turns: [Turn], now: Memory, box: Node) {
+  require is_history(puzzle, turns, now)
+  claim now.boxes.count_of(box) + turns.flat_map(turn => turn.swept).count_of(box)
+    == Int(puzzle.start.boxes.has(box))
+
+  if turns.last() is some(last) {
+    box_is_in_one_place(puzzle, turns[..turns.size - 1], last.before, box)
+    permutation_count_of(now.boxes + last.swept, last.before.boxes, box)
+  }
+}
 
 // The swept boxes that the goal needs. While there are any, only Undo can help.
 pub fn Attempt.losses(self) -> List<Node> { @dustpan().filter(box => @puzzle.goal.boxes.has(box)) }

@@ -32,6 +32,7 @@ pub fn sweep(boxes: [Node], arrows: [Arrow]) -> Memory {
   }
 
   claim result.arrows == arrows.filter(arrow => is_reachable(arrows, arrow.owner))
+  claim result.boxes == boxes.filter(box => is_reachable(arrows, box))
   claim if is_well_formed(arrows) { is_well_formed(result.arrows) }
   claim if boxes.all_distinct(box => box) { result.boxes.all_distinct(box => box) }
 
