@@ -47,3 +47,18 @@ test "the last level ends with the total of stars" {
   make_moves(tab, "E>D p>I D>! R>I p>D E>P A>E P>A I>E A>I R>E I>D")
   expect tab.is_visible("That was the last level. You have 3 of 54 stars.")
 }
+
+test "only a win is saved, under its own level and without the moves that were undone" {
+  tab = open_blank_tab()
+  tab.store(:local, "scores", `{"fewest_moves":{"form":9}}`)
+  tab.visit("/?level=carpet")
+  make_moves(tab, "R>!")
+  tab.click("Undo")
+  make_moves(tab, "q>P")
+  expect tab.stored(:local, "scores") == `{"fewest_moves":{"form":9}}`
+  make_moves(tab, "R>!")
+  expect tab.stored(:local, "scores") == `{"fewest_moves":{"form":9,"carpet":2}}`
+  tab.click("Next level")
+  make_moves(tab, "q>R")
+  expect tab.stored(:local, "scores") == `{"fewest_moves":{"form":9,"carpet":2}}`
+}
