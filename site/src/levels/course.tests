@@ -1,10 +1,18 @@
 import ../rules/floor { stretch }
+import ../rules/model
 import ../rules/reach { handles, is_handle }
 import ../rules/solver
 
 test "each level can be won, and its par is the fewest moves that do it" {
   chosen = levels[each(0..levels.size)]
   expect solver.solve(chosen.puzzle, chosen.puzzle.start)?.size == chosen.par
+}
+
+test "each level's par is also the fewest moves in a model that tries every position" {
+  set_time_limit(2m)
+  chosen = levels[each(0..levels.size)]
+  start = model.position_of(chosen.puzzle.start)
+  expect model.explore(chosen.puzzle).moves_to_win.get(start) == chosen.par
 }
 
 test "each level starts with every box that it places, and both handles in use" {

@@ -1,4 +1,6 @@
+import ../levels/course { levels }
 import ./floor { Floor }
+import ./model { Atlas, position_of }
 import ./notation { arrows }
 
 // The boxes stand in a row, and each is only near its neighbors. Only q is near B.
@@ -16,4 +18,64 @@ test "it finds the shortest way" {
 
 test "it gives up when every box is there and the goal is still out of reach" {
   expect solve_row("p>A>B>C q>A", "p>A>C q>B>C") is none
+}
+
+fn played(level_id: Str, route: [Arrow]) -> Attempt {
+  level = course.find(level_id) else panic("there's no such level")
+  var game = Attempt(level.puzzle)
+  for move in route { expect game.play(move) }
+  game
+}
+
+test "at a dead end that has lost nothing that the goal needs, the hint is to go back" {
+  game = played("prune", arrows(`p>2 5/6 5\4 p>5`))
+  expect game.losses().is_empty() and hint(game) == :go_back(1)
+}
+
+test "after a detour, the hint goes on from where things stand" {
+  expect hint(played("roundabout", arrows("p>D p>A"))) is some(:try_move(_, 6))
+  expect hint(played("ring", arrows("D>C"))) == :try_move(arrows("G>O")[0], 1)
+  expect hint(played("prune", arrows(`p>2 5/4 5\6`))) == :try_move(arrows("p>5")[0], 1)
+}
+
+fn check_hint(game: Attempt, atlas: Atlas) {
+  now = position_of(game.memory)
+  match hint(game) {
+    none => expect atlas.moves_to_win.get(now) == 0
+    some(:try_move(move, left)) => {
+      expect model.moves_from(game.puzzle, now).has(move)
+      expect atlas.moves_to_win.get(now) == left
+      expect atlas.moves_to_win.get(model.after_move(now, move)) == left - 1
+    }
+    some(:go_back(undos)) => {
+      expect not atlas.moves_to_win.has(now)
+      expect game.turns.find_last_where(turn => atlas.moves_to_win.has(position_of(turn.before)))
+        == game.turns.size - undos
+    }
+  }
+}
+
+test "hints agree with the model at every dead end, and after a spread of detours and losses" {
+  set_time_limit(5m)
+  level = levels[each(0..levels.size)]
+  atlas = model.explore(level.puzzle)
+  var winnable = List<List<Arrow>>(), lost = List<List<Arrow>>()
+  for position, route in atlas.routes {
+    boxes = model.boxes_in(position)
+    if atlas.moves_to_win.has(position) {
+      winnable.push(route)
+    } else if level.puzzle.goal.boxes.all(box => boxes.has(box)) {
+      check_hint(played(level.id, route), atlas)
+    } else {
+      lost.push(route)
+    }
+  }
+
+  // A hint may search every winnable position, so a level that has more of them gets fewer hints.
+  samples = max(5, 10_000 / winnable.size)
+  for routes in [winnable, lost] {
+    for group in routes.chunks(routes.size.ceil_div(samples)) {
+      check_hint(played(level.id, group[0]), atlas)
+    }
+  }
 }

@@ -20,6 +20,22 @@ test "after a loss, a hint says how far to go back" {
   expect remark(tab) == "There’s no way to the goal from here. Undo 2 moves."
 }
 
+test "a hint leads out of a dead end, and on to a win" {
+  tab = open_tab("/?level=prune")
+  make_moves(tab, `p>2 5/6 5\4 p>5`)
+  tab.click("Hint")
+  expect remark(tab) == "There’s no way to the goal from here. Undo 1 move."
+  expect tab.count(css(".held, .hinted")) == 0
+  tab.click("Undo")
+  for left in ["3 moves", "2 moves", "1 move"] {
+    tab.click("Hint")
+    expect remark(tab).ends_with("You’re {left} from the goal.")
+    tab.click(css(".hinted"))
+  }
+
+  expect tab.texts(css(".outcome h3")) == ["Won in 6 moves. It can be done in 2."]
+}
+
 test "following the hints wins every level at par" {
   set_time_limit(5m)
   tab = open_tab("/")
