@@ -1,5 +1,12 @@
-import test_tabs { css, open_tab }
+import test_tabs { BrowserTab, css, open_tab }
+import vectors { vec2 }
+import ../drawing/routes { center }
+import ../levels/course
+import ../rules/floor { Floor }
+import ../rules/interpreter
+import ../rules/model
 import ../steps { make_moves }
+import ../words
 
 with test_tabs
 
@@ -18,4 +25,50 @@ test "pointing at a box lights the chain that holds it" {
   expect tab.count(css(".traced")) == 3 and tab.count(css(".traced[data-arrow='2.right']")) == 1
   tab.hover("Levels")
   expect tab.count(css(".caption, .traced")) == 0
+}
+
+// A test sees the listing as one line, so this breaks it before each assignment and comment.
+fn listed_lines(tab: BrowserTab) -> List<Text> {
+  tokens = tab.texts(css(".program"))[0].split(' ').list().map(token => "{token}")
+  var lines = List<Text>()
+  for at, token in tokens {
+    if token == "#" or tokens.get(at + 1) == "=" {
+      lines.push(token)
+    } else {
+      lines[lines.size - 1] += " {token}"
+    }
+  }
+
+  lines
+}
+
+// The nodes that are nearest to the two ends of a shaft, whose path is `M x y Q x y x y`.
+fn drawn_ends(tab: BrowserTab, room: Floor, name: Str) -> List<Node> {
+  path = tab.attribute(css("[data-arrow='{name}'] .shaft"), "d") else panic("a shaft has no path")
+  numbers = path.split(' ').list().filter_map(word => word.to_float())
+  [vec2(numbers[0], numbers[1]), vec2(numbers[4], numbers[5])].filter_map(
+    end => room.spots.keys().min_by(node => (center(room, node) - end).length())
+  )
+}
+
+test "running the listing on the page gives the arrows that are drawn on the floor" {
+  set_time_limit(2m)
+  (id, first, undone, last) = each(
+    ("prune", `q>8 5\4 2\3 4/1 2/5`, `8\7`, `p>2 5/6 8/9 4/3`),
+    ("salt", "S>L T~A", "A>S", "L~S A>T L>A"),
+    ("ring", "D>O", "B>A", "D:A A>D"),
+  )
+  puzzle = course.find(id)?.puzzle else panic("there's no such level")
+  tab = open_tab("/?level={id}")
+  make_moves(tab, "{first} {undone}")
+  tab.click("Undo")
+  make_moves(tab, last)
+
+  lines = listed_lines(tab)
+  expect lines.count(line => line.contains("=")) == "{first} {last}".split(' ').list().size
+  computed = interpreter.run(model.position_of(puzzle.start), lines)
+  expect tab.count(css(".pointer")) == computed.size
+  for arrow in computed {
+    expect drawn_ends(tab, puzzle.floor, words.name(arrow)) == [arrow.owner, arrow.target]
+  }
 }
