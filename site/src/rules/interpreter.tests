@@ -8,10 +8,11 @@ pub fn run(start: Position, lines: [Text]) -> Position {
   var position = copy start, at = 0
   while lines.get(at) is some(line) {
     (left, some(right)) = line.cut_text(" = ") else panic("a line isn't an assignment")
-    next = model.after_move(
-      position,
-      Arrow { ..look_up(position, left), target: look_up(position, right).target },
-    )
+    next = model.after_move(position, Arrow {
+      ..look_up(position, left),
+      target: look_up(position, right).target,
+    })
+
     gone = model.boxes_in(position).keys().filter(box => not model.boxes_in(next).has(box))
     at += 1
     if not gone.is_empty() {

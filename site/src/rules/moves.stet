@@ -37,6 +37,13 @@ pub fn choices(floor: Floor, memory: Memory, arrow: Arrow) -> List<Arrow> {
     .filter(move => is_legal(floor, memory, move))
 }
 
+// The legal moves of all the arrows.
+pub fn all_choices(floor: Floor, memory: Memory) -> List<Arrow> {
+  claim every move: Arrow { result.has(move) == is_allowed(floor, memory, move) }
+
+  memory.arrows.flat_map(arrow => choices(floor, memory, arrow))
+}
+
 // The arrows as they are after a move, and before the janitor comes.
 pub spec fn rewired(before: Memory, move: Arrow) -> [Arrow] {
   before.arrows.map(arrow => if arrow.owner == move.owner and arrow.field == move.field {

@@ -17,7 +17,9 @@ pub fn Scores.record(edit self, level_id: Str, moves: Int) {
   claim @fewest_moves.get(level_id) == min(moves, (old @fewest_moves).get(level_id) else moves)
 
   // A win never adds, changes or removes the result of another level.
-  claim every id: Text { id == level_id or @fewest_moves.get(id) == (old @fewest_moves).get(id) }
+  claim every id: Text {
+    id == level_id or @fewest_moves.get(id) == (old @fewest_moves).get(id)
+  }
 
   // Playing again never loses a result, or makes one worse.
   claim every id, best in old @fewest_moves { @fewest_moves.get(id) is some(now) and now <= best }

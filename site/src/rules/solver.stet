@@ -4,26 +4,90 @@ import ./memory { Memory }
 import ./moves
 import ./puzzle { Puzzle }
 import ./reach { Arrow }
+import ./winning { can_win, can_win_by, can_win_in, leads_to }
 
-// The fewest moves that lead from `memory` to the goal, or none if no moves do. Arrows are short,
+part proofs/solver
+
+// A position that the search has got to, and the moves that led there.
+data Visit { position: Memory, path: List<Arrow> }
+
+// The fewest moves that lead from `start` to the goal, or none if no moves do. Arrows are short,
 // so a level has few enough positions to try them all, nearest first.
-pub fn solve(puzzle: Puzzle, memory: Memory) -> List<Arrow>? {
-  var seen = Set.of([memory.arrows])
-  var queue = Deque<(Memory, List<Arrow>)>()
-  queue.push_back((memory, []))
-  while queue.pop_front() is some((position, path)) {
-    if position.matches(puzzle.goal) { return path }
-    for move in position.arrows.flat_map(arrow => moves.choices(puzzle.floor, position, arrow)) {
-      next = moves.outcome(position, move)
-      is_hopeful = puzzle.goal.boxes.all(box => next.boxes.has(box))
-      if is_hopeful and not seen.has(next.arrows) {
-        seen.add(next.arrows)
-        queue.push_back((next, path + [move]))
-      }
+pub fn solve(puzzle: Puzzle, start: Memory) -> List<Arrow>? {
+  proved require start.is_well_formed()
+  claim (result is none) == not can_win(puzzle, start)
+  claim if result is some(path) {
+    any end: Memory {
+      leads_to(puzzle, start, path, end) and end.matches(puzzle.goal)
     }
   }
 
-  none
+  // Nobody can do it in fewer.
+  claim if result is some(path) {
+    every count: Int {
+      if can_win_in(puzzle, start, count) { path.size <= count }
+    }
+  }
+
+  claim if result is some(path) {
+    if path.is_empty() {
+      start.matches(puzzle.goal)
+    } else {
+      can_win_by(puzzle, start, path[0], path.size)
+    }
+  }
+
+  var seen = Set.of([start.arrows])
+  var queue = Deque<Visit>()
+  queue.push_back(Visit { position: start, path: [] })
+
+  // These are all the visits that have ever been in the queue, and how many have left it.
+  spec var found = queue.items()
+  spec var done = 0
+  loop {
+    invariant 0 <= done <= found.size and queue.items() == found[done..]
+    invariant is_logbook(puzzle, start, found, seen) and found.size == seen.size
+    invariant every at in 0..done { is_explored(puzzle, found, found[at]) }
+    invariant done == found.size or found[found.size - 1].path.size <= found[done].path.size + 1
+
+    proof no_win_is_nearer(puzzle, start, found, seen, done)
+    visit = queue.pop_front() else return none
+    prove visit == found[done]
+    (position, path) = (visit.position, visit.path)
+    if position.matches(puzzle.goal) {
+      proof winning.path_begins_a_win(puzzle, start, path, position, 0)
+      return path
+    }
+
+    choices = moves.all_choices(puzzle.floor, position)
+    for tried, move in choices {
+      invariant 0 <= done < found.size
+        and found[done] == visit
+        and queue.items() == found[done + 1..]
+      invariant is_logbook(puzzle, start, found, seen) and found.size == seen.size
+      invariant every at in 0..done { is_explored(puzzle, found, found[at]) }
+      invariant found[found.size - 1].path.size <= path.size + 1
+      invariant every at in 0..tried { is_followed(puzzle, found, visit, choices[at]) }
+
+      next = moves.outcome(position, move)
+      is_hopeful = puzzle.goal.boxes.all(box => next.boxes.has(box))
+      if is_hopeful and not seen.has(next.arrows) {
+        further = Visit { position: next, path: path + [move] }
+        spec seen_before = seen
+        seen.add(next.arrows)
+        prove leads_to(puzzle, start, further.path, next)
+        proof logbook_grows(puzzle, start, found, seen_before, further, seen)
+        proof exploring_lasts(puzzle, found, further)
+        spec found = found + [further]
+        queue.push_back(further)
+      }
+
+      proof move_is_followed(puzzle, start, found, seen, visit, move, next)
+    }
+
+    prove is_explored(puzzle, found, visit)
+    spec done += 1
+  }
 }
 
 // Either the next move of a shortest win, or how many moves have to be undone before there is one.
