@@ -3,6 +3,7 @@ import ./memory { Memory }
 import ./moves
 import ./puzzle { Puzzle }
 import ./reach { Arrow, Node, is_handle }
+import ./winning { can_win, can_win_in }
 
 pub data Turn { before: Memory, move: Arrow, swept: List<Node> }
 
@@ -152,4 +153,24 @@ proof fn box_is_in_one_place(puzzle: Puzzle, turns: [Turn], now: Memory, box: No
 }
 
 // The swept boxes that the goal needs. While there are any, only Undo can help.
-pub fn Attempt.losses(self) -> List<Node> { @dustpan().filter(box => @puzzle.goal.boxes.has(box)) }
+pub fn Attempt.losses(self) -> List<Node> {
+  claim every box: Node {
+    result.has(box)
+      == (@puzzle.start.boxes.has(box)
+        and @puzzle.goal.boxes.has(box)
+        and not @memory.boxes.has(box))
+  }
+
+  // The janitor never tells a player to undo a position that could still be won.
+  claim result.is_empty() or not can_win(@puzzle, @memory)
+
+  prove every count: Int {
+    if can_win_in(@puzzle, @memory, count) {
+      every box in @puzzle.goal.boxes { @memory.boxes.has(box) }
+    }
+  } by {
+    winning.losses_are_final(@puzzle, @memory, count)
+  }
+
+  @dustpan().filter(box => @puzzle.goal.boxes.has(box))
+}

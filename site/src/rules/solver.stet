@@ -93,9 +93,35 @@ pub fn solve(puzzle: Puzzle, start: Memory) -> List<Arrow>? {
 // Either the next move of a shortest win, or how many moves have to be undone before there is one.
 pub type Hint = try_move(move: Arrow, moves_to_win: Int) | go_back(moves: Int)
 
+spec fn is_true_of(game: Attempt, advice: Hint) -> Bool {
+  match advice {
+    :try_move(move, count) => can_win_by(game.puzzle, game.memory, move, count)
+      and every fewer in 0..count { not can_win_in(game.puzzle, game.memory, fewer) }
+    :go_back(count) => 1 <= count <= game.turns.size
+      and can_win(game.puzzle, after_undoing(game, count))
+      and every fewer in 0..count { not can_win(game.puzzle, after_undoing(game, fewer)) }
+  }
+}
+
+spec fn after_undoing(game: Attempt, count: Int) -> Memory {
+  require 0 <= count <= game.turns.size
+
+  if count == 0 { game.memory } else { game.turns[game.turns.size - count].before }
+}
+
 // This is none if the attempt is already won.
 pub fn hint(take game: Attempt) -> Hint? {
+  claim (result is none) == (old game).is_won()
+  claim if result is some(advice) { is_true_of(old game, advice) }
+
+  spec asked = game
+  prove can_win_in(game.puzzle, game.memory, 0) == game.is_won()
   for undone in 0..=game.turns.size {
+    invariant identical(game.puzzle, asked.puzzle)
+    invariant game.turns == asked.turns[..asked.turns.size - undone]
+    invariant game.memory == after_undoing(asked, undone)
+    invariant every fewer in 0..undone { not can_win(asked.puzzle, after_undoing(asked, fewer)) }
+
     if solve(game.puzzle, game.memory) is some(path) {
       return if undone > 0 { :go_back(undone) } else { :try_move(try path.first(), path.size) }
     }
