@@ -53,6 +53,29 @@ test "a won level takes no more moves" {
   expect on_floor(tab) == "pqCAT" and tally(tab) == "1 move par 1"
 }
 
+test "a won level hands over no arrow, until Undo" {
+  tab = open_tab("/")
+  make_moves(tab, "A>T")
+  tab.press("h")
+  tab.press_in("Box A", "enter")
+  expect tab.count(css(".held, .target, .hinted")) == 0 and tab.is_disabled("Hint")
+  tab.click("Undo")
+  make_moves(tab, "A>C")
+  expect on_floor(tab) == "pqCA"
+}
+
+test "the lit boxes follow the arrow in hand, and leave out those that were swept" {
+  tab = open_tab("/?level=prune")
+  make_moves(tab, `5\6`)
+  tab.click("Box 5")
+  expect tab.texts(css(".target")) == ["4", "6"]
+  tab.click("Box 5")
+  expect tab.texts(css(".target")) == ["2", "4"]
+  tab.click("Undo")
+  tab.click("Box 5")
+  expect tab.texts(css(".target")) == ["4", "8", "6"]
+}
+
 test "it can be played by the keyboard" {
   tab = open_tab("/")
   tab.press_in("Box A", "enter")

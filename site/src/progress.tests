@@ -27,6 +27,13 @@ test "a longer win earns fewer stars, and doesn't replace a better one" {
   expect tab.stored(:local, "scores") == `{"fewest_moves":{"carpet":2}}`
 }
 
+test "a win in one move more than par isn't called the fewest" {
+  tab = open_tab("/?level=ring")
+  make_moves(tab, "D>C G>O")
+  expect tab.texts(css(".outcome h3")) == ["Won in 2 moves. It can be done in 1."]
+  expect tab.count(css(".outcome .earned")) == 2
+}
+
 test "wins in two tabs are both kept, and the next visit starts at the first level that's left" {
   (one, other) = (open_tab("/?level=cat"), open_tab("/?level=carpet"))
   make_moves(other, "q>P")

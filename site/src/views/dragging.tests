@@ -1,5 +1,5 @@
 import test_tabs { BrowserTab, css, open_tab }
-import ../steps { on_floor, remark, tally }
+import ../steps { make_moves, on_floor, remark, tally }
 
 with test_tabs
 
@@ -69,4 +69,12 @@ test "with an arrow in hand, a click on another arrow's tail chooses the box und
   tab.pointer_down()
   tab.pointer_up()
   expect on_floor(tab) == "pqCA"
+}
+
+test "a won level takes no drag" {
+  tab = open_tab("/")
+  make_moves(tab, "A>T")
+  begin_drag(tab, from: (420.0, 320.0), to: (240.0, 280.0))
+  tab.pointer_up()
+  expect on_floor(tab) == "pqCAT" and tally(tab) == "1 move par 1"
 }
