@@ -65,11 +65,6 @@ pub fn Attempt.play(edit self, move: Arrow) -> Bool {
   after = moves.outcome(@memory, move)
   proof moves.only_one_arrow_changes(@memory, move, after)
   swept = @memory.boxes.filter(box => not after.boxes.has(box))
-  proof permutation_partition(
-    @memory.boxes,
-    box => after.boxes.has(box),
-    box => not after.boxes.has(box),
-  )
   @turns.push(Turn { before: @memory, move, swept })
   @memory = after
   true
@@ -148,7 +143,6 @@ proof fn box_is_in_one_place(puzzle: Puzzle, turns: [Turn], now: Memory, box: No
 
   if turns.last() is some(last) {
     box_is_in_one_place(puzzle, turns[..turns.size - 1], last.before, box)
-    permutation_count_of(now.boxes + last.swept, last.before.boxes, box)
   }
 }
 

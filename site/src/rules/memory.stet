@@ -49,11 +49,6 @@ pub fn Memory.new(arrows: [Arrow]) -> Memory {
 
   var boxes = List<Node>()
   for arrow in arrows {
-    invariant boxes.all_distinct(box => box)
-    invariant every box in boxes {
-      any pointer in arrows { pointer.target == box }
-    }
-
     if not boxes.has(arrow.target) { boxes.push(arrow.target) }
   }
 

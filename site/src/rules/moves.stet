@@ -111,11 +111,7 @@ pub proof fn only_one_arrow_changes(before: Memory, move: Arrow, after: Memory) 
 
   prove every node: Node {
     after.holds(node) == is_reachable(rewired(before, move), node)
-  } by {
-    held_is_reachable(before, move, after, node)
   }
-
-  prove rewired(before, move).has(move)
 }
 
 proof fn held_is_reachable(before: Memory, move: Arrow, after: Memory, node: Node) {

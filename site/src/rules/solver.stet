@@ -46,9 +46,13 @@ pub fn solve(puzzle: Puzzle, start: Memory) -> List<Arrow>? {
   spec var done = 0
   loop {
     invariant 0 <= done <= found.size and queue.items() == found[done..]
-    invariant is_logbook(puzzle, start, found, seen) and found.size == seen.size
-    invariant every at in 0..done { is_explored(puzzle, found, found[at]) }
     invariant done == found.size or found[found.size - 1].path.size <= found[done].path.size + 1
+
+    // Each visit's path really leads to it, and the visits are in order of distance.
+    invariant is_logbook(puzzle, start, found, seen) and found.size == seen.size
+
+    // No visit that has left the queue was the goal, and all of its moves have been followed.
+    invariant every at in 0..done { is_explored(puzzle, found, found[at]) }
 
     proof no_win_is_nearer(puzzle, start, found, seen, done)
     visit = queue.pop_front() else return none
@@ -77,7 +81,6 @@ pub fn solve(puzzle: Puzzle, start: Memory) -> List<Arrow>? {
         seen.add(next.arrows)
         prove leads_to(puzzle, start, further.path, next)
         proof logbook_grows(puzzle, start, found, seen_before, further, seen)
-        proof exploring_lasts(puzzle, found, further)
         spec found = found + [further]
         queue.push_back(further)
       }
@@ -85,7 +88,6 @@ pub fn solve(puzzle: Puzzle, start: Memory) -> List<Arrow>? {
       proof move_is_followed(puzzle, start, found, seen, visit, move, next)
     }
 
-    prove is_explored(puzzle, found, visit)
     spec done += 1
   }
 }
@@ -117,10 +119,8 @@ pub fn hint(take game: Attempt) -> Hint? {
   spec asked = game
   prove can_win_in(game.puzzle, game.memory, 0) == game.is_won()
   for undone in 0..=game.turns.size {
-    invariant identical(game.puzzle, asked.puzzle)
     invariant game.turns == asked.turns[..asked.turns.size - undone]
     invariant game.memory == after_undoing(asked, undone)
-    invariant every fewer in 0..undone { not can_win(asked.puzzle, after_undoing(asked, fewer)) }
 
     if solve(game.puzzle, game.memory) is some(path) {
       return if undone > 0 { :go_back(undone) } else { :try_move(try path.first(), path.size) }

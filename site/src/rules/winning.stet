@@ -76,10 +76,6 @@ proof fn outcomes_agree(one: Memory, other: Memory, move: Arrow, after: Memory) 
   require one.matches(other)
   claim if is_outcome(one, move, after) { is_outcome(other, move, after) }
 
-  prove every arrow: Arrow {
-    rewired(one, move).has(arrow) == rewired(other, move).has(arrow)
-  }
-
   reach.sweeping_keeps_chains(rewired(one, move), rewired(other, move))
   reach.sweeping_keeps_chains(rewired(other, move), rewired(one, move))
 }

@@ -56,23 +56,6 @@ proof fn logbook_grows(
   require found[found.size - 1].path.size <= further.path.size
   require every arrows in now_seen { seen.has(arrows) or arrows == further.position.arrows }
   claim is_logbook(puzzle, start, found + [further], now_seen)
-
-  prove (found + [further])[found.size] == further
-  prove every at in 0..found.size { (found + [further])[at] == found[at] }
-}
-
-proof fn exploring_lasts(puzzle: Puzzle, found: [Visit], further: Visit) {
-  claim every visit: Visit {
-    every move: Arrow {
-      if is_followed(puzzle, found, visit, move) {
-        is_followed(puzzle, found + [further], visit, move)
-      }
-    }
-  }
-
-  claim every visit: Visit {
-    if is_explored(puzzle, found, visit) { is_explored(puzzle, found + [further], visit) }
-  }
 }
 
 // Whether the next position is hopeless or has been seen, no win through it is lost.
@@ -109,6 +92,8 @@ proof fn move_is_followed(
       if other.position.arrows == next.arrows { can_win_in(puzzle, other.position, count - 1) }
     } by {
       winning.arrows_decide_boxes(next, other.position)
+
+      // So the position that was seen before is as good as this one.
       winning.order_makes_no_difference(puzzle, next, other.position, count - 1)
     }
   }
@@ -152,7 +137,6 @@ proof fn win_passes_through_queue(
   claim done < found.size and found[done].path.size <= found[from].path.size + count
 
   if from < done {
-    prove count > 0 and has_lead(puzzle, found, found[from].path.size + 1, count - 1)
     prove every at in 0..found.size {
       if can_win_in(puzzle, found[at].position, count - 1) {
         done < found.size and found[done].path.size <= found[at].path.size + count - 1
