@@ -18,14 +18,29 @@ These are proved, for any boxes and arrows:
 - **The janitor removes exactly the unreachable boxes.** After a move, a box is still there if and only if some chain of arrows leads to it from a handle, so a ring that only points to itself goes. A swept box's arrows go with it, no arrow is left pointing at it, and no other arrow changes but the one that was moved. His search always ends.
 - **A level is won exactly when the surviving boxes and arrows are those of the goal.**
 - **Undo after a move restores everything as it was,** including every swept box and its arrows, and the earlier moves that can be undone.
-- A move that's refused changes nothing.
-- Recording a win never loses a best result, or makes one worse. Saving it in the browser is only tested.
+- **A move is accepted exactly when it points an existing arrow at another nearby box that's still on the floor,** and not at the arrow's own box. Nearby means within 240 units. The moved arrow always survives the sweep, and a move that's refused changes nothing. The boxes to light for an arrow are exactly those that it would be accepted at.
+- **Each field has one arrow, both handles always keep theirs, and no arrow points at its own box or at a handle,** after any moves and undos.
+- **The floor and the dustpan together hold each starting box exactly once,** and nothing else, after any moves and undos. Each turn records the move that was made and the boxes that it swept, and the turns lead from the level's start to what's on the floor.
+- **The search finds a shortest win, and gives up only if there's none.** So from any position, a hint names the first move of a shortest win and that win's length, or else the fewest undos after which there is a win. Only a won level has no hint.
+- The boxes that count as lost are exactly the swept ones that the goal needs, and while there are any, no moves can win.
+- A level's start and goal have exactly the arrows that were read from its text.
+- Recording a win keeps the better result for that level, and doesn't add, change or remove any other level's.
+
+The proofs stop here:
+
+- They cover site/src/rules, and not the page that passes it the clicks and draws its answers.
+- They're about calls that return. Only the janitor's search is proved to end without a panic. A hint would panic on a level that couldn't be won from its start.
+
+This is checked as the page is built, by a check that's proved to refuse exactly these: a start or a goal stops the build if no handle reaches part of it, a handle doesn't have just its one `>` arrow, a field has two arrows, or an arrow points at its own box or at a handle. No rule is left to a check at run time.
 
 These are only tested:
 
-- Which moves are allowed, and what counts as nearby.
-- Every level can be won, and its par is the fewest moves that a breadth-first search finds. Following the hints wins every level at par.
-- Everything on the screen: clicks, drags, keys, the drawing, the janitor's rounds and words, the stars, and the moves as code.
+- Every level can be won, and the par that's written in it is the fewest moves. Each par is compared with the proved search, and with a separate model that tries every position of the level.
+- Hints do return. They're tried at every dead end that has lost nothing that the goal needs, and after a spread of detours and losses. Following them wins every level at par.
+- The moves as code. An interpreter runs the listed assignments from the level's start, and has to get the arrows on the floor and the boxes that each comment calls swept. That's tried on every level, for a shortest win and for generated moves and undos, and on three levels against the arrows that the page draws.
+- Reading a level's text, and where its boxes stand.
+- A won level takes no more moves. Only a win is saved in the browser, under its own level.
+- Everything on the screen: clicks, drags, keys, the drawing, the lit boxes, the janitor's rounds and words, and the stars.
 
 ## What the brief left open
 
@@ -42,8 +57,8 @@ It's all in site/src, with the tests beside it.
 
 | | |
 |-|-|
-| rules/ | The game, with no vars or views. Start at reach.stet, then memory.stet, moves.stet and attempt.stet. |
-| levels/ | The levels, written in the notation of rules/notation.stet. The tests check a new level's par and spacing. |
+| rules/ | The game, with no vars or views. Start at reach.stet, then memory.stet, moves.stet and attempt.stet. winning.stet says what a win in so many moves is, and solver.stet finds one. model.tests and interpreter.tests are what the tests compare with, so they mustn't share the game's logic. |
+| levels/ | The levels, written in the notation of rules/notation.stet. The build checks a new level's form, and the tests check its par and spacing. |
 | drawing/ | The arrows' curves. |
 | play.stet, progress.stet, words.stet | The game in progress, the saved scores, and what the janitor says. |
 | app.stet, views/ | The page. |
