@@ -78,3 +78,20 @@ test "a won level takes no drag" {
   tab.pointer_up()
   expect on_floor(tab) == "pqCAT" and tally(tab) == "1 move par 1"
 }
+
+test "a hint can be followed by dragging from the middle of its box" {
+  tab = open_tab("/?level=prune")
+  make_moves(tab, "5/4")
+  tab.click("Hint")
+  expect remark(tab).starts_with("Between us, I’d point 5.right at 6.")
+  tab.drag("Box 5", "Box 6")
+  expect tab.attribute("Box 5", "aria-description") == "5.left points at 4, 5.right points at 6"
+}
+
+test "a drag from a box that has no arrow isn't a click on it" {
+  tab = open_tab("/")
+  tab.click("Box A")
+  begin_drag(tab, from: (640.0, 320.0), to: (640.0, 450.0))
+  tab.pointer_up()
+  expect on_floor(tab) == "pqCART" and tally(tab) == "0 moves par 1"
+}
