@@ -1,16 +1,28 @@
 // What the page's tests share.
 import test_tabs { BrowserTab, css }
+import ./levels/course
+import ./rules/attempt { Attempt }
 import ./rules/notation
-import ./rules/reach { is_handle }
+import ./rules/reach { Arrow, Node, is_handle }
 import ./words
 
-// Makes each move by clicking. If the first click takes a box's other arrow, it clicks again.
+pub fn start_of(level_id: Str) -> Attempt {
+  Attempt(course.find(level_id)?.puzzle else panic("there's no such level"))
+}
+
+pub fn label_of(node: Node) -> Text { if is_handle(node) { "Handle {node}" } else { "Box {node}" } }
+
+// Clicks the arrow's owner. If that takes its other arrow, it clicks again.
+pub fn take_in_hand(tab: BrowserTab, arrow: Arrow) {
+  owner = label_of(arrow.owner)
+  tab.click(owner)
+  if tab.count(css(".held:not([data-arrow='{words.name(arrow)}'])")) > 0 { tab.click(owner) }
+}
+
 pub fn make_moves(tab: BrowserTab, moves: Str) {
   for move in notation.arrows(moves) {
-    owner = if is_handle(move.owner) { "Handle {move.owner}" } else { "Box {move.owner}" }
-    tab.click(owner)
-    if tab.count(css(".held:not([data-arrow='{words.name(move)}'])")) > 0 { tab.click(owner) }
-    tab.click("Box {move.target}")
+    take_in_hand(tab, move)
+    tab.click(label_of(move.target))
   }
 }
 

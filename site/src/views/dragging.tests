@@ -1,5 +1,8 @@
 import test_tabs { BrowserTab, css, open_tab }
-import ../steps { make_moves, on_floor, remark, tally }
+import ../rules/attempt { Attempt }
+import ../rules/reach { handles }
+import ../steps { make_moves, on_floor, remark, start_of, take_in_hand, tally }
+import ../words
 
 with test_tabs
 
@@ -94,4 +97,55 @@ test "a drag from a box that has no arrow isn't a click on it" {
   begin_drag(tab, from: (640.0, 320.0), to: (640.0, 450.0))
   tab.pointer_up()
   expect on_floor(tab) == "pqCART" and tally(tab) == "0 moves par 1"
+}
+
+// Drags from a point to a box that the node's arrows can reach, and gives the arrows that were
+// moved, as they were before. Then it takes the move back.
+fn moved_by_drag(tab: BrowserTab, game: Attempt, node: Node, from: Point) -> List<Arrow> {
+  own = game.memory.arrows_from(node)
+  box = game.memory.boxes.first_where(
+    other => other != node and own.all(arrow => game.targets(arrow).has(other))
+  ) else panic("the node's arrows have nowhere to go")
+  to = center(game.puzzle.floor, box)
+  begin_drag(tab, from: (from.x, from.y), to: (to.x, to.y))
+  tab.pointer_up()
+
+  moved = game.memory.arrows
+    .filter(arrow => tab.count(css("[data-arrow='{words.name(arrow)}']")) == 1)
+    .filter(arrow => tab.count(css("[aria-description*='{words.statement(arrow)}']")) == 0)
+  tab.press("u")
+  moved
+}
+
+// Its boxes have two arrows, one or none.
+const tree = start_of("prune")
+
+test "whatever is in hand, a drag from an arrow's tail moves that arrow" {
+  set_time_limit(2m)
+  tab = open_tab("/?level=prune")
+  arrow = each(tree.memory.arrows)
+  tail = route(tree.puzzle.floor, arrow, tree.memory.arrows + tree.missing()).tail
+  for in_hand in tree.memory.arrows.filter(
+    other => other.owner == arrow.owner or other.owner == 'p'
+  ) {
+    take_in_hand(tab, in_hand)
+
+    // This is on the half of the tail that lies over its box.
+    from = tail.mix(center(tree.puzzle.floor, arrow.owner), 0.15)
+    expect moved_by_drag(tab, tree, arrow.owner, from) == [arrow]
+  }
+}
+
+test "a drag from a node moves one of its own arrows, and the one in hand if that's its own" {
+  set_time_limit(2m)
+  tab = open_tab("/?level=prune")
+  node = each(handles + tree.memory.boxes)
+  own = tree.memory.arrows_from(node)
+  outsider = tree.memory.arrows.first_where(arrow => tree.targets(arrow).has(node))
+  for in_hand in tree.memory.arrows.filter(arrow => own.has(arrow) or arrow == outsider) {
+    take_in_hand(tab, in_hand)
+    moved = moved_by_drag(tab, tree, node, center(tree.puzzle.floor, node))
+    expect moved.size == min(1, own.size) and moved.all(arrow => own.has(arrow))
+    if own.has(in_hand) { expect moved == [in_hand] }
+  }
 }
