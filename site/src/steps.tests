@@ -10,7 +10,9 @@ pub fn start_of(level_id: Str) -> Attempt {
   Attempt(course.find(level_id)?.puzzle else panic("there's no such level"))
 }
 
-pub fn label_of(node: Node) -> Text { if is_handle(node) { "Handle {node}" } else { "Box {node}" } }
+pub fn label_of(node: Node) -> Text {
+  if is_handle(node) { "Handle {node}" } else { "Box {node}" }
+}
 
 // Clicks the arrow's owner. If that takes its other arrow, it clicks again.
 pub fn take_in_hand(tab: BrowserTab, arrow: Arrow) {

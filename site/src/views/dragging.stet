@@ -12,6 +12,9 @@ const slack = 10.0
 // An arrow that's let go this close to a box's middle lands on it.
 const catch_radius = 58.0
 
+// A press this close to where an arrow starts is on its tail.
+const tail_radius = 12.0
+
 data Press { pointer: Int, on_screen: Point, arrows: List<Arrow> }
 data Drag { pointer: Int, arrow: Arrow, tip: Point }
 type Gesture = idle | pressed(Press) | dragging(Drag) | dropped
@@ -51,7 +54,12 @@ pub fn follow(event: PointerEvent) {
     :pressed(start) if start.pointer == event.id => {
       moved = on_screen(event) - start.on_screen
       if moved.length() < slack { return }
-      arrow = nearest(start.arrows, point - moved * scale) else return
+      arrow = grabbed(start.arrows, point - moved * scale) else {
+        // There's nothing to drag, but it's no longer a click either.
+        @gesture = :dropped
+        return
+      }
+
       play.pick_up(arrow)
       @gesture = :dragging(Drag { pointer: event.id, arrow, tip: point })
     }
@@ -87,7 +95,14 @@ pub fn accept_click() -> Bool { replace(edit @gesture, :idle) is not :dropped }
 
 fn on_screen(event: PointerEvent) -> Point { vec2(event.client_x, event.client_y) }
 
-fn nearest(arrows: [Arrow], point: Point) -> Arrow? {
-  room = play.game.puzzle.floor
-  arrows.min_by(arrow => (route(room, arrow, goal.drawn_arrows).tail - point).length())
+// The arrow that a press means: the one whose tail it's on, or else the one in hand, or else the
+// one on that side of the box.
+fn grabbed(arrows: [Arrow], point: Point) -> Arrow? {
+  nearest = try arrows.min_by(arrow => distance_to_tail(arrow, point))
+  if distance_to_tail(nearest, point) <= tail_radius { return nearest }
+  arrows.first_where(arrow => arrow == play.held) else nearest
+}
+
+fn distance_to_tail(arrow: Arrow, point: Point) -> F64 {
+  (route(play.game.puzzle.floor, arrow, goal.drawn_arrows).tail - point).length()
 }
