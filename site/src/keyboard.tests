@@ -1,0 +1,30 @@
+// Playing with only a keyboard.
+import test_tabs { BrowserTab, css, open_tab }
+import ./steps { make_moves, remark }
+
+with test_tabs
+
+fn hold(tab: BrowserTab, key: Str, repeats: Int) {
+  tab.key_down(key)
+  for _ in 0..repeats { tab.key_repeat(key) }
+  tab.key_up(key)
+}
+
+test "a slow press of Enter takes a box's first arrow, and keeps it" {
+  tab = open_tab("/?level=prune")
+  tab.focus("Box 5")
+  hold(tab, "enter", repeats: 1)
+  expect remark(tab).starts_with("You have 5.left in hand.")
+}
+
+// After these moves in Light pruning, a hint has to search over 11,000 positions.
+const far_from_the_goal = `p>2 5/6 8/7 6\9 8\5 q>8 5\4 2\3 4/1 2/5`
+
+// A search for each repeat would take this far past its time limit.
+test "holding H doesn't freeze the page" {
+  set_time_limit(30s)
+  tab = open_tab("/?level=prune")
+  make_moves(tab, far_from_the_goal)
+  hold(tab, "h", repeats: 150)
+  expect remark(tab).ends_with("You’re 7 moves from the goal.")
+}
