@@ -75,6 +75,9 @@ pub fn point_at(target: Node) {
 
 // A hint puts the right arrow in the player's hand, and leaves the move to them.
 pub fn ask_for_hint() {
+  // The search can take most of a second, and a held key asks many times a second. A hint that's
+  // showing is still right, since any change to the floor or the hand clears it.
+  if @notice is some(:hint(_)) { return }
   hint = solver.hint(@game) else return
   @held = match hint {
     :try_move(move, _) => @game.memory.arrows.first_where(arrow => arrow.shares_tail(move))

@@ -96,8 +96,8 @@ view Piece(node: Node) {
     on.click={if dragging.accept_click() { play.touch(node) }}
     on.pointerenter={program.inspect(node)}
     on.pointerleave={program.inspect(none)}
-    on.keydown.enter.prevent={play.touch(node)}
-    on.keydown.space.prevent={play.touch(node)}
+    on.keydown.enter.prevent={if not event.repeat { play.touch(node) }}
+    on.keydown.space.prevent={if not event.repeat { play.touch(node) }}
   >
     <rect
       class="halo"
