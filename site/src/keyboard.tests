@@ -1,5 +1,6 @@
 // Playing with only a keyboard.
-import test_tabs { BrowserTab, css, open_tab }
+import random
+import test_tabs { BrowserTab, open_tab }
 import ./steps { label_of, make_moves, on_floor, remark }
 
 with test_tabs
@@ -29,38 +30,27 @@ test "holding H doesn't freeze the page" {
   expect remark(tab).ends_with("You’re 7 moves from the goal.")
 }
 
-// Undo is left out, since holding it goes back through the moves, as it does in an editor.
-type Stroke = enter(piece: u8) | space(piece: u8) | hint | put_down | start_over
-type Strokes = List<Stroke> where it.size <= 8
+// Undo is left out, since holding it goes back through the moves, as it does in an editor. Enter
+// and Space are here twice, so that moves get made.
+const keys: List<Text> = ["enter", "enter", "space", "space", "h", "escape", "r"]
 
-fn strike(tab: BrowserTab, stroke: Stroke, repeats: Int) {
-  if stroke is :enter(pick) | :space(pick) {
-    nodes = on_floor(tab).chars.list()
-    tab.focus(label_of(nodes[Int(pick) % nodes.size]))
-  }
-
-  key = match stroke {
-    :enter(_) => "enter"
-    :space(_) => "space"
-    :hint => "h"
-    :put_down => "escape"
-    :start_over => "r"
-  }
-
-  if stroke is :start_over { tab.key_down("shift") }
+fn strike(tab: BrowserTab, piece: Str, key: Str, repeats: Int) {
+  tab.focus(piece)
+  if key == "r" { tab.key_down("shift") }
   hold(tab, key, repeats)
-  if stroke is :start_over { tab.key_up("shift") }
+  if key == "r" { tab.key_up("shift") }
 }
 
-test "however long each key is held, the game goes as it does with quick presses" (
-  strokes: Strokes,
-  slowness: u8,
-) {
+test "however long each key is held, the game goes as it does with quick presses" {
   set_time_limit(2m)
+  repeats = each(1, 2, 3)
+  var dice = random.new(u64(repeats))
   (quick, slow) = (open_tab("/?level=prune"), open_tab("/?level=prune", browser: "slow"))
-  for stroke in strokes {
-    strike(quick, stroke, repeats: 0)
-    strike(slow, stroke, repeats: 1 + Int(slowness) % 3)
+  for _ in 0..40 {
+    nodes = on_floor(quick).chars.list()
+    (piece, key) = (label_of(nodes[dice.below(nodes.size)]), keys[dice.below(keys.size)])
+    strike(quick, piece, key, repeats: 0)
+    strike(slow, piece, key, repeats)
     expect slow.screen() == quick.screen()
   }
 }
