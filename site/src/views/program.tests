@@ -72,3 +72,18 @@ test "running the listing on the page gives the arrows that are drawn on the flo
     expect drawn_ends(tab, puzzle.floor, words.name(arrow)) == [arrow.owner, arrow.target]
   }
 }
+
+test "tabbing to a box lights the chain that holds it" {
+  tab = open_tab("/?level=prune")
+  tab.press_in("Box 1", "tab")
+  expect tab.is_focused("Box 4") and tab.texts(css(".caption")) == ["4 is held as p.left.right"]
+}
+
+test "a box that was swept from under the pointer comes back without its caption" {
+  tab = open_tab("/")
+  tab.hover("Box R")
+  tab.press_in("Box A", "enter")
+  tab.press_in("Box C", "enter")
+  tab.click("Undo")
+  expect tab.texts(css(".caption")).is_empty()
+}
