@@ -5,7 +5,8 @@ import ../levels/course
 import ../rules/floor { Floor }
 import ../rules/interpreter
 import ../rules/model
-import ../steps { make_moves }
+import ../rules/reach { handles }
+import ../steps { label_of, make_moves, start_of }
 import ../words
 
 with test_tabs
@@ -86,4 +87,49 @@ test "a box that was swept from under the pointer comes back without its caption
   tab.press_in("Box C", "enter")
   tab.click("Undo")
   expect tab.texts(css(".caption")).is_empty()
+}
+
+// The words on the board, and how many of its arrows are lit.
+fn shown(tab: BrowserTab) -> (List<Text>, Int) {
+  (tab.texts(css(".room")), tab.count(css(".traced")))
+}
+
+test "the focus shows all that the pointer does, and neither leaves anything behind" {
+  set_time_limit(2m)
+  id = each(course.chapters.map(chapter => chapter.levels[0].id))
+  tab = open_tab("/?level={id}")
+  at_rest = shown(tab)
+  for node in handles + start_of(id).memory.boxes {
+    tab.hover(label_of(node))
+    pointed_at = shown(tab)
+    tab.hover("Levels")
+    expect shown(tab) == at_rest
+    tab.focus(label_of(node))
+    expect shown(tab) == pointed_at
+    tab.focus("Levels")
+    expect shown(tab) == at_rest
+  }
+}
+
+test "no chain stays lit once the pointer and the focus have left, however its box went and came" {
+  set_time_limit(2m)
+  tab = open_tab("/?level=cat")
+  make_moves(tab, "A>T")
+  tab.click("Next level")
+  way_back = each("u", "shift+r", "another level")
+  for box in start_of("carpet").memory.boxes {
+    tab.hover(label_of(box))
+    if way_back == "another level" {
+      tab.back()
+      tab.hover("Levels")
+      tab.forward()
+    } else {
+      tab.press_in("Box A", "enter")
+      tab.press_in("Box C", "enter")
+      tab.hover("Levels")
+      tab.press_in("Levels", way_back)
+    }
+
+    expect tab.is_visible(label_of(box)) and tab.count(css(".caption, .traced")) == 0
+  }
 }
