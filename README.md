@@ -2,7 +2,7 @@
 
 A puzzle about pointers and garbage collection. Memory is a floor of boxes joined by arrows, anchored by two handles, `p` and `q`. You point one arrow at a time at another nearby box, and after each move a janitor sweeps up every box that no handle can reach. Eighteen levels have you splice chains, remove rings, prune trees and reverse lists in as few moves as you can. Each move is also written out as the assignment that a program would make.
 
-Drag an arrow to a box, or click where it starts and then where it should point. Rest the pointer on a box to see the chain that holds it. With a keyboard, Tab and Enter do the clicking, U undoes, H gives a hint and Shift+R starts over. Each level has its own address, such as `?level=mirror`.
+Drag an arrow to a box, or click where it starts and then where it should point. Rest the pointer on a box, or Tab to it, to see the chain that holds it. With a keyboard, Tab and Enter do the clicking, U undoes, H gives a hint and Shift+R starts over. Each level has its own address, such as `?level=mirror`.
 
 It's written in Stet, whose pages are experimental. It has only been tried in Chromium.
 

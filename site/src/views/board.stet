@@ -81,6 +81,9 @@ view Placed(node: Node) {
 view Piece(node: Node) {
   live own = play.game.memory.arrows_from(node)
 
+  // A box that was swept, or went with its level, never heard the pointer or the focus leave.
+  task start_unlit { program.leave(node) }
+
   <g
     class="piece"
     class.target={play.targets.has(node)}
@@ -95,7 +98,9 @@ view Piece(node: Node) {
     on.pointermove={}
     on.click={if dragging.accept_click() { play.touch(node) }}
     on.pointerenter={program.inspect(node)}
-    on.pointerleave={program.inspect(none)}
+    on.pointerleave={program.leave(node)}
+    on.focus={program.inspect(node)}
+    on.blur={program.leave(node)}
     on.keydown.enter.prevent={if not event.repeat { play.touch(node) }}
     on.keydown.space.prevent={if not event.repeat { play.touch(node) }}
   >

@@ -1,4 +1,4 @@
-// The player's moves as code, and the chain that holds the box under the pointer.
+// The player's moves as code, and the chain that holds the box under the pointer or the focus.
 import extra/code_view
 import ../play
 import ../rules/floor { height, width }
@@ -12,12 +12,14 @@ pub live traced: List<Arrow> = match @inspected {
   else => []
 }
 
-pub fn inspect(node: Node?) { @inspected = node }
+pub fn inspect(node: Node) { @inspected = node }
+
+// The pointer may leave one box while the focus is showing another, or the other way round.
+pub fn leave(node: Node) {
+  if @inspected == node { @inspected = none }
+}
 
 pub view Caption() {
-  // A box that goes with its level never hears the pointer leave.
-  task forget_last_level { inspect(none) }
-
   if @traced.last() is some(last) {
     <text class="caption" x={width / 2} y={height - 9}>
       "{last.target} is held as {script.expression(@traced)}"
