@@ -133,3 +133,10 @@ test "no chain stays lit once the pointer and the focus have left, however its b
     expect tab.is_visible(label_of(box)) and tab.count(css(".caption, .traced")) == 0
   }
 }
+
+test "the caption clears the box at the foot of Smart trams" {
+  tab = open_tab("/?level=trams")
+  tab.hover("Box A")
+  expect not tab.bounding_box(css(".caption"))
+    .overlaps(tab.bounding_box(css("[aria-label='Box !'] .carton-side")))
+}
