@@ -140,3 +140,18 @@ test "the caption clears the box at the foot of Smart trams" {
   expect not tab.bounding_box(css(".caption"))
     .overlaps(tab.bounding_box(css("[aria-label='Box !'] .carton-side")))
 }
+
+test "on every level, no piece or remark covers the caption" {
+  set_time_limit(2m)
+  tab = open_tab("/")
+
+  // The caption is largest on a phone, and the remark is tallest beside the janitor at 570.
+  tab.resize(each(340, 570, 1280), 800)
+  for level in course.levels {
+    tab.visit("/?level={level.id}")
+    tab.focus(label_of(level.puzzle.start.boxes[3]))
+    caption = tab.bounding_box(css(".caption"))
+    covers = tab.bounding_boxes(css(".piece .carton-side, .piece .handle-side, .remark"))
+    expect covers.all(cover => not cover.overlaps(caption))
+  }
+}
