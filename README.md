@@ -66,7 +66,7 @@ It's all in site/src, with the tests beside it.
 Of Stet's own parts, it uses the look, icons, dialog, shortcuts and code_view. It leaves these:
 
 - extra/undo hides its steps, and the dustpan and the code listing are read from them.
-- Tooltips would cover the arrows that they explain, so a box's chain is named in a caption on the floor.
+- Tooltips would cover the arrows that they explain, so a box's chain is named in a caption under the floor.
 - Toasts would repeat the janitor, whose words have to stay until the player acts on them.
 - extra/zoomable takes drags for itself, and the board always fits the window's width.
 - Tabs would hide three of the four chapters, which fit in one dialog.

@@ -19,9 +19,10 @@ pub fn leave(node: Node) {
   if @inspected == node { @inspected = none }
 }
 
+// This lies just below the floor, where no box can stand on it.
 pub view Caption() {
   if @traced.last() is some(last) {
-    <text class="caption" x={width / 2} y={height - 9}>
+    <text class="caption" x={width / 2} y={height + 16}>
       "{last.target} is held as {script.expression(@traced)}"
     </text>
   }
