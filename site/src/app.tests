@@ -33,6 +33,21 @@ test "the page fits a small phone" {
   expect not tab.overflows_horizontally(css("dialog"))
 }
 
+test "a phone on its side can be scrolled past the board, by a thumb near the edge" {
+  tab = open_tab("/")
+  tab.resize(800, 360)
+  page = css(".page")
+  for _ in 0..4 {
+    if tab.bounding_box("Undo").y < 300.0 { break }
+    scrolled = -tab.bounding_box(page).y
+    tab.finger_down(page, 760.0, scrolled + 320.0)
+    tab.finger_move(page, 760.0, scrolled + 80.0)
+    tab.finger_up()
+  }
+
+  expect tab.bounding_box("Undo").y < 300.0
+}
+
 test "random use never breaks the page" {
   set_time_limit(120s)
   open_tab("/?level=prune").run_random_steps(60)
