@@ -48,6 +48,21 @@ test "a phone on its side can be scrolled past the board, by a thumb near the ed
   expect tab.bounding_box("Undo").y < 300.0
 }
 
+// A swipe on the board doesn't scroll the page, since it may be a drag.
+test "in any window, the board leaves room for a finger to scroll by" {
+  set_time_limit(2m)
+  finger = 44.0
+  tab = open_tab("/")
+  for width in [320, 390, 480, 568, 667, 768, 832, 833, 932, 1280] {
+    for height in [240, 320, 390, 480, 600, 700, 1024] {
+      tab.resize(width, height)
+      board = tab.bounding_box(css(".board"))
+      beside = max(board.x, F64(width) - board.x - board.width)
+      expect beside >= finger or F64(height) - board.height >= finger
+    }
+  }
+}
+
 test "random use never breaks the page" {
   set_time_limit(120s)
   open_tab("/?level=prune").run_random_steps(60)
