@@ -95,6 +95,9 @@ dialog > header { display: flex; align-items: center; justify-content: space-bet
   .page { padding-inline: 0.6rem }
   main { grid-template: "brief" "play" "aside" / minmax(0, 1fr) }
   .brief h2 { font-size: 1.35rem }
+
+  /* A finger can't scroll the page by the board, so the board mustn't fill a short window. */
+  .room { width: min(100%, (100svh - 3rem) * 760 / 620); margin-inline: auto }
 }
 
 @media (prefers-reduced-motion: reduce) {
