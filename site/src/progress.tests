@@ -69,3 +69,12 @@ test "only a win is saved, under its own level and without the moves that were u
   make_moves(tab, "q>R")
   expect tab.stored(:local, "scores") == `{"fewest_moves":{"form":9,"carpet":2}}`
 }
+
+test "a reload one move from the goal loses nothing" {
+  tab = open_tab("/?level=repaid")
+  make_moves(tab, "E>D p>I D>! R>I p>D E>P A>E P>A I>E A>I R>E")
+  tab.reload()
+  expect tally(tab) == "11 moves par 12"
+  make_moves(tab, "I>D")
+  expect tab.stored(:local, "scores") == `{"fewest_moves":{"repaid":12}}`
+}
