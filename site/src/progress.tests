@@ -1,5 +1,9 @@
-import test_tabs { css, open_blank_tab, open_tab, wait }
-import ./steps { make_moves, on_floor, tally }
+import random
+import test_tabs { BrowserTab, css, open_blank_tab, open_tab, wait }
+import ./rules/attempt { Attempt }
+import ./rules/moves { all_choices }
+import ./steps { label_of, make_moves, on_floor, start_of, take_in_hand, tally }
+import ./words
 
 with test_tabs
 
@@ -77,4 +81,78 @@ test "a reload one move from the goal loses nothing" {
   expect tally(tab) == "11 moves par 12"
   make_moves(tab, "I>D")
   expect tab.stored(:local, "scores") == `{"fewest_moves":{"repaid":12}}`
+}
+
+fn expect_shows(tab: BrowserTab, game: Attempt) {
+  expect tally(tab).starts_with("{game.turns.size} move")
+  expect tab.count(css(".pointer")) == game.memory.arrows.size
+  for arrow in game.memory.arrows {
+    described = tab.attribute(label_of(arrow.owner), "aria-description")
+    expect described?.contains(words.statement(arrow)) == true
+  }
+}
+
+test "however a level is left, it's found as it was, unless it was won" {
+  set_time_limit(2m)
+  var dice = random.new(each(1, 2, 3))
+  ids = ["cat", "gem", "salt"]
+  var games = ids.map(id => start_of(id)), at = 0, tab = open_tab("/")
+  for _ in 0..12 {
+    for _ in 0..2 {
+      choices = if games[at].is_won() {
+        []
+      } else {
+        all_choices(games[at].puzzle.floor, games[at].memory)
+      }
+
+      roll = dice.below(8)
+      if roll == 0 {
+        tab.press("shift+r")
+        games[at] = start_of(ids[at])
+      } else if roll <= 2 or choices.is_empty() {
+        tab.press("u")
+        games[at].undo()
+      } else {
+        move = choices[dice.below(choices.size)]
+        take_in_hand(tab, move)
+        tab.click(label_of(move.target))
+        expect games[at].play(move)
+      }
+    }
+
+    if games[at].is_won() { games[at] = start_of(ids[at]) }
+    match dice.below(4) {
+      0 => tab.reload()
+      1 => {
+        choose_level(tab, "ten")
+        tab.back()
+      }
+      2 => {
+        at = (at + 1) % ids.size
+        choose_level(tab, ids[at])
+      }
+      else => {
+        tab.close()
+        at = dice.below(ids.size)
+        tab = open_tab("/?level={ids[at]}")
+      }
+    }
+
+    expect_shows(tab, games[at])
+  }
+}
+
+fn choose_level(tab: BrowserTab, id: Str) {
+  tab.click("Levels")
+  tab.click(css(".level-card[href$='={id}']"))
+}
+
+test "two tabs that play different levels in turn both keep their moves" {
+  (one, other) = (open_tab("/?level=form"), open_tab("/?level=carpet"))
+  make_moves(one, "q>R")
+  make_moves(other, "q>P")
+  make_moves(one, "F>O")
+  one.reload()
+  other.reload()
+  expect tally(one) == "2 moves par 5" and tally(other) == "1 move par 2"
 }
