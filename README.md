@@ -49,7 +49,8 @@ These are only tested:
 - An arrow always points at a box, and never at its own. There's no null, so a chain ends in a box that has no arrow.
 - A box leaves the game at once. The janitor only acts that out, so you never wait for him.
 - Undo takes its move off the count, hints cost nothing, and no level is locked. A won level takes no more moves until you undo or start over.
-- Par earns three stars, up to two moves more earn two, and any other win earns one. Best results are saved in the browser, but a half-played level isn't.
+- Par earns three stars, up to two moves more earn two, and any other win earns one. Best results are saved in the browser.
+- A half-played level is saved too, and comes back with the moves to undo. If two tabs play the same level, the one that changed it last is kept. A won level starts afresh next time, and Start over can't be undone.
 
 ## The code
 

@@ -11,7 +11,7 @@ import ./words { Notice }
 live addressed = course.find(router.query("level") else "")
 
 pub var current = @addressed else progress.first_unwon()
-pub var game = Attempt(@current.puzzle)
+pub var game = progress.resume(@current)
 
 // The arrow that the player has picked up. It still points where it did, until it's put on a box.
 pub var held: Arrow? = none
@@ -31,7 +31,8 @@ task follow_address {
   restart on @addressed
 
   @current = @addressed else progress.first_unwon()
-  start_over()
+  put_down()
+  @game = progress.resume(@current)
   if @addressed is none { router.replace("?level={@current.id}") }
 }
 
@@ -67,10 +68,9 @@ pub fn touch(node: Node) {
 pub fn point_at(target: Node) {
   arrow = @held else return
   move = Arrow { ..arrow, target }
-  is_refused = move != arrow and not @game.play(move)
   put_down()
-  if is_refused { @notice = :too_far(move) }
-  if @is_won { progress.record_win(@current, @game.turns.size) }
+  if move == arrow { return }
+  if @game.play(move) { progress.save(@current, @game) } else { @notice = :too_far(move) }
 }
 
 // A hint puts the right arrow in the player's hand, and leaves the move to them.
@@ -89,10 +89,14 @@ pub fn ask_for_hint() {
 
 pub fn undo() {
   put_down()
+  if @game.turns.is_empty() { return }
   @game.undo()
+  progress.save(@current, @game)
 }
 
 pub fn start_over() {
   put_down()
+  if @game.turns.is_empty() { return }
   @game = Attempt(@current.puzzle)
+  progress.save(@current, @game)
 }

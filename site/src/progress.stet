@@ -1,12 +1,17 @@
-// The scores that are saved in this browser.
+// The scores and the half-played levels that are saved in this browser.
 import storage
 import ./levels/course
 import ./levels/level { Level }
+import ./rules/attempt { Attempt, replay }
+import ./rules/reach { Arrow }
 import ./rules/scores { Scores }
 
 pub const possible_stars = scores.most_stars * course.levels.size
 
 live saved = storage.slot("scores", Scores {})
+
+// The moves so far in each level that's half played, by its id.
+live unfinished = storage.slot("unfinished", Map<Text, List<Arrow>>())
 
 pub live total_stars = course.levels.sum(one => stars(one))
 
@@ -20,4 +25,13 @@ pub fn first_unwon() -> Level {
   course.levels.first_where(one => best(one) is none) else course.levels[0]
 }
 
-pub fn record_win(played: Level, moves: Int) { @saved.change(it => it.record(played.id, moves)) }
+pub fn resume(played: Level) -> Attempt {
+  replay(played.puzzle, @unfinished.value.get(played.id) else [])
+}
+
+// A won game leaves only its score, so that the level starts afresh next time.
+pub fn save(played: Level, game: Attempt) {
+  if game.is_won() { @saved.change(it => it.record(played.id, game.turns.size)) }
+  moves = if game.is_won() { [] } else { game.moves_made() }
+  @unfinished.change(it => it[played.id] = moves)
+}

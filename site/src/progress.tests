@@ -156,3 +156,24 @@ test "two tabs that play different levels in turn both keep their moves" {
   other.reload()
   expect tally(one) == "2 moves par 5" and tally(other) == "1 move par 2"
 }
+
+test "saved moves are made only as far as the rules allow" {
+  (text, left) = each(
+    (
+      `{"carpet":[{"owner":"q","field":"next","target":"P"},{"owner":"C","field":"next","target":"Z"},{"owner":"R","field":"next","target":"!"}]}`,
+      "1 move par 2",
+    ),
+    ("[oops", "0 moves par 2"),
+  )
+  tab = open_blank_tab()
+  tab.store(:local, "unfinished", text)
+  tab.visit("/?level=carpet")
+  expect tally(tab) == left and on_floor(tab) == "pqCARPET!"
+}
+
+test "a level can be played and won while nothing can be saved" {
+  tab = open_tab("/?level=carpet")
+  tab.set_storage_full(true)
+  make_moves(tab, "q>P R>!")
+  expect tab.texts(css(".total")) == ["3 of 54 stars"]
+}

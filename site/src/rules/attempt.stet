@@ -70,6 +70,25 @@ pub fn Attempt.play(edit self, move: Arrow) -> Bool {
   true
 }
 
+pub fn Attempt.moves_made(self) -> List<Arrow> { @turns.map(turn => turn.move) }
+
+// Makes these moves from the start, and stops at one that's refused. So a saved game can't break a
+// rule, even if it was written by hand or its level has changed.
+pub fn replay(puzzle: Puzzle, saved: [Arrow]) -> Attempt {
+  claim identical(result.puzzle, puzzle)
+  claim result.turns.size <= saved.size and result.moves_made() == saved[..result.turns.size]
+  claim if saved.get(result.turns.size) is some(next) {
+    not moves.is_allowed(puzzle.floor, result.memory, next)
+  }
+
+  var attempt = Attempt(puzzle)
+  for move in saved {
+    if not attempt.play(move) { break }
+  }
+
+  attempt
+}
+
 // Takes back the latest move, if there is one.
 pub fn Attempt.undo(edit self) {
   claim identical(@puzzle, old @puzzle)

@@ -1,4 +1,5 @@
 // What it means for a box to be held, and the search that finds the boxes that are.
+import json { Json }
 
 // A handle or a box, which goes by the character that's printed on it.
 pub type Node = Char
@@ -9,8 +10,10 @@ pub fn is_handle(node: Node) -> Bool { node is 'p' | 'q' }
 
 // Tells the arrows of one box apart. A handle's only arrow is its `next`.
 pub type Field = next | prev | item | left | right
+pub Field is Json
 
 pub data Arrow { owner: Node, field: Field, target: Node }
+pub Arrow is Json
 
 // Whether both are the same field of the same owner, wherever they point.
 pub fn Arrow.shares_tail(self, other: Arrow) -> Bool {
