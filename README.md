@@ -23,7 +23,9 @@ These are proved, for any boxes and arrows:
 - **The floor and the dustpan together hold each starting box exactly once,** and nothing else, after any moves and undos. Each turn records the move that was made and the boxes that it swept, and the turns lead from the level's start to what's on the floor.
 - **The search finds a shortest win, and gives up only if there's none.** So from any position, a hint names the first move of a shortest win and that win's length, or else the fewest undos after which there is a win. Only a won level has no hint.
 - The boxes that count as lost are exactly the swept ones that the goal needs, and while there are any, no moves can win.
-- A level's start and goal have exactly the arrows that were read from its text.
+- The arrows to chalk are exactly the goal's that the floor lacks, and the boxes to cross out are exactly those on the floor that the goal lacks.
+- A level has exactly the arrows and the places that were read from its text.
+- Resuming a level makes exactly the saved moves, up to the first that the rules refuse.
 - Recording a win keeps the better result for that level, and doesn't add, change or remove any other level's.
 
 The proofs stop here:
@@ -39,8 +41,9 @@ These are only tested:
 - Hints do return. They're tried at every dead end that has lost nothing that the goal needs, and after a spread of detours and losses. Following them wins every level at par.
 - The moves as code. An interpreter runs the listed assignments from the level's start, and has to get the arrows on the floor and the boxes that each comment calls swept. That's tried on every level, for a shortest win and for generated moves and undos, and on three levels against the arrows that the page draws.
 - Reading a level's text, and where its boxes stand.
-- A won level takes no more moves. Only a win is saved in the browser, under its own level.
-- Everything on the screen: clicks, drags, keys, the drawing, the lit boxes, the janitor's rounds and words, and the stars.
+- A won level takes no more moves. Only a win earns a score, under its own level.
+- Saving a half-played level's moves in the browser, and reading them back.
+- Everything on the screen: clicks, drags, keys, the drawing, the lit boxes and chains, the chalk, the room to scroll by, the janitor's rounds and words, and the stars.
 
 ## What the brief left open
 

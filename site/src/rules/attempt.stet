@@ -130,11 +130,19 @@ pub fn Attempt.targets(self, arrow: Arrow) -> List<Node> {
 
 // The goal's arrows that aren't in place yet.
 pub fn Attempt.missing(self) -> List<Arrow> {
+  claim every arrow: Arrow {
+    result.has(arrow) == (@puzzle.goal.arrows.has(arrow) and not @memory.arrows.has(arrow))
+  }
+
   @puzzle.goal.arrows.filter(arrow => not @memory.arrows.has(arrow))
 }
 
 // The boxes that still have to go.
 pub fn Attempt.unwanted(self) -> List<Node> {
+  claim every box: Node {
+    result.has(box) == (@memory.boxes.has(box) and not @puzzle.goal.boxes.has(box))
+  }
+
   @memory.boxes.filter(box => not @puzzle.goal.boxes.has(box))
 }
 

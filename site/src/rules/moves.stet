@@ -78,7 +78,7 @@ pub spec fn changes_one_arrow(before: Memory, move: Arrow, after: Memory) -> Boo
 }
 
 pub fn outcome(before: Memory, move: Arrow) -> Memory {
-  require before.boxes.has(move.target)
+  proved require before.boxes.has(move.target)
   claim is_outcome(before, move, result)
   claim result.boxes == before.boxes.filter(box => result.boxes.has(box))
   claim if before.is_well_formed() and move.target != move.owner { result.is_well_formed() }

@@ -20,6 +20,7 @@ pub fn Puzzle.new(floor: Floor, start: [Arrow], goal: [Arrow]) -> Puzzle {
 
   // Nothing that was written is left out, and nothing is added.
   claim if succeeds { result.start.arrows == start and result.goal.arrows == goal }
+  claim if succeeds { identical(result.floor, floor) }
 
   Puzzle { floor, start: as_written(start), goal: as_written(goal) }
 }

@@ -1,4 +1,5 @@
 import test_tabs { css, open_tab }
+import ../levels/course
 import ../steps { make_moves }
 
 with test_tabs
@@ -30,4 +31,15 @@ test "a swept box that the goal needs leaves its outline" {
   tab = open_tab("/")
   make_moves(tab, "A>C")
   expect tab.attribute(css(".outline"), "transform") == "translate(640 320)"
+}
+
+test "on every level, the chalk shows the goal's arrows that the floor lacks, handles' included" {
+  set_time_limit(2m)
+  tab = open_tab("/")
+  for level in course.levels {
+    (start, wanted) = (level.puzzle.start, level.puzzle.goal)
+    tab.visit("/?level={level.id}")
+    expect tab.count(css(".chalk")) == wanted.arrows.count(arrow => not start.arrows.has(arrow))
+    expect tab.count(css(".cross")) == start.boxes.size - wanted.boxes.size
+  }
 }
