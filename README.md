@@ -38,7 +38,7 @@ This is checked as the page is built, by a check that's proved to refuse exactly
 These are only tested:
 
 - Every level can be won, and the par that's written in it is the fewest moves. Each par is compared with the proved search, and with a separate model that tries every position of the level.
-- Hints do return. They're tried at every dead end that has lost nothing that the goal needs, and after a spread of detours and losses. Following them wins every level at par.
+- Hints do return. They're tried at every dead end that has lost nothing that the goal needs, and after a spread of detours and losses. Following them wins every level at par. The page waits while a hint is found, so no level may have over 25,000 winnable positions. Light pruning has the most, and a hint there can take about a second.
 - The moves as code. An interpreter runs the listed assignments from the level's start, and has to get the arrows on the floor and the boxes that each comment calls swept. That's tried on every level, for a shortest win and for generated moves and undos, and on three levels against the arrows that the page draws.
 - Reading a level's text, and where its boxes stand.
 - A won level takes no more moves. Only a win earns a score, under its own level.

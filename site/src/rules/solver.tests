@@ -71,7 +71,11 @@ test "hints agree with the model at every dead end, and after a spread of detour
     }
   }
 
-  // A hint may search every winnable position, so a level that has more of them gets fewer hints.
+  // A hint may search every winnable position while the page waits, and this many take a second or
+  // two. If a new level has more, spread its boxes out.
+  expect winnable.size <= 25_000
+
+  // For the same reason, a level that has more of them gets fewer hints here.
   samples = max(5, 10_000 / winnable.size)
   for routes in [winnable, lost] {
     for group in routes.chunks(routes.size.ceil_div(samples)) {
