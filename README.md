@@ -24,7 +24,7 @@ These are proved, for any boxes and arrows:
 - **The search finds a shortest win, and gives up only if there's none.** So from any position, a hint names the first move of a shortest win and that win's length, or else the fewest undos after which there is a win. Only a won level has no hint.
 - The boxes that count as lost are exactly the swept ones that the goal needs, and while there are any, no moves can win.
 - The arrows to chalk are exactly the goal's that the floor lacks, and the boxes to cross out are exactly those on the floor that the goal lacks.
-- A level has exactly the arrows and the places that were read from its text.
+- A level's start and goal have exactly the arrows that were read from its text, and it keeps the floor that it's given.
 - Resuming a level makes exactly the saved moves, up to the first that the rules refuse.
 - Recording a win keeps the better result for that level, and doesn't add, change or remove any other level's.
 
@@ -50,6 +50,7 @@ These are only tested:
 - *Nearby* is a distance on the floor, the same for every arrow, and is shown as a circle while you hold one.
 - A handle's arrow moves like any other. That costs a move, and the goal says where the handles have to end up.
 - An arrow always points at a box, and never at its own. There's no null, so a chain ends in a box that has no arrow.
+- A drag from a box with two arrows takes the one whose tail it starts on, or else the one in hand, or else the one on that side.
 - A box leaves the game at once. The janitor only acts that out, so you never wait for him.
 - Undo takes its move off the count, hints cost nothing, and no level is locked. A won level takes no more moves until you undo or start over.
 - Par earns three stars, up to two moves more earn two, and any other win earns one. Best results are saved in the browser.
@@ -64,7 +65,7 @@ It's all in site/src, with the tests beside it.
 | rules/ | The game, with no vars or views. Start at reach.stet, then memory.stet, moves.stet and attempt.stet. winning.stet says what a win in so many moves is, and solver.stet finds one. model.tests and interpreter.tests are what the tests compare with, so they mustn't share the game's logic. |
 | levels/ | The levels, written in the notation of rules/notation.stet. The build checks a new level's form, and the tests check its par and spacing. |
 | drawing/ | The arrows' curves. |
-| play.stet, progress.stet, words.stet | The game in progress, the saved scores, and what the janitor says. |
+| play.stet, progress.stet, words.stet | The game in progress, the saved scores and moves, and what the janitor says. |
 | app.stet, views/ | The page. |
 
 Of Stet's own parts, it uses the look, icons, dialog, shortcuts and code_view. It leaves these:
