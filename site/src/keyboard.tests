@@ -1,7 +1,7 @@
 // Playing with only a keyboard.
 import random
-import test_tabs { BrowserTab, open_tab }
-import ./steps { label_of, make_moves, on_floor, remark }
+import test_tabs { BrowserTab, css, open_tab }
+import ./steps { label_of, make_moves, on_floor, remark, tally }
 
 with test_tabs
 
@@ -16,6 +16,26 @@ test "a slow press of Enter takes a box's first arrow, and keeps it" {
   tab.focus("Box 5")
   hold(tab, "enter", repeats: 1)
   expect remark(tab).starts_with("You have 5.left in hand.")
+}
+
+fn tab_to(tab: BrowserTab, label: Str) {
+  for _ in 0..30 {
+    if not tab.is_focused(label) { tab.press("tab") }
+  }
+
+  expect tab.is_focused(label)
+}
+
+test "a hint can be followed by the keyboard alone, with a slow press of Enter" {
+  tab = open_tab("/?level=carpet")
+  tab.press("h")
+  expect remark(tab).starts_with("Between us, I’d point q at P.")
+  tab_to(tab, "Handle q")
+  hold(tab, "enter", repeats: each(1, 2))
+  tab_to(tab, "Box P")
+  tab.press("space")
+  expect tab.attribute("Handle q", "aria-description") == "q points at P"
+  expect tab.count(css(".swept")) == 0 and tally(tab) == "1 move par 2"
 }
 
 // After these moves in Light pruning, a hint has to search over 11,000 positions.
