@@ -1,6 +1,13 @@
 // Following a hint as the janitor teaches, by a click where the arrow starts and one where it ends.
+import random
 import test_tabs { BrowserTab, css, open_tab }
-import ./steps { remark, tally }
+import ./levels/course { levels }
+import ./rules/moves { all_choices }
+import ./rules/solver
+import ./steps {
+  expect_shows, in_hand, label_of, make_moves, remark, start_of, take_in_hand, tally,
+}
+import ./words
 
 with test_tabs
 
@@ -49,4 +56,89 @@ test "asking for the hint again makes the next click a first click" {
   click_each(tab, ["Box 5", "Hint", "Box 5", "Hint", "Box 5", "Box 4"])
   expect tab.attribute("Box 5", "aria-description") == "5.left points at 4, 5.right points at 8"
   expect tab.texts(css(".swept")) == ["2", "1"] and tally(tab) == "1 move par 2"
+}
+
+test "on any level, whatever is in hand, the two clicks that a hint names make just its move" {
+  set_time_limit(2m)
+  at = each(0..levels.size)
+  tab = open_tab("/?level={levels[at].id}")
+  var game = start_of(levels[at].id), dice = random.new(u64(at))
+
+  // A detour takes the hints off the path that they'd follow from the start.
+  for _ in 0..3 {
+    choices = all_choices(game.puzzle.floor, game.memory)
+    move = choices[dice.below(choices.size)]
+    expect game.play(move)
+    if solver.hint(game) is some(:try_move(_, _)) {
+      take_in_hand(tab, move)
+      tab.click(label_of(move.target))
+    } else {
+      game.undo()
+    }
+  }
+
+  while solver.hint(game) is some(:try_move(move, _)) {
+    earlier = [game.memory.arrows, game.memory.arrows_from(move.owner), []][dice.below(3)]
+    if not earlier.is_empty() { take_in_hand(tab, earlier[dice.below(earlier.size)]) }
+    tab.press("h")
+    expect remark(tab).starts_with("Between us, I’d point {words.name(move)} at {move.target}.")
+    tab.click(label_of(move.owner))
+    tab.click(label_of(move.target))
+    expect game.play(move)
+    expect_shows(tab, game)
+  }
+
+  expect game.is_won()
+}
+
+type Way = click | tap | enter | space
+
+fn touch(tab: BrowserTab, label: Str, way: Way) {
+  match way {
+    :click => tab.click(label)
+    :tap => tab.tap(label)
+    :enter | :space => tab.press_in(label, way.name)
+  }
+}
+
+test "however the owner is clicked, only the first click since the hint was asked for keeps it" {
+  set_time_limit(2m)
+  (level, moves, owner, hinted, other) = each(
+    ("prune", "", "Box 5", "5.left", some("5.right")),
+    ("prune", "5/4", "Box 5", "5.right", some("5.left")),
+    ("cat", "", "Box A", "A.next", none),
+    ("carpet", "", "Handle q", "q", none),
+  )
+  tab = open_tab("/?level={level}")
+  make_moves(tab, moves)
+  for way in Way.all {
+    for clicks in [1, 1, 0, 2, 3, 1] {
+      tab.click("Hint")
+      (advice, marked) = (remark(tab), tab.texts(css(".hinted")))
+      expect marked.size == 1
+      for click in 1..=clicks {
+        touch(tab, owner, way)
+        expect in_hand(tab) == if click == 2 { other } else { some(hinted) }
+        expect (remark(tab) == advice) == (click == 1)
+        expect tab.texts(css(".hinted")) == if click == 1 { marked } else { [] }
+      }
+    }
+  }
+}
+
+test "a hint that has been put aside leaves no click to be ignored" {
+  tab = open_tab("/")
+  tab.click("Hint")
+  tab.press(each("escape", "u", "shift+r"))
+  tab.click("Box A")
+  expect in_hand(tab) == "A.next"
+  tab.click("Box A")
+  expect in_hand(tab) is none
+}
+
+test "after a hint to undo, a click takes an arrow as usual" {
+  tab = open_tab("/")
+  make_moves(tab, "A>C")
+  click_each(tab, ["Hint", "Box A"])
+  expect remark(tab) == "No other box is near enough for A.next."
 }

@@ -50,6 +50,30 @@ test "holding H doesn't freeze the page" {
   expect remark(tab).ends_with("You’re 7 moves from the goal.")
 }
 
+// So would a search each time that it's asked for.
+test "a hint isn't searched for again after the first click on its owner" {
+  set_time_limit(30s)
+  tab = open_tab("/?level=prune")
+  make_moves(tab, far_from_the_goal)
+  for _ in 0..100 {
+    tab.press("h")
+    tab.press_in(css(".piece[aria-pressed='true']"), "enter")
+    expect remark(tab).ends_with("You’re 7 moves from the goal.")
+  }
+}
+
+test "H that's still held down doesn't make a second click into a first" {
+  tab = open_tab("/?level=prune")
+  tab.key_down("h")
+  for _ in 0..2 {
+    tab.click("Box 5")
+    tab.key_repeat("h")
+  }
+
+  tab.key_up("h")
+  expect remark(tab).starts_with("You have 5.right in hand.")
+}
+
 // Undo is left out, since holding it goes back through the moves, as it does in an editor. Enter
 // and Space are here twice, so that moves get made.
 const keys: List<Text> = ["enter", "enter", "space", "space", "h", "escape", "r"]

@@ -1,9 +1,7 @@
 import random
 import test_tabs { BrowserTab, css, open_blank_tab, open_tab, wait }
-import ./rules/attempt { Attempt }
 import ./rules/moves { all_choices }
-import ./steps { label_of, make_moves, on_floor, start_of, take_in_hand, tally }
-import ./words
+import ./steps { expect_shows, label_of, make_moves, on_floor, start_of, take_in_hand, tally }
 
 with test_tabs
 
@@ -81,15 +79,6 @@ test "a reload one move from the goal loses nothing" {
   expect tally(tab) == "11 moves par 12"
   make_moves(tab, "I>D")
   expect tab.stored(:local, "scores") == `{"fewest_moves":{"repaid":12}}`
-}
-
-fn expect_shows(tab: BrowserTab, game: Attempt) {
-  expect tally(tab).starts_with("{game.turns.size} move")
-  expect tab.count(css(".pointer")) == game.memory.arrows.size
-  for arrow in game.memory.arrows {
-    described = tab.attribute(label_of(arrow.owner), "aria-description")
-    expect described?.contains(words.statement(arrow)) == true
-  }
 }
 
 test "however a level is left, it's found as it was, unless it was won" {

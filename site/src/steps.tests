@@ -31,3 +31,17 @@ pub fn make_moves(tab: BrowserTab, moves: Str) {
 pub fn on_floor(tab: BrowserTab) -> Text { tab.texts(css(".piece .letter")).join("") }
 pub fn remark(tab: BrowserTab) -> Text { tab.texts(css(".remark")).join("") }
 pub fn tally(tab: BrowserTab) -> Text { tab.texts(css(".tally")).join("") }
+
+// The name of the arrow that's in hand.
+pub fn in_hand(tab: BrowserTab) -> Text? {
+  if tab.count(css(".held")) == 0 { none } else { tab.attribute(css(".held"), "data-arrow") }
+}
+
+pub fn expect_shows(tab: BrowserTab, game: Attempt) {
+  expect tally(tab).starts_with("{game.turns.size} move")
+  expect tab.count(css(".pointer")) == game.memory.arrows.size
+  for arrow in game.memory.arrows {
+    described = tab.attribute(label_of(arrow.owner), "aria-description")
+    expect described?.contains(words.statement(arrow)) == true
+  }
+}
