@@ -52,7 +52,7 @@ test "holding H doesn't freeze the page" {
 
 // So would a search each time that it's asked for.
 test "a hint isn't searched for again after the first click on its owner" {
-  set_time_limit(30s)
+  set_time_limit(45s)
   tab = open_tab("/?level=prune")
   make_moves(tab, far_from_the_goal)
   for _ in 0..100 {

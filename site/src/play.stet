@@ -17,6 +17,9 @@ pub var game = progress.resume(@current)
 pub var held: Arrow? = none
 pub var notice: Notice? = none
 
+// Whether the hinted arrow's owner has been clicked since the hint was last asked for.
+var has_clicked_owner = false
+
 pub live is_won = @game.is_won()
 pub live targets = @held.map(arrow => @game.targets(arrow)) else []
 
@@ -25,6 +28,9 @@ pub live hinted_box: Node? = if @notice is some(:hint(:try_move(move, _))) {
 } else {
   none
 }
+
+// A hint's arrow is already in hand, but the janitor teaches players to click where it starts.
+live awaits_first_click = @hinted_box is not none and not @has_clicked_owner
 
 // Each level has an address, so that it can be linked to, and Back returns to it.
 task follow_address {
@@ -55,6 +61,11 @@ pub fn touch(node: Node) {
     return
   }
 
+  if @awaits_first_click and @held?.owner == node {
+    @has_clicked_owner = true
+    return
+  }
+
   // A second click on the owner changes to its other arrow, if it has two.
   own = @game.memory.arrows_from(node)
   if own.first_where(arrow => arrow != @held) is some(arrow) {
@@ -75,8 +86,10 @@ pub fn point_at(target: Node) {
 
 // A hint puts the right arrow in the player's hand, and leaves the move to them.
 pub fn ask_for_hint() {
-  // The search can take most of a second, and a held key asks many times a second. A hint that's
-  // showing is still right, since any change to the floor or the hand clears it.
+  @has_clicked_owner = false
+
+  // The search can take most of a second, so it isn't repeated. A hint that's showing is still
+  // right, since any change to the floor or the hand clears it.
   if @notice is some(:hint(_)) { return }
   hint = solver.hint(@game) else return
   @held = match hint {

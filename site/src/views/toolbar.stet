@@ -20,7 +20,7 @@ pub fn press_key(event: KeyEvent) {
   match order {
     :undo => play.undo()
     :start_over => play.start_over()
-    :hint => play.ask_for_hint()
+    :hint => if not event.repeat { play.ask_for_hint() }
     :put_down => play.put_down()
   }
 }
