@@ -1,6 +1,8 @@
 import ../levels/course { levels }
+import ../rules/model
 import ../rules/moves
 import ../rules/notation { arrows }
+import ../rules/puzzle { Puzzle }
 
 const row = Floor([('A', 100, 100), ('B', 300, 100)])
 
@@ -25,6 +27,45 @@ test "no arrow that a level allows has a third box in its way" {
     for box in start.boxes.filter(box => box != arrow.owner and box != arrow.target) {
       for step in 0..=10 {
         expect (line.tail.mix(line.tip, F64(step) / 10.0) - center(room, box)).length() > 60.0
+      }
+    }
+  }
+}
+
+// How far a tail reaches from its middle, with its outline.
+fn extent(arrow: Arrow) -> F64 {
+  if arrow.field == :next { 7.0 } else { 11.0 }
+}
+
+// The arrows that are chalked with the chalk on, and with it off.
+fn chalkings(puzzle: Puzzle, position: [Arrow]) -> List<List<Arrow>> {
+  [puzzle.goal.arrows.filter(arrow => not position.has(arrow)), []]
+}
+
+test "in every position that play can reach, a box's tails are apart, and on its edge" {
+  set_time_limit(5m)
+  puzzle = levels[each(0..levels.size)].puzzle
+  for position, _ in model.explore(puzzle).routes {
+    for chalked in chalkings(puzzle, position) {
+      tails = position.map(arrow => route(puzzle.floor, arrow, position + chalked).tail)
+      for at, arrow in position {
+        expect 26.0 < (tails[at] - center(puzzle.floor, arrow.owner)).length() < 37.0
+        for earlier in 0..at {
+          expect (tails[at] - tails[earlier]).length() > extent(arrow) + extent(position[earlier])
+        }
+      }
+    }
+  }
+}
+
+test "at a level's start and at its goal, no tail covers an arrow's point, even a chalked one's" {
+  puzzle = levels[each(0..levels.size)].puzzle
+  for position in [puzzle.start.arrows, puzzle.goal.arrows] {
+    for chalked in chalkings(puzzle, position) {
+      lines = (position + chalked).map(arrow => route(puzzle.floor, arrow, position + chalked))
+      for at, arrow in position {
+        // A head's outline takes its point 1.5 further.
+        expect lines.all(line => (line.tip - lines[at].tail).length() > extent(arrow) + 1.5)
       }
     }
   }
