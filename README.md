@@ -40,6 +40,7 @@ These are only tested:
 - Every level can be won, and the par that's written in it is the fewest moves. Each par is compared with the proved search, and with a separate model that tries every position of the level.
 - Hints do return. They're tried at every dead end that has lost nothing that the goal needs, and after a spread of detours and losses. Following them wins every level at par. The page waits while a hint is found, so no level may have over 25,000 winnable positions. Light pruning has the most, and a hint there can take about a second.
 - Clicking where a hinted arrow starts, and then where it should point, makes exactly the hinted move. That's tried on every level, from a detour all the way to a win.
+- No two tails overlap, with the chalk on or off. That's tried in every position that the levels can reach. At each level's start and goal, no tail covers the point of an arrow.
 - The moves as code. An interpreter runs the listed assignments from the level's start, and has to get the arrows on the floor and the boxes that each comment calls swept. That's tried on every level, for a shortest win and for generated moves and undos, and on three levels against the arrows that the page draws.
 - Reading a level's text, and where its boxes stand.
 - A won level takes no more moves. Only a win earns a score, under its own level.
@@ -51,6 +52,7 @@ These are only tested:
 - *Nearby* is a distance on the floor, the same for every arrow, and is shown as a circle while you hold one.
 - A handle's arrow moves like any other. That costs a move, and the goal says where the handles have to end up.
 - An arrow always points at a box, and never at its own. There's no null, so a chain ends in a box that has no arrow.
+- A box has at most two arrows. Their tails slide round its edge to keep apart, and to keep off the points of arrows where there's room.
 - A drag from a box with two arrows takes the one whose tail it starts on, or else the one in hand, or else the one on that side.
 - A hint puts its arrow in hand and marks the box to point it at. The first click on the arrow's box or handle keeps both, and the advice. A further click takes the box's other arrow or puts an only arrow back, and the hint goes. Asking again makes the next click a first click, with no second search. A tap, Enter and Space count as clicks, and Enter, Space or H that's held down counts once.
 - A box leaves the game at once. The janitor only acts that out, so you never wait for him.
@@ -66,7 +68,7 @@ It's all in site/src, with the tests beside it.
 |-|-|
 | rules/ | The game, with no vars or views. Start at reach.stet, then memory.stet, moves.stet and attempt.stet. winning.stet says what a win in so many moves is, and solver.stet finds one. model.tests and interpreter.tests are what the tests compare with, so they mustn't share the game's logic. |
 | levels/ | The levels, written in the notation of rules/notation.stet. The build checks a new level's form, and the tests check its par and spacing. |
-| drawing/ | The arrows' curves. |
+| drawing/ | The arrows' curves, and where their tails sit. |
 | play.stet, progress.stet, words.stet | The game in progress, the saved scores and moves, and what the janitor says. |
 | app.stet, views/ | The page. |
 

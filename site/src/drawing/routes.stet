@@ -14,6 +14,23 @@ const head_length = 15.0
 const lane_gap = 0.32
 const all_lanes = 0.8
 
+// The least room between the middles of a box's tails, which keeps even their outlines apart.
+const tail_gap = 23.0
+
+// The room that a tail leaves between its edge and an arrow's point, where it can.
+const point_gap = 6.0
+
+// A tail can slide round its box in steps of 3°. Fifteen of them take it further than `tail_gap`.
+const slide_step = 0.0524
+const slides: List<Int> = List.filled_by(31, at => at - 15).sorted_by(steps => steps.abs())
+
+// A slide costs the square of its steps, so a tail goes up to ten to get off an arrow's point.
+const cost_of_covering = 101
+
+pub fn tail_radius(arrow: Arrow) -> F64 {
+  if arrow.field == :next { 6.0 } else { 10.0 }
+}
+
 pub fn center(floor: Floor, node: Node) -> Point {
   spot = floor.spot(node)
   vec2(F64(spot.x), F64(spot.y))
@@ -22,9 +39,17 @@ pub fn center(floor: Floor, node: Node) -> Point {
 // A quadratic curve, which is pulled toward `bend`.
 pub data Route { tail: Point, bend: Point, tip: Point }
 
-// Arrows that join the same two nodes bow apart, each in a lane of its own. `drawn` has all the
-// arrows in the picture, including this one.
-pub fn route(floor: Floor, arrow: Arrow, drawn: [Arrow]) -> Route {
+// The route of one of a picture's arrows. Chalked ones take up lanes, but have no tail on a box.
+pub fn route(floor: Floor, arrow: Arrow, arrows: [Arrow], chalked: [Arrow] = []) -> Route {
+  drawn = arrows + chalked
+  line = along_lane(floor, arrow, drawn)
+  own = arrows.filter(other => other.owner == arrow.owner).sorted_by(other => Int(other.field))
+  at = own.find(arrow) else return line
+  Route { ..line, tail: choose_seats(own.map(other => seats(floor, other, drawn)))[at].spot }
+}
+
+// Arrows that join the same two nodes bow apart, each in a lane of its own.
+fn along_lane(floor: Floor, arrow: Arrow, drawn: [Arrow]) -> Route {
   sharing = drawn.filter(other => ends(other) == ends(arrow))
   lane = sharing.count(other => (other.owner, Int(other.field)) < (arrow.owner, Int(arrow.field)))
   (one, other) = (center(floor, ends(arrow).0), center(floor, ends(arrow).1))
@@ -36,6 +61,46 @@ pub fn route(floor: Floor, arrow: Arrow, drawn: [Arrow]) -> Route {
     bend,
     tip: rim(floor, arrow.target, toward: bend, margin: 4.0),
   }
+}
+
+// A place on its owner's edge where a tail could sit.
+data Seat { spot: Point, cost: Int }
+
+// The seats for an arrow's tail, cheapest first.
+fn seats(floor: Floor, arrow: Arrow, drawn: [Arrow]) -> List<Seat> {
+  wanted = along_lane(floor, arrow, drawn).tail
+  points = drawn
+    .filter(other => other.target == arrow.owner)
+    .map(other => along_lane(floor, other, drawn).tip)
+  found = slides.map(steps => {
+    spot = slide(floor, arrow.owner, wanted, steps)
+    covered = points.count(point => (point - spot).length() < tail_radius(arrow) + point_gap)
+    Seat { spot, cost: steps * steps + covered * cost_of_covering }
+  })
+
+  found.sorted_by(seat => seat.cost)
+}
+
+// The cheapest seats for a node's tails that keep them apart. There always are some, since two
+// tails can slide away from each other.
+fn choose_seats(choices: [List<Seat>]) -> List<Seat> {
+  seatings: List<List<Seat>> = match choices {
+    [only] => only.map(seat => [seat])
+    [first, second] => first.filter_map(seat => [
+      seat,
+      try second.first_where(other => are_apart(seat.spot, other.spot)),
+    ])
+    else => panic("a box has at most two arrows")
+  }
+
+  seatings.min_by(seating => seating.sum(seat => seat.cost)) else panic("tails can slide apart")
+}
+
+fn are_apart(tail: Point, other: Point) -> Bool { (tail - other).length() >= tail_gap }
+
+fn slide(floor: Floor, node: Node, from: Point, steps: Int) -> Point {
+  (middle, angle) = (center(floor, node), F64(steps) * slide_step)
+  rim(floor, node, toward: middle + (from - middle).rotate(vec2(angle.cos(), angle.sin())))
 }
 
 // A straight route for an arrow that's being dragged.

@@ -47,7 +47,7 @@ test "in every position that play can reach, a box's tails are apart, and on its
   puzzle = levels[each(0..levels.size)].puzzle
   for position, _ in model.explore(puzzle).routes {
     for chalked in chalkings(puzzle, position) {
-      tails = position.map(arrow => route(puzzle.floor, arrow, position + chalked).tail)
+      tails = position.map(arrow => route(puzzle.floor, arrow, position, chalked).tail)
       for at, arrow in position {
         expect 26.0 < (tails[at] - center(puzzle.floor, arrow.owner)).length() < 37.0
         for earlier in 0..at {
@@ -62,7 +62,7 @@ test "at a level's start and at its goal, no tail covers an arrow's point, even 
   puzzle = levels[each(0..levels.size)].puzzle
   for position in [puzzle.start.arrows, puzzle.goal.arrows] {
     for chalked in chalkings(puzzle, position) {
-      lines = (position + chalked).map(arrow => route(puzzle.floor, arrow, position + chalked))
+      lines = (position + chalked).map(arrow => route(puzzle.floor, arrow, position, chalked))
       for at, arrow in position {
         // A head's outline takes its point 1.5 further.
         expect lines.all(line => (line.tip - lines[at].tail).length() > extent(arrow) + 1.5)

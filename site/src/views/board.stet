@@ -119,7 +119,7 @@ view Piece(node: Node) {
 // The keyboard reaches each arrow through its owner, so these are only for the pointer.
 view Arrows() {
   for arrow in play.game.memory.arrows key words.statement(arrow) {
-    line = route(@room, arrow, goal.drawn_arrows)
+    line = goal.route_on_floor(arrow)
     <g
       class="pointer"
       class.traced={program.traced.has(arrow)}

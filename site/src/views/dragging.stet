@@ -1,6 +1,6 @@
 // Dragging an arrow, with a mouse or a finger.
 import vectors { vec2 }
-import ../drawing/routes { Point, center, route }
+import ../drawing/routes { Point, center }
 import ../play
 import ../rules/floor { width }
 import ../rules/reach { Arrow, Node }
@@ -104,5 +104,5 @@ fn grabbed(arrows: [Arrow], point: Point) -> Arrow? {
 }
 
 fn distance_to_tail(arrow: Arrow, point: Point) -> F64 {
-  (route(play.game.puzzle.floor, arrow, goal.drawn_arrows).tail - point).length()
+  (goal.route_on_floor(arrow).tail - point).length()
 }

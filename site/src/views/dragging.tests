@@ -1,4 +1,5 @@
 import test_tabs { BrowserTab, css, open_tab }
+import ../drawing/routes { route }
 import ../rules/attempt { Attempt }
 import ../rules/reach { handles }
 import ../steps { make_moves, on_floor, remark, start_of, take_in_hand, tally }
@@ -124,7 +125,7 @@ test "whatever is in hand, a drag from an arrow's tail moves that arrow" {
   set_time_limit(2m)
   tab = open_tab("/?level=prune")
   arrow = each(tree.memory.arrows)
-  tail = route(tree.puzzle.floor, arrow, tree.memory.arrows + tree.missing()).tail
+  tail = route(tree.puzzle.floor, arrow, tree.memory.arrows, tree.missing()).tail
   for in_hand in tree.memory.arrows.filter(
     other => other.owner == arrow.owner or other.owner == 'p'
   ) {

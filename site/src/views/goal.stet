@@ -1,7 +1,8 @@
 // The goal, as a small picture and as chalk marks on the floor.
 import storage
-import ../drawing/routes { center, route }
+import ../drawing/routes { Route, center, route }
 import ../play
+import ../rules/reach { Arrow }
 import ../words
 import ./pieces { ArrowShape, Diagram, translate }
 
@@ -9,7 +10,9 @@ live shows_chalk = storage.slot("chalk", true)
 live chalked = if @shows_chalk.value { play.game.missing() } else { [] }
 
 // Real and chalked arrows share their lanes, so that neither hides the other.
-pub live drawn_arrows = play.game.memory.arrows + @chalked
+pub fn route_on_floor(arrow: Arrow) -> Route {
+  route(play.game.puzzle.floor, arrow, play.game.memory.arrows, @chalked)
+}
 
 pub view Goal() {
   puzzle = play.game.puzzle
@@ -43,7 +46,7 @@ pub view ChalkMarks() {
   if @shows_chalk.value {
     <g class="chalk-marks" aria-hidden="true">
       for arrow in @chalked key words.name(arrow) {
-        <ArrowShape arrow={arrow} line={route(room, arrow, @drawn_arrows)} is_chalk={true}/>
+        <ArrowShape arrow={arrow} line={route_on_floor(arrow)} is_chalk={true}/>
       }
       for box in play.game.losses() {
         <rect

@@ -1,5 +1,5 @@
 // The shapes that the board and the small pictures of it share. Nodes are drawn around the origin.
-import ../drawing/routes { Point, Route, center, route }
+import ../drawing/routes { Point, Route, center, route, tail_radius }
 import ../rules/floor { Floor, height, width }
 import ../rules/memory { Memory }
 import ../rules/reach { Arrow, Field, Node, handles, is_handle }
@@ -38,7 +38,7 @@ pub view ArrowShape(arrow: Arrow, line: Route, is_chalk: Bool = false) {
     <path class="shaft" d={line.shaft()}/>
     <path class="head" d={line.head()}/>
     <g transform={translate(if is_chalk { line.middle() } else { line.tail })}>
-      <circle class="tail" r={if arrow.field == :next { 6 } else { 10 }}/>
+      <circle class="tail" r={tail_radius(arrow)}/>
       <text class="tail-mark" y="4.5">{tail_mark(arrow.field)}</text>
     </g>
   </g>
