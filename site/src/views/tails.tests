@@ -7,6 +7,8 @@ import ../words
 
 with test_tabs
 
+const board = css(".board")
+
 // In Light pruning, this leaves both of 5's arrows pointing at 8, and both of 8's at 5.
 const four_lanes = `5/8 8\5 8/5`
 
@@ -16,18 +18,24 @@ fn open_level(id: Str, has_chalk: Bool) -> BrowserTab {
   tab
 }
 
-// The numbers in an attribute of a part of an arrow on the floor.
-fn numbers(tab: BrowserTab, name: Str, part: Str, attribute: Str) -> List<F64> {
-  text = tab.attribute(css("[data-arrow='{name}'] {part}"), attribute) else panic("it isn't drawn")
+fn numbers(tab: BrowserTab, selector: Str, attribute: Str) -> List<F64> {
+  text = tab.attribute(css(selector), attribute) else panic("it isn't drawn")
   text.replace("(", " ").replace(")", " ").split(' ').list().filter_map(word => word.to_float())
 }
 
 data Tail { middle: Point, radius: F64 }
 
 // The radius takes in the tail's outline.
-fn tail_of(tab: BrowserTab, name: Str) -> Tail {
-  at = numbers(tab, name, "[transform]", "transform")
-  Tail { middle: vec2(at[0], at[1]), radius: numbers(tab, name, ".tail", "r")[0] + 1.0 }
+fn tail_in(tab: BrowserTab, selector: Str) -> Tail {
+  at = numbers(tab, "{selector} [transform]", "transform")
+  Tail { middle: vec2(at[0], at[1]), radius: numbers(tab, "{selector} .tail", "r")[0] + 1.0 }
+}
+
+fn tail_of(tab: BrowserTab, name: Str) -> Tail { tail_in(tab, "[data-arrow='{name}']") }
+
+fn point_of(tab: BrowserTab, name: Str) -> Point {
+  corners = numbers(tab, "[data-arrow='{name}'] .head", "d")
+  vec2(corners[2], corners[3])
 }
 
 test "four arrows between two boxes have tails that don't overlap" {
@@ -45,9 +53,33 @@ test "no tail covers an arrow's point at the start of Pass the salt" {
   tab = open_level("salt", has_chalk: each(true, false))
   names = start_of("salt").memory.arrows.map(words.name)
   expect names.size == 8 and tally(tab) == "0 moves par 6"
-  for head in names.map(name => numbers(tab, name, ".head", "d")) {
+  for point in names.map(name => point_of(tab, name)) {
     for tail in names.map(name => tail_of(tab, name)) {
-      expect (vec2(head[2], head[3]) - tail.middle).length() > tail.radius
+      expect (point - tail.middle).length() > tail.radius
     }
   }
+}
+
+// The arrow that's uppermost at a point.
+fn arrow_at(tab: BrowserTab, point: Point) -> Text? {
+  tab.point_at(board, point.x, point.y)
+  tab.attribute(css(".pointer:hover"), "data-arrow")
+}
+
+test "an arrowhead that meets a tail doesn't lie over its letter" {
+  tab = open_tab("/?level=mirror")
+  make_moves(tab, `2/6 2\4 6/2 6\2`)
+  (point, tail) = (point_of(tab, "6.right"), tail_of(tab, "2.right"))
+  expect (point - tail.middle).length() < tail.radius
+  expect arrow_at(tab, point) == "2.right"
+}
+
+test "an arrow that's dragged the way that its box's other one goes doesn't cover that tail" {
+  tab = open_tab("/?level=prune")
+  (left, right) = (tail_of(tab, "5.left"), tail_of(tab, "5.right"))
+  tab.point_at(board, left.middle.x, left.middle.y)
+  tab.pointer_down()
+  tab.point_at(board, 560.0, 200.0)
+  dragged = tail_in(tab, ".loose")
+  expect (dragged.middle - right.middle).length() >= dragged.radius + right.radius
 }
