@@ -1,8 +1,12 @@
 // The tails by which a player tells a box's arrows apart, and chooses one.
 import test_tabs { BrowserTab, css, open_tab }
 import vectors { vec2 }
-import ../drawing/routes { Point }
-import ../steps { make_moves, start_of, tally }
+import ../drawing/routes { Point, center, route }
+import ../levels/course { levels }
+import ../rules/attempt { Attempt, replay }
+import ../rules/model
+import ../rules/reach { Node }
+import ../steps { label_of, make_moves, start_of, take_in_hand, tally }
 import ../words
 
 with test_tabs
@@ -82,4 +86,80 @@ test "an arrow that's dragged the way that its box's other one goes doesn't cove
   tab.point_at(board, 560.0, 200.0)
   dragged = tail_in(tab, ".loose")
   expect (dragged.middle - right.middle).length() >= dragged.radius + right.radius
+}
+
+// The levels in which a box has two arrows.
+const forked: List<Text> = levels
+  .filter(
+    level => level.puzzle.start.boxes.any(box => level.puzzle.start.arrows_from(box).size > 1)
+  )
+  .map(level => level.id)
+
+// Of the level's first 3,000 positions, this plays to the one where a point comes nearest to the
+// tail of an arrow that's drawn before it. It gives that tail's owner too.
+fn crowd(tab: BrowserTab, id: Str) -> (Attempt, Node) {
+  puzzle = start_of(id).puzzle
+  var least = 100.0, found = (Attempt(puzzle), 'p')
+  plays = model.explore(puzzle).routes.values()
+  for moves in plays[..min(plays.size, 3_000)] {
+    game = replay(puzzle, moves)
+    arrows = game.memory.arrows
+    lines = arrows.map(arrow => route(puzzle.floor, arrow, arrows, game.missing()))
+    for at, arrow in arrows {
+      for later in lines[at..] {
+        gap = (later.tip - lines[at].tail).length()
+        if gap < least and not game.is_won() {
+          least = gap
+          found = (game, arrow.owner)
+        }
+      }
+    }
+  }
+
+  for move in found.0.moves_made() {
+    take_in_hand(tab, move)
+    tab.click(label_of(move.target))
+  }
+
+  found
+}
+
+fn ring_around(middle: Point, radius: F64, count: Int) -> List<Point> {
+  List.filled_by(count, at => {
+    angle = 6.283 * F64(at) / F64(count)
+    middle + vec2(angle.cos(), angle.sin()) * radius
+  })
+}
+
+// Its middle, and some points just inside its outline.
+fn Tail.points(self, count: Int) -> List<Point> {
+  [@middle] + ring_around(@middle, @radius - 2.0, count)
+}
+
+test "however crowded a box is, nothing lies over any part of its tails" {
+  set_time_limit(2m)
+  id = each(forked)
+  tab = open_tab("/?level={id}")
+  (game, box) = crowd(tab, id)
+  for _ in 0..2 {
+    for name in game.memory.arrows_from(box).map(words.name) {
+      for point in tail_of(tab, name).points(8) { expect arrow_at(tab, point) == name }
+    }
+
+    tab.click("Chalk the goal on the floor")
+  }
+}
+
+test "wherever an arrow is dragged, its tail keeps off its box's other one" {
+  set_time_limit(2m)
+  (id, box) = each(("prune", '5'), ("salt", 'L'))
+  (tab, game) = (open_tab("/?level={id}"), start_of(id))
+  tails = game.memory.arrows_from(box).map(arrow => tail_of(tab, words.name(arrow)))
+  tab.point_at(board, tails[0].middle.x, tails[0].middle.y)
+  tab.pointer_down()
+  for point in ring_around(center(game.puzzle.floor, box), 90.0, 24) {
+    tab.point_at(board, point.x, point.y)
+    dragged = tail_in(tab, ".loose")
+    expect (dragged.middle - tails[1].middle).length() >= dragged.radius + tails[1].radius
+  }
 }
