@@ -52,7 +52,7 @@ These are only tested:
 - *Nearby* is a distance on the floor, the same for every arrow, and is shown as a circle while you hold one.
 - A handle's arrow moves like any other. That costs a move, and the goal says where the handles have to end up.
 - An arrow always points at a box, and never at its own. There's no null, so a chain ends in a box that has no arrow.
-- A box has at most two arrows. Their tails slide round its edge to keep apart, and to keep off the points of arrows where there's room.
+- A box has at most two arrows. Their tails slide round its edge to keep apart, and to keep off the points of arrows where there's room. Where a tail meets another arrow, even one that's being dragged, the tail is on top.
 - A drag from a box with two arrows takes the one whose tail it starts on, or else the one in hand, or else the one on that side.
 - A hint puts its arrow in hand and marks the box to point it at. The first click on the arrow's box or handle keeps both, and the advice. A further click takes the box's other arrow or puts an only arrow back, and the hint goes. Asking again makes the next click a first click, with no second search. A tap, Enter and Space count as clicks, and Enter, Space or H that's held down counts once.
 - A box leaves the game at once. The janitor only acts that out, so you never wait for him.

@@ -103,9 +103,11 @@ fn slide(floor: Floor, node: Node, from: Point, steps: Int) -> Point {
   rim(floor, node, toward: middle + (from - middle).rotate(vec2(angle.cos(), angle.sin())))
 }
 
-// A straight route for an arrow that's being dragged.
-pub fn loose_route(floor: Floor, owner: Node, tip: Point) -> Route {
-  tail = rim(floor, owner, toward: tip)
+// A straight route for an arrow that's being dragged, whose tail gives way to the others.
+pub fn loose_route(floor: Floor, owner: Node, tip: Point, others: [Point]) -> Route {
+  spots = slides.map(steps => slide(floor, owner, rim(floor, owner, toward: tip), steps))
+  tail = spots.first_where(spot => others.all(other => are_apart(spot, other)))
+    else panic("tails can slide apart")
   Route { tail, bend: tail.mix(tip, 0.5), tip }
 }
 
@@ -141,5 +143,11 @@ pub fn Route.head(self) -> Text {
 pub fn Route.middle(self) -> Point { @tail.mix(@tip, 0.5).mix(@bend, 0.5) }
 
 fn Route.heading(self) -> Point { (@tip - @bend).normalize_or_zero() }
+
+// An SVG path for a circle.
+pub fn disk(middle: Point, radius: F64) -> Text {
+  (left, right) = (pair(middle - vec2(radius, 0.0)), pair(middle + vec2(radius, 0.0)))
+  "M {left} A {radius} {radius} 0 0 0 {right} A {radius} {radius} 0 0 0 {left} Z"
+}
 
 fn pair(point: Point) -> Text { "{point.x.to_fixed(1)} {point.y.to_fixed(1)}" }

@@ -1,8 +1,8 @@
 // The floor on which the game is played.
-import ../drawing/routes { center, loose_route, route }
+import ../drawing/routes { Point, Route, center, disk, loose_route, route, tail_radius }
 import ../play
 import ../rules/floor { height, stretch, width }
-import ../rules/reach { Node, handles, is_handle }
+import ../rules/reach { Arrow, Field, Node, handles, is_handle }
 import ../words
 import ./dragging
 import ./goal
@@ -14,6 +14,10 @@ import ./program
 const hall_height = 120
 
 live room = play.game.puzzle.floor
+
+data Drawn { arrow: Arrow, line: Route }
+
+live drawn = play.game.memory.arrows.map(arrow => Drawn { arrow, line: goal.route_on_floor(arrow) })
 
 pub view Board() {
   <svg
@@ -40,9 +44,7 @@ pub view Board() {
     for node in handles + play.game.puzzle.start.boxes { <Placed node={node}/> }
     <Arrows/>
     <Janitor/>
-    if play.held is some(arrow) and dragging.tip is some(tip) {
-      <g class="loose"><ArrowShape arrow={arrow} line={loose_route(@room, arrow.owner, tip)}/></g>
-    }
+    if play.held is some(arrow) and dragging.tip is some(tip) { <Loose arrow={arrow} tip={tip}/> }
   </svg>
 }
 
@@ -118,8 +120,9 @@ view Piece(node: Node) {
 
 // The keyboard reaches each arrow through its owner, so these are only for the pointer.
 view Arrows() {
-  for arrow in play.game.memory.arrows key words.statement(arrow) {
-    line = goal.route_on_floor(arrow)
+  for one in @drawn key words.statement(one.arrow) {
+    (arrow, line) = (one.arrow, one.line)
+    <TailHoles arrow={arrow}/>
     <g
       class="pointer"
       class.traced={program.traced.has(arrow)}
@@ -127,6 +130,7 @@ view Arrows() {
       role="presentation"
       aria-hidden="true"
       data-arrow={words.name(arrow)}
+      clip-path="url(#holes-{number_of(arrow)})"
       on.pointerdown={dragging.press(event, [arrow])}
       on.pointermove={}
       on.click={if dragging.accept_click() { play.pick_up(arrow) }}
@@ -136,3 +140,25 @@ view Arrows() {
     </g>
   }
 }
+
+view Loose(arrow: Arrow, tip: Point) {
+  tails = others(arrow).map(other => other.line.tail)
+
+  <g class="loose" clip-path="url(#holes-{number_of(arrow)})">
+    <ArrowShape arrow={arrow} line={loose_route(@room, arrow.owner, tip, tails)}/>
+  </g>
+}
+
+// Cuts the other arrows' tails out of this one, so that it can't hide them or take their clicks.
+view TailHoles(arrow: Arrow) {
+  holes = others(arrow).map(other => disk(other.line.tail, tail_radius(other.arrow) + 1.0))
+
+  <clipPath id="holes-{number_of(arrow)}">
+    <path clip-rule="evenodd" d="M 0 0 H {width} V {height + hall_height} H 0 Z {holes.join(" ")}"/>
+  </clipPath>
+}
+
+// An id in a url() can only be made from numbers.
+fn number_of(arrow: Arrow) -> Int { Int(arrow.owner) * Field.all.size + Int(arrow.field) }
+
+fn others(arrow: Arrow) -> List<Drawn> { @drawn.filter(other => other.arrow != arrow) }
