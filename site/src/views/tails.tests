@@ -6,7 +6,7 @@ import ../levels/course { levels }
 import ../rules/attempt { Attempt, replay }
 import ../rules/model
 import ../rules/reach { Node }
-import ../steps { label_of, make_moves, start_of, take_in_hand, tally }
+import ../steps { in_hand, label_of, make_moves, remark, start_of, take_in_hand, tally }
 import ../words
 
 with test_tabs
@@ -162,4 +162,32 @@ test "wherever an arrow is dragged, its tail keeps off its box's other one" {
     dragged = tail_in(tab, ".loose")
     expect (dragged.middle - tails[1].middle).length() >= dragged.radius + tails[1].radius
   }
+}
+
+fn click_at(tab: BrowserTab, point: Point) {
+  tab.point_at(board, point.x, point.y)
+  tab.pointer_down()
+  tab.pointer_up()
+}
+
+test "a click on each of four crowded tails in turn takes that tail's arrow" {
+  tab = open_level("prune", has_chalk: each(true, false))
+  make_moves(tab, four_lanes)
+  for name in ["5.left", "5.right", "8.left", "8.right", "5.left"] {
+    click_at(tab, tail_of(tab, name).middle)
+    expect in_hand(tab) == name and tally(tab) == "3 moves par 2"
+  }
+}
+
+test "a click on a hinted arrow's tail is the first click on where it starts" {
+  tab = open_tab("/?level=prune")
+  for point in tail_of(tab, "5.left").points(4) {
+    tab.click("Hint")
+    click_at(tab, point)
+    expect remark(tab).starts_with("Between us, I’d point 5.left at 4.")
+  }
+
+  (box, answer) = each(("Box 4", "Nobody held 2 or 1,"), ("Box 5", "You have 5.right in hand."))
+  tab.click(box)
+  expect remark(tab).starts_with(answer)
 }
