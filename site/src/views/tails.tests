@@ -1,12 +1,15 @@
 // The tails by which a player tells a box's arrows apart, and chooses one.
-import test_tabs { BrowserTab, css, open_tab }
+import test_tabs { BrowserTab, css, open_blank_tab, open_tab }
 import vectors { vec2 }
 import ../drawing/routes { Point, center, route }
 import ../levels/course { levels }
 import ../rules/attempt { Attempt, replay }
 import ../rules/model
-import ../rules/reach { Node }
-import ../steps { in_hand, label_of, make_moves, remark, start_of, take_in_hand, tally }
+import ../rules/reach { Arrow, Node }
+import ../rules/solver
+import ../steps {
+  expect_shows, in_hand, label_of, make_moves, remark, start_of, take_in_hand, tally,
+}
 import ../words
 
 with test_tabs
@@ -190,4 +193,82 @@ test "a click on a hinted arrow's tail is the first click on where it starts" {
   (box, answer) = each(("Box 4", "Nobody held 2 or 1,"), ("Box 5", "You have 5.right in hand."))
   tab.click(box)
   expect remark(tab).starts_with(answer)
+}
+
+// Its middle, and its inner and outer edges.
+fn Tail.across(self, from: Point) -> (Point, Point, Point) {
+  outward = (@middle - from).normalize_or_zero() * (@radius - 2.0)
+  (@middle, @middle - outward, @middle + outward)
+}
+
+test "whatever is in hand, a click or a drag on a tail takes its arrow, but a lit box keeps its face" {
+  set_time_limit(3m)
+  (id, box) = each(("prune", '8'), ("salt", 'L'), ("cat", 'q'))
+  (tab, game) = (open_tab("/?level={id}"), start_of(id))
+  own = game.memory.arrows_from(box)
+  name = words.name(each(own))
+  (middle, inner, outer) = tail_of(tab, name).across(center(game.puzzle.floor, box))
+  outsiders = [true, false].filter_map(
+    is_lit => game.memory.arrows.first_where(
+      arrow => arrow.owner != box and game.targets(arrow).has(box) == is_lit
+    )
+  )
+  for held in own + outsiders {
+    for point in [middle, inner, outer] {
+      take_in_hand(tab, held)
+      tab.point_at(board, point.x, point.y)
+      tab.pointer_down()
+      tab.point_at(board, 20.0, 480.0)
+      expect in_hand(tab) == name
+      tab.pointer_up()
+
+      take_in_hand(tab, held)
+      click_at(tab, point)
+      if point == inner and game.targets(held).has(box) {
+        expect_shows(tab, replay(game.puzzle, [Arrow { ..held, target: box }]))
+      } else {
+        expect in_hand(tab) == name and tally(tab).starts_with("0 moves")
+      }
+
+      tab.press("u")
+    }
+  }
+}
+
+test "a click anywhere on the face of a hinted box makes the hinted move" {
+  set_time_limit(2m)
+  (tab, game) = (open_tab("/?level=salt"), start_of("salt"))
+  some(:try_move(move, _)) = solver.hint(game) else panic("the level can be won")
+  for point in ring_around(center(game.puzzle.floor, move.target), 28.0, 24) {
+    tab.press("h")
+    click_at(tab, point)
+    expect tab.count(css("[aria-description*='{words.statement(move)}']")) == 1
+    tab.press("u")
+  }
+}
+
+test "on a phone, a tap on a tail takes its arrow, and taps on two boxes follow a hint" {
+  tab = open_blank_tab()
+  tab.add_touch_screen()
+  tab.resize(360, 740)
+  tab.visit("/?level=prune")
+  for name in ["5.right", "5.left", "5.left", "5.right"] {
+    middle = tail_of(tab, name).middle
+    tab.finger_down(board, middle.x, middle.y)
+    tab.finger_up()
+    expect in_hand(tab) == name
+  }
+
+  for label in ["Hint", "Box 5", "Box 4", "Hint", "Box 5", "Box 6"] { tab.tap(label) }
+  expect tally(tab) == "2 moves par 2" and remark(tab).ends_with("Spotless!")
+}
+
+test "after a hint, a click on a shaft or on the other tail takes that arrow, and the hint goes" {
+  tab = open_tab("/?level=prune")
+  on_shaft = tail_of(tab, "5.left").middle.mix(point_of(tab, "5.left"), 0.5)
+  for (point, name) in [(on_shaft, "5.left"), (tail_of(tab, "5.right").middle, "5.right")] {
+    tab.click("Hint")
+    click_at(tab, point)
+    expect remark(tab).starts_with("You have {name} in hand.") and tab.count(css(".hinted")) == 0
+  }
 }
