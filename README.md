@@ -11,6 +11,10 @@ It's written in Stet, whose pages are experimental. It has only been tried in Ch
     stet prove          # proves the claims
     stet release        # writes the site to site/dist
 
+## An open question
+
+With an arrow in hand, should a click on the part of a tail that lies on a lit box make the move, or take that tail's arrow? It makes the move, so that a click on a hinted box always follows the hint. The tail's middle and outer half take its arrow.
+
 ## The rules
 
 These are proved, for any boxes and arrows:
@@ -41,6 +45,7 @@ These are only tested:
 - Hints do return. They're tried at every dead end that has lost nothing that the goal needs, and after a spread of detours and losses. Following them wins every level at par. The page waits while a hint is found, so no level may have over 25,000 winnable positions. Light pruning has the most, and a hint there can take about a second.
 - Clicking where a hinted arrow starts, and then where it should point, makes exactly the hinted move. That's tried on every level, from a detour all the way to a win.
 - No two tails overlap, with the chalk on or off. That's tried in every position that the levels can reach. At each level's start and goal, no tail covers the point of an arrow.
+- Both tails of a box can be read, and a click or a drag on one takes its arrow. That's tried in Chromium, at some crowded boxes, and with different arrows in hand.
 - The moves as code. An interpreter runs the listed assignments from the level's start, and has to get the arrows on the floor and the boxes that each comment calls swept. That's tried on every level, for a shortest win and for generated moves and undos, and on three levels against the arrows that the page draws.
 - Reading a level's text, and where its boxes stand.
 - A won level takes no more moves. Only a win earns a score, under its own level.
@@ -53,8 +58,8 @@ These are only tested:
 - A handle's arrow moves like any other. That costs a move, and the goal says where the handles have to end up.
 - An arrow always points at a box, and never at its own. There's no null, so a chain ends in a box that has no arrow.
 - A box has at most two arrows. Their tails slide round its edge to keep apart, and to keep off the points of arrows where there's room. Where a tail meets another arrow, even one that's being dragged, the tail is on top.
-- A drag from a box with two arrows takes the one whose tail it starts on, or else the one in hand, or else the one on that side.
-- A hint puts its arrow in hand and marks the box to point it at. The first click on the arrow's box or handle keeps both, and the advice. A further click takes the box's other arrow or puts an only arrow back, and the hint goes. Asking again makes the next click a first click, with no second search. A tap, Enter and Space count as clicks, and Enter, Space or H that's held down counts once.
+- A click or a drag that begins on a tail takes that tail's arrow, apart from the click on a lit box that's asked about above. A drag from elsewhere on a box with two arrows takes the one in hand, or else the one on that side.
+- A hint puts its arrow in hand and marks the box to point it at. The first click on the arrow's box, handle or tail keeps both, and the advice. A further click on the box or handle takes its other arrow or puts an only arrow back, and the hint goes. Asking again makes the next click a first click, with no second search. A tap, Enter and Space count as clicks, and Enter, Space or H that's held down counts once.
 - A box leaves the game at once. The janitor only acts that out, so you never wait for him.
 - Undo takes its move off the count, hints cost nothing, and no level is locked. A won level takes no more moves until you undo or start over.
 - Par earns three stars, up to two moves more earn two, and any other win earns one. Best results are saved in the browser.

@@ -76,6 +76,11 @@ pub fn touch(node: Node) {
   }
 }
 
+// A click on a tail takes its arrow. A hinted arrow starts there, so that can be the first click.
+pub fn touch_tail(arrow: Arrow) {
+  if @awaits_first_click and @held == arrow { @has_clicked_owner = true } else { pick_up(arrow) }
+}
+
 pub fn point_at(target: Node) {
   arrow = @held else return
   move = Arrow { ..arrow, target }

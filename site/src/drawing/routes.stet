@@ -20,12 +20,11 @@ const tail_gap = 23.0
 // The room that a tail leaves between its edge and an arrow's point, where it can.
 const point_gap = 6.0
 
-// A tail can slide round its box in steps of 3°. Fifteen of them take it further than `tail_gap`.
-const slide_step = 0.0524
-const slides: List<Int> = List.filled_by(31, at => at - 15).sorted_by(steps => steps.abs())
+// The degrees by which a tail can slide round its box, least first. 45° spans over `tail_gap`.
+const slides: List<Int> = List.filled_by(31, at => 3 * at - 45).sorted_by(degrees => degrees.abs())
 
-// A slide costs the square of its steps, so a tail goes up to ten to get off an arrow's point.
-const cost_of_covering = 101
+// A slide costs the square of its degrees, so a tail goes up to 30 to get off an arrow's point.
+const cost_of_covering = 1000
 
 pub fn tail_radius(arrow: Arrow) -> F64 {
   if arrow.field == :next { 6.0 } else { 10.0 }
@@ -72,10 +71,10 @@ fn seats(floor: Floor, arrow: Arrow, drawn: [Arrow]) -> List<Seat> {
   points = drawn
     .filter(other => other.target == arrow.owner)
     .map(other => along_lane(floor, other, drawn).tip)
-  found = slides.map(steps => {
-    spot = slide(floor, arrow.owner, wanted, steps)
+  found = slides.map(degrees => {
+    spot = slide(floor, arrow.owner, wanted, degrees)
     covered = points.count(point => (point - spot).length() < tail_radius(arrow) + point_gap)
-    Seat { spot, cost: steps * steps + covered * cost_of_covering }
+    Seat { spot, cost: degrees * degrees + covered * cost_of_covering }
   })
 
   found.sorted_by(seat => seat.cost)
@@ -98,14 +97,19 @@ fn choose_seats(choices: [List<Seat>]) -> List<Seat> {
 
 fn are_apart(tail: Point, other: Point) -> Bool { (tail - other).length() >= tail_gap }
 
-fn slide(floor: Floor, node: Node, from: Point, steps: Int) -> Point {
-  (middle, angle) = (center(floor, node), F64(steps) * slide_step)
-  rim(floor, node, toward: middle + (from - middle).rotate(vec2(angle.cos(), angle.sin())))
+fn slide(floor: Floor, node: Node, from: Point, degrees: Int) -> Point {
+  middle = center(floor, node)
+  rim(floor, node, toward: middle + (from - middle).rotate(direction(degrees)))
+}
+
+fn direction(degrees: Int) -> Point {
+  angle = F64(degrees).to_radians()
+  vec2(angle.cos(), angle.sin())
 }
 
 // A straight route for an arrow that's being dragged, whose tail gives way to the others.
 pub fn loose_route(floor: Floor, owner: Node, tip: Point, others: [Point]) -> Route {
-  spots = slides.map(steps => slide(floor, owner, rim(floor, owner, toward: tip), steps))
+  spots = slides.map(degrees => slide(floor, owner, rim(floor, owner, toward: tip), degrees))
   tail = spots.first_where(spot => others.all(other => are_apart(spot, other)))
     else panic("tails can slide apart")
   Route { tail, bend: tail.mix(tip, 0.5), tip }
@@ -144,8 +148,18 @@ pub fn Route.middle(self) -> Point { @tail.mix(@tip, 0.5).mix(@bend, 0.5) }
 
 fn Route.heading(self) -> Point { (@tip - @bend).normalize_or_zero() }
 
-// An SVG path for a circle.
-pub fn disk(middle: Point, radius: F64) -> Text {
+// An SVG path just inside a box's edge, so that it leaves out the middle of each tail.
+pub fn face(floor: Floor, box: Node) -> Text {
+  corners = List.filled_by(
+    24,
+    at => rim(floor, box, toward: center(floor, box) + direction(at * 15), margin: -2.0),
+  )
+  "M {corners.map(pair).join(" L ")} Z"
+}
+
+// An SVG path round a tail, which takes in its stroke.
+pub fn tail_outline(arrow: Arrow, middle: Point) -> Text {
+  radius = tail_radius(arrow) + 1.0
   (left, right) = (pair(middle - vec2(radius, 0.0)), pair(middle + vec2(radius, 0.0)))
   "M {left} A {radius} {radius} 0 0 0 {right} A {radius} {radius} 0 0 0 {left} Z"
 }

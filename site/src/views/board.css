@@ -37,11 +37,13 @@
 
 .pointer { cursor: grab }
 .grip { fill: none; stroke: transparent; stroke-width: 26 }
+.tail-grip { fill: transparent }
 .holding .pointer:not(.held) { opacity: 0.45 }
 
-/* An arrow's tail overlaps its box, and mustn't take a click that's aimed at the box. */
+/* With an arrow in hand, only the grips take clicks, since they keep off the lit boxes. */
 .holding .pointer { pointer-events: none }
 .holding .grip { pointer-events: stroke }
+.holding .tail-grip { pointer-events: fill }
 
 .held, .traced, .pointer:hover { filter: brightness(1.2) drop-shadow(0 0 6px #fffc) }
 .dragging .held { opacity: 0.2 }

@@ -1,5 +1,5 @@
 // The floor on which the game is played.
-import ../drawing/routes { Point, Route, center, disk, loose_route, route, tail_radius }
+import ../drawing/routes { Point, Route, center, face, loose_route, route, tail_outline }
 import ../play
 import ../rules/floor { height, stretch, width }
 import ../rules/reach { Arrow, Field, Node, handles, is_handle }
@@ -120,6 +120,7 @@ view Piece(node: Node) {
 
 // The keyboard reaches each arrow through its owner, so these are only for the pointer.
 view Arrows() {
+  <clipPath id="lit-faces"><AllBut holes={play.targets.map(box => face(@room, box))}/></clipPath>
   for one in @drawn key words.statement(one.arrow) {
     (arrow, line) = (one.arrow, one.line)
     <TailHoles arrow={arrow}/>
@@ -135,10 +136,30 @@ view Arrows() {
       on.pointermove={}
       on.click={if dragging.accept_click() { play.pick_up(arrow) }}
     >
-      <path class="grip" d={line.shaft()}/>
+      <path class="grip" d={line.shaft()} clip-path="url(#lit-faces)"/>
       <ArrowShape arrow={arrow} line={line}/>
+      <TailGrip arrow={arrow} tail={line.tail}/>
     </g>
   }
+}
+
+// A tail takes its own clicks, except where it lies on a lit box, since those are aimed at the box.
+view TailGrip(arrow: Arrow, tail: Point) {
+  <path
+    class="tail-grip"
+    role="presentation"
+    d={tail_outline(arrow, tail)}
+    clip-path="url(#lit-faces)"
+    on.pointerdown={
+      event.stop_propagation()
+      dragging.press(event, [arrow])
+    }
+    on.pointermove={}
+    on.click={
+      event.stop_propagation()
+      if dragging.accept_click() { play.touch_tail(arrow) }
+    }
+  />
 }
 
 view Loose(arrow: Arrow, tip: Point) {
@@ -151,11 +172,14 @@ view Loose(arrow: Arrow, tip: Point) {
 
 // Cuts the other arrows' tails out of this one, so that it can't hide them or take their clicks.
 view TailHoles(arrow: Arrow) {
-  holes = others(arrow).map(other => disk(other.line.tail, tail_radius(other.arrow) + 1.0))
+  holes = others(arrow).map(other => tail_outline(other.arrow, other.line.tail))
 
-  <clipPath id="holes-{number_of(arrow)}">
-    <path clip-rule="evenodd" d="M 0 0 H {width} V {height + hall_height} H 0 Z {holes.join(" ")}"/>
-  </clipPath>
+  <clipPath id="holes-{number_of(arrow)}"><AllBut holes={holes}/></clipPath>
+}
+
+// The whole board, less some paths that don't overlap.
+view AllBut(holes: List<Text>) {
+  <path clip-rule="evenodd" d="M 0 0 H {width} V {height + hall_height} H 0 Z {holes.join(" ")}"/>
 }
 
 // An id in a url() can only be made from numbers.
