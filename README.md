@@ -11,10 +11,6 @@ It's written in Stet, whose pages are experimental. It has only been tried in Ch
     stet prove          # proves the claims
     stet release        # writes the site to site/dist
 
-## An open question
-
-With an arrow in hand, should a click on the part of a tail that lies on a lit box make the move, or take that tail's arrow? It makes the move, so that a click on a hinted box always follows the hint. The tail's middle and outer half take its arrow.
-
 ## The rules
 
 These are proved, for any boxes and arrows:
@@ -58,12 +54,30 @@ These are only tested:
 - A handle's arrow moves like any other. That costs a move, and the goal says where the handles have to end up.
 - An arrow always points at a box, and never at its own. There's no null, so a chain ends in a box that has no arrow.
 - A box has at most two arrows. Their tails slide round its edge to keep apart, and to keep off the points of arrows where there's room. Where a tail meets another arrow, even one that's being dragged, the tail is on top.
-- A click or a drag that begins on a tail takes that tail's arrow, apart from the click on a lit box that's asked about above. A drag from elsewhere on a box with two arrows takes the one in hand, or else the one on that side.
+- A click or a drag that begins on a tail takes that tail's arrow, except that a click on the part that lies on a lit box makes the move. A drag from elsewhere on a box with two arrows takes the one in hand, or else the one on that side.
 - A hint puts its arrow in hand and marks the box to point it at. The first click on the arrow's box, handle or tail keeps both, and the advice. A further click on the box or handle takes its other arrow or puts an only arrow back, and the hint goes. Asking again makes the next click a first click, with no second search. A tap, Enter and Space count as clicks, and Enter, Space or H that's held down counts once.
 - A box leaves the game at once. The janitor only acts that out, so you never wait for him.
 - Undo takes its move off the count, hints cost nothing, and no level is locked. A won level takes no more moves until you undo or start over.
 - Par earns three stars, up to two moves more earn two, and any other win earns one. Best results are saved in the browser.
 - A half-played level is saved too, and comes back with the moves to undo. If two tabs play the same level, the one that changed it last is kept. A won level starts afresh next time, and Start over can't be undone.
+
+## Making a level
+
+A maker lays out a start, plays from it, declares the floor to be the goal, and gets a link that holds the whole level. Two things must always hold:
+
+- **Every level that opens, from any link at all, can be won in its par, and following its hints from any position wins it.**
+- **A link opens exactly the level that was made:** its words, places, start and goal.
+
+The rules:
+
+- A draft begins with just p and q, or with a copy of any level's start. One draft is kept in the browser, and the page asks before replacing it.
+- There are at most 10 boxes, each named by a different capital, digit, ! or ★. Boxes and handles stand wholly on the floor, with their middles at least 140 apart. A handle has at most one arrow, and a box at most two, in different fields. Every arrow points at another nearby box. An edit that would break one of these is refused, with the reason.
+- Removing a box removes the arrows from it and to it. Nothing is swept while laying out. Boxes that no handle reaches are marked, and the maker can't go on until every box is held and both handles have arrows.
+- A title has 1 to 40 characters, and a brief up to 200.
+- The maker's moves are the solution, less any that only led back to an earlier position. It has 1 to 40 moves. Changing the layout discards the moves and the goal, and changing the words doesn't.
+- A level is *roomy* if play can reach over 25,000 positions that still have all the goal's boxes. If it isn't, par is the fewest moves that win, and hints are the usual ones. If it is, the solution's length is the "maker's par", and a hint gives the solution's next move, or else the fewest undos back to a position on it.
+- A link that's cut short, can't be read or breaks a rule gets a plain message, and changes nothing that's saved.
+- Two made levels share a best result and a half-played game exactly when their places, start and goal are the same. They never touch the 18 levels' results or stars.
 
 ## The code
 
