@@ -36,7 +36,7 @@ pub fn sweep(boxes: [Node], arrows: [Arrow]) -> Memory {
   claim if is_well_formed(arrows) { is_well_formed(result.arrows) }
   claim if boxes.all_distinct(box => box) { result.boxes.all_distinct(box => box) }
 
-  marks = reach.mark(arrows)
+  marks = reach.held(arrows)
   kept = arrows.filter(arrow => marks.has(arrow.owner))
   proof reach.sweeping_keeps_chains(arrows, kept)
   Memory { boxes: boxes.filter(box => marks.has(box)), arrows: kept }

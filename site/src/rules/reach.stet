@@ -31,15 +31,58 @@ pub spec fn is_reachable(arrows: [Arrow], node: Node) -> Bool {
   any chain: List<Arrow> { is_chain(arrows, chain, node) }
 }
 
+// The mark phase of the collector. A search sweeps up to a million times, so this keeps no chains.
+pub fn held(arrows: [Arrow]) -> List<Node> {
+  claim every node: Node { result.has(node) == is_reachable(arrows, node) }
+  claim is_closed(arrows, result)
+  claim never panics
+  claim terminates
+
+  prove is_chain(arrows, [], 'p') and is_chain(arrows, [], 'q')
+  var found = handles, done = 0
+  while done < found.size {
+    invariant 0 <= done <= found.size and found.has('p') and found.has('q')
+    invariant found.size + unmarked(arrows, found) <= arrows.size + 2
+    invariant every node in found { is_within(arrows, node, done) }
+    invariant every arrow in arrows {
+      if found[..done].has(arrow.owner) { found.has(arrow.target) }
+    }
+
+    decreases arrows.size + 2 - done
+
+    owner = found[done]
+    spec before = found
+    for at, arrow in arrows {
+      invariant before.is_prefix_of(found)
+      invariant found.size + unmarked(arrows, found) <= arrows.size + 2
+      invariant every node in found { is_within(arrows, node, done + 1) }
+      invariant every tried in arrows[..at] {
+        if tried.owner == owner { found.has(tried.target) }
+      }
+
+      if arrow.owner == owner and not found.has(arrow.target) {
+        proof marking_makes_progress(arrows, found, found + [arrow.target], arrow)
+        proof chain_grows(arrows, arrow, done)
+        found.push(arrow.target)
+      }
+    }
+
+    done += 1
+  }
+
+  proof marks_are_complete(arrows, found)
+  found
+}
+
 // For each node that a handle reaches, a chain of arrows that leads to it.
 pub type Marks = Map<Node, List<Arrow>>
 
-// The mark phase of the collector. It spreads out from the handles one arrow at a time, so each
-// chain that it finds is a shortest one.
+// This spreads out from the handles one arrow at a time, so each chain that it finds is a shortest
+// one.
 pub fn mark(arrows: [Arrow]) -> Marks {
   claim every node: Node { result.has(node) == is_reachable(arrows, node) }
   claim every node, chain in result { is_chain(arrows, chain, node) }
-  claim is_closed(arrows, result)
+  claim is_closed(arrows, result.keys())
   claim never panics
   claim terminates
 
@@ -51,11 +94,11 @@ pub fn mark(arrows: [Arrow]) -> Marks {
 
     // Each mark carries its own evidence, so nothing unreachable is ever marked.
     invariant every node, chain in marks { is_chain(arrows, chain, node) }
-    decreases unmarked(arrows, marks)
+    decreases unmarked(arrows, marks.keys())
 
     frontier = arrows.filter(arrow => marks.has(arrow.owner) and not marks.has(arrow.target))
     if frontier.is_empty() {
-      proof marks_are_complete(arrows, marks)
+      proof marks_are_complete(arrows, marks.keys())
       return marks
     }
 
@@ -71,16 +114,33 @@ pub fn mark(arrows: [Arrow]) -> Marks {
       marks[arrow.target] = chain
     }
 
-    proof marking_makes_progress(arrows, before, marks, frontier[0])
+    proof marking_makes_progress(arrows, before.keys(), marks.keys(), frontier[0])
   }
 }
 
-spec fn unmarked(arrows: [Arrow], marks: Marks) -> Int {
+spec fn is_within(arrows: [Arrow], node: Node, length: Int) -> Bool {
+  any chain: List<Arrow> { is_chain(arrows, chain, node) and chain.size <= length }
+}
+
+proof fn chain_grows(arrows: [Arrow], arrow: Arrow, length: Int) {
+  require arrows.has(arrow) and is_within(arrows, arrow.owner, length) and length < Size.max_items()
+  claim is_within(arrows, arrow.target, length + 1)
+
+  prove every chain: List<Arrow> {
+    if is_chain(arrows, chain, arrow.owner) and chain.size <= length {
+      is_within(arrows, arrow.target, length + 1)
+    }
+  } by {
+    prove is_chain(arrows, chain + [arrow], arrow.target)
+  }
+}
+
+spec fn unmarked(arrows: [Arrow], marks: [Node]) -> Int {
   arrows.count(arrow => not marks.has(arrow.target))
 }
 
-proof fn marking_makes_progress(arrows: [Arrow], before: Marks, after: Marks, followed: Arrow) {
-  require every node, _ in before { after.has(node) }
+proof fn marking_makes_progress(arrows: [Arrow], before: [Node], after: [Node], followed: Arrow) {
+  require every node in before { after.has(node) }
   require after.has(followed.target) and not before.has(followed.target)
   claim unmarked(arrows, after) <= unmarked(arrows, before)
   claim if arrows.has(followed) { unmarked(arrows, after) < unmarked(arrows, before) }
@@ -91,13 +151,13 @@ proof fn marking_makes_progress(arrows: [Arrow], before: Marks, after: Marks, fo
 }
 
 // The handles are marked, and no arrow leads from a marked node to an unmarked one.
-pub spec fn is_closed(arrows: [Arrow], marks: Marks) -> Bool {
+pub spec fn is_closed(arrows: [Arrow], marks: [Node]) -> Bool {
   marks.has('p') and marks.has('q') and every arrow in arrows {
     if marks.has(arrow.owner) { marks.has(arrow.target) }
   }
 }
 
-proof fn chain_stays_marked(arrows: [Arrow], marks: Marks, chain: [Arrow], end: Node) {
+proof fn chain_stays_marked(arrows: [Arrow], marks: [Node], chain: [Arrow], end: Node) {
   require is_closed(arrows, marks)
   claim if is_chain(arrows, chain, end) { marks.has(end) }
 
@@ -106,7 +166,7 @@ proof fn chain_stays_marked(arrows: [Arrow], marks: Marks, chain: [Arrow], end: 
   }
 }
 
-proof fn marks_are_complete(arrows: [Arrow], marks: Marks) {
+proof fn marks_are_complete(arrows: [Arrow], marks: [Node]) {
   require is_closed(arrows, marks)
   claim every node: Node {
     if is_reachable(arrows, node) { marks.has(node) }
