@@ -11,10 +11,22 @@ part proofs/solver
 // A position that the search has got to, and the moves that led there.
 data Visit { position: Memory, path: List<Arrow> }
 
-// The fewest moves that lead from `start` to the goal, or none if no moves do. Arrows are short,
-// so a level has few enough positions to try them all, nearest first.
+// The arrows of positions that are known to have no way to the goal.
+type DeadEnds = Set<List<Arrow>>
+
+// The fewest moves that lead from `start` to the goal, or none if no moves do.
 pub fn solve(puzzle: Puzzle, start: Memory) -> List<Arrow>? {
   proved require start.is_well_formed()
+
+  var dead_ends = DeadEnds()
+  search(puzzle, start, edit dead_ends)
+}
+
+// Tries every position but the dead ends, nearest first. If there's no win, those that it tried
+// become dead ends too.
+fn search(puzzle: Puzzle, start: Memory, edit dead_ends: DeadEnds) -> List<Arrow>? {
+  proved require start.is_well_formed() and are_hopeless(puzzle, dead_ends)
+  claim are_hopeless(puzzle, dead_ends)
   claim (result is none) == not can_win(puzzle, start)
   claim if result is some(path) {
     any end: Memory {
@@ -55,7 +67,17 @@ pub fn solve(puzzle: Puzzle, start: Memory) -> List<Arrow>? {
     invariant every at in 0..done { is_explored(puzzle, found, found[at]) }
 
     proof no_win_is_nearer(puzzle, start, found, seen, done)
-    visit = queue.pop_front() else return none
+    visit = queue.pop_front() else {
+      proof all_seen_are_hopeless(puzzle, start, found, seen)
+      for arrows in seen {
+        invariant are_hopeless(puzzle, dead_ends)
+
+        dead_ends.add(arrows)
+      }
+
+      return none
+    }
+
     prove visit == found[done]
     (position, path) = (visit.position, visit.path)
     if position.matches(puzzle.goal) {
@@ -74,7 +96,8 @@ pub fn solve(puzzle: Puzzle, start: Memory) -> List<Arrow>? {
       invariant every at in 0..tried { is_followed(puzzle, found, visit, choices[at]) }
 
       next = moves.outcome(position, move)
-      is_hopeful = puzzle.goal.boxes.all(box => next.boxes.has(box))
+      is_hopeful =
+        puzzle.goal.boxes.all(box => next.boxes.has(box)) and not dead_ends.has(next.arrows)
       if is_hopeful and not seen.has(next.arrows) {
         further = Visit { position: next, path: path + [move] }
         spec seen_before = seen
@@ -118,11 +141,15 @@ pub fn hint(take game: Attempt) -> Hint? {
 
   spec asked = game
   prove can_win_in(game.puzzle, game.memory, 0) == game.is_won()
+
+  // The searches share these, so that no position is tried again for each move that's undone.
+  var dead_ends = DeadEnds()
   for undone in 0..=game.turns.size {
     invariant game.turns == asked.turns[..asked.turns.size - undone]
     invariant game.memory == after_undoing(asked, undone)
+    invariant are_hopeless(game.puzzle, dead_ends)
 
-    if solve(game.puzzle, game.memory) is some(path) {
+    if search(game.puzzle, game.memory, edit dead_ends) is some(path) {
       return if undone > 0 { :go_back(undone) } else { :try_move(try path.first(), path.size) }
     }
 

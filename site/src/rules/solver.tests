@@ -38,6 +38,21 @@ test "after a detour, the hint goes on from where things stand" {
   expect hint(played("prune", arrows(`p>2 5/4 5\6`))) == :try_move(arrows("p>5")[0], 1)
 }
 
+// Swapping A's arrows takes H's help, and q's four boxes make a thousand positions out of each dead
+// end. Searching those again for each move would take this far past its time limit.
+test "a hint stays quick, however long the player has wandered in a dead end" {
+  set_time_limit(20s)
+  floor = Floor(
+    notation.places(
+      "p@40,40 A@60,220 B@240,200 C@80,400 H@260,380 q@600,60 W@530,200 X@670,200 Y@670,340 Z@530,340"
+    )
+  )
+  aside = "q>W>X>Y>Z>W W~X X~Y"
+  puzzle = Puzzle(floor, arrows(`p>A/B>H>B A\C ` + aside), arrows(`p>A/C A\B>A ` + aside))
+  game = attempt.replay(puzzle, arrows("B>A" + " q>X q>W".repeat(4_000)))
+  expect game.losses().is_empty() and hint(game) == :go_back(8_001)
+}
+
 fn check_hint(game: Attempt, atlas: Atlas) {
   now = position_of(game.memory)
   match hint(game) {

@@ -71,7 +71,9 @@ proof fn move_is_followed(
   require is_logbook(puzzle, start, found, seen)
   require found[found.size - 1].path.size <= visit.path.size + 1
   require moves.is_outcome(visit.position, move, next) and next.is_well_formed()
-  require seen.has(next.arrows) or any box in puzzle.goal.boxes { not next.boxes.has(box) }
+  require seen.has(next.arrows)
+    or not can_win(puzzle, next)
+    or any box in puzzle.goal.boxes { not next.boxes.has(box) }
   claim is_followed(puzzle, found, visit, move)
 
   prove every count: Int {
@@ -143,6 +145,42 @@ proof fn win_passes_through_queue(
       }
     } by {
       win_passes_through_queue(puzzle, start, found, seen, done, at, count - 1)
+    }
+  }
+}
+
+spec fn are_hopeless(puzzle: Puzzle, positions: Set<List<Arrow>>) -> Bool {
+  every position: Memory {
+    if position.is_well_formed() and positions.has(position.arrows) {
+      not can_win(puzzle, position)
+    }
+  }
+}
+
+// Once the queue is empty, no win can pass through it.
+proof fn all_seen_are_hopeless(
+  puzzle: Puzzle,
+  start: Memory,
+  found: [Visit],
+  seen: Set<List<Arrow>>,
+) {
+  require is_logbook(puzzle, start, found, seen)
+  require every at in 0..found.size { is_explored(puzzle, found, found[at]) }
+  claim are_hopeless(puzzle, seen)
+
+  prove every position: Memory {
+    every count: Int {
+      every at in 0..found.size {
+        if position.is_well_formed() and found[at].position.arrows == position.arrows {
+          not can_win_in(puzzle, position, count)
+        }
+      }
+    }
+  } by {
+    winning.arrows_decide_boxes(position, found[at].position)
+    winning.order_makes_no_difference(puzzle, position, found[at].position, count)
+    if can_win_in(puzzle, found[at].position, count) {
+      win_passes_through_queue(puzzle, start, found, seen, found.size, at, count)
     }
   }
 }
