@@ -200,3 +200,13 @@ pub fn Layout.strays(self) -> List<Node> {
 pub fn Layout.empty_handles(self) -> List<Node> {
   handles.filter(handle => not @arrows.any(arrow => arrow.owner == handle))
 }
+
+// Whether its maker can go on to set the goal.
+pub fn Layout.is_ready(self) -> Bool {
+  claim result
+    == ((every place in @places { is_handle(place.node) or is_reachable(@arrows, place.node) })
+      and (any arrow in @arrows { arrow.owner == 'p' })
+      and (any arrow in @arrows { arrow.owner == 'q' }))
+
+  @strays().is_empty() and @empty_handles().is_empty()
+}

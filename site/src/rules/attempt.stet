@@ -3,7 +3,7 @@ import ./memory { Memory }
 import ./moves
 import ./puzzle { Puzzle }
 import ./reach { Arrow, Node, is_handle }
-import ./winning { can_win, can_win_in }
+import ./winning { can_win, can_win_by, can_win_in }
 
 pub data Turn { before: Memory, move: Arrow, swept: List<Node> }
 
@@ -117,6 +117,53 @@ pub fn Attempt.is_won(self) -> Bool {
       and (every arrow: Arrow { @memory.arrows.has(arrow) == @puzzle.goal.arrows.has(arrow) }))
 
   @memory.matches(@puzzle.goal)
+}
+
+// The same moves, in a puzzle whose goal is where they have led.
+pub fn Attempt.declared_won(self) -> Attempt {
+  declared = @puzzle.with_goal(@memory)
+  proof history_ignores_the_goal(@puzzle, declared, @turns, @memory)
+  Attempt { ..self, puzzle: declared }
+}
+
+proof fn history_ignores_the_goal(one: Puzzle, other: Puzzle, turns: [Turn], now: Memory) {
+  require is_history(one, turns, now)
+    and identical(one.floor, other.floor)
+    and one.start == other.start
+  claim is_history(other, turns, now)
+
+  if turns.last() is some(last) {
+    history_ignores_the_goal(one, other, turns[..turns.size - 1], last.before)
+  }
+}
+
+// In a game that's won, each turn begins a win, and leads to the position of the next.
+pub proof fn turns_are_a_win(game: Attempt) {
+  require game.memory.matches(game.puzzle.goal)
+  claim leads_to_a_win(game.puzzle, game.turns, game.memory, 0)
+
+  history_leads_to_a_win(game.puzzle, game.turns, game.memory, 0)
+}
+
+pub spec fn leads_to_a_win(puzzle: Puzzle, turns: [Turn], now: Memory, left: Int) -> Bool {
+  can_win_in(puzzle, puzzle.start, turns.size + left) and every at in 0..turns.size {
+    can_win_by(puzzle, turns[at].before, turns[at].move, turns.size - at + left)
+      and moves.is_outcome(
+        turns[at].before,
+        turns[at].move,
+        if at + 1 < turns.size { turns[at + 1].before } else { now },
+      )
+  }
+}
+
+proof fn history_leads_to_a_win(puzzle: Puzzle, turns: [Turn], now: Memory, left: Int) {
+  require is_history(puzzle, turns, now) and can_win_in(puzzle, now, left)
+  claim leads_to_a_win(puzzle, turns, now, left)
+
+  if turns.last() is some(last) {
+    prove can_win_by(puzzle, last.before, last.move, left + 1)
+    history_leads_to_a_win(puzzle, turns[..turns.size - 1], last.before, left + 1)
+  }
 }
 
 // The boxes that an arrow could be moved to, which are lit while it's in hand.

@@ -25,6 +25,12 @@ pub fn Puzzle.new(floor: Floor, start: [Arrow], goal: [Arrow]) -> Puzzle {
   Puzzle { floor, start: as_written(start), goal: as_written(goal) }
 }
 
+pub fn Puzzle.with_goal(self, goal: Memory) -> Puzzle {
+  proved require goal.is_well_formed()
+
+  Puzzle { ..self, goal }
+}
+
 spec fn is_flawless(arrows: [Arrow]) -> Bool {
   is_well_formed(arrows) and every arrow in arrows { is_reachable(arrows, arrow.owner) }
 }

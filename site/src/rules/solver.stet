@@ -128,7 +128,7 @@ spec fn is_true_of(game: Attempt, advice: Hint) -> Bool {
   }
 }
 
-spec fn after_undoing(game: Attempt, count: Int) -> Memory {
+pub spec fn after_undoing(game: Attempt, count: Int) -> Memory {
   require 0 <= count <= game.turns.size
 
   if count == 0 { game.memory } else { game.turns[game.turns.size - count].before }

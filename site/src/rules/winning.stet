@@ -72,6 +72,22 @@ pub proof fn order_makes_no_difference(puzzle: Puzzle, one: Memory, other: Memor
   }
 }
 
+// The same move in the same position always leaves the same position.
+pub proof fn outcomes_match(
+  one: Memory,
+  other: Memory,
+  move: Arrow,
+  after_one: Memory,
+  after_other: Memory,
+) {
+  require one.matches(other)
+    and is_outcome(one, move, after_one)
+    and is_outcome(other, move, after_other)
+  claim after_one.matches(after_other)
+
+  outcomes_agree(one, other, move, after_one)
+}
+
 proof fn outcomes_agree(one: Memory, other: Memory, move: Arrow, after: Memory) {
   require one.matches(other)
   claim if is_outcome(one, move, after) { is_outcome(other, move, after) }

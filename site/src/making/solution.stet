@@ -1,0 +1,101 @@
+// The maker's own way from a layout to its goal, and the hints that it gives.
+import ../rules/attempt { Attempt, Turn, replay }
+import ../rules/memory { Memory }
+import ../rules/puzzle { Puzzle }
+import ../rules/reach { Arrow }
+import ../rules/solver { Hint, after_undoing }
+import ../rules/winning { can_win_by, can_win_in }
+import ./layout { Layout }
+
+pub const most_moves = 40
+
+// The maker's game after these moves, or none if the layout isn't ready to be played. There's no
+// goal yet, so the start stands in for one.
+pub fn rehearse(start: Layout, moves: [Arrow]) -> Attempt? {
+  claim if result is some(game) {
+    start.is_ready() and game.puzzle.start.arrows == start.arrows
+  }
+
+  if not start.is_ready() { return none }
+  unset = Puzzle(start.floor(), start.arrows, start.arrows) catch _ {
+    panic("a layout that's ready has no flaw")
+  }
+
+  replay(unset, moves)
+}
+
+// The game's moves, less any that only led back to an earlier position.
+pub fn without_detours(game: Attempt) -> List<Arrow> {
+  var kept = List<Turn>()
+  for at, turn in game.turns {
+    kept.push(turn)
+    reached = game.turns.get(at + 1)?.before else game.memory
+    if kept.find_where(earlier => earlier.before.matches(reached)) is some(first) {
+      kept.truncate(first)
+    }
+  }
+
+  kept.map(turn => turn.move)
+}
+
+pub type Solution { pub readonly won: Attempt }
+  claim @won.memory.matches(@won.puzzle.goal) and 1 <= @won.turns.size <= 40
+
+// Takes the position that these moves reach to be the goal. It's none if they break any rule.
+pub fn declare(start: Layout, moves: [Arrow]) -> Solution? {
+  claim if result is some(found) {
+    found.won.puzzle.start.arrows == start.arrows and found.won.moves_made() == moves
+  }
+
+  if not 1 <= moves.size <= most_moves { return none }
+  tried = try rehearse(start, moves)
+  if tried.turns.size < moves.size or without_detours(tried) != moves { return none }
+  Solution { won: tried.declared_won() }
+}
+
+// Where a position comes in the solution, as the number of moves that are left.
+fn Solution.moves_left(self, position: Memory) -> Int? {
+  @won.turns.size - (try @won.turns.find_last_where(turn => turn.before.matches(position)))
+}
+
+// The solution's next move, or else the fewest undos back to a position on it. This is none if the
+// game is already won.
+pub fn Solution.hint(self, game: Attempt) -> Hint? {
+  claim (result is none) == game.is_won()
+  claim if result is some(:try_move(move, left)) {
+    @moves_left(game.memory) == left and move == @won.turns[@won.turns.size - left].move
+  }
+
+  claim if result is some(:go_back(undos)) {
+    1 <= undos <= game.turns.size
+      and @moves_left(after_undoing(game, undos)) is not none
+      and every fewer in 0..undos { @moves_left(after_undoing(game, fewer)) is none }
+  }
+
+  if game.is_won() { return none }
+  if @moves_left(game.memory) is some(left) {
+    return :try_move(@won.turns[@won.turns.size - left].move, left)
+  }
+
+  last = game.turns.find_last_where(turn => @moves_left(turn.before) is not none)
+    else panic("the start is on the solution")
+  :go_back(game.turns.size - last)
+}
+
+// Following the hints wins from any position. A hinted move is accepted, and then the game is won
+// or the next hint has fewer moves left. Nothing calls this, since it's here to be proved.
+pub fn hints_make_progress(route: Solution, take game: Attempt) -> ProofOnly<Bool> {
+  proved require identical(game.puzzle, route.won.puzzle)
+  claim result
+
+  some(:try_move(move, left)) = route.hint(game) else return proof_only(true)
+  spec turn = route.won.turns[route.won.turns.size - left]
+  spec next = after_undoing(route.won, left - 1)
+  proof attempt.turns_are_a_win(route.won)
+  spec before = game.memory
+  is_accepted = game.play(move)
+  prove is_accepted
+  proof winning.outcomes_match(turn.before, before, move, next, game.memory)
+  is_nearer = game.is_won() or (route.hint(game) is some(:try_move(_, fewer)) and fewer < left)
+  proof_only(is_accepted and is_nearer)
+}
