@@ -1,17 +1,31 @@
+import ../making/solution { Solution }
+import ../rules/attempt { Attempt }
+import ../rules/solver { Hint }
 import ../rules/floor { Floor }
 import ../rules/notation
 import ../rules/puzzle { Puzzle }
 
+// A roomy level is a made one with too many positions to search, so it goes by its maker's
+// solution.
+pub type Kind = built_in | made | roomy(Solution)
+
 pub data Level {
-  // This is in the level's address and in saved scores, so it mustn't change.
+  // This is in saved scores, and in a built-in level's address, so it mustn't change.
   key id: Text,
   title: Text,
   brief: Text,
   // What the level has to do with real programs, which is shown once it's won.
   lesson: Text,
-  // The fewest moves that win.
+  // The fewest moves that win, or in a roomy level the moves that its maker took.
   par: Int,
   puzzle: Puzzle,
+  kind: Kind = :built_in,
+}
+
+pub fn Level.is_roomy(self) -> Bool { @kind is :roomy(_) }
+
+pub fn Level.hint(self, game: Attempt) -> Hint? {
+  if @kind is :roomy(route) { route.hint(game) } else { solver.hint(game) }
 }
 
 // The levels are constants, so a flaw in one stops the build.

@@ -181,7 +181,20 @@ fn renamed(node: Node, box: Node, name: Node) -> Node {
   if node == box { name } else { node }
 }
 
-pub fn Layout.floor(self) -> Floor { Floor(@places.map(place => (place.node, place.x, place.y))) }
+pub fn Layout.floor(self) -> Floor {
+  claim has_just(result, @places)
+
+  Floor(@places.map(place => (place.node, place.x, place.y)))
+}
+
+pub spec fn has_just(room: Floor, places: [Place]) -> Bool {
+  (every place in places {
+    room.spots.get(place.node) is some(spot) and spot.x == place.x and spot.y == place.y
+  })
+    and every node, _ in room.spots {
+      any place in places { place.node == node }
+    }
+}
 
 pub fn Layout.boxes(self) -> List<Node> {
   @places.map(place => place.node).filter(node => not is_handle(node))

@@ -1,5 +1,6 @@
-// Layouts that the tests of made levels share.
+// Layouts and designs that the tests of made levels share.
 import ../rules/notation
+import ./design { Design }
 import ./layout { Layout, Place }
 
 pub const small_places = "p@100,150 q@250,420 A@250,250 B@430,150 C@430,350"
@@ -12,3 +13,36 @@ pub fn places(text: Str) -> List<Place> {
 pub fn laid_out(spots: Str, start: Str) -> Layout { Layout(places(spots), notation.arrows(start)) }
 
 pub fn small_board() -> Layout { laid_out(small_places, small_arrows) }
+
+pub fn designed(spots: Str, start: Str, moves: Str, title: Str = "Homework") -> Design {
+  Design {
+    title,
+    brief: "",
+    places: places(spots),
+    arrows: notation.arrows(start),
+    solution: notation.arrows(moves),
+  }
+}
+
+pub fn small_design(moves: Str, title: Str = "Homework") -> Design {
+  designed(small_places, small_arrows, moves, title)
+}
+
+// Light pruning, with two more arrows.
+pub fn roomy_tree() -> Design {
+  designed(
+    "p@190,50 q@570,50 5@380,100 2@200,200 8@560,200 1@80,340 4@305,305 3@205,425 6@455,305 7@555,425 9@680,340",
+    `p>5/2/1 2\4/3 q>5\8\9 8/6\7 3~4 7~6`,
+    `2/3 5/4 5\6`,
+  )
+}
+
+// The slowest level that a search for one could find. It has nearly 25,000 positions, with over 30
+// moves from each, and its goal is the farthest of them.
+pub fn slowest() -> Design {
+  designed(
+    "p@132,80 q@640,432 A@296,43 B@522,79 C@675,109 D@602,289 E@413,268 F@266,278 G@113,230 H@98,384 I@259,421 J@440,428",
+    "p>A>F>G>F A~B>C>D>E>F G~H>I>F q>J>E",
+    "A>B A~F D>C E>J G>H G~F I>E q>D B>A C>B p>G F>A B>E I>H J>I H>F",
+  )
+}

@@ -96,6 +96,12 @@ pub fn hints_make_progress(route: Solution, take game: Attempt) -> ProofOnly<Boo
   is_accepted = game.play(move)
   prove is_accepted
   proof winning.outcomes_match(turn.before, before, move, next, game.memory)
+  prove if left == 1 {
+    game.is_won()
+  } else {
+    route.moves_left(game.memory) is some(fewer) and fewer < left
+  }
+
   is_nearer = game.is_won() or (route.hint(game) is some(:try_move(_, fewer)) and fewer < left)
   proof_only(is_accepted and is_nearer)
 }

@@ -1,0 +1,89 @@
+// All that a maker chooses about a level, and the level that comes of it.
+import ../levels/level { Level }
+import ../rules/attempt
+import ../rules/puzzle { Puzzle }
+import ../rules/reach { Arrow }
+import ../rules/solver
+import ../rules/winning { can_win_in }
+import ./layout { Layout, Place }
+import ./room
+import ./solution { Solution }
+
+pub const longest_title = 40
+pub const longest_brief = 200
+
+// This may come from anyone. It has no goal or par, since those could be lies.
+pub data Design {
+  title: Text,
+  brief: Text,
+  places: List<Place>,
+  arrows: List<Arrow>,
+  solution: List<Arrow>,
+}
+
+pub fn is_title(text: Str) -> Bool { 1 <= text.char_count() <= longest_title }
+pub fn is_brief(text: Str) -> Bool { text.char_count() <= longest_brief }
+
+// This is none if the design breaks any rule.
+pub fn Design.to_level(self) -> Level? {
+  claim if result is some(made) { has_true_par(made) and is_made_from(made, self) }
+
+  if not is_title(@title) or not is_brief(@brief) { return none }
+  start = Layout(@places, @arrows) catch _ { return none }
+  Level { ..untitled(try solution.declare(start, @solution)), title: @title, brief: @brief }
+}
+
+// The level can be won in its par, and in no fewer moves unless it's roomy. If it is, its hints
+// come from a solution to that same puzzle.
+pub spec fn has_true_par(made: Level) -> Bool {
+  can_win_in(made.puzzle, made.puzzle.start, made.par)
+    and if made.kind is :roomy(route) {
+      identical(route.won.puzzle, made.puzzle) and made.par == route.won.turns.size
+    } else {
+      every fewer in 0..made.par { not can_win_in(made.puzzle, made.puzzle.start, fewer) }
+    }
+}
+
+// The level has the design's words, places and start, and the design's solution ends at its goal.
+pub spec fn is_made_from(made: Level, plan: Design) -> Bool {
+  made.title == plan.title
+    and made.brief == plan.brief
+    and layout.has_just(made.puzzle.floor, plan.places)
+    and made.puzzle.start.arrows == plan.arrows
+    and any route: Solution {
+      identical(route.won.puzzle, made.puzzle)
+        and route.won.turns.map(turn => turn.move) == plan.solution
+    }
+}
+
+// A solution's level, without its words. This can take a second or two.
+pub fn untitled(route: Solution) -> Level {
+  claim has_true_par(result) and identical(result.puzzle, route.won.puzzle)
+
+  made = route.won.puzzle
+  proof attempt.turns_are_a_win(route.won)
+  roomy = Level {
+    id: id_of(made),
+    title: "",
+    brief: "",
+    lesson: "",
+    par: route.won.turns.size,
+    puzzle: made,
+    kind: :roomy(route),
+  }
+
+  if room.is_roomy(made) { return roomy }
+  shortest = solver.solve(made, made.start) else panic("its maker has won it")
+  Level { ..roomy, par: shortest.size, kind: :made }
+}
+
+// This spells out the places, the start and the goal, in an order that doesn't depend on how they
+// were made. Results are saved under it, so it mustn't change.
+fn id_of(made: Puzzle) -> Text {
+  spots = made.floor.spots.map((node, spot) => "{node}@{spot.x},{spot.y}").sorted().join(" ")
+  "made: {spots}; {spelled(made.start.arrows)}; {spelled(made.goal.arrows)}"
+}
+
+fn spelled(arrows: [Arrow]) -> Text {
+  arrows.map(arrow => "{arrow.owner}.{arrow.field.name}={arrow.target}").sorted().join(" ")
+}
