@@ -1,4 +1,5 @@
 // All that a maker chooses about a level, and the level that comes of it.
+import bytes { Bytes }
 import ../levels/level { Level }
 import ../rules/attempt
 import ../rules/puzzle { Puzzle }
@@ -20,6 +21,9 @@ pub data Design {
   arrows: List<Arrow>,
   solution: List<Arrow>,
 }
+
+// Links that are already out there hold these bytes.
+pub Design is Bytes { is_saved = true }
 
 pub fn is_title(text: Str) -> Bool { 1 <= text.char_count() <= longest_title }
 pub fn is_brief(text: Str) -> Bool { text.char_count() <= longest_brief }

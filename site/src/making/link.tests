@@ -1,0 +1,66 @@
+import random
+import ../rules/attempt { Attempt }
+import ../rules/model
+import ./samples { designed, roomy_tree, small_arrows, small_design, small_places }
+
+fn sample() -> Design {
+  Design {
+    ..small_design("q>C A>C q>A", title: "Hurry Up & Run <b>#1</b> 100%"),
+    brief: "Drop B + keep C. ★ Café?",
+  }
+}
+
+test "a link that has been given out still opens" {
+  given = "hdYWVhhsLSwvaE6kA-UFs7kousBe0RhwGEHAXtEYQRhCwF7RGEIYQ8Be0RhxGEFYG0Ryb3AgQiArIGtlZXAgQ"
+    + "y4g4piFIENhZsOpP1gdSHVycnkgVXAgJiBSdW4gPGI-IzE8L2I-IDEwMCWlA4ut-LLM_xhkGJYYcBj6GaQBGH"
+    + "EY-hj6GEEZrgEYlhhCGa4BGV4BGEOjA-UFs7kousBe0RhxGEPAXtEYQRhDwF7RGHEYQQ"
+  expect read(given) == sample()
+}
+
+test "a link that's cut short anywhere, or runs on, doesn't open" {
+  text = write(sample())
+  expect open(text)?.title == sample().title and open(text + "AAAA") is none
+  for size in 0..text.size { expect open(text.first_bytes(size)) is none }
+}
+
+fn win_by_hints(made: Level, take game: Attempt) -> Int {
+  for _ in 0..100 {
+    match made.hint(game) {
+      some(:try_move(move, _)) => expect game.play(move)
+      some(:go_back(undos)) => for _ in 0..undos { game.undo() }
+      none => break
+    }
+  }
+
+  expect game.is_won()
+  game.turns.size
+}
+
+test "if a link with one wrong character still opens, the hints win it at par" {
+  set_time_limit(2m)
+  text = write(sample())
+  for at in 0..text.size {
+    for wrong in "ABCQgz5_%".bytes {
+      var damaged = concat([text])
+      damaged[at] = wrong
+      made = open(damaged.utf8_lossy()) else continue
+      expect win_by_hints(made, Attempt(made.puzzle)) == made.par
+    }
+  }
+}
+
+test "following the hints wins, wherever a player has wandered to" {
+  set_time_limit(2m)
+  made = open(write(each(sample(), roomy_tree()))) else panic("both are levels")
+  var dice = random.new(1)
+  for length in 0..100 {
+    var game = Attempt(made.puzzle)
+    for _ in 0..length % 10 {
+      choices = model.moves_from(made.puzzle, model.position_of(game.memory))
+      if game.is_won() or choices.is_empty() { break }
+      expect game.play(choices[dice.below(choices.size)])
+    }
+
+    _ = win_by_hints(made, game)
+  }
+}
