@@ -41,10 +41,13 @@ main {
 
 .play { grid-area: play; display: grid; gap: 0.75rem; align-content: start }
 .brief { grid-area: brief; display: grid; gap: 0.35rem }
+.brief :is(h2, p) { white-space: pre-wrap; overflow-wrap: anywhere }
 .brief h2 { font-size: 1.7rem; line-height: 1.15 }
 .brief h2 + p { font-size: 1rem; line-height: 1.45 }
 aside { grid-area: aside; display: flex; flex-direction: column; gap: 1.1rem; min-width: 0 }
 aside > section { display: flex; flex-direction: column; gap: 0.5rem }
+
+.broken-link { grid-template: none; justify-items: center; padding-block: 4rem; text-align: center }
 
 .room {
   position: relative;

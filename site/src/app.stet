@@ -1,11 +1,13 @@
 // Sweep What Nobody Holds, a puzzle about pointers and garbage collection.
 import site
 import ./levels/course
+import ./levels/level { Level }
 import ./play
-import ./views/board { Board }
+import ./progress
+import ./views/room { Room }
+import ./views/stars { Stars }
 import ./views/goal { Goal }
 import ./views/outcome { Outcome }
-import ./views/pieces { Diagram }
 import ./views/program { Program }
 import ./views/toolbar { Toolbar, press_key }
 import ./views/top_bar { TopBar }
@@ -14,29 +16,48 @@ import ./words
 const config = site.Config { base: "./" }
 
 view Page() {
-  level = play.current
-
   <div class="page" on.keydown={press_key(event)}>
     <TopBar/>
-    <main>
-      <section class="brief">
-        <p class="eyebrow">"Level {course.number(level)} of {course.levels.size}"</p>
-        <h2>{level.title}</h2>
-        <p>{level.brief}</p>
-      </section>
-      <section class="play" aria-label="Memory">
-        <div class="room">
-          <Board key={level.id}/>
-          <p class="remark" class.alarm={not play.game.losses().is_empty()} role="status">
-            {words.remark(play.game, play.held, play.notice)}
-          </p>
-        </div>
-        <Toolbar/>
-      </section>
-      <aside>
-        if play.is_won { <Outcome/> } else { <Goal/> }
-        <Program/>
-      </aside>
-    </main>
+    match play.scene {
+      :playing(played) => <Game played={played}/>
+      :broken_link => <BrokenLink/>
+    }
   </div>
+}
+
+view Game(played: Level) {
+  <main>
+    <section class="brief">
+      <p class="eyebrow">
+        if played.kind is :built_in {
+          "Level {course.number(played)} of {course.levels.size}"
+        } else {
+          "A made level"
+          if progress.best(played) is some(best) {
+            " · best {best} "<Stars earned={progress.stars(played)}/>
+          }
+        }
+      </p>
+      <h2>{played.title}</h2>
+      <p>{played.brief}</p>
+    </section>
+    <section class="play" aria-label="Memory">
+      <Room/>
+      <Toolbar played={played}/>
+    </section>
+    <aside>
+      if play.is_won { <Outcome played={played}/> } else { <Goal/> }
+      <Program/>
+    </aside>
+  </main>
+}
+
+view BrokenLink() {
+  <main class="broken-link">
+    <h2>"This link doesn’t open a level"</h2>
+    <p>
+      "It may have been cut short or changed on its way here. Ask whoever sent it for a fresh copy."
+    </p>
+    <a class="button primary" href="?">"Play the {course.levels.size} levels"</a>
+  </main>
 }

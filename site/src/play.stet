@@ -1,6 +1,8 @@
 // The game in progress, and what the player can do to it.
 import router
 import ./levels/course
+import ./levels/level { Level }
+import ./making/link
 import ./progress
 import ./rules/attempt { Attempt }
 import ./rules/moves
@@ -8,10 +10,17 @@ import ./rules/reach { Arrow, Node, is_handle }
 import ./rules/solver
 import ./words { Notice }
 
-live addressed = course.find(router.query("level") else "")
+// What an address leads to.
+pub type Scene = playing(Level) | broken_link
 
-pub var current = @addressed else progress.first_unwon()
-pub var game = progress.resume(@current)
+live addressed: Scene? = match router.query("level") else "" {
+  "made" => link.open(router.fragment()).map(made => Scene.playing(made)) else :broken_link
+  id => course.find(id).map(found => Scene.playing(found))
+}
+
+pub var scene: Scene = @addressed else :playing(progress.first_unwon())
+pub live current: Level? = if @scene is :playing(played) { played } else { none }
+pub var game = resume()
 
 // The arrow that the player has picked up. It still points where it did, until it's put on a box.
 pub var held: Arrow? = none
@@ -36,10 +45,19 @@ live awaits_first_click = @hinted_box is not none and not @has_clicked_owner
 task follow_address {
   restart on @addressed
 
-  @current = @addressed else progress.first_unwon()
+  @scene = @addressed else :playing(progress.first_unwon())
   put_down()
-  @game = progress.resume(@current)
-  if @addressed is none { router.replace("?level={@current.id}") }
+  @game = resume()
+  if @addressed is none and @current is some(played) { router.replace("?level={played.id}") }
+}
+
+// A scene that has no board gets a game that's never shown or saved.
+fn resume() -> Attempt {
+  @current.map(played => progress.resume(played)) else Attempt(course.levels[0].puzzle)
+}
+
+fn save() {
+  if @current is some(played) { progress.save(played, @game) }
 }
 
 pub fn pick_up(arrow: Arrow) {
@@ -86,7 +104,7 @@ pub fn point_at(target: Node) {
   move = Arrow { ..arrow, target }
   put_down()
   if move == arrow { return }
-  if @game.play(move) { progress.save(@current, @game) } else { @notice = :too_far(move) }
+  if @game.play(move) { save() } else { @notice = :too_far(move) }
 }
 
 // A hint puts the right arrow in the player's hand, and leaves the move to them.
@@ -96,7 +114,7 @@ pub fn ask_for_hint() {
   // The search can take most of a second, so it isn't repeated. A hint that's showing is still
   // right, since any change to the floor or the hand clears it.
   if @notice is some(:hint(_)) { return }
-  hint = solver.hint(@game) else return
+  hint = @current?.hint(@game) else return
   @held = match hint {
     :try_move(move, _) => @game.memory.arrows.first_where(arrow => arrow.shares_tail(move))
     :go_back(_) => none
@@ -109,12 +127,12 @@ pub fn undo() {
   put_down()
   if @game.turns.is_empty() { return }
   @game.undo()
-  progress.save(@current, @game)
+  save()
 }
 
 pub fn start_over() {
   put_down()
   if @game.turns.is_empty() { return }
-  @game = Attempt(@current.puzzle)
-  progress.save(@current, @game)
+  @game = Attempt(@game.puzzle)
+  save()
 }

@@ -1,6 +1,8 @@
 // What the page's tests share.
 import test_tabs { BrowserTab, css }
 import ./levels/course
+import ./making/design { Design }
+import ./making/link
 import ./rules/attempt { Attempt }
 import ./rules/notation
 import ./rules/reach { Arrow, Node, is_handle }
@@ -45,3 +47,5 @@ pub fn expect_shows(tab: BrowserTab, game: Attempt) {
     expect described?.contains(words.statement(arrow)) == true
   }
 }
+
+pub fn address_of(plan: Design) -> Text { "/?level=made#{link.write(plan)}" }

@@ -34,12 +34,12 @@ pub fn work_left(game: Attempt) -> Text {
 pub type Notice = no_arrow(Node) | too_far(Arrow) | hint(Hint)
 
 // What the janitor has to say.
-pub fn remark(game: Attempt, held: Arrow?, notice: Notice?) -> Text {
+pub fn remark(game: Attempt, held: Arrow?, notice: Notice?, is_roomy: Bool) -> Text {
   match (notice, held) {
     (some(:no_arrow(box)), _) => "Box {box} has no arrow of its own to move."
     (some(:too_far(move)), _) =>
       "Box {move.target} is too far from {move.owner}. An arrow only stretches so far."
-    (some(:hint(hint)), _) => advice(hint)
+    (some(:hint(hint)), _) => if is_roomy { makers_advice(hint) } else { advice(hint) }
     (none, some(arrow)) => offer(arrow, game.targets(arrow))
     (none, none) => report(game)
   }
@@ -50,6 +50,15 @@ fn advice(hint: Hint) -> Text {
     :try_move(move, left) => "Between us, I’d point {name(move)} at {move.target}. You’re {left.with_noun("move", "moves")} from the goal."
     :go_back(moves) =>
       "There’s no way to the goal from here. Undo {moves.with_noun("move", "moves")}."
+  }
+}
+
+// In a roomy level there may be other ways than the maker's, and shorter ones.
+fn makers_advice(hint: Hint) -> Text {
+  match hint {
+    :try_move(move, left) => "Between us, I’d point {name(move)} at {move.target}. The maker’s way, {left.with_noun("move remains", "moves remain")}."
+    :go_back(moves) =>
+      "I only know the maker’s way. Undo {moves.with_noun("move", "moves")} to get back to it."
   }
 }
 

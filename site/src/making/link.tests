@@ -1,25 +1,18 @@
 import random
 import ../rules/attempt { Attempt }
 import ../rules/model
-import ./samples { designed, roomy_tree, small_arrows, small_design, small_places }
-
-fn sample() -> Design {
-  Design {
-    ..small_design("q>C A>C q>A", title: "Hurry Up & Run <b>#1</b> 100%"),
-    brief: "Drop B + keep C. ★ Café?",
-  }
-}
+import ./samples { hurry_up, roomy_tree }
 
 test "a link that has been given out still opens" {
   given = "hdYWVhhsLSwvaE6kA-UFs7kousBe0RhwGEHAXtEYQRhCwF7RGEIYQ8Be0RhxGEFYG0Ryb3AgQiArIGtlZXAgQ"
     + "y4g4piFIENhZsOpP1gdSHVycnkgVXAgJiBSdW4gPGI-IzE8L2I-IDEwMCWlA4ut-LLM_xhkGJYYcBj6GaQBGH"
     + "EY-hj6GEEZrgEYlhhCGa4BGV4BGEOjA-UFs7kousBe0RhxGEPAXtEYQRhDwF7RGHEYQQ"
-  expect read(given) == sample()
+  expect read(given) == hurry_up()
 }
 
 test "a link that's cut short anywhere, or runs on, doesn't open" {
-  text = write(sample())
-  expect open(text)?.title == sample().title and open(text + "AAAA") is none
+  text = write(hurry_up())
+  expect open(text)?.title == hurry_up().title and open(text + "AAAA") is none
   for size in 0..text.size { expect open(text.first_bytes(size)) is none }
 }
 
@@ -38,7 +31,7 @@ fn win_by_hints(made: Level, take game: Attempt) -> Int {
 
 test "if a link with one wrong character still opens, the hints win it at par" {
   set_time_limit(2m)
-  text = write(sample())
+  text = write(hurry_up())
   for at in 0..text.size {
     for wrong in "ABCQgz5_%".bytes {
       var damaged = concat([text])
@@ -51,7 +44,7 @@ test "if a link with one wrong character still opens, the hints win it at par" {
 
 test "following the hints wins, wherever a player has wandered to" {
   set_time_limit(2m)
-  made = open(write(each(sample(), roomy_tree()))) else panic("both are levels")
+  made = open(write(each(hurry_up(), roomy_tree()))) else panic("both are levels")
   var dice = random.new(1)
   for length in 0..100 {
     var game = Attempt(made.puzzle)

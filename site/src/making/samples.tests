@@ -46,3 +46,11 @@ pub fn slowest() -> Design {
     "A>B A~F D>C E>J G>H G~F I>E q>D B>A C>B p>G F>A B>E I>H J>I H>F",
   )
 }
+
+// Its words have characters that mean something in an address, or in HTML.
+pub fn hurry_up() -> Design {
+  Design {
+    ..small_design("q>C A>C q>A", title: "Hurry Up & Run <b>#1</b> 100%"),
+    brief: "Drop B + keep C. ★ Café?",
+  }
+}

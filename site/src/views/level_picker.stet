@@ -28,7 +28,7 @@ pub view LevelPicker(on.close) {
 }
 
 view LevelCard(choice: Level, on.choose) {
-  live is_current = choice.id == play.current.id
+  live is_current = choice.id == play.current?.id
 
   <a
     class="level-card"

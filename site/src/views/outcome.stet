@@ -1,24 +1,25 @@
 // The card that takes the goal's place once it has been reached.
 import icons { Icon }
 import ../levels/course
+import ../levels/level { Level }
 import ../play
 import ../progress
 import ../rules/scores
 import ./janitor
 import ./stars { Stars }
 
-pub view Outcome() {
+pub view Outcome(played: Level) {
   live moves = play.game.turns.size
-  live par = play.current.par
 
   <section class="outcome">
-    <Stars earned={scores.stars(@moves, @par)} is_fresh={true}/>
-    <h3>
-      "Won in {@moves.with_noun("move", "moves")}. "
-      if @moves <= @par { "Nobody can do it in fewer." } else { "It can be done in {@par}." }
-    </h3>
-    <p>{play.current.lesson}</p>
-    if course.after(play.current) is some(next) {
+    <Stars earned={scores.stars(@moves, played.par)} is_fresh={true}/>
+    <h3>"Won in {@moves.with_noun("move", "moves")}. {verdict(played, @moves)}"</h3>
+    <p>{played.lesson}</p>
+    if played.kind is not :built_in {
+      <a class="button primary" href="?" autofocus={janitor.is_done}>
+        "Play the {course.levels.size} levels"<Icon name={icons.arrow_right}/>
+      </a>
+    } else if course.after(played) is some(next) {
       // The focus scrolls a phone down to this, so it waits until the sweep has been seen.
       <a class="button primary" href="?level={next.id}" autofocus={janitor.is_done}>
         "Next level"<Icon name={icons.arrow_right}/>
@@ -29,4 +30,14 @@ pub view Outcome() {
       </strong>
     }
   </section>
+}
+
+fn verdict(played: Level, moves: Int) -> Text {
+  if moves > played.par { return "It can be done in {played.par}." }
+  if not played.is_roomy() { return "Nobody can do it in fewer." }
+  if moves == played.par {
+    "That equals its maker."
+  } else {
+    "That beats its maker’s {played.par}."
+  }
 }

@@ -1,6 +1,7 @@
 // The buttons under the board, and the keys that do the same.
 import icons { Icon }
 import widgets/shortcuts { Command }
+import ../levels/level { Level }
 import ../play
 
 type Order = undo | start_over | hint | put_down
@@ -25,13 +26,15 @@ pub fn press_key(event: KeyEvent) {
   }
 }
 
-pub view Toolbar() {
+pub view Toolbar(played: Level) {
   live moves = play.game.turns.size
 
   <div class="toolbar">
     <p class="tally">
       <b>{@moves.with_noun("move", "moves")}</b>" "
-      <span class="muted">"par {play.current.par}"</span>
+      <span class="muted">
+        if played.is_roomy() { "maker’s " } "par {played.par}"
+      </span>
     </p>
     <button class="ghost" disabled={play.is_won} on.click={play.ask_for_hint()}>
       <Icon name={icons.lightbulb}/>"Hint"
