@@ -108,3 +108,14 @@ test "so does a link that can't be read, or is in perfect form but breaks a rule
     [ring, small_design("p>B"), eleven].map(plan => link.write(plan)) + ["★", "%E0%A4%A"]
   )
 }
+
+test "a box in the floor's corner has its cross in view, and so is the longest caption on a phone" {
+  spots = "p@100,465 q@100,300 A@250,400 B@450,465 C@680,465 D@600,270 E@380,240 F@200,160 G@31,31 H@270,31 I@500,31 J@729,31"
+  tab = open_tab(address_of(designed(spots, `p>A\B\C\D\E\F\G\H\I\J q>A`, `I\H`)))
+  tab.resize(360, 740)
+  tab.focus("Box J")
+  board = tab.bounding_box(css(".board"))
+  for mark in [tab.bounding_box(css(".cross")), tab.bounding_box(css(".caption"))] {
+    expect board.x <= mark.x and mark.x + mark.width <= board.x + board.width and board.y <= mark.y
+  }
+}

@@ -1,6 +1,6 @@
 // The curves along which arrows are drawn.
 import vectors { Vec2, vec2 }
-import ../rules/floor { Floor }
+import ../rules/floor { Floor, height, width }
 import ../rules/reach { Arrow, Node, is_handle }
 
 pub type Point = Vec2<F64>
@@ -14,6 +14,9 @@ const head_length = 15.0
 const lane_gap = 0.32
 const all_lanes = 0.8
 
+// The room between a lane and the floor's edge, which a chalked arrow needs for its mark.
+const wall_gap = 8.0
+
 // The least room between the middles of a box's tails, which keeps even their outlines apart.
 const tail_gap = 23.0
 
@@ -25,6 +28,9 @@ const slides: List<Int> = List.filled_by(31, at => 3 * at - 45).sorted_by(degree
 
 // A slide costs the square of its degrees, so a tail goes up to 30 to get off an arrow's point.
 const cost_of_covering = 1000
+
+// A tail that hung over the floor's edge would be cut off, which is worse than anything else.
+const cost_of_overhang = 100_000
 
 pub fn tail_radius(arrow: Arrow) -> F64 {
   if arrow.field == :next { 6.0 } else { 10.0 }
@@ -54,12 +60,22 @@ fn along_lane(floor: Floor, arrow: Arrow, drawn: [Arrow]) -> Route {
   (one, other) = (center(floor, ends(arrow).0), center(floor, ends(arrow).1))
   gap = (other - one).length() * min(lane_gap, all_lanes / F64(sharing.size))
   offset = (F64(sharing.size - 1) / 2.0 - F64(lane)) * gap
-  bend = one.mix(other, 0.5) + (other - one).normalize_or_zero().perpendicular() * offset
+  aside = (other - one).normalize_or_zero().perpendicular()
+
+  // Beside a wall, the lanes all move over until the outermost one is on the floor.
+  outermost = aside * (F64(sharing.size - 1) / 2.0 * gap + wall_gap)
+  bend = on_floor(one.mix(other, 0.5), margin: outermost) + aside * offset
   Route {
     tail: rim(floor, arrow.owner, toward: bend),
     bend,
     tip: rim(floor, arrow.target, toward: bend, margin: 4.0),
   }
+}
+
+// The nearest point that's at least the margin from the floor's edges.
+fn on_floor(point: Point, margin: Point) -> Point {
+  (across, down) = (margin.x.abs(), margin.y.abs())
+  vec2(point.x.clamp(across, F64(width) - across), point.y.clamp(down, F64(height) - down))
 }
 
 // A place on its owner's edge where a tail could sit.
@@ -74,7 +90,11 @@ fn seats(floor: Floor, arrow: Arrow, drawn: [Arrow]) -> List<Seat> {
   found = slides.map(degrees => {
     spot = slide(floor, arrow.owner, wanted, degrees)
     covered = points.count(point => (point - spot).length() < tail_radius(arrow) + point_gap)
-    Seat { spot, cost: degrees * degrees + covered * cost_of_covering }
+    overhangs = on_floor(spot, margin: vec2(1.0, 1.0) * tail_radius(arrow)) != spot
+    Seat {
+      spot,
+      cost: degrees * degrees + covered * cost_of_covering + Int(overhangs) * cost_of_overhang,
+    }
   })
 
   found.sorted_by(seat => seat.cost)

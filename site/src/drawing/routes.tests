@@ -1,3 +1,5 @@
+import random
+import ../rules/reach { Field }
 import ../levels/course { levels }
 import ../rules/model
 import ../rules/moves
@@ -67,6 +69,44 @@ test "at a level's start and at its goal, no tail covers an arrow's point, even 
         // A head's outline takes its point 1.5 further.
         expect lines.all(line => (line.tip - lines[at].tail).length() > extent(arrow) + 1.5)
       }
+    }
+  }
+}
+
+// A made level's boxes can touch the floor's edge, and have any two fields.
+test "against any wall, tails are apart and in view, and so is the middle of each arrow" (
+  seed: u64,
+) {
+  var dice = random.new(seed)
+  (across, down) = (140 + dice.below(101), 140 + dice.below(101))
+  (left, top) = ([31, 729 - across][dice.below(2)], [31, 465 - down][dice.below(2)])
+  room = Floor([
+    ('A', left, top),
+    ('B', left + across, top),
+    ('C', left + across, top + down),
+    ('D', left, top + down),
+  ])
+  boxes = room.spots.keys()
+  var real = List<Arrow>(), chalked = List<Arrow>()
+  for at, owner in boxes {
+    var fields: List<Field> = Field.all
+    dice.shuffle(edit fields)
+    for field in fields[..2] {
+      turn = 1 + 2 * dice.below(2)
+      real.push(Arrow { owner, field, target: boxes[(at + turn) % 4] })
+      if dice.below(2) == 0 {
+        chalked.push(Arrow { owner, field, target: boxes[(at + turn + 2) % 4] })
+      }
+    }
+  }
+
+  lines = (real + chalked).map(arrow => route(room, arrow, real, chalked))
+  expect lines.all(line => 7.0 <= line.middle().x <= 753.0 and 7.0 <= line.middle().y <= 493.0)
+  for at, arrow in real {
+    (tail, edge) = (lines[at].tail, extent(arrow) - 1.0)
+    expect edge <= tail.x <= 760.0 - edge and edge <= tail.y <= 500.0 - edge
+    for earlier in 0..at {
+      expect (tail - lines[earlier].tail).length() > extent(arrow) + extent(real[earlier])
     }
   }
 }

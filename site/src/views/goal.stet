@@ -1,6 +1,8 @@
 // The goal, as a small picture and as chalk marks on the floor.
 import storage
-import ../drawing/routes { Route, center, route }
+import vectors { vec2 }
+import ../rules/floor { width }
+import ../drawing/routes { Point, Route, center, route }
 import ../play
 import ../rules/reach { Arrow }
 import ../words
@@ -62,10 +64,16 @@ pub view ChalkMarks() {
       for box in play.game.unwanted() {
         <path
           class="cross"
-          transform={translate(center(room, box))}
+          transform={translate(cross_origin(center(room, box)))}
           d="M 33 -47 l 14 14 m 0 -14 l -14 14"
         />
       }
     </g>
   }
+}
+
+// A cross goes at its box's top right corner, or at another if that one is against a wall.
+fn cross_origin(box: Point) -> Point {
+  box
+    + vec2(if box.x > F64(width - 50) { -80.0 } else { 0.0 }, if box.y < 50.0 { 80.0 } else { 0.0 })
 }

@@ -9,5 +9,5 @@
 }
 
 @media (max-width: 30rem) {
-  .caption { font-size: 22px }
+  .caption:not(.long) { font-size: 22px }
 }

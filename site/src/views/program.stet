@@ -22,7 +22,7 @@ pub fn leave(node: Node) {
 // This lies just below the floor, where no box can stand on it.
 pub view Caption() {
   if @traced.last() is some(last) {
-    <text class="caption" x={width / 2} y={height + 16}>
+    <text class="caption" class.long={@traced.size > 8} x={width / 2} y={height + 16}>
       "{last.target} is held as {script.expression(@traced)}"
     </text>
   }
