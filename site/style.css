@@ -57,6 +57,24 @@ aside > section { display: flex; flex-direction: column; gap: 0.5rem }
   background: var(--hall);
 }
 
+/* The game's board and the maker's share these. */
+.board {
+  display: block;
+  width: 100%;
+  touch-action: pinch-zoom;
+  user-select: none;
+  -webkit-user-select: none;
+  -webkit-tap-highlight-color: transparent;
+}
+
+.piece { cursor: pointer; outline: none; transition: opacity 0.15s }
+.halo { fill: transparent; stroke: transparent; stroke-width: 3 }
+.holding .piece:not(.target, [aria-pressed="true"]) { opacity: 0.55 }
+.target .halo { fill: #9dffb822; stroke: #9dffb8 }
+.target:is(:hover, .aimed-at) .halo { fill: #9dffb877; stroke-width: 6 }
+:is(.hinted, .chosen) .halo { fill: #ffcb4755; stroke: var(--brass); stroke-width: 6 }
+.piece:focus-visible .halo { stroke: #fff; stroke-width: 5 }
+
 /* The janitor's words lie between him and the dustpan, or under them if there's no room. */
 .remark {
   position: absolute;
@@ -73,6 +91,7 @@ aside > section { display: flex; flex-direction: column; gap: 0.5rem }
   pointer-events: none;
 }
 
+.remark.below { position: static; min-height: 3.4rem; margin: 0.6rem; border-radius: 12px }
 .remark.alarm { background: #ffd9cf }
 
 @container (max-width: 34rem) {
@@ -83,6 +102,16 @@ aside > section { display: flex; flex-direction: column; gap: 0.5rem }
     border-radius: 3px 14px 14px;
     font-size: 0.95rem;
   }
+}
+
+.toolbar { display: flex; flex-wrap: wrap; align-items: center; gap: 0.4rem }
+.tally { margin-inline-end: auto }
+.tally b { margin-inline-end: 0.3rem; font: 700 1.2rem var(--font-heading) }
+.toolbar :is(button, .button) { min-height: 2.6rem }
+
+@media (max-width: 30rem) {
+  .tally b { display: block; margin: 0; font-size: 0.95rem }
+  .toolbar :is(button, .button) { padding-inline: 0.55rem }
 }
 
 dialog > header { display: flex; align-items: center; justify-content: space-between }

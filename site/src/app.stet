@@ -7,6 +7,7 @@ import ./progress
 import ./views/room { Room }
 import ./views/stars { Stars }
 import ./views/goal { Goal }
+import ./views/maker/screens { LayingOut }
 import ./views/outcome { Outcome }
 import ./views/program { Program }
 import ./views/toolbar { Toolbar, press_key }
@@ -20,6 +21,7 @@ view Page() {
     <TopBar/>
     match play.scene {
       :playing(played) => <Game played={played}/>
+      :laying_out => <LayingOut/>
       :broken_link => <BrokenLink/>
     }
   </div>

@@ -11,10 +11,11 @@ import ./rules/solver
 import ./words { Notice }
 
 // What an address leads to.
-pub type Scene = playing(Level) | broken_link
+pub type Scene = playing(Level) | laying_out | broken_link
 
 live addressed: Scene? = match router.query("level") else "" {
   "made" => link.open(router.fragment()).map(made => Scene.playing(made)) else :broken_link
+  "draft" => :laying_out
   id => course.find(id).map(found => Scene.playing(found))
 }
 
@@ -51,7 +52,7 @@ task follow_address {
   if @addressed is none and @current is some(played) { router.replace("?level={played.id}") }
 }
 
-// A scene that has no board gets a game that's never shown or saved.
+// A scene with nothing to play gets a game that's never shown or saved.
 fn resume() -> Attempt {
   @current.map(played => progress.resume(played)) else Attempt(course.levels[0].puzzle)
 }

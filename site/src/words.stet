@@ -1,12 +1,21 @@
 // How the page puts boxes and arrows into sentences.
+import ./making/layout { Layout, Refusal, least_gap, most_boxes }
 import ./rules/attempt { Attempt }
 import ./rules/memory { Memory }
 import ./rules/reach { Arrow, Node, is_handle }
 import ./rules/solver { Hint }
 
+pub fn label(node: Node) -> Text {
+  if is_handle(node) { "Handle {node}" } else { "Box {node}" }
+}
+
 // An arrow's name, such as "p" or "A.next".
 pub fn name(arrow: Arrow) -> Text {
   if is_handle(arrow.owner) { "{arrow.owner}" } else { "{arrow.owner}.{arrow.field.name}" }
+}
+
+pub fn field_name(arrow: Arrow) -> Text {
+  if is_handle(arrow.owner) { "{arrow.owner}’s arrow" } else { name(arrow) }
 }
 
 pub fn statement(arrow: Arrow) -> Text { "{name(arrow)} points at {arrow.target}" }
@@ -84,4 +93,39 @@ fn report(game: Attempt) -> Text {
 
   warning = "The goal needs {listing(game.losses())}, so you’d best undo."
   if turn.swept.is_empty() { warning } else { "{chore} {warning}" }
+}
+
+// What he has to say while a level is being laid out.
+pub fn layout_remark(start: Layout, pending: Arrow?, refusal: Refusal?) -> Text {
+  if refusal is some(reason) { return explanation(reason) }
+  if pending is some(arrow) { return "Choose a box for {name(arrow)} to point at." }
+  var needs = start.empty_handles().map(handle => "Handle {handle} needs an arrow.")
+  if not start.strays().is_empty() {
+    needs.push("No handle reaches {listing(start.strays(), joiner: "or")} yet.")
+  }
+
+  if needs.is_empty() {
+    "Every box is held, so you can go on to the goal."
+  } else {
+    needs.join(" ")
+  }
+}
+
+fn explanation(refusal: Refusal) -> Text {
+  match refusal {
+    :too_many_boxes => "A level has at most {most_boxes} boxes."
+    :not_placed(node) => "{node} has to be on the floor."
+    :bad_name(_) => "A box’s name is a capital from A to Z, a digit, ! or ★."
+    :name_taken(box) => "There’s already a box named {box}."
+    :off_the_floor(node) => "{node} has to stand wholly on the floor."
+    :too_close(one, other) =>
+      "{one} and {other} would be too close. Their middles have to be {least_gap} apart."
+    :third_arrow(box) => "Box {box} already has two arrows, and can’t have a third."
+    :field_taken(arrow) => "{name(arrow)} already has an arrow. Remove that one first."
+    :field_of_handle(_) => "A handle has one arrow, and no fields."
+    :points_at_itself(arrow) => "{arrow.owner} can’t point at itself."
+    :points_at_handle(arrow) => "An arrow has to point at a box, and {arrow.target} is a handle."
+    :too_far(arrow) =>
+      "{name(arrow)} wouldn’t reach {arrow.target}. An arrow only stretches so far."
+  }
 }

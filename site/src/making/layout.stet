@@ -11,6 +11,17 @@ pub data Place { node: Node, x: Int, y: Int }
 pub type Layout { pub readonly places: List<Place>, pub readonly arrows: List<Arrow> }
   claim are_well_placed(@places) and are_well_drawn(@places, @arrows)
 
+pub data Unchecked { places: List<Place>, arrows: List<Arrow> }
+
+// A saved layout may have been written by hand, so it's checked as it's read.
+pub Layout is StandIn {
+  fn stand_in(self) -> Unchecked { Unchecked { places: @places, arrows: @arrows } }
+
+  fn from_stand_in(take found: Unchecked) -> Layout? {
+    Layout(found.places, found.arrows) catch _ { return none }
+  }
+}
+
 // The rules have their own numbers, and share no code with the checks, so that a slip is noticed.
 spec fn are_well_placed(places: [Place]) -> Bool {
   places.count(place => not is_handle(place.node)) <= 10
@@ -156,7 +167,7 @@ pub fn Layout.after(self, change: Edit) -> Layout {
   claim if succeeds and change is not :remove(_) { result.places.size >= @places.size }
 
   match change {
-    :add(added) => Layout(@places + [added], @arrows)
+    :add(added) => Layout(copy @places + [added], @arrows)
     :move(moved) =>
       Layout(@places.map(place => if place.node == moved.node { moved } else { place }), @arrows)
     :rename(box, name) => Layout(
@@ -172,7 +183,7 @@ pub fn Layout.after(self, change: Edit) -> Layout {
       @arrows.filter(arrow => arrow.owner != box and arrow.target != box),
     )
     // The code listing prefers the handle whose arrow comes first, and that should be p.
-    :draw(arrow) => Layout(@places, (@arrows + [arrow]).sorted_by(other => other.owner != 'p'))
+    :draw(arrow) => Layout(@places, (copy @arrows + [arrow]).sorted_by(other => other.owner != 'p'))
     :erase(arrow) => Layout(@places, @arrows.filter(other => other != arrow))
   }
 }

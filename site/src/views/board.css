@@ -1,12 +1,3 @@
-.board {
-  display: block;
-  width: 100%;
-  touch-action: pinch-zoom;
-  user-select: none;
-  -webkit-user-select: none;
-  -webkit-tap-highlight-color: transparent;
-}
-
 .floor { fill: var(--floor); transition: fill 0.8s }
 .won .floor { fill: #1b4f48 }
 .tile { fill: #fff; opacity: 0.028 }
@@ -26,14 +17,6 @@
 .placed:nth-child(odd) .in-pan { rotate: 350deg }
 .swept { --carton: #b9bdb8; --carton-side: #7d8583 }
 .litter { filter: grayscale(1); opacity: 0.5; pointer-events: none }
-
-.piece { cursor: pointer; outline: none; transition: opacity 0.15s }
-.halo { fill: transparent; stroke: transparent; stroke-width: 3 }
-.holding .piece:not(.target, [aria-pressed="true"]) { opacity: 0.55 }
-.target .halo { fill: #9dffb822; stroke: #9dffb8 }
-.target:is(:hover, .aimed-at) .halo { fill: #9dffb877; stroke-width: 6 }
-.hinted .halo { fill: #ffcb4755; stroke: var(--brass); stroke-width: 6 }
-.piece:focus-visible .halo { stroke: #fff; stroke-width: 5 }
 
 .pointer { cursor: grab }
 .grip { fill: none; stroke: transparent; stroke-width: 26 }

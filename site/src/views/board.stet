@@ -7,7 +7,7 @@ import ../words
 import ./dragging
 import ./goal
 import ./janitor { Dustpan, Janitor }
-import ./pieces { ArrowShape, Carton, Handle, translate }
+import ./pieces { ArrowShape, Carton, Halo, Handle, translate }
 import ./program
 
 // The janitor and his dustpan stand in a hall below the floor.
@@ -32,7 +32,10 @@ pub view Board() {
     on.pointerup={dragging.release(event)}
     on.pointercancel={dragging.cancel()}
   >
-    <Tiles/>
+    <Tiles
+      reach_from={play.held.map(arrow => center(@room, arrow.owner))}
+      on.click={play.put_down()}
+    />
     <goal.ChalkMarks/>
     <program.Caption/>
     <Dustpan/>
@@ -49,15 +52,15 @@ pub view Board() {
 }
 
 // This is an svg of its own, so that it clips the circle that shows an arrow's reach.
-view Tiles() {
-  <svg width={width} height={height} role="presentation" on.click={play.put_down()}>
+pub view Tiles(reach_from: Point?, ...svg) {
+  <svg width={width} height={height} role="presentation" ...>
     <pattern id="tiles" width="152" height="125" patternUnits="userSpaceOnUse">
       <path class="tile" d="M 0 0 h 76 v 125 h 76 v -62.5 h -152 z"/>
     </pattern>
     <rect class="floor" width={width} height={height}/>
     <rect fill="url(#tiles)" width={width} height={height}/>
-    if play.held is some(arrow) {
-      <g key={arrow.owner} transform={translate(center(@room, arrow.owner))}>
+    if reach_from is some(middle) {
+      <g key={translate(middle)} transform={translate(middle)}>
         <circle class="reach" r={stretch}/>
       </g>
     }
@@ -93,7 +96,7 @@ view Piece(node: Node) {
     class.aimed-at={dragging.box_under_tip == node}
     role="button"
     tabindex="0"
-    aria-label={if is_handle(node) { "Handle {node}" } else { "Box {node}" }}
+    aria-label={words.label(node)}
     aria-description={@own.map(words.statement).join(", ")}
     aria-pressed={play.held?.owner == node}
     on.pointerdown={dragging.press(event, @own)}
@@ -106,14 +109,7 @@ view Piece(node: Node) {
     on.keydown.enter.prevent={if not event.repeat { play.touch(node) }}
     on.keydown.space.prevent={if not event.repeat { play.touch(node) }}
   >
-    <rect
-      class="halo"
-      x="-40"
-      y="-39"
-      width="80"
-      height="82"
-      rx={if is_handle(node) { 41 } else { 17 }}
-    />
+    <Halo node={node}/>
     if is_handle(node) { <Handle handle={node}/> } else { <Carton box={node}/> }
   </g>
 }

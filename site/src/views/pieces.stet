@@ -20,6 +20,17 @@ pub view Handle(handle: Node) {
   <text class="letter variable" y="6">"{handle}"</text>
 }
 
+pub view Halo(node: Node) {
+  <rect
+    class="halo"
+    x="-40"
+    y="-39"
+    width="80"
+    height="82"
+    rx={if is_handle(node) { 41 } else { 17 }}
+  />
+}
+
 // Fields differ by this mark on the arrow's tail, as well as by color.
 table tail_mark(field: Field) -> Str {
   :next  => ""

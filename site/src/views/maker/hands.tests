@@ -1,0 +1,59 @@
+// What the maker's tests share.
+import test_tabs { BrowserTab, css, open_tab }
+import ../../making/samples { places, small_arrows }
+import ../../rules/notation
+import ../../steps { label_of }
+import ../../words
+
+pub fn add_boxes(tab: BrowserTab, text: Str) {
+  for place in places(text) {
+    tab.type("Name", "{place.node}")
+    submit_spot(tab, place.x, place.y)
+  }
+}
+
+pub fn move_piece(tab: BrowserTab, text: Str) {
+  place = places(text)[0]
+  tab.click(label_of(place.node))
+  submit_spot(tab, place.x, place.y)
+}
+
+fn submit_spot(tab: BrowserTab, x: Int, y: Int) {
+  tab.type("Across", "{x}")
+  tab.type("Down", "{y}")
+  tab.press("enter")
+}
+
+pub fn draw(tab: BrowserTab, text: Str) {
+  for arrow in notation.arrows(text) {
+    for label in [label_of(arrow.owner), "Draw {words.field_name(arrow)}", label_of(arrow.target)] {
+      tab.click(label)
+    }
+  }
+}
+
+pub fn open_small_board() -> BrowserTab {
+  tab = open_tab("/?level=draft")
+  move_piece(tab, "q@250,420")
+  tab.click("Done")
+  add_boxes(tab, "A@250,250 B@430,150 C@430,350")
+  draw(tab, small_arrows)
+  tab
+}
+
+// Each piece on the plan, with its place and its arrows.
+pub fn plan_of(tab: BrowserTab) -> List<Text> {
+  tab.texts(css(".piece .letter")).join("").chars.list().map(node => {
+    facts =
+      ["transform", "aria-description"].filter_map(name => tab.attribute(label_of(node), name))
+    Text("{node} {facts.join(" ").replace("translate", "")}".trim())
+  })
+}
+
+pub const small_plan: List<Text> = [
+  "p (100 150) p points at A",
+  "q (250 420) q points at A",
+  "A (250 250) A.next points at B",
+  "B (430 150) B.next points at C",
+  "C (430 350)",
+]

@@ -1,0 +1,72 @@
+// The floor on which a level is laid out.
+import ../../drawing/routes { center, route }
+import ../../editing
+import ../../making/layout { Place }
+import ../../rules/floor { height, width }
+import ../../rules/reach { is_handle }
+import ../../words
+import ../../workshop
+import ../board { Tiles }
+import ../pieces { ArrowShape, Carton, Halo, Handle, translate }
+
+live room = workshop.start.floor()
+live strays = workshop.start.strays()
+
+pub view Plan() {
+  arrows = workshop.start.arrows
+
+  <svg
+    class="board"
+    class.holding={editing.pending is not none}
+    viewBox="0 0 {width} {height}"
+    role="group"
+    aria-label="Boxes and arrows"
+  >
+    <Tiles
+      reach_from={editing.chosen.map(place => center(@room, place.node))}
+      on.click={editing.choose(none)}
+    />
+    for place in workshop.start.places key place.node { <Piece place={place}/> }
+    <g class="drawn" aria-hidden="true">
+      for arrow in arrows key words.name(arrow) {
+        <ArrowShape arrow={arrow} line={route(@room, arrow, arrows)}/>
+      }
+    </g>
+  </svg>
+}
+
+view Piece(place: Place) {
+  live is_chosen = editing.chosen == place
+  live is_stray = @strays.has(place.node)
+  live facts = workshop.start.arrows.filter(arrow => arrow.owner == place.node).map(words.statement)
+    + if @is_stray { ["no handle reaches it"] } else { [] }
+
+  // The panel is many presses of Tab away, so choosing by a key goes straight there.
+  fn press(event: KeyEvent) {
+    if event.repeat { return }
+    editing.touch(place.node)
+    if @is_chosen { Window.focus("panel") }
+  }
+
+  <g
+    class="piece"
+    class.target={editing.is_target(place.node)}
+    class.chosen={@is_chosen}
+    class.stray={@is_stray}
+    transform={translate(center(@room, place.node))}
+    role="button"
+    tabindex="0"
+    aria-label={words.label(place.node)}
+    aria-description={@facts.join(", ")}
+    aria-pressed={@is_chosen}
+    on.click={editing.touch(place.node)}
+    on.keydown.enter.prevent={press(event)}
+    on.keydown.space.prevent={press(event)}
+  >
+    <Halo node={place.node}/>
+    if is_handle(place.node) { <Handle handle={place.node}/> } else { <Carton box={place.node}/> }
+    if @is_stray {
+      <rect class="stray-mark" x="-31" y="-31" width="62" height="66" rx="10"/>
+    }
+  </g>
+}
