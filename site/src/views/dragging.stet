@@ -7,7 +7,7 @@ import ../rules/reach { Arrow, Node }
 import ./goal
 
 // A press that wanders by fewer of the screen's pixels than this is still a click.
-const slack = 10.0
+pub const slack = 10.0
 
 // An arrow that's let go this close to a box's middle lands on it.
 const catch_radius = 58.0
@@ -93,7 +93,7 @@ pub fn cancel() {
 // The browser sends a click at the end of a drag too, and this is false for that one.
 pub fn accept_click() -> Bool { replace(edit @gesture, :idle) is not :dropped }
 
-fn on_screen(event: PointerEvent) -> Point { vec2(event.client_x, event.client_y) }
+pub fn on_screen(event: PointerEvent) -> Point { vec2(event.client_x, event.client_y) }
 
 // The arrow that a press means: the one whose tail it's on, or else the one in hand, or else the
 // one on that side of the box.

@@ -1,13 +1,14 @@
 // The floor on which a level is laid out.
 import ../../drawing/routes { center, route }
 import ../../editing
-import ../../making/layout { Place }
+import ../../making/layout { Place, least_gap }
 import ../../rules/floor { height, width }
-import ../../rules/reach { is_handle }
+import ../../rules/reach { Node, is_handle }
 import ../../words
 import ../../workshop
 import ../board { Tiles }
 import ../pieces { ArrowShape, Carton, Halo, Handle, translate }
+import ./carrying
 
 live room = workshop.start.floor()
 live strays = workshop.start.strays()
@@ -21,20 +22,30 @@ pub view Plan() {
     viewBox="0 0 {width} {height}"
     role="group"
     aria-label="Boxes and arrows"
+    on.pointermove={carrying.follow(event)}
+    on.pointerup={carrying.release(event)}
+    on.pointercancel={carrying.cancel()}
   >
     <Tiles
       reach_from={editing.chosen.map(place => center(@room, place.node))}
-      on.click={editing.choose(none)}
+      on.click={carrying.click_floor(event)}
     />
     for place in workshop.start.places key place.node { <Piece place={place}/> }
     <g class="drawn" aria-hidden="true">
       for arrow in arrows key words.name(arrow) {
         <ArrowShape arrow={arrow} line={route(@room, arrow, arrows)}/>
       }
+      if carrying.landing is some(place) {
+        <g class="carried" transform="translate({place.x} {place.y})">
+          <circle class="elbow-room" r={least_gap}/>
+          <Shape node={place.node}/>
+        </g>
+      }
     </g>
   </svg>
 }
 
+// The empty on.pointermove makes a piece keep hold of the pointer while it's dragged.
 view Piece(place: Place) {
   live is_chosen = editing.chosen == place
   live is_stray = @strays.has(place.node)
@@ -59,14 +70,21 @@ view Piece(place: Place) {
     aria-label={words.label(place.node)}
     aria-description={@facts.join(", ")}
     aria-pressed={@is_chosen}
-    on.click={editing.touch(place.node)}
+    on.pointerdown={carrying.press(event, place)}
+    on.pointermove={}
+    on.click={carrying.click_piece(place.node)}
+    on.keydown={carrying.nudge(event, place)}
     on.keydown.enter.prevent={press(event)}
     on.keydown.space.prevent={press(event)}
   >
     <Halo node={place.node}/>
-    if is_handle(place.node) { <Handle handle={place.node}/> } else { <Carton box={place.node}/> }
+    <Shape node={place.node}/>
     if @is_stray {
       <rect class="stray-mark" x="-31" y="-31" width="62" height="66" rx="10"/>
     }
   </g>
+}
+
+view Shape(node: Node) {
+  if is_handle(node) { <Handle handle={node}/> } else { <Carton box={node}/> }
 }

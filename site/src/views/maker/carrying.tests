@@ -1,0 +1,57 @@
+import test_tabs { BrowserTab, css }
+import ../../steps { on_floor, remark }
+import ./hands { open_small_board, plan_of, small_plan }
+
+with test_tabs
+
+const board = css(".board")
+
+fn begin_drag(tab: BrowserTab, from: (F64, F64), to: (F64, F64)) {
+  tab.point_at(board, from.0, from.1)
+  tab.pointer_down()
+  tab.point_at(board, to.0, to.1)
+}
+
+test "a click on the floor lets go of the chosen piece, and the next adds a box there" {
+  tab = open_small_board()
+  tab.click("Box A")
+  for expected in [small_plan, small_plan + ["D (620 150) no handle reaches it"]] {
+    tab.point_at(board, 622.0, 148.0)
+    tab.pointer_down()
+    tab.pointer_up()
+    expect plan_of(tab) == expected and tab.count(css(".chosen")) == 0
+  }
+}
+
+test "a drag carries a piece by the point where it was taken, and isn't a click" {
+  tab = open_small_board()
+  begin_drag(tab, from: (450.0, 360.0), to: (570.0, 310.0))
+  expect tab.attribute(css(".carried"), "transform") == "translate(550 300)"
+  tab.pointer_up()
+  expect plan_of(tab) == small_plan[..4] + ["C (550 300)"]
+    and tab.count(css(".chosen, .carried")) == 0
+  tab.click("Box C")
+  expect tab.texts(css(".chosen")) == ["C"]
+}
+
+test "a piece goes back if its drag is refused or called off" {
+  tab = open_small_board()
+  (to, is_called_off, words) = each(
+    ((680.0, 350.0), false, "B.next wouldn’t reach C."),
+    ((800.0, 350.0), false, "C has to stand wholly on the floor."),
+    ((550.0, 300.0), true, "Every box is held"),
+  )
+  begin_drag(tab, from: (430.0, 350.0), to)
+  if is_called_off { tab.press("escape") }
+  tab.pointer_up()
+  expect plan_of(tab) == small_plan and remark(tab).starts_with(words)
+}
+
+test "the arrow keys move a piece, as far as the rules allow" {
+  tab = open_small_board()
+  for key in ["alt+up", "up", "left", "right", "right", "down", "down", "down", "down", "down"] {
+    tab.press_in("Box C", key)
+  }
+
+  expect plan_of(tab)[4] == "C (440 380)" and remark(tab).starts_with("B.next wouldn’t reach C.")
+}
