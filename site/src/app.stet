@@ -7,7 +7,7 @@ import ./progress
 import ./views/room { Room }
 import ./views/stars { Stars }
 import ./views/goal { Goal }
-import ./views/maker/screens { LayingOut }
+import ./views/maker/screens { LayingOut, SettingGoal }
 import ./views/outcome { Outcome }
 import ./views/program { Program }
 import ./views/toolbar { Toolbar, press_key }
@@ -22,6 +22,7 @@ view Page() {
     match play.scene {
       :playing(played) => <Game played={played}/>
       :laying_out => <LayingOut/>
+      :setting_goal => <SettingGoal/>
       :broken_link => <BrokenLink/>
     }
   </div>

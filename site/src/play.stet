@@ -9,13 +9,15 @@ import ./rules/moves
 import ./rules/reach { Arrow, Node, is_handle }
 import ./rules/solver
 import ./words { Notice }
+import ./workshop
+import ./making/solution
 
 // What an address leads to.
-pub type Scene = playing(Level) | laying_out | broken_link
+pub type Scene = playing(Level) | laying_out | setting_goal | broken_link
 
 live addressed: Scene? = match router.query("level") else "" {
   "made" => link.open(router.fragment()).map(made => Scene.playing(made)) else :broken_link
-  "draft" => :laying_out
+  "draft" => if router.query("step") == "goal" { :setting_goal } else { :laying_out }
   id => course.find(id).map(found => Scene.playing(found))
 }
 
@@ -30,7 +32,10 @@ pub var notice: Notice? = none
 // Whether the hinted arrow's owner has been clicked since the hint was last asked for.
 var has_clicked_owner = false
 
-pub live is_won = @game.is_won()
+// A maker's game has no goal yet, so it's never won, and has nothing to lose.
+pub live has_goal = @current is not none
+pub live is_won = @has_goal and @game.is_won()
+pub live has_losses = @has_goal and not @game.losses().is_empty()
 pub live targets = @held.map(arrow => @game.targets(arrow)) else []
 
 pub live hinted_box: Node? = if @notice is some(:hint(:try_move(move, _))) {
@@ -52,13 +57,26 @@ task follow_address {
   if @addressed is none and @current is some(played) { router.replace("?level={played.id}") }
 }
 
+// Another tab may change the draft, and even leave it unready to be played.
+task follow_draft {
+  run while @scene is :setting_goal
+  restart on workshop.rehearsal
+
+  put_down()
+  @game = resume()
+  if workshop.rehearsal is none { router.replace("?level=draft") }
+}
+
 // A scene with nothing to play gets a game that's never shown or saved.
 fn resume() -> Attempt {
-  @current.map(played => progress.resume(played)) else Attempt(course.levels[0].puzzle)
+  if @current is some(played) { return progress.resume(played) }
+  if @scene is :setting_goal and workshop.rehearsal is some(rehearsal) { return rehearsal }
+  Attempt(course.levels[0].puzzle)
 }
 
 fn save() {
   if @current is some(played) { progress.save(played, @game) }
+  if @scene is :setting_goal { workshop.save(@game) }
 }
 
 pub fn pick_up(arrow: Arrow) {
@@ -136,4 +154,13 @@ pub fn start_over() {
   if @game.turns.is_empty() { return }
   @game = Attempt(@game.puzzle)
   save()
+}
+
+pub fn declare_goal() {
+  put_down()
+  @notice = if workshop.declare_goal(@game) {
+    :goal_set
+  } else {
+    :goal_refused(solution.without_detours(@game).size)
+  }
 }

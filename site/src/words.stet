@@ -1,4 +1,6 @@
 // How the page puts boxes and arrows into sentences.
+import ./levels/level { Level }
+import ./making/solution { most_moves }
 import ./making/layout { Layout, Refusal, least_gap, most_boxes }
 import ./rules/attempt { Attempt }
 import ./rules/memory { Memory }
@@ -32,6 +34,10 @@ pub fn listing(boxes: [Node], joiner: Str = "and") -> Text {
 expect [listing(['A']), listing(['A', 'B'], joiner: "or"), listing(['A', 'B', 'C'])]
   == ["A", "A or B", "A, B and C"]
 
+pub fn par(played: Level) -> Text {
+  if played.is_roomy() { "maker’s par {played.par}" } else { "par {played.par}" }
+}
+
 // How far the floor is from the goal, as in "2 arrows to place, 1 box to lose".
 pub fn work_left(game: Attempt) -> Text {
   (arrows, boxes) = (game.missing().size, game.unwanted().size)
@@ -40,17 +46,26 @@ pub fn work_left(game: Attempt) -> Text {
 }
 
 // The answer to something that the player did, which changed nothing on the floor.
-pub type Notice = no_arrow(Node) | too_far(Arrow) | hint(Hint)
+pub type Notice = no_arrow(Node) | too_far(Arrow) | hint(Hint) | goal_set | goal_refused(moves: Int)
 
-// What the janitor has to say.
-pub fn remark(game: Attempt, held: Arrow?, notice: Notice?, is_roomy: Bool) -> Text {
+// What the janitor has to say. There's no level yet while a maker is setting its goal.
+pub fn remark(game: Attempt, held: Arrow?, notice: Notice?, played: Level?) -> Text {
   match (notice, held) {
     (some(:no_arrow(box)), _) => "Box {box} has no arrow of its own to move."
     (some(:too_far(move)), _) =>
       "Box {move.target} is too far from {move.owner}. An arrow only stretches so far."
-    (some(:hint(hint)), _) => if is_roomy { makers_advice(hint) } else { advice(hint) }
+    (some(:hint(hint)), _) => if played?.is_roomy() == true {
+      makers_advice(hint)
+    } else {
+      advice(hint)
+    }
+    (some(:goal_set), _) => "So that’s the goal. I’ve made a note of it."
+    (some(:goal_refused(0)), _) =>
+      "This is the start, so the solution has no moves. It needs at least one."
+    (some(:goal_refused(moves)), _) =>
+      "The solution has {moves} moves, and can have at most {most_moves}."
     (none, some(arrow)) => offer(arrow, game.targets(arrow))
-    (none, none) => report(game)
+    (none, none) => report(game, has_goal: played is not none)
   }
 }
 
@@ -76,7 +91,7 @@ fn offer(arrow: Arrow, targets: [Node]) -> Text {
   "You have {name(arrow)} in hand. Choose {listing(targets, joiner: "or")} to point it at."
 }
 
-fn report(game: Attempt) -> Text {
+fn report(game: Attempt, has_goal: Bool) -> Text {
   turn = game.turns.last()
     else return "Drag an arrow to a nearby box. Or click where it starts, and then where it should point."
   chore = if turn.swept.is_empty() {
@@ -85,6 +100,7 @@ fn report(game: Attempt) -> Text {
     "Nobody held {listing(turn.swept, joiner: "or")}, so I swept up."
   }
 
+  if not has_goal { return chore }
   if game.is_won() { return "{chore} And that’s the goal. Spotless!" }
   if game.losses().is_empty() { return chore }
   if game.losses() == turn.swept and turn.swept.size > 1 {

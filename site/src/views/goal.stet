@@ -9,7 +9,8 @@ import ../words
 import ./pieces { ArrowShape, Diagram, translate }
 
 live shows_chalk = storage.slot("chalk", true)
-live chalked = if @shows_chalk.value { play.game.missing() } else { [] }
+live has_chalk = @shows_chalk.value and play.has_goal
+live chalked = if @has_chalk { play.game.missing() } else { [] }
 
 // Real and chalked arrows share their lanes, so that neither hides the other.
 pub fn route_on_floor(arrow: Arrow) -> Route {
@@ -45,7 +46,7 @@ pub view Goal() {
 pub view ChalkMarks() {
   room = play.game.puzzle.floor
 
-  if @shows_chalk.value {
+  if @has_chalk {
     <g class="chalk-marks" aria-hidden="true">
       for arrow in @chalked key words.name(arrow) {
         <ArrowShape arrow={arrow} line={route_on_floor(arrow)} is_chalk={true}/>

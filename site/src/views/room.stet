@@ -6,8 +6,8 @@ import ./board { Board }
 pub view Room() {
   <div class="room">
     <Board key={play.current?.id else ""}/>
-    <p class="remark" class.alarm={not play.game.losses().is_empty()} role="status">
-      {words.remark(play.game, play.held, play.notice, play.current?.is_roomy() == true)}
+    <p class="remark" class.alarm={play.has_losses} role="status">
+      {words.remark(play.game, play.held, play.notice, play.current)}
     </p>
   </div>
 }

@@ -3,6 +3,7 @@ import icons { Icon }
 import widgets/shortcuts { Command }
 import ../levels/level { Level }
 import ../play
+import ../words
 
 type Order = undo | start_over | hint | put_down
 
@@ -32,22 +33,24 @@ pub view Toolbar(played: Level) {
   <div class="toolbar">
     <p class="tally">
       <b>{@moves.with_noun("move", "moves")}</b>" "
-      <span class="muted">
-        if played.is_roomy() { "maker’s " } "par {played.par}"
-      </span>
+      <span class="muted">{words.par(played)}</span>
     </p>
     <button class="ghost" disabled={play.is_won} on.click={play.ask_for_hint()}>
       <Icon name={icons.lightbulb}/>"Hint"
     </button>
-    <button
-      class.primary={not play.game.losses().is_empty()}
-      disabled={@moves == 0}
-      on.click={play.undo()}
-    >
-      <Icon name={icons.undo_2}/>"Undo"
-    </button>
-    <button disabled={@moves == 0} on.click={play.start_over()}>
-      <Icon name={icons.rotate_ccw}/>"Start over"
-    </button>
+    <WaysBack/>
   </div>
+}
+
+pub view WaysBack() {
+  <button
+    class.primary={play.has_losses}
+    disabled={play.game.turns.is_empty()}
+    on.click={play.undo()}
+  >
+    <Icon name={icons.undo_2}/>"Undo"
+  </button>
+  <button disabled={play.game.turns.is_empty()} on.click={play.start_over()}>
+    <Icon name={icons.rotate_ccw}/>"Start over"
+  </button>
 }

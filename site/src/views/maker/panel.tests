@@ -25,7 +25,9 @@ test "a ring that nobody holds is marked and isn't swept, and a reload keeps it"
   tab.reload()
   expect (plan_of(tab), tab.screen()) == before
   expect tab.texts(css(".stray")) == ["X", "Y"] and remark(tab) == "No handle reaches X or Y yet."
+  expect tab.is_disabled("Set the goal")
   draw(tab, "B:X")
+  expect not tab.is_disabled("Set the goal")
   expect tab.count(css(".stray")) == 0 and remark(tab).starts_with("Every box is held")
   tab.click("Box X")
   tab.click("Remove box")

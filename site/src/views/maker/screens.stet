@@ -1,8 +1,16 @@
 // The steps of making a level.
+import icons { Icon }
+import router
 import ../../editing
 import ../../making/layout { most_boxes }
 import ../../words
 import ../../workshop
+import ../../play
+import ../../making/solution
+import ../program { Program }
+import ../room { Room }
+import ../toolbar { WaysBack }
+import ./sharing { Sharing }
 import ./carrying
 import ./panel { Panel }
 import ./plan { Plan }
@@ -22,6 +30,9 @@ pub view LayingOut() {
       <p>
         "Click the floor to add a box, and a box or a handle to draw its arrows. " "Move one by dragging, or with the arrow keys."
       </p>
+      if workshop.has_moves {
+        <p class="warning">"Changing the layout discards your moves and the goal."</p>
+      }
     </section>
     <section class="play" aria-label="Memory">
       <div class="room">
@@ -32,8 +43,41 @@ pub view LayingOut() {
       </div>
       <div class="toolbar">
         <p class="tally"><b>"{workshop.start.boxes().size} of {most_boxes} boxes"</b></p>
+        <button
+          class="primary"
+          disabled={not workshop.start.is_ready()}
+          on.click={router.push("?level=draft&step=goal")}
+        >
+          "Set the goal"<Icon name={icons.arrow_right}/>
+        </button>
       </div>
     </section>
-    <aside><Panel/></aside>
+    <aside><Panel/><Sharing/></aside>
+  </main>
+}
+
+pub view SettingGoal() {
+  live length = solution.without_detours(play.game).size
+
+  <main>
+    <section class="brief">
+      <p class="eyebrow">"Make a level, step 2 of 2"</p>
+      <h2>"Play to the goal"</h2>
+      <p>
+        "Move arrows until the floor is as you want it, and declare that the goal. Your moves are the solution."
+      </p>
+      <p><a href="?level=draft">"Back to the layout"</a></p>
+    </section>
+    <section class="play" aria-label="Memory">
+      <Room/>
+      <div class="toolbar">
+        <p class="tally">
+          <b>{@length.with_noun("move", "moves")}</b>" "<span class="muted">"in the solution"</span>
+        </p>
+        <WaysBack/>
+        <button class="primary" on.click={play.declare_goal()}>"Declare the goal"</button>
+      </div>
+    </section>
+    <aside><Sharing/><Program/></aside>
   </main>
 }

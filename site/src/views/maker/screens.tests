@@ -1,0 +1,76 @@
+import test_tabs { BrowserTab, css, open_tab }
+import ../../steps { make_moves, on_floor, remark, tally }
+import ./hands { add_boxes, draw, move_piece, open_small_board, plan_of, small_plan }
+
+with test_tabs
+
+fn goal(tab: BrowserTab) -> Text? {
+  if tab.count(css(".goal")) == 0 { none } else { tab.name_of(css(".goal .diagram")) }
+}
+
+const without_b = "p points at A, A.next points at C, q points at A"
+
+test "a goal needs a move, and lasts until the layout really changes" {
+  tab = open_small_board()
+  tab.click("Set the goal")
+  make_moves(tab, "q>C q>A")
+  tab.click("Declare the goal")
+  expect remark(tab) == "This is the start, so the solution has no moves. It needs at least one."
+  expect goal(tab) is none
+  make_moves(tab, "A>C")
+  tab.click("Declare the goal")
+  expect goal(tab) == without_b and tally(tab) == "1 move in the solution"
+  expect remark(tab).starts_with("So that’s the goal.")
+
+  tab.click("Back to the layout")
+  expect plan_of(tab) == small_plan
+  add_boxes(tab, "D@530,150")
+  move_piece(tab, "C@430,350")
+  tab.click("Done")
+  expect goal(tab) == without_b
+  draw(tab, "C~B")
+  tab.click("Set the goal")
+  expect goal(tab) is none and on_floor(tab) == "pqABC" and tab.is_disabled("Undo")
+}
+
+test "the maker's game has no chalk, hint or loss, and is kept through a reload and other levels" {
+  tab = open_small_board()
+  tab.click("Set the goal")
+  make_moves(tab, "q>C q>A B>A")
+  tab.press("h")
+  expect remark(tab) == "Nobody held C, so I swept up."
+  expect tab.count(css(".chalk, .outline, .cross, .alarm, .hinted")) == 0
+  expect tab.stored(:local, "scores") is none and tab.stored(:local, "unfinished") is none
+
+  // The game's keys do nothing while its board is out of sight.
+  tab.click("Back to the layout")
+  tab.press(each("u", "shift+r"))
+  tab.visit("/?level=cat")
+  make_moves(tab, "A>T")
+  tab.visit("/?level=draft&step=goal")
+  tab.reload()
+  expect on_floor(tab) == "pqAB"
+  for _ in 0..2 { tab.click("Undo") }
+  expect tab.attribute("Handle q", "aria-description") == "q points at C"
+}
+
+test "later moves leave the goal as it was declared" {
+  tab = open_small_board()
+  tab.click("Set the goal")
+  make_moves(tab, "q>C A>C q>A")
+  tab.click("Declare the goal")
+  tab.click("Start over")
+  expect goal(tab) == without_b and tab.texts(css(".goal h3")) == ["Goal, with par 1"]
+}
+
+test "the maker's game follows a layout that another tab changes, and ends if that isn't ready" {
+  (tab, other) = (open_small_board(), open_tab("/?level=draft"))
+  tab.click("Set the goal")
+  make_moves(tab, "A>C")
+  draw(other, "C~B")
+  expect on_floor(tab) == "pqABC" and tab.count(css(".pointer")) == 5
+  add_boxes(other, "X@620,150")
+  expect tab.address() == "/?level=draft" and tab.texts(css(".stray")) == ["X"]
+  tab.visit("/?level=draft&step=goal")
+  expect tab.is_disabled("Set the goal")
+}
