@@ -70,7 +70,7 @@ test "winning a copy of a level earns nothing in the level itself" {
 }
 
 fn all_saved(tab: BrowserTab) -> List<Text?> {
-  ["scores", "unfinished", "chalk"].map(key => tab.stored(:local, key))
+  ["scores", "unfinished", "chalk", "draft"].map(key => tab.stored(:local, key))
 }
 
 fn expect_refused(texts: [Text]) {

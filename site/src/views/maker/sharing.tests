@@ -1,0 +1,175 @@
+import test_tabs { BrowserTab, css, open_blank_tab, open_tab }
+import ../../making/link
+import ../../making/samples { hurry_up }
+import ../../rules/notation
+import ../../steps { address_of, label_of, make_moves, remark, tally }
+import ./hands { draw, open_small_board }
+
+with test_tabs
+
+type Way = mouse | touch | keyboard
+
+fn open_for(way: Way, address: Str, browser: Str) -> BrowserTab {
+  tab = open_blank_tab(browser: browser)
+  if way == :touch {
+    tab.add_touch_screen()
+    tab.resize(360, 740)
+  }
+
+  tab.visit(address)
+  tab
+}
+
+fn tab_to(tab: BrowserTab, label: Str) {
+  for _ in 0..40 {
+    if tab.is_focused(label) { break }
+    tab.press("tab")
+  }
+
+  expect tab.is_focused(label)
+}
+
+fn operate(tab: BrowserTab, way: Way, labels: [Text]) {
+  for label in labels {
+    match way {
+      :mouse => tab.click(label)
+      :touch => tab.tap(label)
+      :keyboard => {
+        tab_to(tab, label)
+        tab.press("enter")
+      }
+    }
+  }
+}
+
+fn fill(tab: BrowserTab, way: Way, label: Str, text: Str) {
+  if way == :keyboard { tab_to(tab, label) }
+  tab.type(label, text)
+}
+
+// Presses on the floor at one point, and lets go at another.
+fn stroke(tab: BrowserTab, way: Way, from: (F64, F64), to: (F64, F64)) {
+  if way == :touch {
+    tab.finger_down(css(".board"), from.0, from.1)
+    if to != from { tab.finger_move(css(".board"), to.0, to.1) }
+    tab.finger_up()
+  } else {
+    tab.point_at(css(".board"), from.0, from.1)
+    tab.pointer_down()
+    tab.point_at(css(".board"), to.0, to.1)
+    tab.pointer_up()
+  }
+}
+
+// q begins at (100, 350), and new boxes are named from A.
+fn place_small_board(tab: BrowserTab, way: Way) {
+  if way == :keyboard {
+    tab_to(tab, "Handle q")
+    for _ in 0..15 { tab.press("right") }
+    for _ in 0..7 { tab.press("down") }
+  } else {
+    stroke(tab, way, from: (100.0, 350.0), to: (250.0, 420.0))
+  }
+
+  for place in hurry_up().places[2..] {
+    if way == :keyboard {
+      fill(tab, way, "Across", "{place.x}")
+      fill(tab, way, "Down", "{place.y}")
+      tab.press("enter")
+    } else {
+      spot = (F64(place.x), F64(place.y))
+      stroke(tab, way, from: spot, to: spot)
+    }
+  }
+}
+
+test "a level can be made, shared and won by a mouse, by touch on a phone, or by keys alone" {
+  set_time_limit(3m)
+  (way, plan) = (each(Way.all), hurry_up())
+  maker = open_for(way, "/?level=draft", browser: "teacher")
+  place_small_board(maker, way)
+  for arrow in notation.arrows("q>A p>A>B>C") {
+    operate(maker, way, [
+      label_of(arrow.owner),
+      "Draw {words.field_name(arrow)}",
+      label_of(arrow.target),
+    ])
+  }
+
+  operate(maker, way, ["Set the goal"])
+  for move in plan.solution {
+    operate(maker, way, [label_of(move.owner), label_of(move.target)])
+  }
+
+  expect maker.texts(css(".swept")) == ["B"]
+  operate(maker, way, ["Declare the goal"])
+  fill(maker, way, "Title", plan.title)
+  fill(maker, way, "Brief", plan.brief)
+  operate(maker, way, ["Copy link"])
+  expect maker.is_visible("Copied.") and maker.copied() == maker.value("Link")
+  if way == :touch { expect not maker.overflows_horizontally(css("html")) }
+
+  (site, some(query)) = maker.value("Link").cut('?') else panic("a link has a query")
+  expect site.starts_with("http")
+  player = open_for(way, "/?{query}", browser: "student")
+  expect player.texts(css(".brief h2, .brief h2 + p")) == [plan.title, plan.brief]
+  expect link.read(query.cut('#').1 else "")?.places == plan.places
+    and tally(player) == "0 moves par 1"
+  expect player.count(css(".placed[style*='translate(430px, 350px)'] [aria-label='Box C']")) == 1
+  operate(player, way, ["Hint"])
+  expect remark(player).starts_with("Between us, I’d point A.next at C.")
+  operate(player, way, ["Box A", "Box C"])
+  expect player.count(css(".outcome .earned")) == 3
+  expect player.texts(css(".program")) == ["p.next = p.next.next # swept: B"]
+  player.resize(1280, 800)
+  expect player.texts(css(".total")) == ["0 of 54 stars"]
+}
+
+fn open_finished() -> BrowserTab {
+  tab = open_small_board()
+  tab.click("Set the goal")
+  make_moves(tab, "A>C")
+  tab.click("Declare the goal")
+  tab
+}
+
+test "a new title keeps the link, which can be tried at once, and a new layout takes it away" {
+  tab = open_finished()
+  tab.type("Title", "Q")
+  for key in ["u", "h", "shift+r"] { tab.press_in("Title", key) }
+  expect tally(tab) == "1 move in the solution"
+  tab.type("Title", "Quiz")
+  tab.click("Try it")
+  expect tab.texts(css("h2")) == ["Quiz"] and tally(tab) == "0 moves par 1"
+  tab.back()
+  tab.click("Back to the layout")
+  expect tab.is_visible("Copy link")
+  draw(tab, "C~B")
+  expect not tab.is_visible("Copy link") and tab.value("Title") == "Quiz"
+  expect tab.texts(css(".obstacle")) == ["There will be a link here once you’ve set the goal."]
+}
+
+test "there's no link while the words are too short or too long" {
+  tab = open_finished()
+  for (field, size, reason) in [
+    ("Title", 0, "A title has 1 to 40 characters, and this has 0."),
+    ("Title", 41, "A title has 1 to 40 characters, and this has 41."),
+    ("Brief", 201, "A brief has up to 200 characters, and this has 201."),
+  ] {
+    tab.type(field, "🧹".repeat(size))
+    expect tab.texts(css(".obstacle")) == [reason] and not tab.is_visible("Copy link")
+    tab.type(field, "🧹".repeat((size - 1).abs()))
+    expect tab.is_visible("Copy link")
+  }
+}
+
+test "a level can be finished while nothing can be saved" {
+  tab = open_small_board()
+  tab.set_storage_full(true)
+  draw(tab, "C~B")
+  tab.click("Set the goal")
+  make_moves(tab, "C~A")
+  tab.click("Declare the goal")
+  tab.click("Try it")
+  expect tab.attribute("Box C", "aria-description") == "C.prev points at B"
+}
