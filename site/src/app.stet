@@ -1,5 +1,6 @@
 // Sweep What Nobody Holds, a puzzle about pointers and garbage collection.
 import site
+import widgets/dialog
 import ./levels/course
 import ./levels/level { Level }
 import ./play
@@ -25,6 +26,7 @@ view Page() {
       :setting_goal => <SettingGoal/>
       :broken_link => <BrokenLink/>
     }
+    <dialog.ConfirmDialog/>
   </div>
 }
 

@@ -1,7 +1,7 @@
 // The one draft that's saved in this browser.
 import storage
 import ./making/draft { Draft, bare }
-import ./making/layout { Edit }
+import ./making/layout { Edit, Layout }
 import ./making/solution { most_moves }
 import ./making/design { Design, is_brief, is_title }
 import ./making/link
@@ -9,6 +9,7 @@ import ./rules/attempt { Attempt }
 
 live saved = storage.slot("draft", Draft { start: bare })
 
+pub live has_draft = @saved.found is not none
 pub live start = @saved.value.start
 pub live title = @saved.value.title
 pub live brief = @saved.value.brief
@@ -35,6 +36,8 @@ pub live packed: Text? = if @finished is not none and is_title(@title) and is_br
 } else {
   none
 }
+
+pub fn begin(from: Layout) { @saved.set(Draft { start: from }) }
 
 pub fn set_title(text: Str) { @saved.change(it => it.title = text) }
 pub fn set_brief(text: Str) { @saved.change(it => it.brief = text) }

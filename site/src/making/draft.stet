@@ -1,10 +1,16 @@
 // A level that's being made.
 import json { Json }
+import ../rules/puzzle { Puzzle }
 import ../rules/reach { Arrow }
 import ./layout { Edit, Layout, Place }
 
 pub const bare =
   Layout([Place { node: 'p', x: 100, y: 150 }, Place { node: 'q', x: 100, y: 350 }], [])
+
+pub fn start_of(copied: Puzzle) -> Layout {
+  places = copied.floor.spots.map((node, spot) => Place { node, x: spot.x, y: spot.y })
+  Layout(places, copied.start.arrows) catch _ { panic("every level keeps the rules of a layout") }
+}
 
 pub data Draft {
   start: Layout,

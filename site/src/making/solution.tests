@@ -37,15 +37,9 @@ fn square() -> Layout {
 }
 
 test "a solution can have 40 moves, and not 41" {
-  var game = rehearse(square(), []) else panic("the square is ready")
+  moves = model.wander(rehearse(square(), [])?.puzzle else panic("the square is ready"), 41)
   for count in 1..=41 {
-    now = position_of(game.memory)
-    move = model.moves_from(game.puzzle, now).first_where(choice => {
-      next = model.after_move(now, choice)
-      next.size == now.size and game.turns.all(turn => position_of(turn.before) != next)
-    }) else panic("the square has room to wander in")
-
-    expect game.play(move) and (declare(square(), game.moves_made()) is none) == (count == 41)
+    expect (declare(square(), moves[..count]) is none) == (count == 41)
   }
 }
 

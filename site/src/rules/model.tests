@@ -42,6 +42,22 @@ pub fn after_move(take position: Position, move: Arrow) -> Position {
   position.filter(arrow => held.has(arrow.owner))
 }
 
+// Some moves from the start that sweep no arrow, and never return to a position.
+pub fn wander(puzzle: Puzzle, count: Int) -> List<Arrow> {
+  var trail: List<Position> = [position_of(puzzle.start)], made = List<Arrow>()
+  for at in 0..count {
+    move = moves_from(puzzle, trail[at]).first_where(choice => {
+      next = after_move(trail[at], choice)
+      next.size == trail[at].size and not trail.has(next)
+    }) else panic("there's no room to wander in")
+
+    trail.push(after_move(trail[at], move))
+    made.push(move)
+  }
+
+  made
+}
+
 // Every position that a puzzle can get into, including the hopeless ones.
 pub data Atlas {
   // For each position, some moves that lead to it from the start.

@@ -29,6 +29,10 @@ pub view Help(on.close) {
       "Dotted arrows are still to be placed, and a box with a cross has to go. "
       "Par is the fewest moves possible, and earns three stars. Up to two moves more earn two."
     </p>
+    <p>
+      <b>"Anyone can make a level, and share it as a link. "</b>
+      "If it’s too roomy to search, it has a maker’s par, which you may be able to beat."
+    </p>
     <h3 class="eyebrow">"Keys"</h3>
     <p>"Tab goes from box to box, and Enter clicks one."</p>
     <shortcuts.Sheet commands={toolbar.commands}/>

@@ -1,0 +1,1 @@
+.stack > button { width: 100% }

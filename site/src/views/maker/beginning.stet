@@ -1,0 +1,73 @@
+// A dialog that leads to the draft, or begins a new one.
+import icons { Icon }
+import router
+import widgets/dialog
+import ../../editing
+import ../../levels/course
+import ../../making/draft { bare, start_of }
+import ../../making/layout { Layout }
+import ../../play
+import ../../workshop
+
+pub view Beginning(on.close) {
+  // A made level can be copied while it's open.
+  live sources = match play.current {
+    some(open) if open.kind is not :built_in => course.levels + [open]
+    else => course.levels
+  }
+
+  var source = @sources.find_where(other => other.id == play.current?.id) else 0
+
+  action begin(start: Layout) {
+    skip if running
+
+    if workshop.has_draft {
+      detail = "This browser keeps one draft, so “{workshop.title}” will be lost."
+      if not await dialog.confirm(
+        "Replace your draft?",
+        detail: detail,
+        accept: "Replace",
+        is_destructive: true,
+      ) {
+        return
+      }
+    }
+
+    workshop.begin(start)
+    editing.choose(none)
+    router.push("?level=draft")
+    await on.close()
+  }
+
+  <dialog.Dialog aria-label="Begin a level" on.close={on.close()}>
+    <header>
+      <h2>"Begin a level"</h2>
+      <button class="ghost icon" aria-label="Close" on.click={on.close()}>
+        <Icon name={icons.x}/>
+      </button>
+    </header>
+    <div class="stack">
+      if workshop.has_draft {
+        <a class="button primary" href="?level=draft" autofocus on.click={on.close()}>
+          "Go on with your draft"
+        </a>
+      }
+      <button on.click={begin(bare)}>"Begin with just p and q"</button>
+      <label>
+        "Level to copy"
+        <select value={edit @source}>
+          for at, choice in @sources key at {
+            <option value="{at}">
+              if choice.kind is :built_in { "{at + 1}. {choice.title}" } else { "This level" }
+            </option>
+          }
+        </select>
+      </label>
+      <button
+        on.click={if @sources.get(@source) is some(copied) { begin(start_of(copied.puzzle)) }}
+      >
+        "Begin with a copy"
+      </button>
+    </div>
+  </dialog.Dialog>
+}
