@@ -5,6 +5,8 @@ import ./making/link
 import ./making/samples {
   designed, places, roomy_tree, slowest, small_arrows, small_design, small_places,
 }
+import ./levels/level
+import ./rules/model
 import ./rules/notation
 import ./steps { address_of, make_moves, on_floor, remark, tally }
 
@@ -40,6 +42,27 @@ test "the slowest level opens, and gives a hint" {
   tab = open_tab(address_of(slowest()))
   tab.click("Hint")
   expect tally(tab) == "0 moves par 16" and remark(tab).ends_with("You’re 16 moves from the goal.")
+}
+
+test "the largest level opens, fits a phone, and is won at par by its hints" {
+  set_time_limit(2m)
+  spots = "p@100,100 A@240,100 B@380,100 C@520,100 D@520,240 E@380,240 F@240,240 G@100,240 H@240,380 I@380,380 J@520,380 q@660,380"
+  start = "p>A>B>C>D>E>F>G>H>I>J>D q>J~I~H~G~F~E~D~C~B~A~G"
+  plan = Design {
+    ..designed(spots, start, "", title: "W".repeat(40)),
+    brief: "🧹".repeat(200),
+    solution: model.wander(level.puzzle(spots, start, start), 40),
+  }
+
+  tab = open_tab(address_of(plan))
+  tab.resize(340, 700)
+  expect address_of(plan).size < 2_000 and not tab.overflows_horizontally(css("html"))
+  for _ in 0..40 {
+    tab.press("h")
+    tab.click(css(".hinted"))
+  }
+
+  expect tally(tab) == "40 moves maker’s par 40" and tab.count(css(".outcome .earned")) == 3
 }
 
 test "made levels share a game and a best result by their puzzle, and not by their title" {

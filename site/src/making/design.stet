@@ -3,7 +3,7 @@ import bytes { Bytes }
 import ../levels/level { Level }
 import ../rules/attempt
 import ../rules/puzzle { Puzzle }
-import ../rules/reach { Arrow }
+import ../rules/reach { Arrow, is_handle, is_reachable }
 import ../rules/solver
 import ../rules/winning { can_win_in }
 import ./layout { Layout, Place }
@@ -31,6 +31,11 @@ pub fn is_brief(text: Str) -> Bool { text.char_count() <= longest_brief }
 // This is none if the design breaks any rule.
 pub fn Design.to_level(self) -> Level? {
   claim if result is some(made) { has_true_par(made) and is_made_from(made, self) }
+  claim if result is not none {
+    layout.keeps_the_rules(@places, @arrows)
+      and (every place in @places { is_handle(place.node) or is_reachable(@arrows, place.node) })
+      and 1 <= @solution.size <= 40
+  }
 
   if not is_title(@title) or not is_brief(@brief) { return none }
   start = Layout(@places, @arrows) catch _ { return none }

@@ -22,6 +22,10 @@ pub Layout is StandIn {
   }
 }
 
+pub spec fn keeps_the_rules(places: [Place], arrows: [Arrow]) -> Bool {
+  are_well_placed(places) and are_well_drawn(places, arrows)
+}
+
 // The rules have their own numbers, and share no code with the checks, so that a slip is noticed.
 spec fn are_well_placed(places: [Place]) -> Bool {
   places.count(place => not is_handle(place.node)) <= 10
