@@ -2,7 +2,7 @@
 
 A puzzle about pointers and garbage collection. Memory is a floor of boxes joined by arrows, anchored by two handles, `p` and `q`. You point one arrow at a time at another nearby box, and after each move a janitor sweeps up every box that no handle can reach. Eighteen levels have you splice chains, remove rings, prune trees and reverse lists in as few moves as you can. Each move is also written out as the assignment that a program would make.
 
-Drag an arrow to a box, or click where it starts and then where it should point. Rest the pointer on a box, or Tab to it, to see the chain that holds it. With a keyboard, Tab and Enter do the clicking, U undoes, H gives a hint and Shift+R starts over. Each level has its own address, such as `?level=mirror`.
+Drag an arrow to a box, or click where it starts and then where it should point. Rest the pointer on a box, or Tab to it, to see the chain that holds it. With a keyboard, Tab and Enter do the clicking, U undoes, H gives a hint and Shift+R starts over. Each level has its own address, such as `?level=mirror`. Anyone can also [make a level](#making-a-level), and share it as a link.
 
 It's written in Stet, whose pages are experimental. It has only been tried in Chromium.
 
@@ -28,24 +28,39 @@ These are proved, for any boxes and arrows:
 - Resuming a level makes exactly the saved moves, up to the first that the rules refuse.
 - Recording a win keeps the better result for that level, and doesn't add, change or remove any other level's.
 
+These are proved of made levels:
+
+- **A level that opens, from any link at all, can be won in its par,** and in no fewer moves unless it counts as roomy.
+- **A link reads back as the design that it was written from.** If it opens, the level has that design's words, places and start, and its goal is where the design's solution ends.
+- **In a roomy level, a hinted move is accepted, and then the level is won or the next hint has fewer moves left.** Off the solution, a hint gives the fewest undos back to it. Only a won level has no hint.
+- A layout is checked at every edit and in every link, by a check that refuses exactly those that break a rule about names, places or arrows. A level that opens also has every box held, and a solution of 1 to 40 moves.
+- Removing a box removes just that box and the arrows from it and to it. No other edit leaves fewer pieces.
+- The boxes to mark are exactly those that no handle reaches. A layout is ready exactly when there are none, and both handles have arrows.
+- An edit that changes the layout discards the moves and the goal. One that's refused, or changes nothing, leaves the draft as it was.
+
 The proofs stop here:
 
-- They cover site/src/rules, and not the page that passes it the clicks and draws its answers.
+- They cover site/src/rules and site/src/making, and not the page that passes them the clicks and draws their answers.
 - They're about calls that return. Only the janitor's search is proved to end without a panic. A hint would panic on a level that couldn't be won from its start.
 
-This is checked as the page is built, by a check that's proved to refuse exactly these: a start or a goal stops the build if no handle reaches part of it, a handle doesn't have just its one `>` arrow, a field has two arrows, or an arrow points at its own box or at a handle. No rule is left to a check at run time.
+This is checked as the page is built, by a check that's proved to refuse exactly these: a start or a goal stops the build if no handle reaches part of it, a handle doesn't have just its one `>` arrow, a field has two arrows, or an arrow points at its own box or at a handle.
 
 These are only tested:
 
-- Every level can be won, and the par that's written in it is the fewest moves. Each par is compared with the proved search, and with a separate model that tries every position of the level.
-- Hints do return. They're tried at every dead end that has lost nothing that the goal needs, and after a spread of detours and losses. Following them wins every level at par. The page waits while a hint is found, so no level may have over 25,000 winnable positions. Light pruning has the most, and a hint there can take about a second.
+- Each of the 18 levels can be won, and the par that's written in it is the fewest moves. Each par is compared with the proved search, and with a separate model that tries every position of the level.
+- Hints do return. They're tried at every dead end that has lost nothing that the goal needs, and after a spread of detours and losses. Following them wins every level at par. The page waits while a hint is found, so none of the 18 may have over 25,000 winnable positions. Light pruning has the most.
 - Clicking where a hinted arrow starts, and then where it should point, makes exactly the hinted move. That's tried on every level, from a detour all the way to a win.
-- No two tails overlap, with the chalk on or off. That's tried in every position that the levels can reach. At each level's start and goal, no tail covers the point of an arrow.
+- No two tails overlap, with the chalk on or off. That's tried in every position that the 18 levels can reach, and on generated boxes against the floor's walls. At the start and the goal of each of the 18, no tail covers the point of an arrow.
 - Both tails of a box can be read, and a click or a drag on one takes its arrow. That's tried in Chromium, at some crowded boxes, and with different arrows in hand.
 - The moves as code. An interpreter runs the listed assignments from the level's start, and has to get the arrows on the floor and the boxes that each comment calls swept. That's tried on every level, for a shortest win and for generated moves and undos, and on three levels against the arrows that the page draws.
 - Reading a level's text, and where its boxes stand.
 - A won level takes no more moves. Only a win earns a score, under its own level.
 - Saving a half-played level's moves in the browser, and reading them back.
+- That a design which keeps the rules does open, that a link that's cut short doesn't, and the limits on a title and a brief.
+- Which levels are roomy, and which of a maker's moves are dropped. Both are compared with the model.
+- Which made levels share their results, and that the 18 levels keep theirs.
+- That adding, moving, naming, drawing and erasing do what they say, and that a draft is saved.
+- Making a level and winning it by mouse, by touch at a phone's size, and by keys alone.
 - Everything on the screen: clicks, drags, keys, the drawing, the lit boxes and chains, the chalk, the room to scroll by, the janitor's rounds and words, and the stars.
 
 ## What the brief left open
@@ -79,6 +94,23 @@ The rules:
 - A link that's cut short, can't be read or breaks a rule gets a plain message, and changes nothing that's saved.
 - Two made levels share a best result and a half-played game exactly when their places, start and goal are the same. They never touch the 18 levels' results or stars.
 
+How it's done:
+
+- *Make a level*, in the top bar, begins a draft or returns to it. A made level can be copied while it's open.
+- A click on bare floor adds a box, or lets go of the chosen piece if there is one. A click on a piece chooses it, and the panel then draws and removes its arrows, and moves, renames or removes it. A drag moves a piece on a grid of 10, and an arrow key moves it by 10. The panel also takes exact places.
+- A field that has an arrow takes no other until that one is removed. Edits to the layout have no Undo.
+
+What the ticket left open:
+
+- A new draft is titled "Untitled". A character is a Unicode code point. Words that are too long or too short stay in the draft, but there's no link until they're mended.
+- *Wholly on the floor* goes by a piece as it's drawn, so a box's middle is from (31, 31) to (729, 465).
+- Play stops at the goal, so positions that lie only beyond it don't count toward being roomy.
+- The maker's Undo takes back moves that were dropped from the solution too. A declared goal stays through later moves, until another is declared.
+- A link whose solution returns to an earlier position is refused. A link isn't signed, so one that's changed into another sound level opens that level.
+- Tabs share the draft, and follow each other's changes.
+
+The slowest level that a search could find takes about 2 seconds to finish or to open, and under 1 for a hint, in Chromium on a desktop machine. The page waits meanwhile.
+
 ## The code
 
 It's all in site/src, with the tests beside it.
@@ -87,9 +119,11 @@ It's all in site/src, with the tests beside it.
 |-|-|
 | rules/ | The game, with no vars or views. Start at reach.stet, then memory.stet, moves.stet and attempt.stet. winning.stet says what a win in so many moves is, and solver.stet finds one. model.tests and interpreter.tests are what the tests compare with, so they mustn't share the game's logic. |
 | levels/ | The levels, written in the notation of rules/notation.stet. The build checks a new level's form, and the tests check its par and spacing. |
+| making/ | The rules for made levels, also with no vars or views. A layout and a solution make a design, which a link holds. |
 | drawing/ | The arrows' curves, and where their tails sit. |
 | play.stet, progress.stet, words.stet | The game in progress, the saved scores and moves, and what the janitor says. |
-| app.stet, views/ | The page. |
+| workshop.stet, editing.stet | The saved draft, and what its maker has chosen. |
+| app.stet, views/ | The page, with the maker's part in views/maker. |
 
 Of Stet's own parts, it uses the look, icons, dialog, shortcuts and code_view. It leaves these:
 
@@ -97,4 +131,5 @@ Of Stet's own parts, it uses the look, icons, dialog, shortcuts and code_view. I
 - Tooltips would cover the arrows that they explain, so a box's chain is named in a caption under the floor.
 - Toasts would repeat the janitor, whose words have to stay until the player acts on them.
 - extra/zoomable takes drags for itself, and the board always fits the window's width.
+- A combobox is for picking by typing, and the browser's own select already does that for a box's one-letter name.
 - Tabs would hide three of the four chapters, which fit in one dialog.
