@@ -121,20 +121,7 @@ pub fn Attempt.is_won(self) -> Bool {
 
 // The same moves, in a puzzle whose goal is where they have led.
 pub fn Attempt.declared_won(self) -> Attempt {
-  declared = @puzzle.with_goal(@memory)
-  proof history_ignores_the_goal(@puzzle, declared, @turns, @memory)
-  Attempt { ..self, puzzle: declared }
-}
-
-proof fn history_ignores_the_goal(one: Puzzle, other: Puzzle, turns: [Turn], now: Memory) {
-  require is_history(one, turns, now)
-    and identical(one.floor, other.floor)
-    and one.start == other.start
-  claim is_history(other, turns, now)
-
-  if turns.last() is some(last) {
-    history_ignores_the_goal(one, other, turns[..turns.size - 1], last.before)
-  }
+  Attempt { ..self, puzzle: @puzzle.with_goal(@memory) }
 }
 
 // In a game that's won, each turn begins a win, and leads to the position of the next.
@@ -161,7 +148,6 @@ proof fn history_leads_to_a_win(puzzle: Puzzle, turns: [Turn], now: Memory, left
   claim leads_to_a_win(puzzle, turns, now, left)
 
   if turns.last() is some(last) {
-    prove can_win_by(puzzle, last.before, last.move, left + 1)
     history_leads_to_a_win(puzzle, turns[..turns.size - 1], last.before, left + 1)
   }
 }

@@ -38,10 +38,8 @@ pub fn held(arrows: [Arrow]) -> List<Node> {
   claim never panics
   claim terminates
 
-  prove is_chain(arrows, [], 'p') and is_chain(arrows, [], 'q')
   var found = handles, done = 0
   while done < found.size {
-    invariant 0 <= done <= found.size and found.has('p') and found.has('q')
     invariant found.size + unmarked(arrows, found) <= arrows.size + 2
     invariant every node in found { is_within(arrows, node, done) }
     invariant every arrow in arrows {
@@ -51,11 +49,8 @@ pub fn held(arrows: [Arrow]) -> List<Node> {
     decreases arrows.size + 2 - done
 
     owner = found[done]
-    spec before = found
     for at, arrow in arrows {
-      invariant before.is_prefix_of(found)
       invariant found.size + unmarked(arrows, found) <= arrows.size + 2
-      invariant every node in found { is_within(arrows, node, done + 1) }
       invariant every tried in arrows[..at] {
         if tried.owner == owner { found.has(tried.target) }
       }

@@ -69,11 +69,7 @@ fn search(puzzle: Puzzle, start: Memory, edit dead_ends: DeadEnds) -> List<Arrow
     proof no_win_is_nearer(puzzle, start, found, seen, done)
     visit = queue.pop_front() else {
       proof all_seen_are_hopeless(puzzle, start, found, seen)
-      for arrows in seen {
-        invariant are_hopeless(puzzle, dead_ends)
-
-        dead_ends.add(arrows)
-      }
+      for arrows in seen { dead_ends.add(arrows) }
 
       return none
     }
@@ -147,6 +143,8 @@ pub fn hint(take game: Attempt) -> Hint? {
   for undone in 0..=game.turns.size {
     invariant game.turns == asked.turns[..asked.turns.size - undone]
     invariant game.memory == after_undoing(asked, undone)
+
+    // No win is lost by skipping the dead ends.
     invariant are_hopeless(game.puzzle, dead_ends)
 
     if search(game.puzzle, game.memory, edit dead_ends) is some(path) {

@@ -177,7 +177,6 @@ proof fn all_seen_are_hopeless(
       }
     }
   } by {
-    winning.arrows_decide_boxes(position, found[at].position)
     winning.order_makes_no_difference(puzzle, position, found[at].position, count)
     if can_win_in(puzzle, found[at].position, count) {
       win_passes_through_queue(puzzle, start, found, seen, found.size, at, count)
