@@ -11,6 +11,10 @@ It's written in Stet, whose pages are experimental. It has only been tried in Ch
     stet prove          # proves the claims
     stet release        # writes the site to site/dist
 
+## An open question
+
+What should happen when a maker moves a piece so far that one of their own moves would no longer reach? Keeping that move would give a level that can't be won their way, and dropping it would lose their work. So the piece stays where it was, and the page names the move. That goes for the declared solution, and for every move that Undo can still take back. To put the piece there anyway, the maker undoes that move, or declares a goal that doesn't use it.
+
 ## The rules
 
 These are proved, for any boxes and arrows:
@@ -78,10 +82,11 @@ These are only tested:
 
 ## Making a level
 
-A maker lays out a start, plays from it, declares the floor to be the goal, and gets a link that holds the whole level. Two things must always hold:
+A maker lays out a start, plays from it, declares the floor to be the goal, and gets a link that holds the whole level. Three things must always hold:
 
 - **Every level that opens, from any link at all, can be won in its par, and following its hints from any position wins it.**
 - **A link opens exactly the level that was made:** its words, places, start and goal.
+- **Moving or renaming a piece never loses the maker's moves or goal,** and changes nothing in them but that piece's place or name.
 
 The rules:
 
@@ -89,7 +94,8 @@ The rules:
 - There are at most 10 boxes, each named by a different capital, digit, ! or ★. Boxes and handles stand wholly on the floor, with their middles at least 140 apart. A handle has at most one arrow, and a box at most two, in different fields. Every arrow points at another nearby box. An edit that would break one of these is refused, with the reason.
 - Removing a box removes the arrows from it and to it. Nothing is swept while laying out. Boxes that no handle reaches are marked, and the maker can't go on until every box is held and both handles have arrows.
 - A title has 1 to 40 characters, and a brief up to 200.
-- The maker's moves are the solution, less any that only led back to an earlier position. It has 1 to 40 moves. Changing the layout discards the moves and the goal, and changing the words doesn't.
+- The maker's moves are the solution, less any that only led back to an earlier position. It has 1 to 40 moves. Adding or removing a box, or drawing or removing an arrow, discards the moves and the goal.
+- Moving a piece, renaming a box and changing the words keep the moves and the goal, and the goal's picture and the link follow at once. A piece can't be moved to where one of those moves wouldn't reach. Par is found afresh, since a piece's new place may open or close a shorter way, and the maker doesn't wait for it.
 - A level is *roomy* if play can reach over 25,000 positions that still have all the goal's boxes. If it isn't, par is the fewest moves that win, and hints are the usual ones. If it is, the solution's length is the "maker's par", and a hint gives the solution's next move, or else the fewest undos back to a position on it.
 - A link that's cut short, can't be read or breaks a rule gets a plain message, and changes nothing that's saved.
 - Two made levels share a best result and a half-played game exactly when their places, start and goal are the same. They never touch the 18 levels' results or stars.
