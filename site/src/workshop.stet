@@ -1,8 +1,10 @@
 // The one draft that's saved in this browser.
 import storage
+import worker
+import ./levels/level { Level }
 import ./making/draft { Draft, bare }
 import ./making/layout { Edit, Layout }
-import ./making/solution { most_moves }
+import ./making/solution { Solution, most_moves }
 import ./making/design { Design, is_brief, is_title }
 import ./making/link
 import ./rules/attempt { Attempt }
@@ -21,11 +23,20 @@ pub live has_moves = not @moves.is_empty() or not @declared.is_empty()
 // The maker's game, once the layout is ready for one.
 pub live rehearsal = solution.rehearse(@start, @moves)
 
-// The level without its words, once it has a goal. So typing them doesn't repeat the search.
-pub live finished = solution.declare(@start, @declared).map(route => design.untitled(route))
+// The way to the goal, once there is one. The goal's picture and the link need no more than this.
+pub live route = solution.declare(@start, @declared)
+
+// The level that the latest search made, and the solution that it was given.
+var searched: (Solution, Level)? = none
+
+// The level without its words, once its par has been found for the draft as it is now.
+pub live finished: Level? = match @searched {
+  some((given, made)) if given == @route => made
+  else => none
+}
 
 // The part of the draft's link that holds the level, if it would open.
-pub live packed: Text? = if @finished is not none and is_title(@title) and is_brief(@brief) {
+pub live packed: Text? = if @route is not none and is_title(@title) and is_brief(@brief) {
   link.write(Design {
     title: @title,
     brief: @brief,
@@ -35,6 +46,14 @@ pub live packed: Text? = if @finished is not none and is_title(@title) and is_br
   })
 } else {
   none
+}
+
+// The search can take seconds, so it's left to a worker, unless none can be loaded.
+pub fn find_par() {
+  if @finished is not none { return }
+  given = @route else return
+  made = await worker.run(() => design.untitled(given)) else design.untitled(given)
+  @searched = (given, made)
 }
 
 pub fn begin(from: Layout) { @saved.set(Draft { start: from }) }

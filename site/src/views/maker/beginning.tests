@@ -2,7 +2,7 @@ import test_tabs { BrowserTab, css, open_tab }
 import ../../making/samples { slowest, small_design }
 import ../../rules/model
 import ../../steps { address_of, label_of, make_moves, on_floor, remark, take_in_hand, tally }
-import ./hands { add_boxes, draw, open_small_board, plan_of, small_plan }
+import ./hands { add_boxes, draw, open_small_board, plan_of, settled_heading, small_plan }
 
 with test_tabs
 
@@ -50,7 +50,7 @@ test "two more arrows make Light pruning roomy, and its par leaves out the maker
   expect tally(tab) == "0 moves maker’s par 3"
 }
 
-// A search for each letter would take this far past its time limit.
+// If a letter began another search, the par would be gone until that had ended.
 test "the slowest level can be finished, and its words typed without a wait" {
   set_time_limit(2m)
   tab = open_copy(address_of(slowest()))
@@ -61,6 +61,7 @@ test "the slowest level can be finished, and its words typed without a wait" {
   }
 
   tab.click("Declare the goal")
+  expect settled_heading(tab) == "Goal, with par 16"
   tab.type("Brief", "a".repeat(200))
   expect tab.texts(css(".goal h3")) == ["Goal, with par 16"] and tab.is_visible("Copy link")
 }

@@ -1,5 +1,5 @@
 // What the maker's tests share.
-import test_tabs { BrowserTab, css, open_tab }
+import test_tabs { BrowserTab, css, open_tab, wait }
 import ../../making/samples { places, small_arrows }
 import ../../rules/notation
 import ../../steps { label_of }
@@ -39,6 +39,12 @@ pub fn open_small_board() -> BrowserTab {
   add_boxes(tab, "A@250,250 B@430,150 C@430,350")
   draw(tab, small_arrows)
   tab
+}
+
+// A worker finds the par, which takes 10 ms in a test.
+pub fn settled_heading(tab: BrowserTab) -> Text {
+  wait(20ms)
+  tab.texts(css(".goal h3")).join("")
 }
 
 // Each piece on the plan, with its place and its arrows.

@@ -1,6 +1,8 @@
 import test_tabs { BrowserTab, css, open_tab }
 import ../../steps { make_moves, on_floor, remark, tally }
-import ./hands { add_boxes, draw, move_piece, open_small_board, plan_of, small_plan }
+import ./hands {
+  add_boxes, draw, move_piece, open_small_board, plan_of, settled_heading, small_plan,
+}
 
 with test_tabs
 
@@ -60,7 +62,23 @@ test "later moves leave the goal as it was declared" {
   make_moves(tab, "q>C A>C q>A")
   tab.click("Declare the goal")
   tab.click("Start over")
-  expect goal(tab) == without_b and tab.texts(css(".goal h3")) == ["Goal, with par 1"]
+  expect goal(tab) == without_b and settled_heading(tab) == "Goal, with par 1"
+}
+
+test "a new goal and its link don't wait for the par, and never show an earlier goal's" {
+  tab = open_small_board()
+  tab.click("Set the goal")
+  make_moves(tab, "A>C")
+  tab.click("Declare the goal")
+  expect settled_heading(tab) == "Goal, with par 1"
+  make_moves(tab, "q>C")
+  tab.click("Declare the goal")
+  expect goal(tab) == "p points at A, A.next points at C, q points at C"
+    and tab.is_visible("Copy link")
+  expect tab.texts(css(".goal h3")) == ["Goal, finding its par…"]
+  expect settled_heading(tab) == "Goal, with par 2"
+  tab.click("Back to the layout")
+  expect tab.texts(css(".goal h3")) == ["Goal, with par 2"]
 }
 
 test "the maker's game follows a layout that another tab changes, and ends if that isn't ready" {

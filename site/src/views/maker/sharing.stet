@@ -2,6 +2,7 @@
 import browser
 import icons { Icon }
 import ../../making/design { is_brief, is_title, longest_brief, longest_title }
+import ../../making/solution { Solution }
 import ../../words
 import ../../workshop
 import ../pieces { Diagram }
@@ -31,17 +32,33 @@ pub view Sharing() {
       <p class="obstacle muted" role="status">{obstacle()}</p>
     }
   </section>
-  if workshop.finished is some(made) {
-    <section class="goal">
-      <h3 class="eyebrow">"Goal, with {words.par(made)}"</h3>
-      <Diagram
-        floor={made.puzzle.floor}
-        memory={made.puzzle.goal}
-        role="img"
-        aria-label={words.description(made.puzzle.goal)}
-      />
-    </section>
+  if workshop.route is some(route) { <DeclaredGoal route={route}/> }
+}
+
+view DeclaredGoal(route: Solution) {
+  task follow_route {
+    restart on route
+
+    await workshop.find_par()
   }
+
+  puzzle = route.won.puzzle
+
+  <section class="goal">
+    <h3 class="eyebrow">
+      if workshop.finished is some(made) {
+        "Goal, with {words.par(made)}"
+      } else {
+        "Goal, finding its par…"
+      }
+    </h3>
+    <Diagram
+      floor={puzzle.floor}
+      memory={puzzle.goal}
+      role="img"
+      aria-label={words.description(puzzle.goal)}
+    />
+  </section>
 }
 
 fn obstacle() -> Text {
