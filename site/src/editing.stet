@@ -1,5 +1,6 @@
 // What the maker has chosen while laying out, and what their clicks do.
-import ./making/layout { Edit, Place, Refusal, names }
+import ./making/draft { Objection }
+import ./making/layout { Edit, Place, names }
 import ./rules/reach { Arrow, Field, Node }
 import ./workshop
 
@@ -8,7 +9,7 @@ var chosen_field: Field? = none
 var chosen_name: Node? = none
 
 // Why the latest edit was refused, if it was.
-pub var refusal: Refusal? = none
+pub var refusal: Objection? = none
 
 pub live chosen: Place? = workshop.start.places.first_where(place => place.node == @chosen_node)
 

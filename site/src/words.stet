@@ -1,5 +1,6 @@
 // How the page puts boxes and arrows into sentences.
 import ./levels/level { Level }
+import ./making/draft { Objection }
 import ./making/solution { most_moves }
 import ./making/layout { Layout, Refusal, least_gap, most_boxes }
 import ./rules/attempt { Attempt }
@@ -112,7 +113,7 @@ fn report(game: Attempt, has_goal: Bool) -> Text {
 }
 
 // What he has to say while a level is being laid out.
-pub fn layout_remark(start: Layout, pending: Arrow?, refusal: Refusal?) -> Text {
+pub fn layout_remark(start: Layout, pending: Arrow?, refusal: Objection?) -> Text {
   if refusal is some(reason) { return explanation(reason) }
   if pending is some(arrow) { return "Choose a box for {name(arrow)} to point at." }
   var needs = start.empty_handles().map(handle => "Handle {handle} needs an arrow.")
@@ -127,7 +128,17 @@ pub fn layout_remark(start: Layout, pending: Arrow?, refusal: Refusal?) -> Text 
   }
 }
 
-fn explanation(refusal: Refusal) -> Text {
+fn explanation(objection: Objection) -> Text {
+  match objection {
+    :bad_layout(refusal) => broken_rule(refusal)
+    :solution_too_far(move) =>
+      "Your solution points {name(move)} at {move.target}, and that wouldn’t reach. Declare a goal without that move first."
+    :move_too_far(move) =>
+      "One of your moves points {name(move)} at {move.target}, and that wouldn’t reach. Undo that move first."
+  }
+}
+
+fn broken_rule(refusal: Refusal) -> Text {
   match refusal {
     :too_many_boxes => "A level has at most {most_boxes} boxes."
     :not_placed(node) => "{node} has to be on the floor."

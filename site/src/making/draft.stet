@@ -1,8 +1,9 @@
 // A level that's being made.
 import json { Json }
+import ../rules/floor { Floor }
 import ../rules/puzzle { Puzzle }
 import ../rules/reach { Arrow }
-import ./layout { Edit, Layout, Place }
+import ./layout { Edit, Layout, Place, Refusal }
 
 pub const bare =
   Layout([Place { node: 'p', x: 100, y: 150 }, Place { node: 'q', x: 100, y: 350 }], [])
@@ -24,20 +25,45 @@ pub data Draft {
 
 pub Draft is Json
 
+// Why an edit to a draft is refused.
+pub type Objection = bad_layout(Refusal) | solution_too_far(Arrow) | move_too_far(Arrow)
+
 pub fn Draft.change_layout(edit self, change: Edit) {
   claim if fails { identical(self, old self) }
   claim @title == old @title and @brief == old @brief
 
-  // A goal never outlives the layout that it was set in.
-  claim if @start == old @start {
-    self == old self
-  } else {
+  claim if @start == old @start { self == old self }
+
+  // A goal never outlives the boxes and arrows that it was set among.
+  claim if @start != old @start and change is not :move(_) {
     @moves.is_empty() and @solution.is_empty()
   }
 
-  changed = @start.after(change)
+  claim if change is :move(_) { @moves == old @moves and @solution == old @solution }
+
+  changed = @start.after(change) catch refusal { fail Objection.bad_layout(refusal) }
   if changed == @start { return }
+  match change {
+    :move(_) => @check_reach(changed)
+    :add(_) | :rename(_, _) | :remove(_) | :draw(_) | :erase(_) => {
+      @moves = []
+      @solution = []
+    }
+  }
+
   @start = changed
-  @moves = []
-  @solution = []
+}
+
+// The maker's moves are replayed from the start, so one that no longer reached would be lost, along
+// with all that come after it.
+fn Draft.check_reach(self, changed: Layout) {
+  (before, after) = (@start.floor(), changed.floor())
+  if first_cut_off(@solution, before, after) is some(move) { fail Objection.solution_too_far(move) }
+  if first_cut_off(@moves, before, after) is some(move) { fail Objection.move_too_far(move) }
+}
+
+fn first_cut_off(moves: [Arrow], before: Floor, after: Floor) -> Arrow? {
+  moves.first_where(
+    move => before.is_near(move.owner, move.target) and not after.is_near(move.owner, move.target)
+  )
 }

@@ -1,16 +1,10 @@
-import test_tabs { BrowserTab, css }
+import test_tabs { css }
 import ../../steps { on_floor, remark }
-import ./hands { open_small_board, plan_of, small_plan }
+import ./hands { begin_drag, open_small_board, plan_of, small_plan }
 
 with test_tabs
 
 const board = css(".board")
-
-fn begin_drag(tab: BrowserTab, from: (F64, F64), to: (F64, F64)) {
-  tab.point_at(board, from.0, from.1)
-  tab.pointer_down()
-  tab.point_at(board, to.0, to.1)
-}
 
 test "a click on the floor lets go of the chosen piece, and the next adds a box there" {
   tab = open_small_board()

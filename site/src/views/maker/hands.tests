@@ -2,7 +2,7 @@
 import test_tabs { BrowserTab, css, open_tab, wait }
 import ../../making/samples { places, small_arrows }
 import ../../rules/notation
-import ../../steps { label_of }
+import ../../steps { label_of, make_moves }
 import ../../words
 
 pub fn add_boxes(tab: BrowserTab, text: Str) {
@@ -24,6 +24,12 @@ fn submit_spot(tab: BrowserTab, x: Int, y: Int) {
   tab.press("enter")
 }
 
+pub fn begin_drag(tab: BrowserTab, from: (F64, F64), to: (F64, F64)) {
+  tab.point_at(css(".board"), from.0, from.1)
+  tab.pointer_down()
+  tab.point_at(css(".board"), to.0, to.1)
+}
+
 pub fn draw(tab: BrowserTab, text: Str) {
   for arrow in notation.arrows(text) {
     for label in [label_of(arrow.owner), "Draw {words.field_name(arrow)}", label_of(arrow.target)] {
@@ -39,6 +45,18 @@ pub fn open_small_board() -> BrowserTab {
   add_boxes(tab, "A@250,250 B@430,150 C@430,350")
   draw(tab, small_arrows)
   tab
+}
+
+pub fn open_finished() -> BrowserTab {
+  tab = open_small_board()
+  tab.click("Set the goal")
+  make_moves(tab, "A>C")
+  tab.click("Declare the goal")
+  tab
+}
+
+pub fn goal(tab: BrowserTab) -> Text? {
+  if tab.count(css(".goal")) == 0 { none } else { tab.name_of(css(".goal .diagram")) }
 }
 
 // A worker finds the par, which takes 10 ms in a test.

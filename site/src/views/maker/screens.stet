@@ -31,7 +31,9 @@ pub view LayingOut() {
         "Click the floor to add a box, and a box or a handle to draw its arrows. " "Move one by dragging, or with the arrow keys."
       </p>
       if workshop.has_moves {
-        <p class="warning">"Changing the layout discards your moves and the goal."</p>
+        <p class="warning">
+          "Adding or removing a box, or drawing or removing an arrow, discards your moves and the goal."
+        </p>
       }
     </section>
     <section class="play" aria-label="Memory">

@@ -1,18 +1,14 @@
-import test_tabs { BrowserTab, css, open_tab }
+import test_tabs { css, open_tab }
 import ../../steps { make_moves, on_floor, remark, tally }
 import ./hands {
-  add_boxes, draw, move_piece, open_small_board, plan_of, settled_heading, small_plan,
+  add_boxes, draw, goal, move_piece, open_small_board, plan_of, settled_heading, small_plan,
 }
 
 with test_tabs
 
-fn goal(tab: BrowserTab) -> Text? {
-  if tab.count(css(".goal")) == 0 { none } else { tab.name_of(css(".goal .diagram")) }
-}
-
 const without_b = "p points at A, A.next points at C, q points at A"
 
-test "a goal needs a move, and lasts until the layout really changes" {
+test "a goal needs a move, and lasts until a box or an arrow comes or goes" {
   tab = open_small_board()
   tab.click("Set the goal")
   make_moves(tab, "q>C q>A")

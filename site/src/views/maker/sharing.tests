@@ -3,7 +3,7 @@ import ../../making/link
 import ../../making/samples { hurry_up }
 import ../../rules/notation
 import ../../steps { address_of, label_of, make_moves, remark, tally }
-import ./hands { draw, open_small_board }
+import ./hands { draw, open_finished, open_small_board }
 
 with test_tabs
 
@@ -125,15 +125,7 @@ test "a level can be made, shared and won by a mouse, by touch on a phone, or by
   expect player.texts(css(".total")) == ["0 of 54 stars"]
 }
 
-fn open_finished() -> BrowserTab {
-  tab = open_small_board()
-  tab.click("Set the goal")
-  make_moves(tab, "A>C")
-  tab.click("Declare the goal")
-  tab
-}
-
-test "a new title keeps the link, which can be tried at once, and a new layout takes it away" {
+test "a new title keeps the link, which can be tried at once, and a new arrow takes it away" {
   tab = open_finished()
   tab.type("Title", "Q")
   for key in ["u", "h", "shift+r"] { tab.press_in("Title", key) }

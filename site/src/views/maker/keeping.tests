@@ -1,0 +1,138 @@
+// What a maker keeps when they move or rename a piece.
+import test_tabs { BrowserTab, css, open_tab }
+import ../../making/samples { small_design }
+import ../../steps { address_of, make_moves, on_floor, remark, tally }
+import ./hands {
+  begin_drag, draw, goal, move_piece, open_finished, open_small_board, plan_of, settled_heading,
+  small_plan,
+}
+
+with test_tabs
+
+fn open_small_level() -> BrowserTab {
+  tab = open_finished()
+  tab.click("Back to the layout")
+  tab
+}
+
+fn link_of(tab: BrowserTab) -> Text {
+  "/?{tab.value("Link").cut('?').1 else panic("a link has a query")}"
+}
+
+fn arrows_of(tab: BrowserTab, labels: [Text]) -> List<Text> {
+  labels.filter_map(label => tab.attribute(label, "aria-description"))
+}
+
+fn is_at(tab: BrowserTab, label: Str, x: Int, y: Int) -> Bool {
+  tab.count(css(".placed[style*='translate({x}px, {y}px)'] [aria-label='{label}']")) == 1
+}
+
+test "a drag and the panel keep the solution, and the link has the new places" {
+  tab = open_small_board()
+  tab.click("Set the goal")
+  make_moves(tab, "q>C A>C q>A")
+  tab.click("Declare the goal")
+  tab.click("Back to the layout")
+  begin_drag(tab, from: (430.0, 150.0), to: (450.0, 130.0))
+  tab.pointer_up()
+  move_piece(tab, "p@80,200")
+  player = open_tab(link_of(tab), browser: "student")
+  expect is_at(player, "Box B", 450, 130) and is_at(player, "Handle p", 80, 200)
+  expect tally(player) == "0 moves par 1"
+  make_moves(player, "A>C")
+  expect player.count(css(".outcome .earned")) == 3
+  tab.click("Set the goal")
+  expect tally(tab) == "3 moves in the solution"
+}
+
+test "the goal's picture follows the arrow keys, and Undo still works after a reload" {
+  tab = open_small_level()
+  for _ in 0..2 { tab.press_in("Box C", "right") }
+  expect tab.texts(css(".goal [transform='translate(450 350)']")) == ["C"]
+  tab.reload()
+  tab.click("Set the goal")
+  expect tally(tab) == "1 move in the solution" and tab.texts(css(".swept")) == ["B"]
+  tab.click("Undo")
+  expect arrows_of(tab, ["Box A", "Box B"]) == ["A.next points at B", "B.next points at C"]
+}
+
+test "moves that were made before a goal is declared are kept, and so are those after it" {
+  tab = open_small_board()
+  tab.click("Set the goal")
+  make_moves(tab, "q>C")
+  tab.click("Back to the layout")
+  move_piece(tab, "q@270,440")
+  tab.click("Set the goal")
+  expect arrows_of(tab, ["Handle q"]) == ["q points at C"] and not tab.is_visible("Copy link")
+  make_moves(tab, "A>C")
+  tab.click("Declare the goal")
+  make_moves(tab, "q>A")
+  tab.click("Back to the layout")
+  move_piece(tab, "C@450,350")
+  expect goal(tab) == "p points at A, A.next points at C, q points at C"
+  expect settled_heading(tab) == "Goal, with par 2" and tab.is_visible("Copy link")
+  tab.click("Set the goal")
+  expect arrows_of(tab, ["Handle q"]) == ["q points at A"] and is_at(tab, "Handle q", 270, 440)
+  for _ in 0..3 { tab.click("Undo") }
+  expect tab.is_disabled("Undo")
+  expect arrows_of(tab, ["Handle q", "Box A", "Box B"])
+    == ["q points at A", "A.next points at B", "B.next points at C"]
+}
+
+test "a piece can't go where a move wouldn't reach, until that move is given up" {
+  tab = open_small_board()
+  tab.click("Set the goal")
+  make_moves(tab, "q>C")
+  tab.click("Declare the goal")
+  make_moves(tab, "B>A B>C A>C")
+  tab.click("Back to the layout")
+  before = (link_of(tab), tab.stored(:local, "draft"))
+  for (to, reason) in [
+    (
+      "q@150,420",
+      "Your solution points q at C, and that wouldn’t reach. Declare a goal without that move first.",
+    ),
+    (
+      "C@470,370",
+      "One of your moves points A.next at C, and that wouldn’t reach. Undo that move first.",
+    ),
+  ] {
+    move_piece(tab, to)
+    expect remark(tab) == reason and plan_of(tab) == small_plan
+    expect (link_of(tab), tab.stored(:local, "draft")) == before
+  }
+
+  tab.click("Set the goal")
+  tab.click("Undo")
+  tab.click("Back to the layout")
+  move_piece(tab, "C@470,370")
+  expect plan_of(tab)[4] == "C (470 370)" and tab.is_visible("Copy link")
+}
+
+test "a moved piece gives the level results of its own, and moving it back finds the old ones" {
+  tab = open_small_level()
+  first = link_of(tab)
+  tab.click("Try it")
+  make_moves(tab, "A>C")
+  tab.visit("/?level=draft")
+  move_piece(tab, "B@450,130")
+  tab.click("Try it")
+  expect tab.texts(css(".brief .eyebrow")) == ["A made level"] and is_at(tab, "Box B", 450, 130)
+  tab.visit(first)
+  expect tab.texts(css(".brief .eyebrow")) == ["A made level · best 1"]
+    and is_at(tab, "Box B", 430, 150)
+  tab.visit("/?level=draft")
+  move_piece(tab, "B@430,150")
+  tab.click("Try it")
+  expect tab.texts(css(".brief .eyebrow")) == ["A made level · best 1"]
+}
+
+test "the warning names just the edits that discard, and shows while there's something to lose" {
+  tab = open_small_level()
+  move_piece(tab, "C@450,350")
+  expect tab.texts(css(".warning")) == [
+    "Adding or removing a box, or drawing or removing an arrow, discards your moves and the goal.",
+  ]
+  tab.click("Remove box")
+  expect tab.count(css(".warning")) == 0
+}
