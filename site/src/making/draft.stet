@@ -35,7 +35,7 @@ pub fn Draft.change_layout(edit self, change: Edit) {
   claim if @start == old @start { self == old self }
 
   // A goal never outlives the boxes and arrows that it was set among.
-  claim if @start != old @start and change is not :move(_) {
+  claim if @start != old @start and change is not :move(_) | :rename(_, _) {
     @moves.is_empty() and @solution.is_empty()
   }
 
@@ -45,7 +45,11 @@ pub fn Draft.change_layout(edit self, change: Edit) {
   if changed == @start { return }
   match change {
     :move(_) => @check_reach(changed)
-    :add(_) | :rename(_, _) | :remove(_) | :draw(_) | :erase(_) => {
+    :rename(box, name) => {
+      @moves = layout.renamed_arrows(@moves, box, name)
+      @solution = layout.renamed_arrows(@solution, box, name)
+    }
+    :add(_) | :remove(_) | :draw(_) | :erase(_) => {
       @moves = []
       @solution = []
     }

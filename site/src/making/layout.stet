@@ -176,11 +176,7 @@ pub fn Layout.after(self, change: Edit) -> Layout {
       Layout(@places.map(place => if place.node == moved.node { moved } else { place }), @arrows)
     :rename(box, name) => Layout(
       @places.map(place => Place { ..place, node: renamed(place.node, box, name) }),
-      @arrows.map(arrow => Arrow {
-        ..arrow,
-        owner: renamed(arrow.owner, box, name),
-        target: renamed(arrow.target, box, name),
-      }),
+      renamed_arrows(@arrows, box, name),
     )
     :remove(box) => Layout(
       @places.filter(place => place.node != box),
@@ -190,6 +186,14 @@ pub fn Layout.after(self, change: Edit) -> Layout {
     :draw(arrow) => Layout(@places, (copy @arrows + [arrow]).sorted_by(other => other.owner != 'p'))
     :erase(arrow) => Layout(@places, @arrows.filter(other => other != arrow))
   }
+}
+
+pub fn renamed_arrows(arrows: [Arrow], box: Node, name: Node) -> List<Arrow> {
+  arrows.map(arrow => Arrow {
+    ..arrow,
+    owner: renamed(arrow.owner, box, name),
+    target: renamed(arrow.target, box, name),
+  })
 }
 
 fn renamed(node: Node, box: Node, name: Node) -> Node {

@@ -47,6 +47,13 @@ pub fn open_small_board() -> BrowserTab {
   tab
 }
 
+pub fn open_copy(address: Str) -> BrowserTab {
+  tab = open_tab(address)
+  tab.click("Make a level")
+  tab.click("Begin with a copy")
+  tab
+}
+
 pub fn open_finished() -> BrowserTab {
   tab = open_small_board()
   tab.click("Set the goal")

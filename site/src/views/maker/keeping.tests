@@ -1,10 +1,10 @@
 // What a maker keeps when they move or rename a piece.
 import test_tabs { BrowserTab, css, open_tab }
-import ../../making/samples { small_design }
+import ../../making/samples { designed }
 import ../../steps { address_of, make_moves, on_floor, remark, tally }
 import ./hands {
-  begin_drag, draw, goal, move_piece, open_finished, open_small_board, plan_of, settled_heading,
-  small_plan,
+  begin_drag, draw, goal, move_piece, open_copy, open_finished, open_small_board, plan_of,
+  settled_heading, small_plan,
 }
 
 with test_tabs
@@ -13,6 +13,13 @@ fn open_small_level() -> BrowserTab {
   tab = open_finished()
   tab.click("Back to the layout")
   tab
+}
+
+fn rename(tab: BrowserTab, box: Str, name: Str) {
+  tab.click("Box {box}")
+  tab.type("Name", name)
+  tab.click("Rename")
+  tab.click("Done")
 }
 
 fn link_of(tab: BrowserTab) -> Text {
@@ -54,6 +61,50 @@ test "the goal's picture follows the arrow keys, and Undo still works after a re
   expect tally(tab) == "1 move in the solution" and tab.texts(css(".swept")) == ["B"]
   tab.click("Undo")
   expect arrows_of(tab, ["Box A", "Box B"]) == ["A.next points at B", "B.next points at C"]
+}
+
+test "a renamed box has its new name in the goal, the link and the maker's game" {
+  tab = open_small_level()
+  rename(tab, "C", "★")
+  rename(tab, "B", "C")
+  expect goal(tab) == "p points at A, A.next points at ★, q points at A"
+  player = open_tab(link_of(tab), browser: "student")
+  player.click("Hint")
+  expect remark(player).starts_with("Between us, I’d point A.next at ★.")
+  make_moves(player, "A>★")
+  expect player.count(css(".outcome .earned")) == 3
+  expect player.texts(css(".program")) == ["p.next = p.next.next # swept: C"]
+  tab.click("Set the goal")
+  expect on_floor(tab) == "pqA★" and tab.texts(css(".swept")) == ["C"]
+  tab.click("Undo")
+  expect arrows_of(tab, ["Box A", "Box C"]) == ["A.next points at C", "C.next points at ★"]
+}
+
+test "a refused edit leaves the link as it was, and a new arrow discards it with the moves" {
+  tab = open_small_level()
+  before = (link_of(tab), tab.stored(:local, "draft"))
+  move_piece(tab, "C@430,250")
+  expect remark(tab) == "B and C would be too close. Their middles have to be 140 apart."
+  tab.type("Name", "A")
+  tab.click("Rename")
+  expect remark(tab) == "There’s already a box named A."
+  expect (link_of(tab), tab.stored(:local, "draft")) == before
+  tab.click("Done")
+  draw(tab, "C~B")
+  expect goal(tab) is none and not tab.is_visible("Copy link")
+  tab.click("Set the goal")
+  expect tally(tab) == "0 moves in the solution" and tab.is_disabled("Undo")
+}
+
+test "the maker's game goes on in one tab while another moves and renames its pieces" {
+  (tab, other) = (open_finished(), open_tab("/?level=draft"))
+  tab.click("Handle q")
+  rename(other, "C", "★")
+  make_moves(tab, "q>★")
+  move_piece(other, "★@450,350")
+  expect is_at(tab, "Box ★", 450, 350) and tally(tab) == "2 moves in the solution"
+  tab.click("Declare the goal")
+  expect goal(other) == "p points at A, A.next points at ★, q points at ★"
 }
 
 test "moves that were made before a goal is declared are kept, and so are those after it" {
