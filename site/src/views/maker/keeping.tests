@@ -187,3 +187,43 @@ test "the warning names just the edits that discard, and shows while there's som
   tab.click("Remove box")
   expect tab.count(css(".warning")) == 0
 }
+
+// The goal swaps A's children. X is swept anyway, so it can hold B for nothing, once it's near.
+test "par follows a piece that opens a shorter way, and closes it again" {
+  spots = "p@300,430 q@550,100 X@220,260 A@400,250 B@400,100 C@550,250"
+  solution = `q>B A/C A\B q>A p>A`
+  tab = open_copy(address_of(designed(spots, `p>X>A/B A\C q>A`, solution)))
+  tab.click("Set the goal")
+  make_moves(tab, solution)
+  tab.click("Declare the goal")
+  tab.click("Back to the layout")
+  expect settled_heading(tab) == "Goal, with par 5"
+  for (key, par) in [("right", 4), ("left", 5)] {
+    tab.press_in("Box X", key)
+    expect settled_heading(tab) == "Goal, with par {par}"
+    expect tally(open_tab(link_of(tab), browser: "student")) == "0 moves par {par}"
+  }
+}
+
+test "a box in a roomy level keeps up with the keys, and only the par comes later" {
+  set_time_limit(3m)
+  tab = open_copy("/?level=prune")
+  draw(tab, "3~4 7~6")
+  tab.click("Set the goal")
+  make_moves(tab, `2/3 5/4 5\6`)
+  tab.click("Declare the goal")
+  tab.click("Back to the layout")
+  rename(tab, "2", "Z")
+  for press in 0..21 {
+    (key, x) = if press % 2 == 0 { ("right", 690) } else { ("left", 680) }
+    tab.press_in("Box 9", key)
+    expect tab.attribute("Box 9", "transform") == "translate({x} 340)"
+    expect tab.texts(css(".goal h3")) == ["Goal, finding its par…"] and tab.is_visible("Copy link")
+  }
+
+  expect settled_heading(tab) == "Goal, with maker’s par 3"
+  tab.click("Try it")
+  expect tally(tab) == "0 moves maker’s par 3" and is_at(tab, "Box 9", 690, 340)
+  tab.click("Hint")
+  expect remark(tab) == "Between us, I’d point Z.left at 3. The maker’s way, 3 moves remain."
+}
