@@ -131,10 +131,8 @@ pub fn layout_remark(start: Layout, pending: Arrow?, refusal: Objection?) -> Tex
 fn explanation(objection: Objection) -> Text {
   match objection {
     :bad_layout(refusal) => broken_rule(refusal)
-    :solution_too_far(move) =>
-      "Your solution points {name(move)} at {move.target}, and that wouldn’t reach. Declare a goal without that move first."
-    :move_too_far(move) =>
-      "One of your moves points {name(move)} at {move.target}, and that wouldn’t reach. Undo that move first."
+    :solution_too_far(move) => "Your solution points {name(move)} at {move.target}, and that wouldn’t reach. Declare a goal without that move first."
+    :move_too_far(move) => "One of your moves points {name(move)} at {move.target}, and that wouldn’t reach. Undo that move first."
   }
 }
 

@@ -34,12 +34,29 @@ pub fn Draft.change_layout(edit self, change: Edit) {
 
   claim if @start == old @start { self == old self }
 
+  // Beyond the layout's own rules, an edit is refused just when it would put a move out of reach.
+  claim if (old @start).after(change) returns wanted {
+    (before, after) = ((old @start).floor(), wanted.floor())
+    succeeds
+        == (wanted == old @start
+          or change is not :move(_)
+          or (stay_in_reach(old @moves, before, after)
+            and stay_in_reach(old @solution, before, after)))
+      and if succeeds { @start == wanted }
+  } else {
+    fails
+  }
+
   // A goal never outlives the boxes and arrows that it was set among.
   claim if @start != old @start and change is not :move(_) | :rename(_, _) {
     @moves.is_empty() and @solution.is_empty()
   }
 
   claim if change is :move(_) { @moves == old @moves and @solution == old @solution }
+  claim if @start != old @start and change is :rename(box, name) {
+    layout.are_renamed(old @moves, @moves, box, name)
+      and layout.are_renamed(old @solution, @solution, box, name)
+  }
 
   changed = @start.after(change) catch refusal { fail Objection.bad_layout(refusal) }
   if changed == @start { return }
@@ -70,4 +87,12 @@ fn first_cut_off(moves: [Arrow], before: Floor, after: Floor) -> Arrow? {
   moves.first_where(
     move => before.is_near(move.owner, move.target) and not after.is_near(move.owner, move.target)
   )
+}
+
+spec fn stay_in_reach(moves: [Arrow], before: Floor, after: Floor) -> Bool {
+  every move in moves {
+    if before.are_neighbors(move.owner, move.target) {
+      after.are_neighbors(move.owner, move.target)
+    }
+  }
 }

@@ -167,6 +167,20 @@ pub fn Layout.after(self, change: Edit) -> Layout {
     }
   }
 
+  claim if succeeds and change is :move(moved) {
+    result.arrows == @arrows and result.places.size == @places.size and every at, place in @places {
+      result.places[at] == if place.node == moved.node { moved } else { place }
+    }
+  }
+
+  claim if succeeds and change is :rename(box, name) {
+    are_renamed(@arrows, result.arrows, box, name)
+      and result.places.size == @places.size
+      and every at, place in @places {
+        result.places[at] == if place.node == box { Place { ..place, node: name } } else { place }
+      }
+  }
+
   // Nothing is swept, whatever is let go of.
   claim if succeeds and change is not :remove(_) { result.places.size >= @places.size }
 
@@ -185,6 +199,15 @@ pub fn Layout.after(self, change: Edit) -> Layout {
     // The code listing prefers the handle whose arrow comes first, and that should be p.
     :draw(arrow) => Layout(@places, (copy @arrows + [arrow]).sorted_by(other => other.owner != 'p'))
     :erase(arrow) => Layout(@places, @arrows.filter(other => other != arrow))
+  }
+}
+
+// The same arrows in the same order, but for one box's name. This shares no code with `renamed`.
+pub spec fn are_renamed(before: [Arrow], after: [Arrow], box: Node, name: Node) -> Bool {
+  after.size == before.size and every at, arrow in before {
+    after[at].field == arrow.field
+      and after[at].owner == (if arrow.owner == box { name } else { arrow.owner })
+      and after[at].target == (if arrow.target == box { name } else { arrow.target })
   }
 }
 

@@ -2,7 +2,9 @@ import test_tabs { css }
 import ../../making/samples { slowest, small_design }
 import ../../rules/model
 import ../../steps { address_of, label_of, make_moves, on_floor, remark, take_in_hand, tally }
-import ./hands { add_boxes, draw, open_copy, open_small_board, plan_of, settled_heading, small_plan }
+import ./hands {
+  add_boxes, draw, open_copy, open_small_board, plan_of, settled_heading, small_plan,
+}
 
 with test_tabs
 
