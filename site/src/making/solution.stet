@@ -16,6 +16,12 @@ pub fn rehearse(start: Layout, moves: [Arrow]) -> Attempt? {
     start.is_ready() and game.puzzle.start.arrows == start.arrows
   }
 
+  claim if result is some(game) {
+    identical(game.puzzle.floor, start.floor()) and attempt.is_replay(game, moves)
+  } else {
+    not start.is_ready()
+  }
+
   if not start.is_ready() { return none }
   unset = Puzzle(start.floor(), start.arrows, start.arrows) catch _ {
     panic("a layout that's ready has no flaw")

@@ -72,6 +72,19 @@ pub fn Attempt.play(edit self, move: Arrow) -> Bool {
 
 pub fn Attempt.moves_made(self) -> List<Arrow> { @turns.map(turn => turn.move) }
 
+// The memory as it was after this many moves.
+pub spec fn Attempt.position(self, count: Int) -> Memory {
+  if 0 <= count < @turns.size { @turns[count].before } else { @memory }
+}
+
+pub spec fn is_replay(game: Attempt, saved: [Arrow]) -> Bool {
+  game.turns.size <= saved.size
+    and (every at, turn in game.turns { turn.move == saved[at] })
+    and if saved.get(game.turns.size) is some(next) {
+      not moves.is_allowed(game.puzzle.floor, game.memory, next)
+    }
+}
+
 // Makes these moves from the start, and stops at one that's refused. So a saved game can't break a
 // rule, even if it was written by hand or its level has changed.
 pub fn replay(puzzle: Puzzle, saved: [Arrow]) -> Attempt {
@@ -122,6 +135,34 @@ pub fn Attempt.is_won(self) -> Bool {
 // The same moves, in a puzzle whose goal is where they have led.
 pub fn Attempt.declared_won(self) -> Attempt {
   Attempt { ..self, puzzle: @puzzle.with_goal(@memory) }
+}
+
+// Each turn's move was allowed, and led to the next position.
+pub proof fn turns_follow(game: Attempt) {
+  claim game.position(0) == game.puzzle.start
+  claim every at, turn in game.turns {
+    moves.is_allowed(game.puzzle.floor, game.position(at), turn.move)
+      and moves.is_outcome(game.position(at), turn.move, game.position(at + 1))
+  }
+
+  history_follows(game.puzzle, game.turns, game.memory)
+}
+
+proof fn history_follows(puzzle: Puzzle, turns: [Turn], now: Memory) {
+  require is_history(puzzle, turns, now)
+  claim (if turns.is_empty() { now } else { turns[0].before }) == puzzle.start
+  claim every at, turn in turns {
+    moves.is_allowed(puzzle.floor, turn.before, turn.move)
+      and moves.is_outcome(
+        turn.before,
+        turn.move,
+        if at + 1 < turns.size { turns[at + 1].before } else { now },
+      )
+  }
+
+  if turns.last() is some(last) {
+    history_follows(puzzle, turns[..turns.size - 1], last.before)
+  }
 }
 
 // In a game that's won, each turn begins a win, and leads to the position of the next.
