@@ -38,6 +38,7 @@ proof fn same_boxes_are_held(before: [Arrow], after: [Arrow], trade: Trade) {
     is_reachable(after, trade.node(node)) == is_reachable(before, node)
   }
 
+  // A trade undoes itself, so the same lemma serves both ways.
   held_stays_held(before, after, trade)
   held_stays_held(after, before, trade)
 }
@@ -108,8 +109,6 @@ proof fn move_stays_allowed(
   require is_same_position(before, after, trade) and is_allowed(old_floor, before, move)
   require floor.are_neighbors(trade.node(move.owner), trade.node(move.target))
   claim is_allowed(floor, after, trade.arrow(move))
-
-  prove every arrow in before.arrows { after.arrows.has(trade.arrow(arrow)) }
 }
 
 // Every move that reached is still there, under the traded names, and still reaches.
