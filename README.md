@@ -40,7 +40,9 @@ These are proved of made levels:
 - A layout is checked at every edit and in every link, by a check that refuses exactly those that break a rule about names, places or arrows. A level that opens also has every box held, and a solution of 1 to 40 moves.
 - Removing a box removes just that box and the arrows from it and to it. No other edit leaves fewer pieces.
 - The boxes to mark are exactly those that no handle reaches. A layout is ready exactly when there are none, and both handles have arrows.
-- An edit that changes the layout discards the moves and the goal. One that's refused, or changes nothing, leaves the draft as it was.
+- **After a piece is moved or renamed, the maker's moves and their solution replay through the same positions,** with the same boxes and arrows but for the new name. So the goal is the same, and so is what each Undo brings back. Nothing else in the layout changes.
+- An edit that the layout's rules allow is made, unless it moves a piece out of reach of one of the maker's moves.
+- Adding or removing a box, or drawing or removing an arrow, discards the moves and the goal. An edit that's refused, or changes nothing, leaves the draft as it was.
 
 The proofs stop here:
 
@@ -63,7 +65,8 @@ These are only tested:
 - That a design which keeps the rules does open, that a link that's cut short doesn't, and the limits on a title and a brief.
 - Which levels are roomy, and which of a maker's moves are dropped. Both are compared with the model.
 - Which made levels share their results, and that the 18 levels keep theirs.
-- That adding, moving, naming, drawing and erasing do what they say, and that a draft is saved.
+- That adding, drawing and erasing do what they say, that moving or renaming is allowed when it breaks no rule, and that a draft is saved.
+- That a draft still has its link after a piece is moved or renamed, that the goal's picture and the par follow, and that the arrow keys don't wait for the par.
 - Making a level and winning it by mouse, by touch at a phone's size, and by keys alone.
 - Everything on the screen: clicks, drags, keys, the drawing, the lit boxes and chains, the chalk, the room to scroll by, the janitor's rounds and words, and the stars.
 
@@ -105,6 +108,7 @@ How it's done:
 - *Make a level*, in the top bar, begins a draft or returns to it. A made level can be copied while it's open.
 - A click on bare floor adds a box, or lets go of the chosen piece if there is one. A click on a piece chooses it, and the panel then draws and removes its arrows, and moves, renames or removes it. A drag moves a piece on a grid of 10, and an arrow key moves it by 10. The panel also takes exact places.
 - A field that has an arrow takes no other until that one is removed. Edits to the layout have no Undo.
+- A worker finds the draft's par, and the goal's heading says so meanwhile. If no worker can be loaded, the page searches by itself, and waits.
 
 What the ticket left open:
 
@@ -115,7 +119,7 @@ What the ticket left open:
 - A link whose solution returns to an earlier position is refused. A link isn't signed, so one that's changed into another sound level opens that level.
 - Tabs share the draft, and follow each other's changes.
 
-The slowest level that a search could find takes about 2 seconds to finish or to open, and under 1 for a hint, in Chromium on a desktop machine. The page waits meanwhile.
+The slowest level that a search could find takes 2 to 3 seconds to open, and under 1 for a hint, in Chromium on a desktop machine. The page waits meanwhile. As a draft, its par takes about as long to show, but an arrow key is answered within a tenth of a second.
 
 ## The code
 
@@ -125,7 +129,7 @@ It's all in site/src, with the tests beside it.
 |-|-|
 | rules/ | The game, with no vars or views. Start at reach.stet, then memory.stet, moves.stet and attempt.stet. winning.stet says what a win in so many moves is, and solver.stet finds one. model.tests and interpreter.tests are what the tests compare with, so they mustn't share the game's logic. |
 | levels/ | The levels, written in the notation of rules/notation.stet. The build checks a new level's form, and the tests check its par and spacing. |
-| making/ | The rules for made levels, also with no vars or views. A layout and a solution make a design, which a link holds. |
+| making/ | The rules for made levels, also with no vars or views. A layout and a solution make a design, which a link holds. keeping.stet says what moving and renaming keep. |
 | drawing/ | The arrows' curves, and where their tails sit. |
 | play.stet, progress.stet, words.stet | The game in progress, the saved scores and moves, and what the janitor says. |
 | workshop.stet, editing.stet | The saved draft, and what its maker has chosen. |
