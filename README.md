@@ -25,31 +25,32 @@ These are proved, for any boxes and arrows:
 - **A move is accepted exactly when it points an existing arrow at another nearby box that's still on the floor,** and not at the arrow's own box. Nearby means within 240 units. The moved arrow always survives the sweep, and a move that's refused changes nothing. The boxes to light for an arrow are exactly those that it would be accepted at.
 - **Each field has one arrow, both handles always keep theirs, and no arrow points at its own box or at a handle,** after any moves and undos.
 - **The floor and the dustpan together hold each starting box exactly once,** and nothing else, after any moves and undos. Each turn records the move that was made and the boxes that it swept, and the turns lead from the level's start to what's on the floor.
-- **The search finds a shortest win, and gives up only if there's none.** So from any position, a hint names the first move of a shortest win and that win's length, or else the fewest undos after which there is a win. Only a won level has no hint.
+- **The search finds a shortest win, and gives up only if there's none.** From any position that isn't won, its hint names the first move of a shortest win and that win's length, or else the fewest undos after which there is a win. A roomy level's hints don't come from this search.
 - The boxes that count as lost are exactly the swept ones that the goal needs, and while there are any, no moves can win.
 - The arrows to chalk are exactly the goal's that the floor lacks, and the boxes to cross out are exactly those on the floor that the goal lacks.
 - A level's start and goal have exactly the arrows that were read from its text, and it keeps the floor that it's given.
 - Resuming a level makes exactly the saved moves, up to the first that the rules refuse.
 - Recording a win keeps the better result for that level, and doesn't add, change or remove any other level's.
 
-These are proved of made levels:
+These are proved of [made levels](#making-a-level). A *design* is what a link holds: the words, the places, the start and the maker's solution. A *roomy* level is one with too many positions to search.
 
-- **A level that opens, from any link at all, can be won in its par,** and in no fewer moves unless it counts as roomy.
+- **A level that opens, from any link at all, can be won in its par,** and in no fewer moves unless it's roomy.
 - **A link reads back as the design that it was written from.** If it opens, the level has that design's words, places and start, and its goal is where the design's solution ends.
-- **In a roomy level, a hinted move is accepted, and then the level is won or the next hint has fewer moves left.** Off the solution, a hint gives the fewest undos back to it. Only a won level has no hint.
-- A layout is checked at every edit and in every link, by a check that refuses exactly those that break a rule about names, places or arrows. A level that opens also has every box held, and a solution of 1 to 40 moves.
+- **In a roomy level, each hinted move is accepted, and either wins or leaves fewer moves to go.** If the player has left the maker's solution, a hint gives the fewest undos back to it. There's a hint for every position that isn't won.
+- No edit or link can give a layout that breaks a rule about names, places or arrows. A level that opens also has every box held, and a solution of 1 to 40 moves.
 - Removing a box removes just that box and the arrows from it and to it. No other edit leaves fewer pieces.
 - The boxes to mark are exactly those that no handle reaches. A layout is ready exactly when there are none, and both handles have arrows.
 - **After a piece is moved or renamed, the maker's moves and their solution replay through the same positions,** with the same boxes and arrows but for the new name. So the goal is the same, and so is what each Undo brings back. Nothing else in the layout changes.
-- An edit that the layout's rules allow is made, unless it moves a piece out of reach of one of the maker's moves.
+- The maker's moves and solution stop an edit only when it would move a piece so far that one of those moves no longer reached.
 - Adding or removing a box, or drawing or removing an arrow, discards the moves and the goal. An edit that's refused, or changes nothing, leaves the draft as it was.
 
 The proofs stop here:
 
-- They cover site/src/rules and site/src/making, and not the page that passes them the clicks and draws their answers.
-- They're about calls that return. Only the janitor's search is proved to end without a panic. A hint would panic on a level that couldn't be won from its start.
+- They cover site/src/rules and site/src/making, and not the page around them. It passes on the clicks, chooses which kind of hint a level gets, puts a draft into its link and draws the answers.
+- They don't say that an edit which keeps the rules is accepted, or that a design which keeps them opens. Both are only tested.
+- They say that an answer is right, and not that one always comes. Only the janitor's search is proved to end without a panic. A hint would panic on a level that couldn't be won from its start.
 
-This is checked as the page is built, by a check that's proved to refuse exactly these: a start or a goal stops the build if no handle reaches part of it, a handle doesn't have just its one `>` arrow, a field has two arrows, or an arrow points at its own box or at a handle.
+The 18 levels are checked as the page is built. The check is proved to refuse a start or a goal exactly when no handle reaches part of it, a handle doesn't have just its one `next` arrow, a field has two arrows, or an arrow points at its own box or at a handle.
 
 These are only tested:
 
@@ -62,10 +63,10 @@ These are only tested:
 - Reading a level's text, and where its boxes stand.
 - A won level takes no more moves. Only a win earns a score, under its own level.
 - Saving a half-played level's moves in the browser, and reading them back.
-- That a design which keeps the rules does open, that a link that's cut short doesn't, and the limits on a title and a brief.
+- That a link that's cut short doesn't open, and the limits on a title and a brief.
 - Which levels are roomy, and which of a maker's moves are dropped. Both are compared with the model.
 - Which made levels share their results, and that the 18 levels keep theirs.
-- That adding, drawing and erasing do what they say, that moving or renaming is allowed when it breaks no rule, and that a draft is saved.
+- That adding a box and drawing or removing an arrow do what they say, and that a draft is saved.
 - That a draft still has its link after a piece is moved or renamed, that the goal's picture and the par follow, and that the arrow keys don't wait for the par.
 - Making a level and winning it by mouse, by touch at a phone's size, and by keys alone.
 - Everything on the screen: clicks, drags, keys, the drawing, the lit boxes and chains, the chalk, the room to scroll by, the janitor's rounds and words, and the stars.
