@@ -31,3 +31,32 @@ It was the page from `stet build`, in headless Chromium, with real mouse, touch 
 - Titles and briefs with markup, newlines, emoji, NUL and a byte order mark came through their links exactly. Typing in the middle of a title and by an input method worked, and huge numbers in the panel moved nothing.
 - Double clicks on buttons that lie over the floor, a held Enter at "Replace your draft?", and the game's keys inside dialogs and the title lost nothing. Nor did going Back to a draft that another tab had changed.
 - Arrow keys kept up at 30 presses a second. On the slowest known level the median press took under 60 ms, and the worst 0.2 s. That level took 4 to 6 s to open and 2 to 4 s for a hint, which is more than README.md measured on its machine.
+
+## 2027-01-08, a second review, of 7dad5b8
+
+One more bug was found. The first review's bug is still there.
+
+### Bug: an arrow runs across another box, so clicking that box as a hint says makes the wrong move
+
+- **Input.** Lay out p at (70, 100), q at (380, 300), A at (260, 40), B at (500, 40), C at (380, 120) and D at (200, 200). Point p at D, q at C, D.next at A and C.next at B. Point A.next and A.prev at B, and B.next and B.prev at A. Set the goal by pointing C.next at D, and open the link. A hint says to point C.next at D. Click the middle of C, and then D.
+- **Right answer.** C.next points at D, and the level is won in 1 move. README.md says that the first click on a hinted arrow's box keeps the hint, that those two clicks make exactly the hinted move, and that following a made level's hints wins it.
+- **What it did.** It pointed **A.next** at D, counted the move, and didn't win. A.next, which goes from A to B, is drawn across C's face and the top of its letter, in the goal's picture too. It takes the clicks on half of C. A drag from the middle of C to D made the same wrong move, with a mouse and with a finger, and so did the two clicks with no hint. Enter on C and D wins, as does a click on C's bottom edge.
+- **Also seen** in an ordinary doubly linked ring of three. Keep those places without D, with p at A, q at C, and A, B and C in a ring by next and back by prev. Set the goal by pointing B.next at A and A.prev at B. In the link's level, a click on the middle of C takes A.next while the chalk is on, and C.next while it's off. A ring like it against the left wall had its middle box covered too.
+
+### For the owner to decide
+
+README.md allows each of these, but each could hurt a user.
+
+1. **In a roomy level, a hint can tell a player to undo a game that's one move from par.** In the level of TICKET.md's case 7, before the rename, point 5.right at 6 and 2.left at 3. The hint says "I only know the maker's way. Undo 2 moves", yet pointing 5.left at 4 wins at par. These are the maker's own moves in another order.
+2. **Neither Start over nor Declare the goal asks first or can be undone, and each can lie where *Set the goal* just was.** At 390 × 844, a second tap on the lower part of *Set the goal*, half a second after the first, wiped the maker's moves. At 1280 × 600, a second click there a second later replaced a 2-move goal with the 1 move on the floor. A quick double click did no harm.
+
+### What was tried
+
+It was mostly the page from `stet release`, in headless Chromium, with real mouse, touch and key events. The bug shows in the page from `stet build` too. Nothing below went wrong.
+
+- A level was made, tried and won with the site at a server's top, in a folder with a space in its name, and as index.html. Two links that differ only in their words were opened in one tab, with Back between them.
+- With storage blocked or full, play and making went on, and the page said that it couldn't save. With the worker's script missing, the par still came.
+- A solution of 40 moves on 10 boxes was declared and won by its hints, and one of 41 was refused. With 400 moves in the maker's game, Undo and the arrow keys each took under 0.1 s. After 101 quick arrow keys on the slowest level, the par came as soon as after none, in about 5 s.
+- 3,250 random clicks, drags, keys, Backs, Forwards and reloads, in pairs of tabs that shared a draft, gave no panic. Two tabs that won different levels at once kept both scores.
+- Closing a dialog by a click or a tap over the floor added no box. Nor did Escape during a drag, or a drag that left the floor. Caps Lock with R, Ctrl+Shift+Z and Ctrl+Y lost no moves.
+- Eight boxes were swept at once, and brought back by Undo. By a calculation of their curves, no arrow in the 18 levels can cross a box.
