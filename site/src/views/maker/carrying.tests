@@ -1,6 +1,8 @@
 import test_tabs { css }
-import ../../steps { on_floor, remark }
-import ./hands { begin_drag, open_small_board, plan_of, small_plan }
+import ../../steps { make_moves, on_floor, remark, tally }
+import ./hands {
+  begin_drag, link_of, open_copy, open_small_board, open_small_level, plan_of, small_plan,
+}
 
 with test_tabs
 
@@ -39,6 +41,35 @@ test "a piece goes back if its drag is refused or called off" {
   if is_called_off { tab.press("escape") }
   tab.pointer_up()
   expect plan_of(tab) == small_plan and remark(tab).starts_with(words)
+}
+
+test "a drag that just misses a box keeps the boxes and the link" {
+  tab = open_small_level()
+  before = link_of(tab)
+  begin_drag(tab, from: (474.0, 350.0), to: (620.0, 250.0))
+  tab.pointer_up()
+  expect tally(tab) == "3 of 10 boxes" and link_of(tab) == before and tab.count(css("dialog")) == 0
+}
+
+test "so does a drag from an arrow" {
+  tab = open_copy("/?level=cat")
+  tab.click("Set the goal")
+  make_moves(tab, "A>T")
+  for label in ["Declare the goal", "Back to the layout"] { tab.click(label) }
+  before = link_of(tab)
+  begin_drag(tab, from: (585.0, 235.0), to: (690.0, 60.0))
+  tab.pointer_up()
+  expect tally(tab) == "4 of 10 boxes" and link_of(tab) == before and tab.count(css("dialog")) == 0
+}
+
+test "with no goal, a drag across the floor adds no box, and the next click does" {
+  tab = open_small_board()
+  begin_drag(tab, from: (474.0, 350.0), to: (620.0, 250.0))
+  tab.pointer_up()
+  expect plan_of(tab) == small_plan
+  tab.pointer_down()
+  tab.pointer_up()
+  expect plan_of(tab) == small_plan + ["D (620 250) no handle reaches it"]
 }
 
 test "the arrow keys move a piece, as far as the rules allow" {

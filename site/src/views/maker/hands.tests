@@ -62,6 +62,16 @@ pub fn open_finished() -> BrowserTab {
   tab
 }
 
+pub fn open_small_level() -> BrowserTab {
+  tab = open_finished()
+  tab.click("Back to the layout")
+  tab
+}
+
+pub fn link_of(tab: BrowserTab) -> Text {
+  "/?{tab.value("Link").cut('?').1 else panic("a link has a query")}"
+}
+
 pub fn goal(tab: BrowserTab) -> Text? {
   if tab.count(css(".goal")) == 0 { none } else { tab.name_of(css(".goal .diagram")) }
 }

@@ -3,27 +3,17 @@ import test_tabs { BrowserTab, css, open_tab }
 import ../../making/samples { designed }
 import ../../steps { address_of, make_moves, on_floor, remark, tally }
 import ./hands {
-  begin_drag, draw, goal, move_piece, open_copy, open_finished, open_small_board, plan_of,
+  begin_drag, draw, goal, link_of, move_piece, open_copy, open_finished, open_small_board, open_small_level, plan_of,
   settled_heading, small_plan,
 }
 
 with test_tabs
-
-fn open_small_level() -> BrowserTab {
-  tab = open_finished()
-  tab.click("Back to the layout")
-  tab
-}
 
 fn rename(tab: BrowserTab, box: Str, name: Str) {
   tab.click("Box {box}")
   tab.type("Name", name)
   tab.click("Rename")
   tab.click("Done")
-}
-
-fn link_of(tab: BrowserTab) -> Text {
-  "/?{tab.value("Link").cut('?').1 else panic("a link has a query")}"
 }
 
 fn arrows_of(tab: BrowserTab, labels: [Text]) -> List<Text> {
