@@ -1,7 +1,9 @@
+import random
 import test_tabs { css }
 import ../../steps { make_moves, on_floor, remark, tally }
 import ./hands {
-  begin_drag, link_of, open_copy, open_small_board, open_small_level, plan_of, small_plan,
+  Way, begin_drag, link_of, open_draft, saved_draft, small_draft, stroke, open_copy,
+  open_small_board, open_small_level, plan_of, small_plan,
 }
 
 with test_tabs
@@ -69,6 +71,44 @@ test "with no goal, a drag across the floor adds no box, and the next click does
   expect plan_of(tab) == small_plan
   tab.pointer_down()
   tab.pointer_up()
+  expect plan_of(tab) == small_plan + ["D (620 250) no handle reaches it"]
+}
+
+test "a drag that begins on no piece changes nothing, wherever it goes and whatever is chosen" {
+  set_time_limit(2m)
+  (way, moves) = each((Way.mouse, ""), (:mouse, "A>C"), (:touch, "A>C"))
+  draft = small_draft(moves, solution: moves)
+  tab = open_draft(draft, way)
+  var dice = random.new(1)
+  for labels in [List<Text>(), ["Box C"], ["Draw C.prev"]] {
+    for label in labels { tab.click(label) }
+    before = tab.screen()
+    for _ in 0..8 {
+      (x, y) = (10 + dice.below(740), 10 + dice.below(480))
+      if draft.start.places.any(it => max((it.x - x).abs(), (it.y - y).abs()) < 70) { continue }
+      piece = draft.start.places[dice.below(5)]
+      to = if dice.below(2) == 0 { (piece.x, piece.y) } else { (760 - x, (y + 250) % 500) }
+      stroke(tab, way, from: (F64(x), F64(y)), to: (F64(to.0), F64(to.1)))
+      expect saved_draft(tab) == draft and tab.screen() == before
+    }
+  }
+}
+
+test "a drag across the floor is no click, even if it's called off or comes back" {
+  tab = open_draft(small_draft("", solution: ""))
+  is_called_off = each(true, false)
+  tab.point_at(board, 620.0, 250.0)
+  tab.pointer_down()
+  if is_called_off { tab.press("escape") }
+  tab.point_at(board, 800.0, 250.0)
+  tab.point_at(board, 620.0, 250.0)
+  tab.pointer_up()
+  expect plan_of(tab) == small_plan
+}
+
+test "a click that wanders by a few pixels still adds a box" {
+  tab = open_draft(small_draft("", solution: ""))
+  stroke(tab, :mouse, from: (616.0, 247.0), to: (620.0, 250.0))
   expect plan_of(tab) == small_plan + ["D (620 250) no handle reaches it"]
 }
 

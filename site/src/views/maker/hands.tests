@@ -1,9 +1,38 @@
 // What the maker's tests share.
-import test_tabs { BrowserTab, css, open_tab, wait }
-import ../../making/samples { places, small_arrows }
+import json
+import test_tabs { BrowserTab, css, open_blank_tab, open_tab, wait }
+import ../../making/draft { Draft }
+import ../../making/samples { places, small_arrows, small_board }
 import ../../rules/notation
 import ../../steps { label_of, make_moves }
 import ../../words
+
+pub type Way = mouse | touch | keyboard
+
+pub fn open_for(way: Way, address: Str, browser: Str) -> BrowserTab {
+  tab = open_blank_tab(browser: browser)
+  if way == :touch {
+    tab.add_touch_screen()
+    tab.resize(360, 740)
+  }
+
+  tab.visit(address)
+  tab
+}
+
+// Presses on the floor at one point, and lets go at another.
+pub fn stroke(tab: BrowserTab, way: Way, from: (F64, F64), to: (F64, F64)) {
+  if way == :touch {
+    tab.finger_down(css(".board"), from.0, from.1)
+    if to != from { tab.finger_move(css(".board"), to.0, to.1) }
+    tab.finger_up()
+  } else {
+    tab.point_at(css(".board"), from.0, from.1)
+    tab.pointer_down()
+    tab.point_at(css(".board"), to.0, to.1)
+    tab.pointer_up()
+  }
+}
 
 pub fn add_boxes(tab: BrowserTab, text: Str) {
   for place in places(text) {
@@ -45,6 +74,20 @@ pub fn open_small_board() -> BrowserTab {
   add_boxes(tab, "A@250,250 B@430,150 C@430,350")
   draw(tab, small_arrows)
   tab
+}
+
+pub fn small_draft(moves: Str, solution: Str) -> Draft {
+  Draft { start: small_board(), moves: notation.arrows(moves), solution: notation.arrows(solution) }
+}
+
+pub fn open_draft(saved: Draft, way: Way = :mouse) -> BrowserTab {
+  tab = open_for(way, "/?level=draft", browser: "tab")
+  tab.store(:local, "draft", json.encode(saved))
+  tab
+}
+
+pub fn saved_draft(tab: BrowserTab) -> Draft {
+  json.decode<Draft>(tab.stored(:local, "draft") else panic("there's a draft"))
 }
 
 pub fn open_copy(address: Str) -> BrowserTab {

@@ -3,8 +3,8 @@ import test_tabs { BrowserTab, css, open_tab }
 import ../../making/samples { designed }
 import ../../steps { address_of, make_moves, on_floor, remark, tally }
 import ./hands {
-  begin_drag, draw, goal, link_of, move_piece, open_copy, open_finished, open_small_board, open_small_level, plan_of,
-  settled_heading, small_plan,
+  begin_drag, draw, goal, link_of, move_piece, open_copy, open_finished, open_small_board,
+  open_small_level, plan_of, settled_heading, small_plan,
 }
 
 with test_tabs

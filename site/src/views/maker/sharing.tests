@@ -1,24 +1,11 @@
-import test_tabs { BrowserTab, css, open_blank_tab, open_tab }
+import test_tabs { BrowserTab, css, open_tab }
 import ../../making/link
 import ../../making/samples { hurry_up }
 import ../../rules/notation
 import ../../steps { address_of, label_of, make_moves, remark, tally }
-import ./hands { draw, open_finished, open_small_board }
+import ./hands { Way, draw, open_finished, open_for, open_small_board, stroke }
 
 with test_tabs
-
-type Way = mouse | touch | keyboard
-
-fn open_for(way: Way, address: Str, browser: Str) -> BrowserTab {
-  tab = open_blank_tab(browser: browser)
-  if way == :touch {
-    tab.add_touch_screen()
-    tab.resize(360, 740)
-  }
-
-  tab.visit(address)
-  tab
-}
 
 fn tab_to(tab: BrowserTab, label: Str) {
   for _ in 0..40 {
@@ -45,20 +32,6 @@ fn operate(tab: BrowserTab, way: Way, labels: [Text]) {
 fn fill(tab: BrowserTab, way: Way, label: Str, text: Str) {
   if way == :keyboard { tab_to(tab, label) }
   tab.type(label, text)
-}
-
-// Presses on the floor at one point, and lets go at another.
-fn stroke(tab: BrowserTab, way: Way, from: (F64, F64), to: (F64, F64)) {
-  if way == :touch {
-    tab.finger_down(css(".board"), from.0, from.1)
-    if to != from { tab.finger_move(css(".board"), to.0, to.1) }
-    tab.finger_up()
-  } else {
-    tab.point_at(css(".board"), from.0, from.1)
-    tab.pointer_down()
-    tab.point_at(css(".board"), to.0, to.1)
-    tab.pointer_up()
-  }
 }
 
 // q begins at (100, 350), and new boxes are named from A.
