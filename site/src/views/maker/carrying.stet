@@ -10,7 +10,8 @@ import ../dragging { on_screen, slack }
 // A pointer puts pieces on a grid of this size, so that they line up. It's also a key's step.
 const grid = 10
 
-data Grip { pointer: Int, pressed_at: Point, from: Place, to: Place? = none }
+// A press on bare floor has no piece to carry, but it's followed too, to tell a drag from a click.
+data Grip { pointer: Int, pressed_at: Point, from: Place?, to: Place? = none }
 
 var grip: Grip? = none
 
@@ -20,7 +21,7 @@ var has_dragged = false
 // Where the piece that's being dragged would land.
 pub live landing: Place? = @grip?.to
 
-pub fn press(event: PointerEvent, place: Place) {
+pub fn press(event: PointerEvent, place: Place?) {
   @has_dragged = false
   @grip = if event.button == 0 {
     Grip { pointer: event.id, pressed_at: on_screen(event), from: place }
@@ -33,26 +34,33 @@ pub fn press(event: PointerEvent, place: Place) {
 pub fn follow(event: PointerEvent) {
   held = @grip else return
   moved = on_screen(event) - held.pressed_at
-  if held.pointer != event.id or (held.to is none and moved.length() < slack) { return }
-  point = vec2(F64(held.from.x), F64(held.from.y)) + moved * (F64(width) / event.width)
-  @grip = Grip { ..held, to: on_grid(held.from.node, point) }
+  if held.pointer != event.id or (not @has_dragged and moved.length() < slack) { return }
   @has_dragged = true
+  from = held.from else return
+  point = vec2(F64(from.x), F64(from.y)) + moved * (F64(width) / event.width)
+  @grip = Grip { ..held, to: on_grid(from.node, point) }
 }
 
 pub fn release(event: PointerEvent) {
   if @grip?.pointer != event.id { return }
   if @landing is some(place) { editing.apply(:move(place)) }
-  cancel()
+  @grip = none
 }
 
-pub fn cancel() { @grip = none }
+// Lets go of the piece. The pointer may still be down, and may yet make a drag.
+pub fn cancel() {
+  @grip = @grip.map(held => Grip { ..held, from: none, to: none })
+}
+
+fn accept_click() -> Bool { not replace(edit @has_dragged, false) }
 
 pub fn click_piece(node: Node) {
-  if not replace(edit @has_dragged, false) { editing.touch(node) }
+  if accept_click() { editing.touch(node) }
 }
 
 // A click on bare floor lets go of the chosen piece, or else adds a box there.
 pub fn click_floor(event: PointerEvent) {
+  if not accept_click() { return }
   if editing.chosen is not none { return editing.choose(none) }
   editing.apply(
     :add(on_grid(editing.next_name, vec2(event.x, event.y) * (F64(width) / event.width)))

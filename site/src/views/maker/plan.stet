@@ -28,6 +28,8 @@ pub view Plan() {
   >
     <Tiles
       reach_from={editing.chosen.map(place => center(@room, place.node))}
+      on.pointerdown={carrying.press(event, none)}
+      on.pointermove={}
       on.click={carrying.click_floor(event)}
     />
     for place in workshop.start.places key place.node { <Piece place={place}/> }
