@@ -47,6 +47,20 @@ pub fn slowest() -> Design {
   )
 }
 
+// Four arrows join two boxes by a wall, so the innermost lane runs through C.
+pub fn crossed() -> Design {
+  designed(
+    "p@70,100 q@380,300 A@260,40 B@500,40 C@380,120 D@200,200",
+    "p>D>A>B>A q>C>B A~B~A",
+    "C>D",
+  )
+}
+
+// So it does in this doubly linked ring, but only while the goal's two arrows are chalked.
+pub fn crossed_ring() -> Design {
+  designed("p@70,100 q@380,300 A@260,40 B@500,40 C@380,120", "p>A>B>C>A q>C A~C~B~A", "B>A A~B")
+}
+
 // Its words have characters that mean something in an address, or in HTML.
 pub fn hurry_up() -> Design {
   Design {
