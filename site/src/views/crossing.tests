@@ -1,7 +1,13 @@
 // Arrows whose lanes run through a piece, as they can in a made level.
+import random
 import test_tabs { BrowserTab, css, open_tab }
-import ../making/samples { crossed, crossed_ring }
-import ../steps { address_of, in_hand, tally }
+import vectors { vec2 }
+import ../drawing/routes { Point, center, route }
+import ../making/design { Design }
+import ../making/samples { crossed, crossed_ring, designed }
+import ../rules/attempt { Attempt }
+import ../rules/reach { Node, is_handle }
+import ../steps { address_of, expect_shows, in_hand, label_of, take_in_hand, tally }
 import ./maker/hands { Way, open_for, stroke }
 
 with test_tabs
@@ -50,4 +56,78 @@ test "a box in a ring by a wall keeps its clicks, with the chalk on or off" {
   if each(false, true) { tab.click("Chalk the goal on the floor") }
   press_at(tab, :mouse, middle_of_c)
   expect in_hand(tab) == "C.next"
+}
+
+type Wall = top | bottom | left | right
+
+// A and B stand along a wall with four arrows between them. The piece in the middle is as near to
+// those as the rules allow, and it makes the first move.
+fn squeezed(wall: Wall, middle: Node, seed: u64) -> Design {
+  var dice = random.new(seed)
+  (half, away) = (100 + dice.below(21), 31 + dice.below(30))
+  var depth = 0
+  while half * half + depth * depth < 140 * 140 { depth += 1 }
+  spots = [
+    ('A', 110, away),
+    ('B', 110 + 2 * half, away),
+    (middle, 110 + half, away + depth),
+    ('p', 110, away + depth + 130),
+    (if middle == 'C' { 'q' } else { 'C' }, 110 + 2 * half, away + depth + 130),
+  ].map(((node, along, out)) => match wall {
+    :top => "{node}@{along},{out}"
+    :bottom => "{node}@{along},{496 - out}"
+    :left => "{node}@{out},{along}"
+    :right => "{node}@{760 - out},{along}"
+  })
+
+  if middle == 'C' {
+    designed(spots.join(" "), "p>A>B>A A~B~A q>C/B C:A", "C/A A>C")
+  } else {
+    designed(spots.join(" "), "p>A>B>A A~B~C q>C>B", "q>B B~A")
+  }
+}
+
+// Points all over a piece as it's drawn, out to its edges and the side that shows below it.
+fn points_on(node: Node, middle: Point) -> List<Point> {
+  edge = if is_handle(node) { 17.0 } else { 26.0 }
+  square = [-edge, 0.0, edge].flat_map(x => [-edge, 0.0, edge].map(y => vec2(x, y)))
+  (square + [vec2(0.0, edge + 7.0)]).map(offset => middle + offset)
+}
+
+fn expect_keeps_its_face(tab: BrowserTab, game: Attempt, node: Node) {
+  (room, arrows) = (game.puzzle.floor, game.memory.arrows)
+  tails = arrows.map(arrow => route(room, arrow, arrows, game.missing()).tail)
+  for point in points_on(node, center(room, node)) {
+    if tails.any(tail => (tail - point).length() < 13.0) { continue }
+    tab.point_at(css(".board"), point.x, point.y)
+    expect tab.count(css("[aria-label='{label_of(node)}']:hover")) == 1
+  }
+}
+
+test "however a piece is crowded, it has all of its face but the tails, and hints can be followed" {
+  set_time_limit(3m)
+  (wall, middle) = (each(Wall.all), each('C', 'q'))
+  plan = squeezed(wall, middle, seed: u64(Int(wall) * 1000 + Int(middle)))
+  made = plan.to_level() else panic("the design keeps the rules")
+  (tab, room) = (open_tab(address_of(plan)), made.puzzle.floor)
+  var game = Attempt(made.puzzle)
+
+  spot = center(room, middle)
+  for (x, y) in [(-14.0, -8.0), (14.0, -8.0), (0.0, 0.0), (-14.0, 16.0), (14.0, 16.0)] {
+    expect not has_arrow_at(tab, ".goal .diagram", (spot.x + x, spot.y + y))
+  }
+
+  for node in [middle, 'A', 'B'] { expect_keeps_its_face(tab, game, node) }
+  while made.hint(game) is some(:try_move(move, _)) {
+    tab.press("h")
+    expect_keeps_its_face(tab, game, middle)
+    for node in [move.owner, move.target] {
+      press_at(tab, :mouse, (center(room, node).x, center(room, node).y))
+    }
+
+    expect game.play(move)
+    expect_shows(tab, game)
+  }
+
+  expect game.is_won()
 }
