@@ -56,7 +56,8 @@ These are only tested:
 
 - Each of the 18 levels can be won, and the par that's written in it is the fewest moves. Each par is compared with the proved search, and with a separate model that tries every position of the level.
 - Hints do return. They're tried at every dead end that has lost nothing that the goal needs, and after a spread of detours and losses. Following them wins every level at par. The page waits while a hint is found, so none of the 18 may have over 25,000 winnable positions. Light pruning has the most.
-- Clicking where a hinted arrow starts, and then where it should point, makes exactly the hinted move. That's tried on every level, from a detour all the way to a win.
+- Clicking where a hinted arrow starts, and then where it should point, makes exactly the hinted move. That's tried on every level, from a detour all the way to a win, and on made levels in which arrows run through a piece.
+- A piece keeps its letter and its clicks when arrows run through it. That's tried in Chromium, for a box and a handle by each wall.
 - No two tails overlap, with the chalk on or off. That's tried in every position that the 18 levels can reach, and on generated boxes against the floor's walls. At the start and the goal of each of the 18, no tail covers the point of an arrow.
 - Both tails of a box can be read, and a click or a drag on one takes its arrow. That's tried in Chromium, at some crowded boxes, and with different arrows in hand.
 - The moves as code. An interpreter runs the listed assignments from the level's start, and has to get the arrows on the floor and the boxes that each comment calls swept. That's tried on every level, for a shortest win and for generated moves and undos, and on three levels against the arrows that the page draws.
@@ -77,6 +78,7 @@ These are only tested:
 - A handle's arrow moves like any other. That costs a move, and the goal says where the handles have to end up.
 - An arrow always points at a box, and never at its own. There's no null, so a chain ends in a box that has no arrow.
 - A box has at most two arrows. Their tails slide round its edge to keep apart, and to keep off the points of arrows where there's room. Where a tail meets another arrow, even one that's being dragged, the tail is on top.
+- An arrow passes behind any piece in its way, even while it's dragged, so it never hides a letter. A click, tap or drag that begins on a box or a handle goes to that piece, whatever arrow passes by.
 - A click or a drag that begins on a tail takes that tail's arrow, except that a click on the part that lies on a lit box makes the move. A drag from elsewhere on a box with two arrows takes the one in hand, or else the one on that side.
 - A hint puts its arrow in hand and marks the box to point it at. The first click on the arrow's box, handle or tail keeps both, and the advice. A further click on the box or handle takes its other arrow or puts an only arrow back, and the hint goes. Asking again makes the next click a first click, with no second search. A tap, Enter and Space count as clicks, and Enter, Space or H that's held down counts once.
 - A box leaves the game at once. The janitor only acts that out, so you never wait for him.
@@ -86,11 +88,12 @@ These are only tested:
 
 ## Making a level
 
-A maker lays out a start, plays from it, declares the floor to be the goal, and gets a link that holds the whole level. Three things must always hold:
+A maker lays out a start, plays from it, declares the floor to be the goal, and gets a link that holds the whole level. These must always hold:
 
 - **Every level that opens, from any link at all, can be won in its par, and following its hints from any position wins it.**
 - **A link opens exactly the level that was made:** its words, places, start and goal.
 - **Moving or renaming a piece never loses the maker's moves or goal,** and changes nothing in them but that piece's place or name.
+- **In every level that opens, clicking the middle of a hinted arrow's box or handle, and then the middle of its target, makes exactly the hinted move.**
 
 The rules:
 

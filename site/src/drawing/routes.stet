@@ -7,6 +7,7 @@ pub type Point = Vec2<F64>
 
 const half_box = 31.0
 const handle_radius = 27.0
+const side_depth = 4.0
 const head_length = 15.0
 
 // These are fractions of an arrow's length. Lanes crowd together before they spread any wider, or
@@ -175,6 +176,17 @@ pub fn face(floor: Floor, box: Node) -> Text {
     at => rim(floor, box, toward: center(floor, box) + direction(at * 15), margin: -2.0),
   )
   "M {corners.map(pair).join(" L ")} Z"
+}
+
+// An SVG path round a whole piece, with the side that shows below it.
+pub fn piece_outline(floor: Floor, node: Node) -> Text {
+  (half, corner) = if is_handle(node) { (handle_radius, handle_radius) } else { (half_box, 10.0) }
+  across = 2.0 * (half - corner)
+  down = across + side_depth
+  arc = "a {corner} {corner} 0 0 1"
+  "M {pair(center(floor, node) + vec2(corner - half, -half))} "
+    + "h {across} {arc} {corner} {corner} v {down} {arc} {-corner} {corner} "
+    + "h {-across} {arc} {-corner} {-corner} v {-down} {arc} {corner} {-corner} Z"
 }
 
 // An SVG path round a tail, which takes in its stroke.

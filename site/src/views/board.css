@@ -15,7 +15,9 @@
 .tumbler { transition: scale 0.55s, rotate 0.55s }
 .in-pan { scale: 0.55; rotate: 368deg }
 .placed:nth-child(odd) .in-pan { rotate: 350deg }
-.swept { --carton: #b9bdb8; --carton-side: #7d8583 }
+
+/* A swept box may slide over others on its way to the dustpan, and mustn't take their clicks. */
+.swept { --carton: #b9bdb8; --carton-side: #7d8583; pointer-events: none }
 .litter { filter: grayscale(1); opacity: 0.5; pointer-events: none }
 
 .pointer { cursor: grab }

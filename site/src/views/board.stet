@@ -7,13 +7,15 @@ import ../words
 import ./dragging
 import ./goal
 import ./janitor { Dustpan, Janitor }
-import ./pieces { ArrowShape, Carton, Halo, Handle, translate }
+import ./pieces {
+  AllBut, ArrowShape, BetweenPieces, Carton, Halo, Handle, floor_picture, hall_height, translate,
+}
 import ./program
 
-// The janitor and his dustpan stand in a hall below the floor.
-const hall_height = 120
-
 live room = play.game.puzzle.floor
+
+// A swept box stands in its place until the janitor comes for it.
+live standing = handles + play.game.puzzle.start.boxes.filter(box => not janitor.in_pan.has(box))
 
 data Drawn { arrow: Arrow, line: Route }
 
@@ -36,6 +38,7 @@ pub view Board() {
       reach_from={play.held.map(arrow => center(@room, arrow.owner))}
       on.click={play.put_down()}
     />
+    <BetweenPieces floor={@room} nodes={@standing}/>
     <goal.ChalkMarks/>
     <program.Caption/>
     <Dustpan/>
@@ -132,7 +135,7 @@ view Arrows() {
       on.pointermove={}
       on.click={if dragging.accept_click() { play.pick_up(arrow) }}
     >
-      <path class="grip" d={line.shaft()} clip-path="url(#lit-faces)"/>
+      <path class="grip" d={line.shaft()} clip-path="url(#between-pieces-{floor_picture})"/>
       <ArrowShape arrow={arrow} line={line}/>
       <TailGrip arrow={arrow} tail={line.tail}/>
     </g>
@@ -171,11 +174,6 @@ view TailHoles(arrow: Arrow) {
   holes = others(arrow).map(other => tail_outline(other.arrow, other.line.tail))
 
   <clipPath id="holes-{number_of(arrow)}"><AllBut holes={holes}/></clipPath>
-}
-
-// The whole board, less some paths that don't overlap.
-view AllBut(holes: List<Text>) {
-  <path clip-rule="evenodd" d="M 0 0 H {width} V {height + hall_height} H 0 Z {holes.join(" ")}"/>
 }
 
 // An id in a url() can only be made from numbers.

@@ -1,14 +1,14 @@
 // Arrows whose lanes run through a piece, as they can in a made level.
 import random
-import test_tabs { BrowserTab, css, open_tab }
+import test_tabs { BrowserTab, css, open_tab, wait }
 import vectors { vec2 }
 import ../drawing/routes { Point, center, route }
 import ../making/design { Design }
 import ../making/samples { crossed, crossed_ring, designed }
 import ../rules/attempt { Attempt }
 import ../rules/reach { Node, is_handle }
-import ../steps { address_of, expect_shows, in_hand, label_of, take_in_hand, tally }
-import ./maker/hands { Way, open_for, stroke }
+import ../steps { address_of, expect_shows, in_hand, label_of, make_moves, tally }
+import ./maker/hands { Way, begin_drag, open_for, stroke }
 
 with test_tabs
 
@@ -56,6 +56,28 @@ test "a box in a ring by a wall keeps its clicks, with the chalk on or off" {
   if each(false, true) { tab.click("Chalk the goal on the floor") }
   press_at(tab, :mouse, middle_of_c)
   expect in_hand(tab) == "C.next"
+}
+
+// These take no pointer, so the browser can't be asked where they're drawn.
+test "chalked arrows, a dragged one and those of a layout are cut just as the others are" {
+  tab = open_tab(address_of(crossed_ring()))
+  outline = css("#between-pieces-0 path")
+  holes = tab.attribute(outline, "d")
+  is_cut = "[clip-path='url(#between-pieces-0)'] > .shaft"
+  begin_drag(tab, from: (70.0, 100.0), to: middle_of_c)
+  expect tab.count(css(".chalk {is_cut}")) == 2 and tab.count(css(".loose {is_cut}")) == 1
+  tab.pointer_up()
+  for label in ["Make a level", "Begin with a copy"] { tab.click(label) }
+  expect tab.count(css(".drawn {is_cut}")) == 8 and tab.attribute(outline, "d") == holes
+}
+
+test "a swept box takes no clicks, and no arrow is cut where it stood once it has gone" {
+  tab = open_tab(address_of(crossed()))
+  make_moves(tab, "q>D")
+  tab.point_at(css(".board"), middle_of_c.0, middle_of_c.1)
+  expect tab.texts(css(".swept")) == ["C"] and tab.count(css(".swept:hover")) == 0
+  wait(1s)
+  expect any y in 105..120 { has_arrow_at(tab, ".board", (380.0, F64(y))) }
 }
 
 type Wall = top | bottom | left | right
@@ -112,8 +134,10 @@ test "however a piece is crowded, it has all of its face but the tails, and hint
   (tab, room) = (open_tab(address_of(plan)), made.puzzle.floor)
   var game = Attempt(made.puzzle)
 
+  // These are the letter's middle and its corners. A handle's letter is smaller.
   spot = center(room, middle)
-  for (x, y) in [(-14.0, -8.0), (14.0, -8.0), (0.0, 0.0), (-14.0, 16.0), (14.0, 16.0)] {
+  (half, foot) = if is_handle(middle) { (9.0, 12.0) } else { (14.0, 16.0) }
+  for (x, y) in [(0.0, 0.0), (-half, -8.0), (half, -8.0), (-half, foot), (half, foot)] {
     expect not has_arrow_at(tab, ".goal .diagram", (spot.x + x, spot.y + y))
   }
 

@@ -5,7 +5,7 @@ import ../levels/course
 import ../levels/level { Level }
 import ../play
 import ../progress
-import ./pieces { Diagram }
+import ./pieces { Diagram, goal_picture }
 import ./stars { Stars }
 
 pub view LevelPicker(on.close) {
@@ -37,7 +37,12 @@ view LevelCard(choice: Level, on.choose) {
     autofocus={@is_current}
     on.click={on.choose()}
   >
-    <Diagram floor={choice.puzzle.floor} memory={choice.puzzle.start} aria-hidden="true"/>
+    <Diagram
+      floor={choice.puzzle.floor}
+      memory={choice.puzzle.start}
+      picture={goal_picture + course.number(choice)}
+      aria-hidden="true"
+    />
     <b>"{course.number(choice)}. {choice.title}"</b>
     <span class="record">
       <Stars earned={progress.stars(choice)}/>

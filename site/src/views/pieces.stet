@@ -1,8 +1,15 @@
 // The shapes that the board and the small pictures of it share. Nodes are drawn around the origin.
-import ../drawing/routes { Point, Route, center, route, tail_radius }
+import ../drawing/routes { Point, Route, center, piece_outline, route, tail_radius }
 import ../rules/floor { Floor, height, width }
 import ../rules/memory { Memory }
 import ../rules/reach { Arrow, Field, Node, handles, is_handle }
+
+// The janitor and his dustpan stand in a hall below the floor.
+pub const hall_height = 120
+
+// Each picture on the page has a number, since an id in a url() can only be made from numbers.
+pub const floor_picture = 0
+pub const goal_picture = 1
 
 pub fn translate(point: Point) -> Text { "translate({point.x} {point.y})" }
 
@@ -40,14 +47,34 @@ table tail_mark(field: Field) -> Str {
   :right => "R"
 }
 
-pub view ArrowShape(arrow: Arrow, line: Route, is_chalk: Bool = false) {
+// The whole board, less some paths that don't overlap.
+pub view AllBut(holes: List<Text>) {
+  <path clip-rule="evenodd" d="M 0 0 H {width} V {height + hall_height} H 0 Z {holes.join(" ")}"/>
+}
+
+// Every picture with arrows has one of these. It cuts the pieces out of the arrows, which so pass
+// behind them, and can't hide their letters or take their clicks. Only a tail lies on a piece.
+pub view BetweenPieces(floor: Floor, nodes: List<Node>, picture: Int = floor_picture) {
+  <clipPath id="between-pieces-{picture}">
+    <AllBut holes={nodes.map(node => piece_outline(floor, node))}/>
+  </clipPath>
+}
+
+pub view ArrowShape(
+  arrow: Arrow,
+  line: Route,
+  is_chalk: Bool = false,
+  picture: Int = floor_picture,
+) {
   <g
     class="arrow field-{arrow.field.name}"
     class.from-handle={is_handle(arrow.owner)}
     class.chalk={is_chalk}
   >
-    <path class="shaft" d={line.shaft()}/>
-    <path class="head" d={line.head()}/>
+    <g clip-path="url(#between-pieces-{picture})">
+      <path class="shaft" d={line.shaft()}/>
+      <path class="head" d={line.head()}/>
+    </g>
     <g transform={translate(if is_chalk { line.middle() } else { line.tail })}>
       <circle class="tail" r={tail_radius(arrow)}/>
       <text class="tail-mark" y="4.5">{tail_mark(arrow.field)}</text>
@@ -56,7 +83,7 @@ pub view ArrowShape(arrow: Arrow, line: Route, is_chalk: Bool = false) {
 }
 
 // A still picture of some memory.
-pub view Diagram(floor: Floor, memory: Memory, ...svg) {
+pub view Diagram(floor: Floor, memory: Memory, picture: Int = goal_picture, ...svg) {
   <svg class="diagram" viewBox="0 0 {width} {height}" ...>
     for handle in handles {
       <g transform={translate(center(floor, handle))}><Handle handle={handle}/></g>
@@ -64,8 +91,9 @@ pub view Diagram(floor: Floor, memory: Memory, ...svg) {
     for box in memory.boxes {
       <g transform={translate(center(floor, box))}><Carton box={box}/></g>
     }
+    <BetweenPieces floor={floor} nodes={handles + memory.boxes} picture={picture}/>
     for at, arrow in memory.arrows key at {
-      <ArrowShape arrow={arrow} line={route(floor, arrow, memory.arrows)}/>
+      <ArrowShape arrow={arrow} line={route(floor, arrow, memory.arrows)} picture={picture}/>
     }
   </svg>
 }

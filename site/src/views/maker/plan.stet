@@ -7,7 +7,7 @@ import ../../rules/reach { Node, is_handle }
 import ../../words
 import ../../workshop
 import ../board { Tiles }
-import ../pieces { ArrowShape, Carton, Halo, Handle, translate }
+import ../pieces { ArrowShape, BetweenPieces, Carton, Halo, Handle, translate }
 import ./carrying
 
 live room = workshop.start.floor()
@@ -33,6 +33,7 @@ pub view Plan() {
       on.click={carrying.click_floor(event)}
     />
     for place in workshop.start.places key place.node { <Piece place={place}/> }
+    <BetweenPieces floor={@room} nodes={workshop.start.places.map(place => place.node)}/>
     <g class="drawn" aria-hidden="true">
       for arrow in arrows key words.name(arrow) {
         <ArrowShape arrow={arrow} line={route(@room, arrow, arrows)}/>
