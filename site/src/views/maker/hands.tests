@@ -115,6 +115,11 @@ pub fn link_of(tab: BrowserTab) -> Text {
   "/?{tab.value("Link").cut('?').1 else panic("a link has a query")}"
 }
 
+pub const yes = "Yes, discard"
+pub const no = "No, keep"
+
+pub fn is_asking(tab: BrowserTab) -> Bool { tab.count(css("dialog")) > 0 }
+
 pub fn goal(tab: BrowserTab) -> Text? {
   if tab.count(css(".goal")) == 0 { none } else { tab.name_of(css(".goal .diagram")) }
 }
