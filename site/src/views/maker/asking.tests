@@ -1,9 +1,10 @@
 // The questions that stand between a slip and the loss of a maker's work.
+import random
 import test_tabs { BrowserTab, css }
-import ../../steps { make_moves, on_floor, remark, tally }
+import ../../steps { label_of, make_moves, on_floor, remark, tally }
 import ./hands {
-  begin_drag, draw, goal, is_asking, link_of, no, open_small_board, open_small_level, plan_of,
-  saved_draft, settled_heading, small_plan, stroke, yes,
+  begin_drag, draw, goal, is_asking, link_of, no, open_draft, small_draft, open_small_board,
+  open_small_level, plan_of, saved_draft, settled_heading, small_plan, stroke, yes,
 }
 
 with test_tabs
@@ -86,4 +87,38 @@ test "a maker is asked before starting over or replacing a goal, and a player ne
   make_moves(tab, "q>C")
   tab.click("Start over")
   expect not is_asking(tab) and tally(tab) == "0 moves par 1"
+}
+
+// Whatever is on the maker's screens is pressed, so this covers controls that are added later too.
+test "a maker who never says yes loses nothing but the moves that they undo" {
+  set_time_limit(3m)
+  (seed, moves, solution) = each((1, "q>C", "A>C"), (2, "", "q>C A>C"), (3, "q>C B>A", ""))
+  tab = open_draft(small_draft(moves, solution))
+  var dice = random.new(u64(seed)), questions = 0
+  for _ in 0..120 {
+    before = saved_draft(tab)
+    label = press_any(tab, edit dice)
+    if is_asking(tab) {
+      questions += 1
+      expect saved_draft(tab) == before
+      if dice.below(2) == 0 { tab.click(no) } else { tab.press("escape") }
+    }
+
+    after = saved_draft(tab)
+    kept = before.moves[..before.moves.size - Int(label == "Undo")]
+    expect after.moves.size >= kept.size and after.moves[..kept.size] == kept
+    expect after.solution == before.solution or before.solution.is_empty()
+  }
+
+  expect questions >= 5
+}
+
+// Presses one of the screen's controls, or Start over's key, and gives its label.
+fn press_any(tab: BrowserTab, edit dice: random.Rng) -> Text {
+  pieces = on_floor(tab).chars.list().map(label_of)
+  others = tab.texts(css("main :is(button:not(:disabled), a[href='?level=draft'])"))
+  labels = pieces + others + ["shift+r"]
+  label = labels[dice.below(labels.size)]
+  if label == "shift+r" { tab.press(label) } else { tab.click(label) }
+  label
 }
