@@ -43,6 +43,7 @@ These are proved of [made levels](#making-a-level). A *design* is what a link ho
 - **After a piece is moved or renamed, the maker's moves and their solution replay through the same positions,** with the same boxes and arrows but for the new name. So the goal is the same, and so is what each Undo brings back. Nothing else in the layout changes.
 - The maker's moves and solution stop an edit only when it would move a piece so far that one of those moves no longer reached.
 - Adding or removing a box, or drawing or removing an arrow, discards the moves and the goal. An edit that's refused, or changes nothing, leaves the draft as it was.
+- **No edit, Start over or Declare the goal loses a move or a declared solution without a yes to that very draft.** The maker is asked exactly when one of them would, and never about one that's refused.
 
 The proofs stop here:
 
@@ -93,6 +94,7 @@ A maker lays out a start, plays from it, declares the floor to be the goal, and 
 - **Every level that opens, from any link at all, can be won in its par, and following its hints from any position wins it.**
 - **A link opens exactly the level that was made:** its words, places, start and goal.
 - **Moving or renaming a piece never loses the maker's moves or goal,** and changes nothing in them but that piece's place or name.
+- **A maker's moves and declared goal are never discarded or replaced unless they said yes to it, or took a move back by Undo.**
 - **In every level that opens, clicking the middle of a hinted arrow's box or handle, and then the middle of its target, makes exactly the hinted move.**
 
 The rules:
@@ -102,6 +104,7 @@ The rules:
 - Removing a box removes the arrows from it and to it. Nothing is swept while laying out. Boxes that no handle reaches are marked, and the maker can't go on until every box is held and both handles have arrows.
 - A title has 1 to 40 characters, and a brief up to 200.
 - The maker's moves are the solution, less any that only led back to an earlier position. It has 1 to 40 moves. Adding or removing a box, or drawing or removing an arrow, discards the moves and the goal.
+- The page asks first, and says what would be lost: before such an edit while there are moves or a goal, before Start over while the maker's game has moves, and before Declare the goal replaces a solution with a different one. No or Escape leaves the draft as it was, and a double click or a held key never says yes. Nothing is asked when there's nothing to lose, or when the action would be refused. A player's Start over doesn't ask.
 - Moving a piece, renaming a box and changing the words keep the moves and the goal, and the goal's picture and the link follow at once. A piece can't be moved to where one of those moves wouldn't reach. Par is found afresh, since a piece's new place may open or close a shorter way, and the maker doesn't wait for it.
 - A level is *roomy* if play can reach over 25,000 positions that still have all the goal's boxes. If it isn't, par is the fewest moves that win, and hints are the usual ones. If it is, the solution's length is the "maker's par", and a hint gives the solution's next move, or else the fewest undos back to a position on it.
 - A link that's cut short, can't be read or breaks a rule gets a plain message, and changes nothing that's saved.
@@ -121,7 +124,7 @@ What the ticket left open:
 - Play stops at the goal, so positions that lie only beyond it don't count toward being roomy.
 - The maker's Undo takes back moves that were dropped from the solution too. A declared goal stays through later moves, until another is declared.
 - A link whose solution returns to an earlier position is refused. A link isn't signed, so one that's changed into another sound level opens that level.
-- Tabs share the draft, and follow each other's changes.
+- Tabs share the draft, and follow each other's changes. If one changes it while another is asking about it, a yes there brings up the question again, for the draft as it now is.
 
 The slowest level that a search could find takes 2 to 3 seconds to open, and under 1 for a hint, in Chromium on a desktop machine. The page waits meanwhile. As a draft, its par takes about as long to show, but an arrow key is answered within a tenth of a second.
 

@@ -54,13 +54,16 @@ pub fn touch(node: Node) {
   }
 }
 
-pub fn apply(change: Edit) {
+pub action apply(change: Edit) {
+  skip if running
+
   choose(@chosen_node)
-  workshop.change_layout(change) catch reason {
+  is_done = await workshop.grant(:change(change)) catch reason {
     @refusal = reason
     return
   }
 
+  if not is_done { return }
   match change {
     :add(_) => @chosen_name = none
     :rename(_, name) => choose(name)

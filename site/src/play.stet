@@ -10,7 +10,6 @@ import ./rules/reach { Arrow, Node, is_handle }
 import ./rules/solver
 import ./words { Notice }
 import ./workshop
-import ./making/solution
 
 // What an address leads to.
 pub type Scene = playing(Level) | laying_out | setting_goal | broken_link
@@ -149,18 +148,30 @@ pub fn undo() {
   save()
 }
 
-pub fn start_over() {
+pub action start_over() {
+  skip if running
+
   put_down()
   if @game.turns.is_empty() { return }
+
+  // A maker's game follows their draft.
+  if @scene is :setting_goal {
+    _ = await workshop.grant(:start_over) catch _ { panic("starting over is never refused") }
+    return
+  }
+
   @game = Attempt(@game.puzzle)
   save()
 }
 
-pub fn declare_goal() {
+pub action declare_goal() {
+  skip if running
+
   put_down()
-  @notice = if workshop.declare_goal(@game) {
-    :goal_set
-  } else {
-    :goal_refused(solution.without_detours(@game).size)
+  is_done = await workshop.grant(:declare_goal) catch reason {
+    @notice = :goal_refused(reason)
+    return
   }
+
+  if is_done { @notice = :goal_set }
 }

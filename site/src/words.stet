@@ -1,6 +1,6 @@
 // How the page puts boxes and arrows into sentences.
 import ./levels/level { Level }
-import ./making/draft { Objection }
+import ./making/draft { Draft, Objection, Request }
 import ./making/solution { most_moves }
 import ./making/layout { Layout, Refusal, least_gap, most_boxes }
 import ./rules/attempt { Attempt }
@@ -47,7 +47,7 @@ pub fn work_left(game: Attempt) -> Text {
 }
 
 // The answer to something that the player did, which changed nothing on the floor.
-pub type Notice = no_arrow(Node) | too_far(Arrow) | hint(Hint) | goal_set | goal_refused(moves: Int)
+pub type Notice = no_arrow(Node) | too_far(Arrow) | hint(Hint) | goal_set | goal_refused(Objection)
 
 // What the janitor has to say. There's no level yet while a maker is setting its goal.
 pub fn remark(game: Attempt, held: Arrow?, notice: Notice?, played: Level?) -> Text {
@@ -61,10 +61,7 @@ pub fn remark(game: Attempt, held: Arrow?, notice: Notice?, played: Level?) -> T
       advice(hint)
     }
     (some(:goal_set), _) => "So that’s the goal. I’ve made a note of it."
-    (some(:goal_refused(0)), _) =>
-      "This is the start, so the solution has no moves. It needs at least one."
-    (some(:goal_refused(moves)), _) =>
-      "The solution has {moves} moves, and can have at most {most_moves}."
+    (some(:goal_refused(reason)), _) => explanation(reason)
     (none, some(arrow)) => offer(arrow, game.targets(arrow))
     (none, none) => report(game, has_goal: played is not none)
   }
@@ -128,11 +125,39 @@ pub fn layout_remark(start: Layout, pending: Arrow?, refusal: Objection?) -> Tex
   }
 }
 
+// What a maker is asked before they lose any work.
+pub fn question(request: Request) -> Text {
+  match request {
+    :change(:add(place)) => "Add box {place.node}?"
+    :change(:remove(box)) => "Remove box {box}?"
+    :change(:draw(arrow)) => "Draw {field_name(arrow)} to {arrow.target}?"
+    :change(:erase(arrow)) => "Remove {field_name(arrow)}?"
+    :change(:move(_) | :rename(_, _)) => panic("moving and renaming cost nothing")
+    :start_over => "Start over?"
+    :declare_goal => "Replace the goal?"
+  }
+}
+
+pub fn loss(request: Request, draft: Draft) -> Text {
+  var lost = List<Text>()
+  if request is not :declare_goal and not draft.moves.is_empty() {
+    lost.push("the {draft.moves.size.with_noun("move", "moves")} in your game")
+  }
+
+  if request is not :start_over and not draft.solution.is_empty() {
+    lost.push("the goal that you declared, with its {draft.solution.size}-move solution")
+  }
+
+  "This discards {lost.join(" and ")}. It can’t be undone."
+}
+
 fn explanation(objection: Objection) -> Text {
   match objection {
     :bad_layout(refusal) => broken_rule(refusal)
     :solution_too_far(move) => "Your solution points {name(move)} at {move.target}, and that wouldn’t reach. Declare a goal without that move first."
     :move_too_far(move) => "One of your moves points {name(move)} at {move.target}, and that wouldn’t reach. Undo that move first."
+    :bad_length(0) => "This is the start, so the solution has no moves. It needs at least one."
+    :bad_length(moves) => "The solution has {moves} moves, and can have at most {most_moves}."
   }
 }
 

@@ -1,13 +1,15 @@
 // The one draft that's saved in this browser.
 import storage
 import worker
+import widgets/dialog
 import ./levels/level { Level }
-import ./making/draft { Draft, bare }
-import ./making/layout { Edit, Layout }
-import ./making/solution { Solution, most_moves }
+import ./making/draft { Draft, Request, bare }
+import ./making/layout { Layout }
+import ./making/solution { Solution }
 import ./making/design { Design, is_brief, is_title }
 import ./making/link
 import ./rules/attempt { Attempt }
+import ./words
 
 live saved = storage.slot("draft", Draft { start: bare })
 
@@ -18,7 +20,7 @@ pub live brief = @saved.value.brief
 live moves = @saved.value.moves
 live declared = @saved.value.solution
 
-pub live has_moves = not @moves.is_empty() or not @declared.is_empty()
+pub live has_moves = @saved.value.has_work()
 
 // The maker's game, once the layout is ready for one.
 pub live rehearsal = solution.rehearse(@start, @moves)
@@ -61,14 +63,30 @@ pub fn begin(from: Layout) { @saved.set(Draft { start: from }) }
 pub fn set_title(text: Str) { @saved.change(it => it.title = text) }
 pub fn set_brief(text: Str) { @saved.change(it => it.brief = text) }
 
-pub fn change_layout(change: Edit) { @saved.change(it => it.change_layout(change)) }
-
 pub fn save(game: Attempt) { @saved.change(it => it.moves = game.moves_made()) }
 
-// Returns false, and changes nothing, if the solution would be too short or too long.
-pub fn declare_goal(game: Attempt) -> Bool {
-  way = solution.without_detours(game)
-  if not 1 <= way.size <= most_moves { return false }
-  @saved.change(it => it.solution = copy way)
+// Asks first, if the request would cost the maker any work. Returns false if they say no.
+pub fn grant(request: Request) -> Bool {
+  var agreed: Draft? = none
+  while carry_out(request, agreed) is some(at_stake) {
+    if not await dialog.confirm(
+      words.question(request),
+      detail: words.loss(request, at_stake),
+      accept: "Yes, discard",
+      decline: "No, keep",
+      is_destructive: true,
+    ) {
+      return false
+    }
+
+    agreed = at_stake
+  }
+
   true
+}
+
+// If the maker has to be asked, this gives the draft to ask about, which is the newest that's
+// saved.
+fn carry_out(request: Request, agreed: Draft?) -> Draft? {
+  @saved.change(it => if it.carry_out(request, agreed) { none } else { some(copy it) })
 }

@@ -4,6 +4,7 @@ import ../rules/floor { Floor }
 import ../rules/puzzle { Puzzle }
 import ../rules/reach { Arrow }
 import ./layout { Edit, Layout, Place, Refusal }
+import ./solution { most_moves, rehearse, without_detours }
 
 pub const bare =
   Layout([Place { node: 'p', x: 100, y: 150 }, Place { node: 'q', x: 100, y: 350 }], [])
@@ -25,8 +26,83 @@ pub data Draft {
 
 pub Draft is Json
 
-// Why an edit to a draft is refused.
-pub type Objection = bad_layout(Refusal) | solution_too_far(Arrow) | move_too_far(Arrow)
+pub fn Draft.has_work(self) -> Bool { not @moves.is_empty() or not @solution.is_empty() }
+
+// What a maker can ask for that may cost them their moves or their goal.
+pub type Request = change(Edit) | start_over | declare_goal
+
+// Why a request is refused.
+pub type Objection =
+  | bad_layout(Refusal)
+  | solution_too_far(Arrow)
+  | move_too_far(Arrow)
+  | bad_length(moves: Int)
+
+// Returns false, and changes nothing, if the maker has to be asked first. `agreed` is the draft
+// that they last said yes about, so a yes doesn't cover work that another tab has added since.
+pub fn Draft.carry_out(edit self, request: Request, agreed: Draft?) -> Bool {
+  claim if fails { identical(self, old self) } else { result or identical(self, old self) }
+
+  // Without a yes, no move is lost, and a declared solution stays.
+  claim agreed == old self or keeps_the_work(old self, self, request)
+
+  // They're asked just when there's something to lose, and never if the request would be refused.
+  claim if succeeds {
+    result == (agreed == old self or not is_costly(old self, request))
+  }
+
+  claim fails == (old self).after(request) fails _
+  claim if succeeds and result { (old self).after(request) returns self }
+
+  wanted = @after(request)
+  is_loss = match request {
+    :change(:move(_) | :rename(_, _)) => false
+    else => wanted.moves != @moves or (wanted.solution != @solution and not @solution.is_empty())
+  }
+
+  if is_loss and agreed != self { return false }
+  self = wanted
+  true
+}
+
+spec fn keeps_the_work(before: Draft, after: Draft, request: Request) -> Bool {
+  (after.moves == before.moves
+      and (after.solution == before.solution or before.solution.is_empty()))
+    or (request is :change(:rename(box, name))
+      and layout.are_renamed(before.moves, after.moves, box, name)
+      and layout.are_renamed(before.solution, after.solution, box, name))
+}
+
+spec fn is_costly(draft: Draft, request: Request) -> Bool {
+  match request {
+    :change(change) => change is :add(_) | :remove(_) | :draw(_) | :erase(_)
+      and draft.moves.size + draft.solution.size > 0
+      and draft.start.after(change) returns changed
+      and changed != draft.start
+    :start_over => draft.moves.size > 0
+    :declare_goal => draft.solution.size > 0 and draft.way_to_floor() != draft.solution
+  }
+}
+
+fn Draft.after(self, request: Request) -> Draft {
+  var wanted = copy self
+  match request {
+    :change(change) => wanted.change_layout(change)
+    :start_over => wanted.moves = []
+    :declare_goal => {
+      way = @way_to_floor()
+      if not 1 <= way.size <= most_moves { fail Objection.bad_length(way.size) }
+      wanted.solution = way
+    }
+  }
+
+  wanted
+}
+
+// The solution that declaring the goal now would keep.
+fn Draft.way_to_floor(self) -> List<Arrow> {
+  rehearse(@start, @moves).map(game => without_detours(game)) else []
+}
 
 pub fn Draft.change_layout(edit self, change: Edit) {
   claim if fails { identical(self, old self) }

@@ -1,9 +1,10 @@
 // The questions that stand between a slip and the loss of a maker's work.
+import json
 import random
-import test_tabs { BrowserTab, css }
+import test_tabs { BrowserTab, css, open_tab }
 import ../../steps { label_of, make_moves, on_floor, remark, tally }
 import ./hands {
-  begin_drag, draw, goal, is_asking, link_of, no, open_draft, small_draft, open_small_board,
+  Way, begin_drag, draw, goal, is_asking, link_of, no, open_draft, small_draft, open_small_board,
   open_small_level, plan_of, saved_draft, settled_heading, small_plan, stroke, yes,
 }
 
@@ -108,6 +109,11 @@ test "a maker who never says yes loses nothing but the moves that they undo" {
     kept = before.moves[..before.moves.size - Int(label == "Undo")]
     expect after.moves.size >= kept.size and after.moves[..kept.size] == kept
     expect after.solution == before.solution or before.solution.is_empty()
+
+    // Undo can leave nothing to lose, and the rest of the presses would then try nothing.
+    if not after.has_work() {
+      tab.store(:local, "draft", json.encode(small_draft(moves, solution)))
+    }
   }
 
   expect questions >= 5
@@ -121,4 +127,123 @@ fn press_any(tab: BrowserTab, edit dice: random.Rng) -> Text {
   label = labels[dice.below(labels.size)]
   if label == "shift+r" { tab.press(label) } else { tab.click(label) }
   label
+}
+
+test "a question says what would be lost, and a yes loses just that" {
+  (moves, solution, labels, question, left) = each(
+    (
+      "q>C q>A",
+      "A>C",
+      ["Box C", "Remove box"].list(),
+      "Remove box C? This discards the 2 moves in your game and the goal that you declared, with its 1-move solution.",
+      (0, 0),
+    ),
+    (
+      "q>C",
+      "",
+      ["Handle p", "Remove p’s arrow"],
+      "Remove p’s arrow? This discards the 1 move in your game.",
+      (0, 0),
+    ),
+    (
+      "",
+      "q>C A>C",
+      ["Box C", "Draw C.prev", "Box B"],
+      "Draw C.prev to B? This discards the goal that you declared, with its 2-move solution.",
+      (0, 0),
+    ),
+    (
+      "q>C q>A",
+      "A>C",
+      ["Set the goal", "Start over"],
+      "Start over? This discards the 2 moves in your game.",
+      (0, 1),
+    ),
+    (
+      "q>C",
+      "q>C A>C",
+      ["Set the goal", "Declare the goal"],
+      "Replace the goal? This discards the goal that you declared, with its 2-move solution.",
+      (1, 1),
+    ),
+  )
+  tab = open_draft(small_draft(moves, solution))
+  for label in labels { tab.click(label) }
+  expect tab.texts(css("dialog")) == ["{question} It can’t be undone. {no} {yes}"]
+  tab.click(yes)
+  expect (saved_draft(tab).moves.size, saved_draft(tab).solution.size) == left
+    and not is_asking(tab)
+}
+
+test "nothing is asked about a goal that's refused, or the same one after a detour" {
+  (moves, answer) = each(("q>C q>A", "This is the start,"), ("q>C q>A A>C", "So that’s the goal."))
+  draft = small_draft(moves, solution: "A>C")
+  tab = open_draft(draft)
+  for label in ["Set the goal", "Declare the goal"] { tab.click(label) }
+  expect remark(tab).starts_with(answer) and not is_asking(tab) and saved_draft(tab) == draft
+}
+
+test "a yes doesn't cover a goal that another tab declared while the question was open" {
+  tab = open_draft(small_draft("A>C", solution: ""))
+  for label in ["Box C", "Remove box"] { tab.click(label) }
+  open_tab("/?level=draft&step=goal").click("Declare the goal")
+  tab.click(yes)
+  expect tab.has_text(css("dialog"), "the goal that you declared")
+  expect saved_draft(tab) == small_draft("A>C", solution: "A>C")
+  tab.click(yes)
+  expect on_floor(tab) == "pqAB" and not saved_draft(tab).has_work()
+}
+
+test "a yes to a new goal declares the floor as it is now, if another tab has renamed a box" {
+  tab = open_draft(small_draft("q>C", solution: "A>C"))
+  other = open_tab("/?level=draft")
+  for label in ["Set the goal", "Declare the goal"] { tab.click(label) }
+  other.click("Box C")
+  other.type("Name", "★")
+  other.click("Rename")
+  for _ in 0..2 { tab.click(yes) }
+  expect goal(tab) == "p points at A, A.next points at B, B.next points at ★, q points at ★"
+}
+
+test "the browser's Back says no" {
+  draft = small_draft("A>C", solution: "")
+  tab = open_draft(draft)
+  for label in ["Set the goal", "Start over"] { tab.click(label) }
+  tab.back()
+  expect saved_draft(tab) == draft and not is_asking(tab)
+}
+
+// A question is in the middle of the window, so its Yes can come up under the pointer.
+test "a double click or a double tap on the floor doesn't say yes to the question that it brings up" {
+  way = each(Way.mouse, :touch)
+  draft = small_draft("A>C", solution: "A>C")
+  tab = open_draft(draft, way)
+  tab.resize(1280, 800)
+  click_floor(tab, 620.0, 250.0)
+  (button, board) = (tab.bounding_box(yes), tab.bounding_box(css(".board")))
+  tab.click(no)
+  scale = 760.0 / board.width
+  (x, y) = ((button.x + 9.0 - board.x) * scale, (button.y + 9.0 - board.y) * scale)
+  if way == :mouse {
+    tab.point_at(css(".board"), x, y)
+    tab.double_click(css(".board"))
+  } else {
+    stroke(tab, way, from: (x, y), to: (x, y))
+    tab.finger_down(yes, 9.0, 9.0)
+    tab.finger_up()
+  }
+
+  expect saved_draft(tab) == draft and is_asking(tab)
+}
+
+test "a held key doesn't say yes" {
+  (label, key) = (each("Start over", "Declare the goal", "Add box"), each("enter", "space"))
+  draft = small_draft("q>C", solution: "A>C")
+  tab = open_draft(draft)
+  if label == "Add box" { tab.type("Across", "620") } else { tab.click("Set the goal") }
+  tab.focus(label)
+  tab.key_down(key)
+  for _ in 0..5 { tab.key_repeat(key) }
+  tab.key_up(key)
+  expect saved_draft(tab) == draft and is_asking(tab)
 }

@@ -4,7 +4,7 @@ import ../../making/samples { designed }
 import ../../steps { address_of, make_moves, on_floor, remark, tally }
 import ./hands {
   begin_drag, draw, goal, link_of, move_piece, open_copy, open_finished, open_small_board,
-  open_small_level, plan_of, settled_heading, small_plan,
+  open_small_level, plan_of, settled_heading, small_plan, yes,
 }
 
 with test_tabs
@@ -81,6 +81,7 @@ test "a refused edit leaves the link as it was, and a new arrow discards it with
   expect (link_of(tab), tab.stored(:local, "draft")) == before
   tab.click("Done")
   draw(tab, "C~B")
+  tab.click(yes)
   expect goal(tab) is none and not tab.is_visible("Copy link")
   tab.click("Set the goal")
   expect tally(tab) == "0 moves in the solution" and tab.is_disabled("Undo")
@@ -93,7 +94,7 @@ test "the maker's game goes on in one tab while another moves and renames its pi
   make_moves(tab, "q>★")
   move_piece(other, "★@450,350")
   expect is_at(tab, "Box ★", 450, 350) and tally(tab) == "2 moves in the solution"
-  tab.click("Declare the goal")
+  for label in ["Declare the goal", yes] { tab.click(label) }
   expect goal(other) == "p points at A, A.next points at ★, q points at ★"
 }
 
@@ -174,7 +175,7 @@ test "the warning names just the edits that discard, and shows while there's som
   expect tab.texts(css(".warning")) == [
     "Adding or removing a box, or drawing or removing an arrow, discards your moves and the goal.",
   ]
-  tab.click("Remove box")
+  for label in ["Remove box", yes] { tab.click(label) }
   expect tab.count(css(".warning")) == 0
 }
 

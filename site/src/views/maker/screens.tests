@@ -1,7 +1,7 @@
 import test_tabs { css, open_tab }
 import ../../steps { make_moves, on_floor, remark, tally }
 import ./hands {
-  add_boxes, draw, goal, move_piece, open_small_board, plan_of, settled_heading, small_plan,
+  add_boxes, draw, goal, move_piece, open_small_board, plan_of, settled_heading, small_plan, yes,
 }
 
 with test_tabs
@@ -27,6 +27,7 @@ test "a goal needs a move, and lasts until a box or an arrow comes or goes" {
   tab.click("Done")
   expect goal(tab) == without_b
   draw(tab, "C~B")
+  tab.click(yes)
   tab.click("Set the goal")
   expect goal(tab) is none and on_floor(tab) == "pqABC" and tab.is_disabled("Undo")
 }
@@ -57,7 +58,7 @@ test "later moves leave the goal as it was declared" {
   tab.click("Set the goal")
   make_moves(tab, "q>C A>C q>A")
   tab.click("Declare the goal")
-  tab.click("Start over")
+  for label in ["Start over", yes] { tab.click(label) }
   expect goal(tab) == without_b and settled_heading(tab) == "Goal, with par 1"
 }
 
@@ -68,7 +69,7 @@ test "a new goal and its link don't wait for the par, and never show an earlier 
   tab.click("Declare the goal")
   expect settled_heading(tab) == "Goal, with par 1"
   make_moves(tab, "q>C")
-  tab.click("Declare the goal")
+  for label in ["Declare the goal", yes] { tab.click(label) }
   expect goal(tab) == "p points at A, A.next points at C, q points at C"
     and tab.is_visible("Copy link")
   expect tab.texts(css(".goal h3")) == ["Goal, finding its par…"]
@@ -82,6 +83,7 @@ test "the maker's game follows a layout that another tab changes, and ends if th
   tab.click("Set the goal")
   make_moves(tab, "A>C")
   draw(other, "C~B")
+  other.click(yes)
   expect on_floor(tab) == "pqABC" and tab.count(css(".pointer")) == 5
   add_boxes(other, "X@620,150")
   expect tab.address() == "/?level=draft" and tab.texts(css(".stray")) == ["X"]

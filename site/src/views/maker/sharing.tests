@@ -3,7 +3,7 @@ import ../../making/link
 import ../../making/samples { hurry_up }
 import ../../rules/notation
 import ../../steps { address_of, label_of, make_moves, remark, tally }
-import ./hands { Way, draw, open_finished, open_for, open_small_board, stroke }
+import ./hands { Way, draw, open_finished, open_for, open_small_board, stroke, yes }
 
 with test_tabs
 
@@ -110,6 +110,7 @@ test "a new title keeps the link, which can be tried at once, and a new arrow ta
   tab.click("Back to the layout")
   expect tab.is_visible("Copy link")
   draw(tab, "C~B")
+  tab.click(yes)
   expect not tab.is_visible("Copy link") and tab.value("Title") == "Quiz"
   expect tab.texts(css(".obstacle")) == ["There will be a link here once you’ve set the goal."]
 }
