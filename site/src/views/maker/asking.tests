@@ -205,6 +205,29 @@ test "a yes to a new goal declares the floor as it is now, if another tab has re
   expect goal(tab) == "p points at A, A.next points at B, B.next points at ★, q points at ★"
 }
 
+test "a tab that has missed another's work can't overwrite it" {
+  (first, last) = each(
+    (["Box C"].list(), ["Remove box"].list()),
+    (["Set the goal", "Handle q"], ["Box C"]),
+    (["Set the goal"], ["Undo"]),
+  )
+  tab = open_draft(small_draft(if last == ["Undo"] { "q>C" } else { "" }, solution: ""))
+  for label in first { tab.click(label) }
+  newer = small_draft("q>C B>A A>C", solution: "")
+  tab.store(:local, "draft", json.encode(newer), is_heard: false)
+  for label in last { tab.click(label) }
+  expect saved_draft(tab) == newer and tab.texts(css(".tally b"))[0].starts_with("3 ")
+}
+
+test "nor can a tab that hasn't heard of the draft begin another without asking" {
+  tab = open_tab("/")
+  tab.click("Make a level")
+  draft = small_draft("A>C", solution: "A>C")
+  tab.store(:local, "draft", json.encode(draft), is_heard: false)
+  tab.click("Begin with just p and q")
+  expect saved_draft(tab) == draft and tab.is_visible("Replace your draft?")
+}
+
 test "the browser's Back says no" {
   draft = small_draft("A>C", solution: "")
   tab = open_draft(draft)
