@@ -48,6 +48,7 @@ These are proved of [made levels](#making-a-level). A *design* is what a link ho
 The proofs stop here:
 
 - They cover site/src/rules and site/src/making, and not the page around them. It passes on the clicks, chooses which kind of hint a level gets, puts a draft into its link and draws the answers.
+- The compiler checks that every edit to the layout goes through the function that asks. That it passes on only a real yes is tested, and so is what a move, an Undo or a new draft does to the saved one.
 - They don't say that an edit which keeps the rules is accepted, or that a design which keeps them opens. Both are only tested.
 - They say that an answer is right, and not that one always comes. Only the janitor's search is proved to end without a panic. A hint would panic on a level that couldn't be won from its start.
 
@@ -69,6 +70,8 @@ These are only tested:
 - Which levels are roomy, and which of a maker's moves are dropped. Both are compared with the model.
 - Which made levels share their results, and that the 18 levels keep theirs.
 - That adding a box and drawing or removing an arrow do what they say, and that a draft is saved.
+- The questions that a maker is asked: their words, each way of answering, double clicks and taps, held keys, and two tabs at once. Random presses with no yes lose nothing but what's undone.
+- That a drag which begins on no piece changes nothing.
 - That a draft still has its link after a piece is moved or renamed, that the goal's picture and the par follow, and that the arrow keys don't wait for the par.
 - Making a level and winning it by mouse, by touch at a phone's size, and by keys alone.
 - Everything on the screen: clicks, drags, keys, the drawing, the lit boxes and chains, the chalk, the room to scroll by, the janitor's rounds and words, and the stars.
@@ -124,7 +127,7 @@ What the ticket left open:
 - Play stops at the goal, so positions that lie only beyond it don't count toward being roomy.
 - The maker's Undo takes back moves that were dropped from the solution too. A declared goal stays through later moves, until another is declared.
 - A link whose solution returns to an earlier position is refused. A link isn't signed, so one that's changed into another sound level opens that level.
-- Tabs share the draft, and follow each other's changes. If one changes it while another is asking about it, a yes there brings up the question again, for the draft as it now is.
+- Tabs share the draft, and follow each other's changes. If one changes it while another is asking about it, a yes there brings up the question again, for the draft as it now is. A tab that has missed another's moves catches up with them, and drops the move or Undo that would have overwritten them.
 
 The slowest level that a search could find takes 2 to 3 seconds to open, and under 1 for a hint, in Chromium on a desktop machine. The page waits meanwhile. As a draft, its par takes about as long to show, but an arrow key is answered within a tenth of a second.
 

@@ -58,12 +58,19 @@ pub fn find_par() {
   @searched = (given, made)
 }
 
+// A tab that was asleep may not have heard of the draft.
+pub fn catch_up() { @saved.read_again() }
+
 pub fn begin(from: Layout) { @saved.set(Draft { start: from }) }
 
 pub fn set_title(text: Str) { @saved.change(it => it.title = text) }
 pub fn set_brief(text: Str) { @saved.change(it => it.brief = text) }
 
-pub fn save(game: Attempt) { @saved.change(it => it.moves = game.moves_made()) }
+// If this tab has missed another's moves, it catches up with those instead of overwriting them.
+pub fn save(game: Attempt) {
+  seen = copy @moves
+  @saved.change(it => if it.moves == seen { it.moves = game.moves_made() })
+}
 
 // Asks first, if the request would cost the maker any work. Returns false if they say no.
 pub fn grant(request: Request) -> Bool {

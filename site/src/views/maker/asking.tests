@@ -228,6 +228,18 @@ test "nor can a tab that hasn't heard of the draft begin another without asking"
   expect saved_draft(tab) == draft and tab.is_visible("Replace your draft?")
 }
 
+test "work that couldn't be saved is asked about too" {
+  tab = open_draft(small_draft("", solution: ""))
+  tab.set_storage_full(true)
+  tab.click("Set the goal")
+  make_moves(tab, "q>C A>C")
+  for label in ["Start over", no, "Make a level", "Begin with just p and q", "Cancel", "Close"] {
+    tab.click(label)
+  }
+
+  expect tally(tab).starts_with("2 moves")
+}
+
 test "the browser's Back says no" {
   draft = small_draft("A>C", solution: "")
   tab = open_draft(draft)

@@ -21,6 +21,7 @@ pub view Beginning(on.close) {
   action begin(start: Layout) {
     skip if running
 
+    workshop.catch_up()
     if workshop.has_draft {
       detail = "This browser keeps one draft, so “{workshop.title}” will be lost."
       if not await dialog.confirm(
