@@ -1,6 +1,8 @@
 import test_tabs { BrowserTab, css, open_blank_tab, open_tab }
 import ../../steps { on_floor, remark, tally }
-import ./hands { add_boxes, draw, move_piece, open_small_board, plan_of, small_plan }
+import ./hands {
+  add_boxes, draw, move_piece, open_draft, open_small_board, plan_of, small_draft, small_plan,
+}
 
 with test_tabs
 
@@ -72,6 +74,28 @@ test "a box can be renamed, and an arrow removed and drawn again to a lit box" {
     and remark(tab) == "Choose a box for ★.left to point at."
   tab.click("Box C")
   expect plan_of(tab)[3] == "★ (430 150) ★.left points at C"
+}
+
+// The browser reports an overflow in whole pixels, but cuts a number short for less than one. So
+// this asks for room for a fourth digit, which also allows for a wider font.
+fn expect_shows_whole(tab: BrowserTab, across: Int, down: Int) {
+  for (field, number) in [("Across", across), ("Down", down)] {
+    expect tab.value(field) == "{number}"
+    tab.type(field, "{number}0")
+    expect not tab.overflows_horizontally(field)
+    tab.type(field, "{number}")
+  }
+}
+
+test "both panels show a place whole" {
+  tab = open_draft(small_draft("", solution: ""))
+  for (wide, high) in [(390, 844), (1280, 600), (1280, 900), (1920, 1080)] {
+    tab.resize(wide, high)
+    expect_shows_whole(tab, 380, 250)
+    tab.click("Box C")
+    expect_shows_whole(tab, 430, 350)
+    tab.click("Done")
+  }
 }
 
 test "two tabs edit the one draft, even if one removes the box that the other is drawing from" {
