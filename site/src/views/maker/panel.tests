@@ -1,7 +1,7 @@
 import test_tabs { BrowserTab, css, open_blank_tab, open_tab }
 import ../../steps { on_floor, remark, tally }
 import ./hands {
-  add_boxes, draw, move_piece, open_draft, open_small_board, plan_of, small_draft, small_plan,
+  Way, add_boxes, draw, move_piece, open_draft, open_small_board, plan_of, small_draft, small_plan,
 }
 
 with test_tabs
@@ -95,6 +95,21 @@ test "both panels show a place whole" {
     tab.click("Box C")
     expect_shows_whole(tab, 430, 350)
     tab.click("Done")
+  }
+}
+
+// The panel's width goes by the window's height too, since the board's does.
+test "in any window, the panels have room for a place, and keep within the page" {
+  set_time_limit(3m)
+  tab = open_draft(small_draft("", solution: ""), way: each(Way.mouse, :touch))
+  is_chosen = each(false, true)
+  if is_chosen { tab.click("Box C") }
+  for field in ["Across", "Down"] { tab.type(field, "8888") }
+  for wide in [320, 360, 390, 480, 832, 833, 1024, 1280, 1440, 1920] {
+    for high in [360, 600, 900, 1200] {
+      tab.resize(wide, high)
+      expect not tab.overflows_horizontally(css("html, .panel, .panel input"))
+    }
   }
 }
 
