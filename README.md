@@ -116,7 +116,7 @@ The rules:
 How it's done:
 
 - *Make a level*, in the top bar, begins a draft or returns to it. A made level can be copied while it's open.
-- A click on bare floor adds a box, or lets go of the chosen piece if there is one. A click on a piece chooses it, and the panel then draws and removes its arrows, and moves, renames or removes it. A drag moves a piece on a grid of 10, and an arrow key moves it by 10. A drag that begins on no piece changes nothing. The panel also takes exact places.
+- A click on bare floor adds a box, or lets go of the chosen piece if there is one. A click on a piece chooses it, and the panel then draws and removes its arrows, and moves, renames or removes it. A drag moves a piece on a grid of 10, and an arrow key moves it by 10. A drag that begins on no piece changes nothing. The panel also takes exact places, and shows their three digits whole in any window from a phone's width up.
 - A field that has an arrow takes no other until that one is removed. Edits to the layout have no Undo.
 - A worker finds the draft's par, and the goal's heading says so meanwhile. If no worker can be loaded, the page searches by itself, and waits.
 

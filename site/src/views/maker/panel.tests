@@ -108,7 +108,7 @@ test "in any window, the panels have room for a place, and keep within the page"
   for wide in [320, 360, 390, 480, 832, 833, 1024, 1280, 1440, 1920] {
     for high in [360, 600, 900, 1200] {
       tab.resize(wide, high)
-      expect not tab.overflows_horizontally(css("html, .panel, .panel input"))
+      expect not tab.overflows_horizontally(css("html, .panel, .panel :is(label, input)"))
     }
   }
 }
