@@ -1,7 +1,8 @@
-import test_tabs { css, open_tab }
+import test_tabs { BrowserTab, css, open_tab }
 import ../../steps { make_moves, on_floor, remark, tally }
 import ./hands {
-  add_boxes, draw, goal, move_piece, open_small_board, plan_of, settled_heading, small_plan, yes,
+  add_boxes, draw, goal, link_of, move_piece, open_finished, open_small_board, plan_of,
+  settled_heading, small_plan, yes,
 }
 
 with test_tabs
@@ -60,6 +61,20 @@ test "later moves leave the goal as it was declared" {
   tab.click("Declare the goal")
   for label in ["Start over", yes] { tab.click(label) }
   expect goal(tab) == without_b and settled_heading(tab) == "Goal, with par 1"
+}
+
+fn lengths(tab: BrowserTab) -> List<Text> { tab.texts(css(".declared, .tally")) }
+
+test "the declared solution's length is told apart from the floor's" {
+  tab = open_finished()
+  (before, declared) = (link_of(tab), "1 move in the declared solution")
+  make_moves(tab, "q>C")
+  expect lengths(tab) == ["2 moves if you declare now", declared] and link_of(tab) == before
+  for label in ["Start over", yes] { tab.click(label) }
+  for _ in 0..2 {
+    expect lengths(tab) == ["0 moves if you declare now", declared] and link_of(tab) == before
+    tab.reload()
+  }
 }
 
 test "a new goal and its link don't wait for the par, and never show an earlier goal's" {
