@@ -1,8 +1,12 @@
+import random
 import test_tabs { BrowserTab, css, open_tab }
-import ../../steps { make_moves, on_floor, remark, tally }
+import ../../making/link
+import ../../making/samples { small_board }
+import ../../rules/moves { all_choices }
+import ../../steps { label_of, make_moves, on_floor, remark, take_in_hand, tally }
 import ./hands {
-  add_boxes, draw, goal, link_of, move_piece, open_finished, open_small_board, plan_of,
-  settled_heading, small_plan, yes,
+  add_boxes, draw, goal, is_asking, link_of, move_piece, open_draft, saved_draft, small_draft,
+  open_finished, open_small_board, plan_of, settled_heading, small_plan, yes,
 }
 
 with test_tabs
@@ -74,6 +78,38 @@ test "the declared solution's length is told apart from the floor's" {
   for _ in 0..2 {
     expect lengths(tab) == ["0 moves if you declare now", declared] and link_of(tab) == before
     tab.reload()
+  }
+}
+
+test "through any play, one length is the link's, and the other is what declaring puts there" {
+  set_time_limit(2m)
+  tab = open_draft(small_draft("", solution: ""))
+  tab.click("Set the goal")
+  var dice = random.new(u64(each(1, 2)))
+  for _ in 0..40 {
+    promised = tally(tab).cut(' ').0.to_int()
+    match dice.below(6) {
+      0 => tab.press("u")
+      1 => tab.press("shift+r")
+      2 => tab.click("Declare the goal")
+      else => {
+        game = solution.rehearse(small_board(), saved_draft(tab).moves) else panic("it's ready")
+        choices = all_choices(game.puzzle.floor, game.memory)
+        move = choices[dice.below(choices.size)]
+        take_in_hand(tab, move)
+        tab.click(label_of(move.target))
+      }
+    }
+
+    if is_asking(tab) { tab.click(yes) }
+    if goal(tab) is none {
+      expect lengths(tab)[1..] == ["No goal is declared yet"]
+      continue
+    }
+
+    linked = link.read(link_of(tab).cut('#').1 else "")?.solution.size else panic("it can be read")
+    expect lengths(tab)[1..] == ["{linked.with_noun("move", "moves")} in the declared solution"]
+    if remark(tab).starts_with("So that’s the goal.") { expect promised == linked }
   }
 }
 
