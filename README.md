@@ -107,6 +107,7 @@ The rules:
 - Removing a box removes the arrows from it and to it. Nothing is swept while laying out. Boxes that no handle reaches are marked, and the maker can't go on until every box is held and both handles have arrows.
 - A title has 1 to 40 characters, and a brief up to 200.
 - The maker's moves are the solution, less any that only led back to an earlier position. It has 1 to 40 moves. Adding or removing a box, or drawing or removing an arrow, discards the moves and the goal.
+- Once a goal is declared, the page gives the length of the declared solution. The maker's game also counts the moves that would be kept "if you declare now".
 - The page asks first, and says what would be lost: before such an edit while there are moves or a goal, before Start over while the maker's game has moves, and before Declare the goal replaces a solution with a different one. No or Escape leaves the draft as it was, and a double click or a held key never says yes. Nothing is asked when there's nothing to lose, or when the action would be refused. A player's Start over doesn't ask.
 - Moving a piece, renaming a box and changing the words keep the moves and the goal, and the goal's picture and the link follow at once. A piece can't be moved to where one of those moves wouldn't reach. Par is found afresh, since a piece's new place may open or close a shorter way, and the maker doesn't wait for it.
 - A level is *roomy* if play can reach over 25,000 positions that still have all the goal's boxes. If it isn't, par is the fewest moves that win, and hints are the usual ones. If it is, the solution's length is the "maker's par", and a hint gives the solution's next move, or else the fewest undos back to a position on it.

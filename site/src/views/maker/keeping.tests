@@ -39,7 +39,7 @@ test "a drag and the panel keep the solution, and the link has the new places" {
   make_moves(player, "A>C")
   expect player.count(css(".outcome .earned")) == 3
   tab.click("Set the goal")
-  expect tally(tab) == "3 moves in the solution"
+  expect tally(tab) == "3 moves if you declare now"
 }
 
 test "the goal's picture follows the arrow keys, and Undo still works after a reload" {
@@ -48,7 +48,7 @@ test "the goal's picture follows the arrow keys, and Undo still works after a re
   expect tab.texts(css(".goal [transform='translate(450 350)']")) == ["C"]
   tab.reload()
   tab.click("Set the goal")
-  expect tally(tab) == "1 move in the solution" and tab.texts(css(".swept")) == ["B"]
+  expect tally(tab) == "1 move if you declare now" and tab.texts(css(".swept")) == ["B"]
   tab.click("Undo")
   expect arrows_of(tab, ["Box A", "Box B"]) == ["A.next points at B", "B.next points at C"]
 }
@@ -84,7 +84,7 @@ test "a refused edit leaves the link as it was, and a new arrow discards it with
   tab.click(yes)
   expect goal(tab) is none and not tab.is_visible("Copy link")
   tab.click("Set the goal")
-  expect tally(tab) == "0 moves in the solution" and tab.is_disabled("Undo")
+  expect tally(tab) == "0 moves if you declare now" and tab.is_disabled("Undo")
 }
 
 test "the maker's game goes on in one tab while another moves and renames its pieces" {
@@ -93,7 +93,7 @@ test "the maker's game goes on in one tab while another moves and renames its pi
   rename(other, "C", "★")
   make_moves(tab, "q>★")
   move_piece(other, "★@450,350")
-  expect is_at(tab, "Box ★", 450, 350) and tally(tab) == "2 moves in the solution"
+  expect is_at(tab, "Box ★", 450, 350) and tally(tab) == "2 moves if you declare now"
   for label in ["Declare the goal", yes] { tab.click(label) }
   expect goal(other) == "p points at A, A.next points at ★, q points at ★"
 }

@@ -44,7 +44,7 @@ pub view LayingOut() {
         </p>
       </div>
       <div class="toolbar">
-        <p class="tally"><b>"{workshop.start.boxes().size} of {most_boxes} boxes"</b></p>
+        <Counts><b>"{workshop.start.boxes().size} of {most_boxes} boxes"</b></Counts>
         <button
           class="primary"
           disabled={not workshop.start.is_ready()}
@@ -73,13 +73,30 @@ pub view SettingGoal() {
     <section class="play" aria-label="Memory">
       <Room/>
       <div class="toolbar">
-        <p class="tally">
-          <b>{@length.with_noun("move", "moves")}</b>" "<span class="muted">"in the solution"</span>
-        </p>
-        <WaysBack/>
-        <button class="primary" on.click={play.declare_goal()}>"Declare the goal"</button>
+        <Counts>
+          <b>{@length.with_noun("move", "moves")}</b>" "
+          <span class="muted">"if you declare now"</span>
+        </Counts>
+        <div class="buttons">
+          <WaysBack/>
+          <button class="primary" on.click={play.declare_goal()}>"Declare the goal"</button>
+        </div>
       </div>
     </section>
     <aside><Sharing/><Program/></aside>
   </main>
+}
+
+// A step's own count, over the length of the solution that the link holds.
+view Counts(children: view()) {
+  <div class="counts">
+    <p class="tally">children()</p>
+    <p class="declared muted">
+      if workshop.route is some(route) {
+        "{route.won.turns.size.with_noun("move", "moves")} in the declared solution"
+      } else {
+        "No goal is declared yet"
+      }
+    </p>
+  </div>
 }

@@ -22,7 +22,7 @@ test "a goal needs a move, and lasts until a box or an arrow comes or goes" {
   expect goal(tab) is none
   make_moves(tab, "A>C")
   tab.click("Declare the goal")
-  expect goal(tab) == without_b and tally(tab) == "1 move in the solution"
+  expect goal(tab) == without_b and tally(tab) == "1 move if you declare now"
   expect remark(tab).starts_with("So that’s the goal.")
 
   tab.click("Back to the layout")
@@ -79,6 +79,19 @@ test "the declared solution's length is told apart from the floor's" {
     expect lengths(tab) == ["0 moves if you declare now", declared] and link_of(tab) == before
     tab.reload()
   }
+
+  tab.click("Back to the layout")
+  expect lengths(tab) == ["3 of 10 boxes", declared]
+}
+
+test "on a phone, Undo doesn't come up where Set the goal was, and declaring moves no button" {
+  tab = open_draft(small_draft("A>C", solution: ""), way: :touch)
+  tab.resize(390, 844)
+  onward = tab.bounding_box("Set the goal")
+  tab.click("Set the goal")
+  undo = tab.bounding_box("Undo")
+  tab.click("Declare the goal")
+  expect not undo.overlaps(onward) and tab.bounding_box("Undo") == undo
 }
 
 test "through any play, one length is the link's, and the other is what declaring puts there" {
@@ -95,6 +108,7 @@ test "through any play, one length is the link's, and the other is what declarin
       else => {
         game = solution.rehearse(small_board(), saved_draft(tab).moves) else panic("it's ready")
         choices = all_choices(game.puzzle.floor, game.memory)
+        if choices.is_empty() { continue }
         move = choices[dice.below(choices.size)]
         take_in_hand(tab, move)
         tab.click(label_of(move.target))

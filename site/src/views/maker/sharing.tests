@@ -102,7 +102,7 @@ test "a new title keeps the link, which can be tried at once, and a new arrow ta
   tab = open_finished()
   tab.type("Title", "Q")
   for key in ["u", "h", "shift+r"] { tab.press_in("Title", key) }
-  expect tally(tab) == "1 move in the solution"
+  expect tally(tab) == "1 move if you declare now"
   tab.type("Title", "Quiz")
   tab.click("Try it")
   expect tab.texts(css("h2")) == ["Quiz"] and tally(tab) == "0 moves par 1"
