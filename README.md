@@ -11,10 +11,6 @@ It's written in Stet, whose pages are experimental. It has only been tried in Ch
     stet prove          # proves the claims
     stet release        # writes the site to site/dist
 
-## An open question
-
-What should happen when a maker moves a piece so far that one of their own moves would no longer reach? Keeping that move would give a level that can't be won their way, and dropping it would lose their work. So the piece stays where it was, and the page names the move. That goes for the declared solution, and for every move that Undo can still take back. To put the piece there anyway, the maker undoes that move, or declares a goal that doesn't use it.
-
 ## The rules
 
 These are proved, for any boxes and arrows:
@@ -43,7 +39,7 @@ These are proved of [made levels](#making-a-level). A *design* is what a link ho
 - **After a piece is moved or renamed, the maker's moves and their solution replay through the same positions,** with the same boxes and arrows but for the new name. So the goal is the same, and so is what each Undo brings back. Nothing else in the layout changes.
 - The maker's moves and solution stop an edit only when it would move a piece so far that one of those moves no longer reached.
 - Adding or removing a box, or drawing or removing an arrow, discards the moves and the goal. An edit that's refused, or changes nothing, leaves the draft as it was.
-- **No edit, Start over or Declare the goal loses a move or a declared solution without a yes to that very draft.** The maker is asked exactly when one of them would, and never about one that's refused.
+- **No edit, Start over or Declare the goal loses a move or a declared solution without a yes to that very draft.** The maker is asked exactly when one of them would, and never about one that's refused. Which moves a new solution keeps is only tested.
 
 The proofs stop here:
 
@@ -71,7 +67,7 @@ These are only tested:
 - Which made levels share their results, and that the 18 levels keep theirs.
 - That adding a box and drawing or removing an arrow do what they say, and that a draft is saved.
 - The questions that a maker is asked: their words, each way of answering, double clicks and taps, held keys, and two tabs at once. Random presses with no yes lose nothing but what's undone.
-- That a drag which begins on no piece changes nothing.
+- That a drag which begins on no piece changes nothing, that the panels have room for a place in 40 sizes of window, and that the two lengths agree with the link.
 - That a draft still has its link after a piece is moved or renamed, that the goal's picture and the par follow, and that the arrow keys don't wait for the par.
 - Making a level and winning it by mouse, by touch at a phone's size, and by keys alone.
 - Everything on the screen: clicks, drags, keys, the drawing, the lit boxes and chains, the chalk, the room to scroll by, the janitor's rounds and words, and the stars.
@@ -109,7 +105,8 @@ The rules:
 - The maker's moves are the solution, less any that only led back to an earlier position. It has 1 to 40 moves. Adding or removing a box, or drawing or removing an arrow, discards the moves and the goal.
 - Once a goal is declared, the page gives the length of the declared solution. The maker's game also counts the moves that would be kept "if you declare now".
 - The page asks first, and says what would be lost: before such an edit while there are moves or a goal, before Start over while the maker's game has moves, and before Declare the goal replaces a solution with a different one. No or Escape leaves the draft as it was, and a double click or a held key never says yes. Nothing is asked when there's nothing to lose, or when the action would be refused. A player's Start over doesn't ask.
-- Moving a piece, renaming a box and changing the words keep the moves and the goal, and the goal's picture and the link follow at once. A piece can't be moved to where one of those moves wouldn't reach. Par is found afresh, since a piece's new place may open or close a shorter way, and the maker doesn't wait for it.
+- Moving a piece, renaming a box and changing the words keep the moves and the goal, and the goal's picture and the link follow at once. Par is found afresh, since a piece's new place may open or close a shorter way, and the maker doesn't wait for it.
+- A piece can't be moved to where the declared solution, or a move that Undo can take back, would no longer reach. It stays where it was, and the page names the move. To put it there anyway, the maker undoes that move, or declares a goal that doesn't use it.
 - A level is *roomy* if play can reach over 25,000 positions that still have all the goal's boxes. If it isn't, par is the fewest moves that win, and hints are the usual ones. If it is, the solution's length is the "maker's par", and a hint gives the solution's next move, or else the fewest undos back to a position on it.
 - A link that's cut short, can't be read or breaks a rule gets a plain message, and changes nothing that's saved.
 - Two made levels share a best result and a half-played game exactly when their places, start and goal are the same. They never touch the 18 levels' results or stars.
@@ -140,7 +137,7 @@ It's all in site/src, with the tests beside it.
 |-|-|
 | rules/ | The game, with no vars or views. Start at reach.stet, then memory.stet, moves.stet and attempt.stet. winning.stet says what a win in so many moves is, and solver.stet finds one. model.tests and interpreter.tests are what the tests compare with, so they mustn't share the game's logic. |
 | levels/ | The levels, written in the notation of rules/notation.stet. The build checks a new level's form, and the tests check its par and spacing. |
-| making/ | The rules for made levels, also with no vars or views. A layout and a solution make a design, which a link holds. keeping.stet says what moving and renaming keep. |
+| making/ | The rules for made levels, also with no vars or views. A layout and a solution make a design, which a link holds. draft.stet says when the maker is asked, and keeping.stet what moving and renaming keep. |
 | drawing/ | The arrows' curves, and where their tails sit. |
 | play.stet, progress.stet, words.stet | The game in progress, the saved scores and moves, and what the janitor says. |
 | workshop.stet, editing.stet | The saved draft, and what its maker has chosen. |
