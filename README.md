@@ -44,7 +44,7 @@ These are proved of [made levels](#making-a-level). A *design* is what a link ho
 The proofs stop here:
 
 - They cover site/src/rules and site/src/making, and not the page around them. It passes on the clicks, chooses which kind of hint a level gets, puts a draft into its link and draws the answers.
-- The compiler checks that every edit to the layout goes through the function that asks. That it passes on only a real yes is tested, and so is what a move, an Undo or a new draft does to the saved one.
+- The compiler checks that the page applies those edits and requests only through the function that asks. That it passes on only a real yes is tested, and so is what a move, an Undo or a new draft does to the saved one.
 - They don't say that an edit which keeps the rules is accepted, or that a design which keeps them opens. Both are only tested.
 - They say that an answer is right, and not that one always comes. Only the janitor's search is proved to end without a panic. A hint would panic on a level that couldn't be won from its start.
 
@@ -104,7 +104,7 @@ The rules:
 - A title has 1 to 40 characters, and a brief up to 200.
 - The maker's moves are the solution, less any that only led back to an earlier position. It has 1 to 40 moves. Adding or removing a box, or drawing or removing an arrow, discards the moves and the goal.
 - Once a goal is declared, the page gives the length of the declared solution. The maker's game also counts the moves that would be kept "if you declare now".
-- The page asks first, and says what would be lost: before such an edit while there are moves or a goal, before Start over while the maker's game has moves, and before Declare the goal replaces a solution with a different one. No or Escape leaves the draft as it was, and a double click or a held key never says yes. Nothing is asked when there's nothing to lose, or when the action would be refused. A player's Start over doesn't ask.
+- The page asks first, and says what would be lost: before adding or removing a box, or drawing or removing an arrow, while there are moves or a goal, before Start over while the maker's game has moves, and before Declare the goal replaces a solution with a different one. No or Escape leaves the draft as it was, and a double click or a held key never says yes. Nothing is asked when there's nothing to lose, or when the action would be refused. A player's Start over doesn't ask.
 - Moving a piece, renaming a box and changing the words keep the moves and the goal, and the goal's picture and the link follow at once. Par is found afresh, since a piece's new place may open or close a shorter way, and the maker doesn't wait for it.
 - A piece can't be moved to where the declared solution, or a move that Undo can take back, would no longer reach. It stays where it was, and the page names the move. To put it there anyway, the maker undoes that move, or declares a goal that doesn't use it.
 - A level is *roomy* if play can reach over 25,000 positions that still have all the goal's boxes. If it isn't, par is the fewest moves that win, and hints are the usual ones. If it is, the solution's length is the "maker's par", and a hint gives the solution's next move, or else the fewest undos back to a position on it.
