@@ -5,15 +5,12 @@ import ./levels/course { levels }
 import ./rules/moves { all_choices }
 import ./rules/solver
 import ./steps {
-  expect_shows, in_hand, label_of, make_moves, remark, start_of, take_in_hand, tally,
+  Way, click_each, expect_shows, in_hand, label_of, make_move, make_moves, remark, start_of,
+  take_in_hand, tally,
 }
 import ./words
 
 with test_tabs
-
-fn click_each(tab: BrowserTab, labels: [Str]) {
-  for label in labels { tab.click(label) }
-}
 
 test "the first click on a hinted arrow's box keeps the arrow, the advice and the mark" {
   tab = open_tab("/")
@@ -69,12 +66,7 @@ test "on any level, whatever is in hand, the two clicks that a hint names make j
     choices = all_choices(game.puzzle.floor, game.memory)
     move = choices[dice.below(choices.size)]
     expect game.play(move)
-    if solver.hint(game) is some(:try_move(_, _)) {
-      take_in_hand(tab, move)
-      tab.click(label_of(move.target))
-    } else {
-      game.undo()
-    }
+    if solver.hint(game) is some(:try_move(_, _)) { make_move(tab, move) } else { game.undo() }
   }
 
   while solver.hint(game) is some(:try_move(move, _)) {
@@ -82,23 +74,12 @@ test "on any level, whatever is in hand, the two clicks that a hint names make j
     if not earlier.is_empty() { take_in_hand(tab, earlier[dice.below(earlier.size)]) }
     tab.press("h")
     expect remark(tab).starts_with("Between us, I’d point {words.name(move)} at {move.target}.")
-    tab.click(label_of(move.owner))
-    tab.click(label_of(move.target))
+    click_each(tab, [move.owner, move.target].map(label_of))
     expect game.play(move)
     expect_shows(tab, game)
   }
 
   expect game.is_won()
-}
-
-type Way = click | tap | enter | space
-
-fn touch(tab: BrowserTab, label: Str, way: Way) {
-  match way {
-    :click => tab.click(label)
-    :tap => tab.tap(label)
-    :enter | :space => tab.press_in(label, way.name)
-  }
 }
 
 test "however the owner is clicked, only the first click since the hint was asked for keeps it" {
@@ -117,7 +98,7 @@ test "however the owner is clicked, only the first click since the hint was aske
       (advice, marked) = (remark(tab), tab.texts(css(".hinted")))
       expect marked.size == 1
       for click in 1..=clicks {
-        touch(tab, owner, way)
+        click_each(tab, [owner], way)
         expect in_hand(tab) == if click == 2 { other } else { some(hinted) }
         expect (remark(tab) == advice) == (click == 1)
         expect tab.texts(css(".hinted")) == if click == 1 { marked } else { [] }

@@ -1,7 +1,7 @@
 // Playing with only a keyboard.
 import random
 import test_tabs { BrowserTab, css, open_tab }
-import ./steps { label_of, make_moves, on_floor, remark, tally }
+import ./steps { label_of, make_moves, on_floor, remark, tab_to, tally }
 
 with test_tabs
 
@@ -16,14 +16,6 @@ test "a slow press of Enter takes a box's first arrow, and keeps it" {
   tab.focus("Box 5")
   hold(tab, "enter", repeats: 1)
   expect remark(tab).starts_with("You have 5.left in hand.")
-}
-
-fn tab_to(tab: BrowserTab, label: Str) {
-  for _ in 0..30 {
-    if not tab.is_focused(label) { tab.press("tab") }
-  }
-
-  expect tab.is_focused(label)
 }
 
 test "a hint can be followed by the keyboard alone, with a slow press of Enter" {

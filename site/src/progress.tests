@@ -1,7 +1,7 @@
 import random
 import test_tabs { BrowserTab, css, open_blank_tab, open_tab, wait }
 import ./rules/moves { all_choices }
-import ./steps { expect_shows, label_of, make_moves, on_floor, start_of, take_in_hand, tally }
+import ./steps { expect_shows, make_move, make_moves, on_floor, start_of, tally }
 
 with test_tabs
 
@@ -103,8 +103,7 @@ test "however a level is left, it's found as it was, unless it was won" {
         games[at].undo()
       } else {
         move = choices[dice.below(choices.size)]
-        take_in_hand(tab, move)
-        tab.click(label_of(move.target))
+        make_move(tab, move)
         expect games[at].play(move)
       }
     }

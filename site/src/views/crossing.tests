@@ -7,17 +7,15 @@ import ../making/design { Design }
 import ../making/samples { crossed, crossed_ring, designed }
 import ../rules/attempt { Attempt }
 import ../rules/reach { Node, is_handle }
-import ../steps { address_of, expect_shows, in_hand, label_of, make_moves, tally }
-import ./maker/hands { Way, begin_drag, open_for, stroke }
+import ../steps {
+  Way, address_of, begin_drag, board, click_at, drag, expect_shows, in_hand, label_of, make_moves,
+  open_for, tally,
+}
 
 with test_tabs
 
-const middle_of_c = (380.0, 120.0)
-const middle_of_d = (200.0, 200.0)
-
-fn press_at(tab: BrowserTab, way: Way, point: (F64, F64)) {
-  stroke(tab, way, from: point, to: point)
-}
+const middle_of_c: Point = vec2(380.0, 120.0)
+const middle_of_d: Point = vec2(200.0, 200.0)
 
 test "clicks or a drag from the middle of a box move its arrow, and not one that passes by" {
   set_time_limit(2m)
@@ -26,10 +24,10 @@ test "clicks or a drag from the middle of a box move its arrow, and not one that
   for (has_hint, is_drag) in [(true, false), (false, false), (true, true), (false, true)] {
     if has_hint { tab.click("Hint") }
     if is_drag {
-      stroke(tab, way, from: middle_of_c, to: middle_of_d)
+      drag(tab, from: middle_of_c, to: middle_of_d, way)
     } else {
-      press_at(tab, way, middle_of_c)
-      press_at(tab, way, middle_of_d)
+      click_at(tab, middle_of_c, way)
+      click_at(tab, middle_of_d, way)
     }
 
     expect tally(tab) == "1 move par 1" and tab.count(css(".outcome .earned")) == 3
@@ -38,23 +36,23 @@ test "clicks or a drag from the middle of a box move its arrow, and not one that
 }
 
 // An arrow's line is under the pointer just where it's drawn.
-fn has_arrow_at(tab: BrowserTab, picture: Str, point: (F64, F64)) -> Bool {
-  tab.point_at(css(picture), point.0, point.1)
+fn has_arrow_at(tab: BrowserTab, picture: Str, point: Point) -> Bool {
+  tab.point_at(css(picture), point.x, point.y)
   tab.count(css(".arrow:hover")) > 0
 }
 
 test "no arrow lies over a letter, on the floor or in the goal's picture" {
   (tab, picture) = (open_tab(address_of(crossed())), each(".board", ".goal .diagram"))
-  for y in 110..=136 by 2 { expect not has_arrow_at(tab, picture, (380.0, F64(y))) }
+  for y in 110..=136 by 2 { expect not has_arrow_at(tab, picture, vec2(380.0, F64(y))) }
 
   // The same arrow does show on its way there.
-  expect any y in 70..120 { has_arrow_at(tab, picture, (335.0, F64(y))) }
+  expect any y in 70..120 { has_arrow_at(tab, picture, vec2(335.0, F64(y))) }
 }
 
 test "a box in a ring by a wall keeps its clicks, with the chalk on or off" {
   tab = open_tab(address_of(crossed_ring()))
   if each(false, true) { tab.click("Chalk the goal on the floor") }
-  press_at(tab, :mouse, middle_of_c)
+  click_at(tab, middle_of_c)
   expect in_hand(tab) == "C.next"
 }
 
@@ -64,7 +62,7 @@ test "chalked arrows, a dragged one and those of a layout are cut just as the ot
   outline = css("#between-pieces-0 path")
   holes = tab.attribute(outline, "d")
   is_cut = "[clip-path='url(#between-pieces-0)'] > .shaft"
-  begin_drag(tab, from: (70.0, 100.0), to: middle_of_c)
+  begin_drag(tab, from: vec2(70.0, 100.0), to: middle_of_c)
   expect tab.count(css(".chalk {is_cut}")) == 2 and tab.count(css(".loose {is_cut}")) == 1
   tab.pointer_up()
   for label in ["Make a level", "Begin with a copy"] { tab.click(label) }
@@ -74,10 +72,10 @@ test "chalked arrows, a dragged one and those of a layout are cut just as the ot
 test "a swept box takes no clicks, and no arrow is cut where it stood once it has gone" {
   tab = open_tab(address_of(crossed()))
   make_moves(tab, "q>D")
-  tab.point_at(css(".board"), middle_of_c.0, middle_of_c.1)
+  tab.point_at(board, middle_of_c.x, middle_of_c.y)
   expect tab.texts(css(".swept")) == ["C"] and tab.count(css(".swept:hover")) == 0
   wait(1s)
-  expect any y in 105..120 { has_arrow_at(tab, ".board", (380.0, F64(y))) }
+  expect any y in 105..120 { has_arrow_at(tab, ".board", vec2(380.0, F64(y))) }
 }
 
 type Wall = top | bottom | left | right
@@ -121,7 +119,7 @@ fn expect_keeps_its_face(tab: BrowserTab, game: Attempt, node: Node) {
   tails = arrows.map(arrow => route(room, arrow, arrows, game.missing()).tail)
   for point in points_on(node, center(room, node)) {
     if tails.any(tail => (tail - point).length() < 13.0) { continue }
-    tab.point_at(css(".board"), point.x, point.y)
+    tab.point_at(board, point.x, point.y)
     expect tab.count(css("[aria-label='{label_of(node)}']:hover")) == 1
   }
 }
@@ -138,16 +136,14 @@ test "however a piece is crowded, it has all of its face but the tails, and hint
   spot = center(room, middle)
   (half, foot) = if is_handle(middle) { (9.0, 12.0) } else { (14.0, 16.0) }
   for (x, y) in [(0.0, 0.0), (-half, -8.0), (half, -8.0), (-half, foot), (half, foot)] {
-    expect not has_arrow_at(tab, ".goal .diagram", (spot.x + x, spot.y + y))
+    expect not has_arrow_at(tab, ".goal .diagram", vec2(spot.x + x, spot.y + y))
   }
 
   for node in [middle, 'A', 'B'] { expect_keeps_its_face(tab, game, node) }
   while made.hint(game) is some(:try_move(move, _)) {
     tab.press("h")
     expect_keeps_its_face(tab, game, middle)
-    for node in [move.owner, move.target] {
-      press_at(tab, :mouse, (center(room, node).x, center(room, node).y))
-    }
+    for node in [move.owner, move.target] { click_at(tab, center(room, node)) }
 
     expect game.play(move)
     expect_shows(tab, game)

@@ -1,24 +1,19 @@
 import test_tabs { BrowserTab, css, open_tab }
+import vectors { vec2 }
 import ../drawing/routes { route }
 import ../rules/attempt { Attempt }
 import ../rules/reach { handles }
-import ../steps { make_moves, on_floor, remark, start_of, take_in_hand, tally }
+import ../steps {
+  begin_drag, click_at, drag, make_moves, on_floor, remark, start_of, take_in_hand, tally,
+}
 import ../words
 
 with test_tabs
 
-const board = css(".board")
-
 // In the first level, C is at (240, 280), A at (420, 320), R at (530, 150) and T at (640, 320).
-fn begin_drag(tab: BrowserTab, from: (F64, F64), to: (F64, F64)) {
-  tab.point_at(board, from.0, from.1)
-  tab.pointer_down()
-  tab.point_at(board, to.0, to.1)
-}
-
 test "an arrow can be dragged by its box or by its shaft" {
   tab = open_tab("/")
-  begin_drag(tab, from: each((420.0, 320.0), (475.0, 235.0)), to: (250.0, 300.0))
+  begin_drag(tab, from: each(vec2(420.0, 320.0), vec2(475.0, 235.0)), to: vec2(250.0, 300.0))
   expect tab.count(css(".loose")) == 1 and tab.texts(css(".aimed-at")) == ["C"]
   tab.pointer_up()
   expect on_floor(tab) == "pqCA" and tab.count(css(".held, .loose")) == 0
@@ -26,8 +21,7 @@ test "an arrow can be dragged by its box or by its shaft" {
 
 test "an arrow that's dropped on bare floor, or off the board, goes back" {
   tab = open_tab("/")
-  begin_drag(tab, from: (420.0, 320.0), to: each((420.0, 450.0), (900.0, 320.0)))
-  tab.pointer_up()
+  drag(tab, from: vec2(420.0, 320.0), to: each(vec2(420.0, 450.0), vec2(900.0, 320.0)))
   expect tally(tab) == "0 moves par 1" and tab.count(css(".held, .loose")) == 0
   tab.click("Box A")
   expect tab.count(css(".held")) == 1
@@ -35,14 +29,13 @@ test "an arrow that's dropped on bare floor, or off the board, goes back" {
 
 test "a drop on a distant box is refused" {
   tab = open_tab("/")
-  begin_drag(tab, from: (240.0, 280.0), to: (640.0, 320.0))
-  tab.pointer_up()
+  drag(tab, from: vec2(240.0, 280.0), to: vec2(640.0, 320.0))
   expect remark(tab).starts_with("Box T is too far from C.") and on_floor(tab) == "pqCART"
 }
 
 test "Escape calls off a drag" {
   tab = open_tab("/")
-  begin_drag(tab, from: (420.0, 320.0), to: (640.0, 320.0))
+  begin_drag(tab, from: vec2(420.0, 320.0), to: vec2(640.0, 320.0))
   tab.press("escape")
   tab.pointer_up()
   expect on_floor(tab) == "pqCART" and tab.count(css(".held, .loose")) == 0
@@ -51,8 +44,7 @@ test "Escape calls off a drag" {
 test "a finger drags too, unless it's interrupted" {
   tab = open_tab("/")
   for is_interrupted in [true, false] {
-    tab.finger_down(board, 420.0, 320.0)
-    tab.finger_move(board, 640.0, 320.0)
+    begin_drag(tab, from: vec2(420.0, 320.0), to: vec2(640.0, 320.0), way: :touch)
     if is_interrupted { tab.cancel_touch() } else { tab.finger_up() }
     expect on_floor(tab) == (if is_interrupted { "pqCART" } else { "pqCAT" })
     expect tab.count(css(".held, .loose")) == 0
@@ -62,24 +54,21 @@ test "a finger drags too, unless it's interrupted" {
 test "a drag from a box with two arrows takes the one on that side" {
   tab = open_tab("/?level=prune")
   (x, name) = each((368.0, "5.left"), (392.0, "5.right"))
-  begin_drag(tab, from: (x, 95.0), to: (380.0, 220.0))
+  begin_drag(tab, from: vec2(x, 95.0), to: vec2(380.0, 220.0))
   expect tab.attribute(css(".held"), "data-arrow") == name
 }
 
 test "with an arrow in hand, a click on another arrow's tail chooses the box under it" {
   tab = open_tab("/")
   tab.click("Box A")
-  tab.point_at(board, 268.0, 286.0)
-  tab.pointer_down()
-  tab.pointer_up()
+  click_at(tab, vec2(268.0, 286.0))
   expect on_floor(tab) == "pqCA"
 }
 
 test "a won level takes no drag" {
   tab = open_tab("/")
   make_moves(tab, "A>T")
-  begin_drag(tab, from: (420.0, 320.0), to: (240.0, 280.0))
-  tab.pointer_up()
+  drag(tab, from: vec2(420.0, 320.0), to: vec2(240.0, 280.0))
   expect on_floor(tab) == "pqCAT" and tally(tab) == "1 move par 1"
 }
 
@@ -95,8 +84,7 @@ test "a hint can be followed by dragging from the middle of its box" {
 test "a drag from a box that has no arrow isn't a click on it" {
   tab = open_tab("/")
   tab.click("Box A")
-  begin_drag(tab, from: (640.0, 320.0), to: (640.0, 450.0))
-  tab.pointer_up()
+  drag(tab, from: vec2(640.0, 320.0), to: vec2(640.0, 450.0))
   expect on_floor(tab) == "pqCART" and tally(tab) == "0 moves par 1"
 }
 
@@ -107,9 +95,7 @@ fn moved_by_drag(tab: BrowserTab, game: Attempt, node: Node, from: Point) -> Lis
   box = game.memory.boxes.first_where(
     other => other != node and own.all(arrow => game.targets(arrow).has(other))
   ) else panic("the node's arrows have nowhere to go")
-  to = center(game.puzzle.floor, box)
-  begin_drag(tab, from: (from.x, from.y), to: (to.x, to.y))
-  tab.pointer_up()
+  drag(tab, from, to: center(game.puzzle.floor, box))
 
   moved = game.memory.arrows
     .filter(arrow => tab.count(css("[data-arrow='{words.name(arrow)}']")) == 1)

@@ -1,5 +1,5 @@
 // The tails by which a player tells a box's arrows apart, and chooses one.
-import test_tabs { BrowserTab, css, open_blank_tab, open_tab }
+import test_tabs { BrowserTab, css, open_tab }
 import vectors { vec2 }
 import ../drawing/routes { Point, center, route }
 import ../levels/course { levels }
@@ -8,13 +8,12 @@ import ../rules/model
 import ../rules/reach { Arrow, Node }
 import ../rules/solver
 import ../steps {
-  expect_shows, in_hand, label_of, make_moves, remark, start_of, take_in_hand, tally,
+  begin_drag, board, click_at, click_each, expect_shows, in_hand, make_move, make_moves, open_for,
+  remark, start_of, take_in_hand, tally,
 }
 import ../words
 
 with test_tabs
-
-const board = css(".board")
 
 // In Light pruning, this leaves both of 5's arrows pointing at 8, and both of 8's at 5.
 const four_lanes = `5/8 8\5 8/5`
@@ -84,9 +83,7 @@ test "an arrowhead that meets a tail doesn't lie over its letter" {
 test "an arrow that's dragged the way that its box's other one goes doesn't cover that tail" {
   tab = open_tab("/?level=prune")
   (left, right) = (tail_of(tab, "5.left"), tail_of(tab, "5.right"))
-  tab.point_at(board, left.middle.x, left.middle.y)
-  tab.pointer_down()
-  tab.point_at(board, 560.0, 200.0)
+  begin_drag(tab, from: left.middle, to: vec2(560.0, 200.0))
   dragged = tail_in(tab, ".loose")
   expect (dragged.middle - right.middle).length() >= dragged.radius + right.radius
 }
@@ -119,10 +116,7 @@ fn crowd(tab: BrowserTab, id: Str) -> (Attempt, Node) {
     }
   }
 
-  for move in found.0.moves_made() {
-    take_in_hand(tab, move)
-    tab.click(label_of(move.target))
-  }
+  for move in found.0.moves_made() { make_move(tab, move) }
 
   found
 }
@@ -165,12 +159,6 @@ test "wherever an arrow is dragged, its tail keeps off its box's other one" {
     dragged = tail_in(tab, ".loose")
     expect (dragged.middle - tails[1].middle).length() >= dragged.radius + tails[1].radius
   }
-}
-
-fn click_at(tab: BrowserTab, point: Point) {
-  tab.point_at(board, point.x, point.y)
-  tab.pointer_down()
-  tab.pointer_up()
 }
 
 test "a click on each of four crowded tails in turn takes that tail's arrow" {
@@ -216,9 +204,7 @@ test "whatever is in hand, a click or a drag on a tail takes its arrow, but a li
   for held in own + outsiders {
     for point in [middle, inner, outer] {
       take_in_hand(tab, held)
-      tab.point_at(board, point.x, point.y)
-      tab.pointer_down()
-      tab.point_at(board, 20.0, 480.0)
+      begin_drag(tab, from: point, to: vec2(20.0, 480.0))
       expect in_hand(tab) == name
       tab.pointer_up()
 
@@ -248,18 +234,13 @@ test "a click anywhere on the face of a hinted box makes the hinted move" {
 }
 
 test "on a phone, a tap on a tail takes its arrow, and taps on two boxes follow a hint" {
-  tab = open_blank_tab()
-  tab.add_touch_screen()
-  tab.resize(360, 740)
-  tab.visit("/?level=prune")
+  tab = open_for(:touch, "/?level=prune")
   for name in ["5.right", "5.left", "5.left", "5.right"] {
-    middle = tail_of(tab, name).middle
-    tab.finger_down(board, middle.x, middle.y)
-    tab.finger_up()
+    click_at(tab, tail_of(tab, name).middle, way: :touch)
     expect in_hand(tab) == name
   }
 
-  for label in ["Hint", "Box 5", "Box 4", "Hint", "Box 5", "Box 6"] { tab.tap(label) }
+  click_each(tab, ["Hint", "Box 5", "Box 4", "Hint", "Box 5", "Box 6"], way: :touch)
   expect tally(tab) == "2 moves par 2" and remark(tab).ends_with("Spotless!")
 }
 

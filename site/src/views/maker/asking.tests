@@ -2,22 +2,21 @@
 import json
 import random
 import test_tabs { BrowserTab, css, open_tab }
-import ../../steps { label_of, make_moves, on_floor, remark, tally }
-import ./hands {
-  Way, begin_drag, draw, goal, is_asking, link_of, no, open_draft, small_draft, open_small_board,
-  open_small_level, plan_of, saved_draft, settled_heading, small_plan, stroke, yes,
+import vectors { vec2 }
+import ../../steps { Way, board, click_at, drag, label_of, make_moves, on_floor, remark, tally }
+import ./maker_steps {
+  draw, goal, is_asking, link_of, no, open_draft, open_small_board, open_small_level, plan_of,
+  saved_draft, settled_heading, small_draft, small_plan, yes,
 }
 
 with test_tabs
 
-fn click_floor(tab: BrowserTab, x: F64, y: F64) { stroke(tab, :mouse, from: (x, y), to: (x, y)) }
-
 test "a click on bare floor asks before it costs the moves and the goal" {
   tab = open_small_level()
   before = link_of(tab)
-  click_floor(tab, 520.0, 250.0)
+  click_at(tab, vec2(520.0, 250.0))
   expect remark(tab).starts_with("B and D would be too close.") and not is_asking(tab)
-  click_floor(tab, 620.0, 250.0)
+  click_at(tab, vec2(620.0, 250.0))
   expect is_asking(tab)
   tab.press("escape")
   tab.reload()
@@ -26,7 +25,7 @@ test "a click on bare floor asks before it costs the moves and the goal" {
   expect tally(tab).starts_with("1 move") and on_floor(tab) == "pqAC"
   tab.click("Back to the layout")
 
-  click_floor(tab, 620.0, 250.0)
+  click_at(tab, vec2(620.0, 250.0))
   tab.click(yes)
   expect plan_of(tab) == small_plan + ["D (620 250) no handle reaches it"]
   expect goal(tab) is none and not tab.is_visible("Copy link")
@@ -51,8 +50,7 @@ test "removing a box or an arrow asks, and so does drawing one, but moving and r
     tab.click("Done")
   }
 
-  begin_drag(tab, from: (430.0, 150.0), to: (450.0, 130.0))
-  tab.pointer_up()
+  drag(tab, from: vec2(430.0, 150.0), to: vec2(450.0, 130.0))
   tab.click("Box C")
   tab.type("Name", "★")
   tab.click("Rename")
@@ -254,16 +252,16 @@ test "a double click or a double tap on the floor doesn't say yes to the questio
   draft = small_draft("A>C", solution: "A>C")
   tab = open_draft(draft, way)
   tab.resize(1280, 800)
-  click_floor(tab, 620.0, 250.0)
-  (button, board) = (tab.bounding_box(yes), tab.bounding_box(css(".board")))
+  click_at(tab, vec2(620.0, 250.0))
+  (button, frame) = (tab.bounding_box(yes), tab.bounding_box(board))
   tab.click(no)
-  scale = 760.0 / board.width
-  (x, y) = ((button.x + 9.0 - board.x) * scale, (button.y + 9.0 - board.y) * scale)
+  scale = 760.0 / frame.width
+  (x, y) = ((button.x + 9.0 - frame.x) * scale, (button.y + 9.0 - frame.y) * scale)
   if way == :mouse {
-    tab.point_at(css(".board"), x, y)
-    tab.double_click(css(".board"))
+    tab.point_at(board, x, y)
+    tab.double_click(board)
   } else {
-    stroke(tab, way, from: (x, y), to: (x, y))
+    click_at(tab, vec2(x, y), way)
     tab.finger_down(yes, 9.0, 9.0)
     tab.finger_up()
   }

@@ -1,8 +1,8 @@
 import test_tabs { css }
 import ../../making/samples { slowest, small_design }
 import ../../rules/model
-import ../../steps { address_of, label_of, make_moves, on_floor, remark, take_in_hand, tally }
-import ./hands {
+import ../../steps { address_of, make_move, make_moves, on_floor, remark, tally }
+import ./maker_steps {
   add_boxes, draw, open_copy, open_small_board, plan_of, settled_heading, small_plan,
 }
 
@@ -50,10 +50,7 @@ test "the slowest level can be finished, and its words typed without a wait" {
   set_time_limit(2m)
   tab = open_copy(address_of(slowest()))
   tab.click("Set the goal")
-  for move in slowest().solution {
-    take_in_hand(tab, move)
-    tab.click(label_of(move.target))
-  }
+  for move in slowest().solution { make_move(tab, move) }
 
   tab.click("Declare the goal")
   expect settled_heading(tab) == "Goal, with par 16"
@@ -65,10 +62,7 @@ test "a solution of 41 moves is refused, and one of 40 is taken" {
   set_time_limit(2m)
   tab = open_copy("/?level=salt")
   tab.click("Set the goal")
-  for move in model.wander(steps.start_of("salt").puzzle, 41) {
-    take_in_hand(tab, move)
-    tab.click(label_of(move.target))
-  }
+  for move in model.wander(steps.start_of("salt").puzzle, 41) { make_move(tab, move) }
 
   tab.click("Declare the goal")
   expect remark(tab) == "The solution has 41 moves, and can have at most 40."

@@ -1,29 +1,26 @@
 import random
 import test_tabs { css }
-import ../../steps { make_moves, on_floor, remark, tally }
-import ./hands {
-  Way, begin_drag, link_of, open_draft, saved_draft, small_draft, stroke, open_copy,
-  open_small_board, open_small_level, plan_of, small_plan,
+import vectors { vec2 }
+import ../../steps { Way, begin_drag, board, click_at, drag, make_moves, on_floor, remark, tally }
+import ./maker_steps {
+  link_of, open_copy, open_draft, open_small_board, open_small_level, plan_of, saved_draft,
+  small_draft, small_plan,
 }
 
 with test_tabs
-
-const board = css(".board")
 
 test "a click on the floor lets go of the chosen piece, and the next adds a box there" {
   tab = open_small_board()
   tab.click("Box A")
   for expected in [small_plan, small_plan + ["D (620 150) no handle reaches it"]] {
-    tab.point_at(board, 622.0, 148.0)
-    tab.pointer_down()
-    tab.pointer_up()
+    click_at(tab, vec2(622.0, 148.0))
     expect plan_of(tab) == expected and tab.count(css(".chosen")) == 0
   }
 }
 
 test "a drag carries a piece by the point where it was taken, and isn't a click" {
   tab = open_small_board()
-  begin_drag(tab, from: (450.0, 360.0), to: (570.0, 310.0))
+  begin_drag(tab, from: vec2(450.0, 360.0), to: vec2(570.0, 310.0))
   expect tab.attribute(css(".carried"), "transform") == "translate(550 300)"
   tab.pointer_up()
   expect plan_of(tab) == small_plan[..4] + ["C (550 300)"]
@@ -35,11 +32,11 @@ test "a drag carries a piece by the point where it was taken, and isn't a click"
 test "a piece goes back if its drag is refused or called off" {
   tab = open_small_board()
   (to, is_called_off, words) = each(
-    ((680.0, 350.0), false, "B.next wouldn’t reach C."),
-    ((800.0, 350.0), false, "C has to stand wholly on the floor."),
-    ((550.0, 300.0), true, "Every box is held"),
+    (vec2(680.0, 350.0), false, "B.next wouldn’t reach C."),
+    (vec2(800.0, 350.0), false, "C has to stand wholly on the floor."),
+    (vec2(550.0, 300.0), true, "Every box is held"),
   )
-  begin_drag(tab, from: (430.0, 350.0), to)
+  begin_drag(tab, from: vec2(430.0, 350.0), to)
   if is_called_off { tab.press("escape") }
   tab.pointer_up()
   expect plan_of(tab) == small_plan and remark(tab).starts_with(words)
@@ -48,8 +45,7 @@ test "a piece goes back if its drag is refused or called off" {
 test "a drag that just misses a box keeps the boxes and the link" {
   tab = open_small_level()
   before = link_of(tab)
-  begin_drag(tab, from: (474.0, 350.0), to: (620.0, 250.0))
-  tab.pointer_up()
+  drag(tab, from: vec2(474.0, 350.0), to: vec2(620.0, 250.0))
   expect tally(tab) == "3 of 10 boxes" and link_of(tab) == before and tab.count(css("dialog")) == 0
 }
 
@@ -59,15 +55,13 @@ test "so does a drag from an arrow" {
   make_moves(tab, "A>T")
   for label in ["Declare the goal", "Back to the layout"] { tab.click(label) }
   before = link_of(tab)
-  begin_drag(tab, from: (585.0, 235.0), to: (690.0, 60.0))
-  tab.pointer_up()
+  drag(tab, from: vec2(585.0, 235.0), to: vec2(690.0, 60.0))
   expect tally(tab) == "4 of 10 boxes" and link_of(tab) == before and tab.count(css("dialog")) == 0
 }
 
 test "with no goal, a drag across the floor adds no box, and the next click does" {
   tab = open_small_board()
-  begin_drag(tab, from: (474.0, 350.0), to: (620.0, 250.0))
-  tab.pointer_up()
+  drag(tab, from: vec2(474.0, 350.0), to: vec2(620.0, 250.0))
   expect plan_of(tab) == small_plan
   tab.pointer_down()
   tab.pointer_up()
@@ -88,7 +82,7 @@ test "a drag that begins on no piece changes nothing, wherever it goes and whate
       if draft.start.places.any(it => max((it.x - x).abs(), (it.y - y).abs()) < 70) { continue }
       piece = draft.start.places[dice.below(5)]
       to = if dice.below(2) == 0 { (piece.x, piece.y) } else { (760 - x, (y + 250) % 500) }
-      stroke(tab, way, from: (F64(x), F64(y)), to: (F64(to.0), F64(to.1)))
+      drag(tab, from: vec2(F64(x), F64(y)), to: vec2(F64(to.0), F64(to.1)), way)
       expect saved_draft(tab) == draft and tab.screen() == before
     }
   }
@@ -108,7 +102,7 @@ test "a drag across the floor is no click, even if it's called off or comes back
 
 test "a click that wanders by a few pixels still adds a box" {
   tab = open_draft(small_draft("", solution: ""))
-  stroke(tab, :mouse, from: (616.0, 247.0), to: (620.0, 250.0))
+  drag(tab, from: vec2(616.0, 247.0), to: vec2(620.0, 250.0))
   expect plan_of(tab) == small_plan + ["D (620 250) no handle reaches it"]
 }
 

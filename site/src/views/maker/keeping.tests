@@ -1,10 +1,11 @@
 // What a maker keeps when they move or rename a piece.
 import test_tabs { BrowserTab, css, open_tab }
+import vectors { vec2 }
 import ../../making/samples { designed }
-import ../../steps { address_of, make_moves, on_floor, remark, tally }
-import ./hands {
-  begin_drag, draw, goal, link_of, move_piece, open_copy, open_finished, open_small_board,
-  open_small_level, plan_of, settled_heading, small_plan, yes,
+import ../../steps { address_of, drag, make_moves, on_floor, remark, tally }
+import ./maker_steps {
+  draw, goal, link_of, move_piece, open_copy, open_finished, open_small_board, open_small_level,
+  plan_of, settled_heading, small_plan, yes,
 }
 
 with test_tabs
@@ -30,8 +31,7 @@ test "a drag and the panel keep the solution, and the link has the new places" {
   make_moves(tab, "q>C A>C q>A")
   tab.click("Declare the goal")
   tab.click("Back to the layout")
-  begin_drag(tab, from: (430.0, 150.0), to: (450.0, 130.0))
-  tab.pointer_up()
+  drag(tab, from: vec2(430.0, 150.0), to: vec2(450.0, 130.0))
   move_piece(tab, "p@80,200")
   player = open_tab(link_of(tab), browser: "student")
   expect is_at(player, "Box B", 450, 130) and is_at(player, "Handle p", 80, 200)

@@ -1,7 +1,7 @@
 import test_tabs { BrowserTab, css, open_blank_tab, open_tab }
-import ../../steps { on_floor, remark, tally }
-import ./hands {
-  Way, add_boxes, draw, move_piece, open_draft, open_small_board, plan_of, small_draft, small_plan,
+import ../../steps { Way, on_floor, remark, tally }
+import ./maker_steps {
+  add_boxes, draw, move_piece, open_draft, open_small_board, plan_of, small_draft, small_plan,
 }
 
 with test_tabs

@@ -3,10 +3,10 @@ import test_tabs { BrowserTab, css, open_tab }
 import ../../making/link
 import ../../making/samples { small_board }
 import ../../rules/moves { all_choices }
-import ../../steps { label_of, make_moves, on_floor, remark, take_in_hand, tally }
-import ./hands {
-  add_boxes, draw, goal, is_asking, link_of, move_piece, open_draft, saved_draft, small_draft,
-  open_finished, open_small_board, plan_of, settled_heading, small_plan, yes,
+import ../../steps { make_move, make_moves, on_floor, remark, tally }
+import ./maker_steps {
+  add_boxes, draw, goal, is_asking, link_of, move_piece, open_draft, open_finished,
+  open_small_board, plan_of, saved_draft, settled_heading, small_draft, small_plan, yes,
 }
 
 with test_tabs
@@ -110,8 +110,7 @@ test "through any play, one length is the link's, and the other is what declarin
         choices = all_choices(game.puzzle.floor, game.memory)
         if choices.is_empty() { continue }
         move = choices[dice.below(choices.size)]
-        take_in_hand(tab, move)
-        tab.click(label_of(move.target))
+        make_move(tab, move)
       }
     }
 

@@ -1,84 +1,65 @@
 import test_tabs { BrowserTab, css, open_tab }
+import vectors { vec2 }
 import ../../making/link
 import ../../making/samples { hurry_up }
 import ../../rules/notation
-import ../../steps { address_of, label_of, make_moves, remark, tally }
-import ./hands { Way, draw, open_finished, open_for, open_small_board, stroke, yes }
+import ../../steps {
+  Way, address_of, click_at, click_each, drag, label_of, make_moves, open_for, remark, tab_to,
+  tally,
+}
+import ./maker_steps { draw, open_finished, open_small_board, yes }
 
 with test_tabs
 
-fn tab_to(tab: BrowserTab, label: Str) {
-  for _ in 0..40 {
-    if tab.is_focused(label) { break }
-    tab.press("tab")
-  }
-
-  expect tab.is_focused(label)
-}
-
-fn operate(tab: BrowserTab, way: Way, labels: [Text]) {
-  for label in labels {
-    match way {
-      :mouse => tab.click(label)
-      :touch => tab.tap(label)
-      :keyboard => {
-        tab_to(tab, label)
-        tab.press("enter")
-      }
-    }
-  }
-}
-
 fn fill(tab: BrowserTab, way: Way, label: Str, text: Str) {
-  if way == :keyboard { tab_to(tab, label) }
+  if way == :enter { tab_to(tab, label) }
   tab.type(label, text)
 }
 
 // q begins at (100, 350), and new boxes are named from A.
 fn place_small_board(tab: BrowserTab, way: Way) {
-  if way == :keyboard {
+  if way == :enter {
     tab_to(tab, "Handle q")
     for _ in 0..15 { tab.press("right") }
     for _ in 0..7 { tab.press("down") }
   } else {
-    stroke(tab, way, from: (100.0, 350.0), to: (250.0, 420.0))
+    drag(tab, from: vec2(100.0, 350.0), to: vec2(250.0, 420.0), way)
   }
 
   for place in hurry_up().places[2..] {
-    if way == :keyboard {
+    if way == :enter {
       fill(tab, way, "Across", "{place.x}")
       fill(tab, way, "Down", "{place.y}")
       tab.press("enter")
     } else {
-      spot = (F64(place.x), F64(place.y))
-      stroke(tab, way, from: spot, to: spot)
+      click_at(tab, vec2(F64(place.x), F64(place.y)), way)
     }
   }
 }
 
 test "a level can be made, shared and won by a mouse, by touch on a phone, or by keys alone" {
   set_time_limit(3m)
-  (way, plan) = (each(Way.all), hurry_up())
+  (way, plan) = (each(Way.mouse, :touch, :enter), hurry_up())
   maker = open_for(way, "/?level=draft", browser: "teacher")
   place_small_board(maker, way)
   for arrow in notation.arrows("q>A p>A>B>C") {
-    operate(maker, way, [
-      label_of(arrow.owner),
-      "Draw {words.field_name(arrow)}",
-      label_of(arrow.target),
-    ])
+    click_each(
+      maker,
+      [label_of(arrow.owner), "Draw {words.field_name(arrow)}", label_of(arrow.target)],
+      way,
+    )
   }
 
-  operate(maker, way, ["Set the goal"])
+  click_each(maker, ["Set the goal"], way)
   for move in plan.solution {
-    operate(maker, way, [label_of(move.owner), label_of(move.target)])
+    click_each(maker, [label_of(move.owner), label_of(move.target)], way)
   }
 
   expect maker.texts(css(".swept")) == ["B"]
-  operate(maker, way, ["Declare the goal"])
+  click_each(maker, ["Declare the goal"], way)
   fill(maker, way, "Title", plan.title)
   fill(maker, way, "Brief", plan.brief)
-  operate(maker, way, ["Copy link"])
+  click_each(maker, ["Copy link"], way)
   expect maker.is_visible("Copied.") and maker.copied() == maker.value("Link")
   if way == :touch { expect not maker.overflows_horizontally(css("html")) }
 
@@ -89,9 +70,9 @@ test "a level can be made, shared and won by a mouse, by touch on a phone, or by
   expect link.read(query.cut('#').1 else "")?.places == plan.places
     and tally(player) == "0 moves par 1"
   expect player.count(css(".placed[style*='translate(430px, 350px)'] [aria-label='Box C']")) == 1
-  operate(player, way, ["Hint"])
+  click_each(player, ["Hint"], way)
   expect remark(player).starts_with("Between us, I’d point A.next at C.")
-  operate(player, way, ["Box A", "Box C"])
+  click_each(player, ["Box A", "Box C"], way)
   expect player.count(css(".outcome .earned")) == 3
   expect player.texts(css(".program")) == ["p.next = p.next.next # swept: B"]
   player.resize(1280, 800)

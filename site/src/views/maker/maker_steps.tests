@@ -1,38 +1,11 @@
 // What the maker's tests share.
 import json
-import test_tabs { BrowserTab, css, open_blank_tab, open_tab, wait }
+import test_tabs { BrowserTab, css, open_tab, wait }
 import ../../making/draft { Draft }
 import ../../making/samples { places, small_arrows, small_board }
 import ../../rules/notation
-import ../../steps { label_of, make_moves }
+import ../../steps { Way, label_of, make_moves, open_for }
 import ../../words
-
-pub type Way = mouse | touch | keyboard
-
-pub fn open_for(way: Way, address: Str, browser: Str) -> BrowserTab {
-  tab = open_blank_tab(browser: browser)
-  if way == :touch {
-    tab.add_touch_screen()
-    tab.resize(360, 740)
-  }
-
-  tab.visit(address)
-  tab
-}
-
-// Presses on the floor at one point, and lets go at another.
-pub fn stroke(tab: BrowserTab, way: Way, from: (F64, F64), to: (F64, F64)) {
-  if way == :touch {
-    tab.finger_down(css(".board"), from.0, from.1)
-    if to != from { tab.finger_move(css(".board"), to.0, to.1) }
-    tab.finger_up()
-  } else {
-    tab.point_at(css(".board"), from.0, from.1)
-    tab.pointer_down()
-    tab.point_at(css(".board"), to.0, to.1)
-    tab.pointer_up()
-  }
-}
 
 pub fn add_boxes(tab: BrowserTab, text: Str) {
   for place in places(text) {
@@ -51,12 +24,6 @@ fn submit_spot(tab: BrowserTab, x: Int, y: Int) {
   tab.type("Across", "{x}")
   tab.type("Down", "{y}")
   tab.press("enter")
-}
-
-pub fn begin_drag(tab: BrowserTab, from: (F64, F64), to: (F64, F64)) {
-  tab.point_at(css(".board"), from.0, from.1)
-  tab.pointer_down()
-  tab.point_at(css(".board"), to.0, to.1)
 }
 
 pub fn draw(tab: BrowserTab, text: Str) {
@@ -81,7 +48,7 @@ pub fn small_draft(moves: Str, solution: Str) -> Draft {
 }
 
 pub fn open_draft(saved: Draft, way: Way = :mouse) -> BrowserTab {
-  tab = open_for(way, "/?level=draft", browser: "tab")
+  tab = open_for(way, "/?level=draft")
   tab.store(:local, "draft", json.encode(saved))
   tab
 }
