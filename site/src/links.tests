@@ -118,7 +118,7 @@ test "a link that's cut short gets a message, and changes nothing that's saved" 
   expect_refused(List.filled_by(whole.size, size => Text(whole.first_bytes(size))))
 }
 
-test "so does a link that can't be read, or is in perfect form but breaks a rule" {
+test "a link that can't be read, or breaks a rule, gets a message and changes nothing that's saved" {
   tree = roomy_tree()
   eleven = Design {
     ..tree,

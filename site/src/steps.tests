@@ -1,4 +1,4 @@
-// What the page's tests share.
+// What the page's tests share. The maker's have more in views/maker/maker_steps.tests.
 import test_tabs { BrowserTab, css, open_blank_tab }
 import ./drawing/routes { Point }
 import ./levels/course

@@ -2,7 +2,7 @@ import ../levels/course { levels }
 import ../rules/model { Position, position_of }
 import ../rules/notation { arrows }
 import ../rules/reach { Node }
-import ./samples { laid_out, places, small_board }
+import ./samples { laid_out, places, small_draft }
 import ./solution { declare, rehearse, without_detours }
 
 test "every level's start can be copied, and is ready to be played" {
@@ -11,10 +11,6 @@ test "every level's start can be copied, and is ready to be played" {
   expect copied.floor() == puzzle.floor
     and copied.arrows == puzzle.start.arrows
     and copied.is_ready()
-}
-
-fn played(moves: Str, solution: Str) -> Draft {
-  Draft { start: small_board(), moves: arrows(moves), solution: arrows(solution) }
 }
 
 fn objection_to(edit draft: Draft, change: Edit) -> Objection? {
@@ -26,10 +22,10 @@ fn objection_to(edit draft: Draft, change: Edit) -> Objection? {
 test "a piece can go as far as the maker's moves reach, and no further" {
   stretched = arrows("A>C")[0]
   (before, reason) = each(
-    (played("", solution: "A>C"), Objection.solution_too_far(stretched)),
-    (played("A>C", solution: "A>C"), Objection.solution_too_far(stretched)),
-    (played("A>C", solution: ""), Objection.move_too_far(stretched)),
-    (played("q>C A>C", solution: "q>C"), Objection.move_too_far(stretched)),
+    (small_draft("", solution: "A>C"), Objection.solution_too_far(stretched)),
+    (small_draft("A>C", solution: "A>C"), Objection.solution_too_far(stretched)),
+    (small_draft("A>C", solution: ""), Objection.move_too_far(stretched)),
+    (small_draft("q>C A>C", solution: "q>C"), Objection.move_too_far(stretched)),
   )
   var draft = copy before
   expect objection_to(edit draft, :move(places("B@430,170")[0])) is none
@@ -40,12 +36,12 @@ test "a piece can go as far as the maker's moves reach, and no further" {
 }
 
 test "a saved move that could never be made holds no piece in place" {
-  var draft = played("A>Z", solution: "p>B")
+  var draft = small_draft("A>Z", solution: "p>B")
   expect objection_to(edit draft, :move(places("B@450,130")[0])) is none
 }
 
 test "adding, removing, drawing and erasing each discard the moves and the goal" {
-  var draft = played("q>C A>C", solution: "q>C")
+  var draft = small_draft("q>C A>C", solution: "q>C")
   draft.change_layout(
     each(
       Edit.add(places("D@620,150")[0]),

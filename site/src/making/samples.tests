@@ -1,6 +1,7 @@
 // Layouts and designs that the tests of made levels share.
 import ../rules/notation
 import ./design { Design }
+import ./draft { Draft }
 import ./layout { Layout, Place }
 
 pub const small_places = "p@100,150 q@250,420 A@250,250 B@430,150 C@430,350"
@@ -13,6 +14,10 @@ pub fn places(text: Str) -> List<Place> {
 pub fn laid_out(spots: Str, start: Str) -> Layout { Layout(places(spots), notation.arrows(start)) }
 
 pub fn small_board() -> Layout { laid_out(small_places, small_arrows) }
+
+pub fn small_draft(moves: Str, solution: Str) -> Draft {
+  Draft { start: small_board(), moves: notation.arrows(moves), solution: notation.arrows(solution) }
+}
 
 pub fn designed(spots: Str, start: Str, moves: Str, title: Str = "Homework") -> Design {
   Design {

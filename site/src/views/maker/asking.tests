@@ -3,16 +3,17 @@ import json
 import random
 import test_tabs { BrowserTab, css, open_tab }
 import vectors { vec2 }
+import ../../making/samples { small_draft }
 import ../../steps { Way, board, click_at, drag, label_of, make_moves, on_floor, remark, tally }
 import ./maker_steps {
-  draw, goal, is_asking, link_of, no, open_draft, open_small_board, open_small_level, plan_of,
-  saved_draft, settled_heading, small_draft, small_plan, yes,
+  draw, goal, is_asking, link_of, no, open_draft, open_layout_with_goal, open_layout_without_goal,
+  plan_of, saved_draft, settled_heading, small_plan, yes,
 }
 
 with test_tabs
 
 test "a click on bare floor asks before it costs the moves and the goal" {
-  tab = open_small_level()
+  tab = open_layout_with_goal()
   before = link_of(tab)
   click_at(tab, vec2(520.0, 250.0))
   expect remark(tab).starts_with("B and D would be too close.") and not is_asking(tab)
@@ -36,7 +37,7 @@ test "a click on bare floor asks before it costs the moves and the goal" {
 }
 
 test "removing a box or an arrow asks, and so does drawing one, but moving and renaming don't" {
-  tab = open_small_level()
+  tab = open_layout_with_goal()
   before = link_of(tab)
   for labels in [
     ["Box C", "Remove box"].list(),
@@ -59,7 +60,7 @@ test "removing a box or an arrow asks, and so does drawing one, but moving and r
 }
 
 test "a maker is asked before starting over or replacing a goal, and a player never is" {
-  tab = open_small_board()
+  tab = open_layout_without_goal()
   tab.click("Set the goal")
   make_moves(tab, "q>C A>C")
   for is_by_key in [false, true] {
@@ -217,7 +218,7 @@ test "a tab that has missed another's work can't overwrite it" {
   expect saved_draft(tab) == newer and tab.texts(css(".tally b"))[0].starts_with("3 ")
 }
 
-test "nor can a tab that hasn't heard of the draft begin another without asking" {
+test "a tab that hasn't heard of the draft still asks before it begins another" {
   tab = open_tab("/")
   tab.click("Make a level")
   draft = small_draft("A>C", solution: "A>C")

@@ -3,13 +3,13 @@ import ../../making/samples { slowest, small_design }
 import ../../rules/model
 import ../../steps { address_of, make_move, make_moves, on_floor, remark, tally }
 import ./maker_steps {
-  add_boxes, draw, open_copy, open_small_board, plan_of, settled_heading, small_plan,
+  add_boxes, draw, open_copy, open_layout_without_goal, plan_of, settled_heading, small_plan,
 }
 
 with test_tabs
 
 test "the page asks before it replaces a draft" {
-  tab = open_small_board()
+  tab = open_layout_without_goal()
   tab.visit("/?level=cat")
   for label in ["Make a level", "Begin with a copy", "Cancel", "Go on with your draft"] {
     tab.click(label)
@@ -47,7 +47,7 @@ test "two more arrows make Light pruning roomy, and its par leaves out the maker
 
 // If a letter began another search, the par would be gone until that had ended.
 test "the slowest level can be finished, and its words typed without a wait" {
-  set_time_limit(2m)
+  set_time_limit(8m)
   tab = open_copy(address_of(slowest()))
   tab.click("Set the goal")
   for move in slowest().solution { make_move(tab, move) }

@@ -1,16 +1,17 @@
 import random
 import test_tabs { css }
 import vectors { vec2 }
+import ../../making/samples { small_draft }
 import ../../steps { Way, begin_drag, board, click_at, drag, make_moves, on_floor, remark, tally }
 import ./maker_steps {
-  link_of, open_copy, open_draft, open_small_board, open_small_level, plan_of, saved_draft,
-  small_draft, small_plan,
+  link_of, open_copy, open_draft, open_layout_with_goal, open_layout_without_goal, plan_of,
+  saved_draft, small_plan,
 }
 
 with test_tabs
 
 test "a click on the floor lets go of the chosen piece, and the next adds a box there" {
-  tab = open_small_board()
+  tab = open_layout_without_goal()
   tab.click("Box A")
   for expected in [small_plan, small_plan + ["D (620 150) no handle reaches it"]] {
     click_at(tab, vec2(622.0, 148.0))
@@ -19,7 +20,7 @@ test "a click on the floor lets go of the chosen piece, and the next adds a box 
 }
 
 test "a drag carries a piece by the point where it was taken, and isn't a click" {
-  tab = open_small_board()
+  tab = open_layout_without_goal()
   begin_drag(tab, from: vec2(450.0, 360.0), to: vec2(570.0, 310.0))
   expect tab.attribute(css(".carried"), "transform") == "translate(550 300)"
   tab.pointer_up()
@@ -30,7 +31,7 @@ test "a drag carries a piece by the point where it was taken, and isn't a click"
 }
 
 test "a piece goes back if its drag is refused or called off" {
-  tab = open_small_board()
+  tab = open_layout_without_goal()
   (to, is_called_off, words) = each(
     (vec2(680.0, 350.0), false, "B.next wouldn’t reach C."),
     (vec2(800.0, 350.0), false, "C has to stand wholly on the floor."),
@@ -43,13 +44,13 @@ test "a piece goes back if its drag is refused or called off" {
 }
 
 test "a drag that just misses a box keeps the boxes and the link" {
-  tab = open_small_level()
+  tab = open_layout_with_goal()
   before = link_of(tab)
   drag(tab, from: vec2(474.0, 350.0), to: vec2(620.0, 250.0))
   expect tally(tab) == "3 of 10 boxes" and link_of(tab) == before and tab.count(css("dialog")) == 0
 }
 
-test "so does a drag from an arrow" {
+test "a drag from an arrow keeps the boxes and the link" {
   tab = open_copy("/?level=cat")
   tab.click("Set the goal")
   make_moves(tab, "A>T")
@@ -60,7 +61,7 @@ test "so does a drag from an arrow" {
 }
 
 test "with no goal, a drag across the floor adds no box, and the next click does" {
-  tab = open_small_board()
+  tab = open_layout_without_goal()
   drag(tab, from: vec2(474.0, 350.0), to: vec2(620.0, 250.0))
   expect plan_of(tab) == small_plan
   tab.pointer_down()
@@ -107,7 +108,7 @@ test "a click that wanders by a few pixels still adds a box" {
 }
 
 test "the arrow keys move a piece, as far as the rules allow" {
-  tab = open_small_board()
+  tab = open_layout_without_goal()
   for key in ["alt+up", "up", "left", "right", "right", "down", "down", "down", "down", "down"] {
     tab.press_in("Box C", key)
   }

@@ -4,8 +4,8 @@ import vectors { vec2 }
 import ../../making/samples { designed }
 import ../../steps { address_of, drag, make_moves, on_floor, remark, tally }
 import ./maker_steps {
-  draw, goal, link_of, move_piece, open_copy, open_finished, open_small_board, open_small_level,
-  plan_of, settled_heading, small_plan, yes,
+  draw, goal, link_of, move_piece, open_copy, open_game_with_goal, open_layout_with_goal,
+  open_layout_without_goal, plan_of, settled_heading, small_plan, yes,
 }
 
 with test_tabs
@@ -26,7 +26,7 @@ fn is_at(tab: BrowserTab, label: Str, x: Int, y: Int) -> Bool {
 }
 
 test "a drag and the panel keep the solution, and the link has the new places" {
-  tab = open_small_board()
+  tab = open_layout_without_goal()
   tab.click("Set the goal")
   make_moves(tab, "q>C A>C q>A")
   tab.click("Declare the goal")
@@ -43,7 +43,7 @@ test "a drag and the panel keep the solution, and the link has the new places" {
 }
 
 test "the goal's picture follows the arrow keys, and Undo still works after a reload" {
-  tab = open_small_level()
+  tab = open_layout_with_goal()
   for _ in 0..2 { tab.press_in("Box C", "right") }
   expect tab.texts(css(".goal [transform='translate(450 350)']")) == ["C"]
   tab.reload()
@@ -54,7 +54,7 @@ test "the goal's picture follows the arrow keys, and Undo still works after a re
 }
 
 test "a renamed box has its new name in the goal, the link and the maker's game" {
-  tab = open_small_level()
+  tab = open_layout_with_goal()
   rename(tab, "C", "★")
   rename(tab, "B", "C")
   expect goal(tab) == "p points at A, A.next points at ★, q points at A"
@@ -71,7 +71,7 @@ test "a renamed box has its new name in the goal, the link and the maker's game"
 }
 
 test "a refused edit leaves the link as it was, and a new arrow discards it with the moves" {
-  tab = open_small_level()
+  tab = open_layout_with_goal()
   before = (link_of(tab), tab.stored(:local, "draft"))
   move_piece(tab, "C@430,250")
   expect remark(tab) == "B and C would be too close. Their middles have to be 140 apart."
@@ -88,7 +88,7 @@ test "a refused edit leaves the link as it was, and a new arrow discards it with
 }
 
 test "the maker's game goes on in one tab while another moves and renames its pieces" {
-  (tab, other) = (open_finished(), open_tab("/?level=draft"))
+  (tab, other) = (open_game_with_goal(), open_tab("/?level=draft"))
   tab.click("Handle q")
   rename(other, "C", "★")
   make_moves(tab, "q>★")
@@ -99,7 +99,7 @@ test "the maker's game goes on in one tab while another moves and renames its pi
 }
 
 test "moves that were made before a goal is declared are kept, and so are those after it" {
-  tab = open_small_board()
+  tab = open_layout_without_goal()
   tab.click("Set the goal")
   make_moves(tab, "q>C")
   tab.click("Back to the layout")
@@ -122,7 +122,7 @@ test "moves that were made before a goal is declared are kept, and so are those 
 }
 
 test "a piece can't go where a move wouldn't reach, until that move is given up" {
-  tab = open_small_board()
+  tab = open_layout_without_goal()
   tab.click("Set the goal")
   make_moves(tab, "q>C")
   tab.click("Declare the goal")
@@ -152,7 +152,7 @@ test "a piece can't go where a move wouldn't reach, until that move is given up"
 }
 
 test "a moved piece gives the level results of its own, and moving it back finds the old ones" {
-  tab = open_small_level()
+  tab = open_layout_with_goal()
   first = link_of(tab)
   tab.click("Try it")
   make_moves(tab, "A>C")
@@ -170,7 +170,7 @@ test "a moved piece gives the level results of its own, and moving it back finds
 }
 
 test "the warning names just the edits that discard, and shows while there's something to lose" {
-  tab = open_small_level()
+  tab = open_layout_with_goal()
   move_piece(tab, "C@450,350")
   expect tab.texts(css(".warning")) == [
     "Adding or removing a box, or drawing or removing an arrow, discards your moves and the goal.",

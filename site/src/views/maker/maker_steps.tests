@@ -2,7 +2,7 @@
 import json
 import test_tabs { BrowserTab, css, open_tab, wait }
 import ../../making/draft { Draft }
-import ../../making/samples { places, small_arrows, small_board }
+import ../../making/samples { places, small_arrows }
 import ../../rules/notation
 import ../../steps { Way, label_of, make_moves, open_for }
 import ../../words
@@ -34,7 +34,8 @@ pub fn draw(tab: BrowserTab, text: Str) {
   }
 }
 
-pub fn open_small_board() -> BrowserTab {
+// These three make a draft of the small board by hand, and stop on the screen that they name.
+pub fn open_layout_without_goal() -> BrowserTab {
   tab = open_tab("/?level=draft")
   move_piece(tab, "q@250,420")
   tab.click("Done")
@@ -43,8 +44,18 @@ pub fn open_small_board() -> BrowserTab {
   tab
 }
 
-pub fn small_draft(moves: Str, solution: Str) -> Draft {
-  Draft { start: small_board(), moves: notation.arrows(moves), solution: notation.arrows(solution) }
+pub fn open_game_with_goal() -> BrowserTab {
+  tab = open_layout_without_goal()
+  tab.click("Set the goal")
+  make_moves(tab, "A>C")
+  tab.click("Declare the goal")
+  tab
+}
+
+pub fn open_layout_with_goal() -> BrowserTab {
+  tab = open_game_with_goal()
+  tab.click("Back to the layout")
+  tab
 }
 
 pub fn open_draft(saved: Draft, way: Way = :mouse) -> BrowserTab {
@@ -61,20 +72,6 @@ pub fn open_copy(address: Str) -> BrowserTab {
   tab = open_tab(address)
   tab.click("Make a level")
   tab.click("Begin with a copy")
-  tab
-}
-
-pub fn open_finished() -> BrowserTab {
-  tab = open_small_board()
-  tab.click("Set the goal")
-  make_moves(tab, "A>C")
-  tab.click("Declare the goal")
-  tab
-}
-
-pub fn open_small_level() -> BrowserTab {
-  tab = open_finished()
-  tab.click("Back to the layout")
   tab
 }
 

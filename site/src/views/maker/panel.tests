@@ -1,7 +1,8 @@
 import test_tabs { BrowserTab, css, open_blank_tab, open_tab }
+import ../../making/samples { small_draft }
 import ../../steps { Way, on_floor, remark, tally }
 import ./maker_steps {
-  add_boxes, draw, move_piece, open_draft, open_small_board, plan_of, small_draft, small_plan,
+  add_boxes, draw, move_piece, open_draft, open_layout_without_goal, plan_of, small_plan,
 }
 
 with test_tabs
@@ -19,7 +20,7 @@ test "a draft begins with just p and q, even if what was saved breaks a rule" {
 }
 
 test "a ring that nobody holds is marked and isn't swept, and a reload keeps it" {
-  tab = open_small_board()
+  tab = open_layout_without_goal()
   expect plan_of(tab) == small_plan and tab.count(css(".drawn .arrow")) == 4
   add_boxes(tab, "X@620,150 Y@620,350")
   draw(tab, "X>Y>X")
@@ -38,7 +39,7 @@ test "a ring that nobody holds is marked and isn't swept, and a reload keeps it"
 }
 
 test "an edit that breaks a rule is refused with its reason, and changes nothing" {
-  tab = open_small_board()
+  tab = open_layout_without_goal()
   draw(tab, "B~A")
   before = (plan_of(tab), tab.stored(:local, "draft"))
   for (verb, what, reason) in [
@@ -62,7 +63,7 @@ test "an edit that breaks a rule is refused with its reason, and changes nothing
 }
 
 test "a box can be renamed, and an arrow removed and drawn again to a lit box" {
-  tab = open_small_board()
+  tab = open_layout_without_goal()
   tab.click("Box B")
   tab.type("Name", "★")
   tab.click("Rename")
@@ -114,7 +115,7 @@ test "in any window, the panels have room for a place, and keep within the page"
 }
 
 test "two tabs edit the one draft, even if one removes the box that the other is drawing from" {
-  (one, other) = (open_small_board(), open_tab("/?level=draft"))
+  (one, other) = (open_layout_without_goal(), open_tab("/?level=draft"))
   one.click("Box C")
   one.click("Draw C.prev")
   other.click("Box C")

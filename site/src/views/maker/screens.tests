@@ -1,12 +1,12 @@
 import random
 import test_tabs { BrowserTab, css, open_tab }
 import ../../making/link
-import ../../making/samples { small_board }
+import ../../making/samples { small_board, small_draft }
 import ../../rules/moves { all_choices }
 import ../../steps { make_move, make_moves, on_floor, remark, tally }
 import ./maker_steps {
-  add_boxes, draw, goal, is_asking, link_of, move_piece, open_draft, open_finished,
-  open_small_board, plan_of, saved_draft, settled_heading, small_draft, small_plan, yes,
+  add_boxes, draw, goal, is_asking, link_of, move_piece, open_draft, open_game_with_goal,
+  open_layout_without_goal, plan_of, saved_draft, settled_heading, small_plan, yes,
 }
 
 with test_tabs
@@ -14,7 +14,7 @@ with test_tabs
 const without_b = "p points at A, A.next points at C, q points at A"
 
 test "a goal needs a move, and lasts until a box or an arrow comes or goes" {
-  tab = open_small_board()
+  tab = open_layout_without_goal()
   tab.click("Set the goal")
   make_moves(tab, "q>C q>A")
   tab.click("Declare the goal")
@@ -38,7 +38,7 @@ test "a goal needs a move, and lasts until a box or an arrow comes or goes" {
 }
 
 test "the maker's game has no chalk, hint or loss, and is kept through a reload and other levels" {
-  tab = open_small_board()
+  tab = open_layout_without_goal()
   tab.click("Set the goal")
   make_moves(tab, "q>C q>A B>A")
   tab.press("h")
@@ -59,7 +59,7 @@ test "the maker's game has no chalk, hint or loss, and is kept through a reload 
 }
 
 test "later moves leave the goal as it was declared" {
-  tab = open_small_board()
+  tab = open_layout_without_goal()
   tab.click("Set the goal")
   make_moves(tab, "q>C A>C q>A")
   tab.click("Declare the goal")
@@ -70,7 +70,7 @@ test "later moves leave the goal as it was declared" {
 fn lengths(tab: BrowserTab) -> List<Text> { tab.texts(css(".declared, .tally")) }
 
 test "the declared solution's length is told apart from the floor's" {
-  tab = open_finished()
+  tab = open_game_with_goal()
   (before, declared) = (link_of(tab), "1 move in the declared solution")
   make_moves(tab, "q>C")
   expect lengths(tab) == ["2 moves if you declare now", declared] and link_of(tab) == before
@@ -127,7 +127,7 @@ test "through any play, one length is the link's, and the other is what declarin
 }
 
 test "a new goal and its link don't wait for the par, and never show an earlier goal's" {
-  tab = open_small_board()
+  tab = open_layout_without_goal()
   tab.click("Set the goal")
   make_moves(tab, "A>C")
   tab.click("Declare the goal")
@@ -143,7 +143,7 @@ test "a new goal and its link don't wait for the par, and never show an earlier 
 }
 
 test "the maker's game follows a layout that another tab changes, and ends if that isn't ready" {
-  (tab, other) = (open_small_board(), open_tab("/?level=draft"))
+  (tab, other) = (open_layout_without_goal(), open_tab("/?level=draft"))
   tab.click("Set the goal")
   make_moves(tab, "A>C")
   draw(other, "C~B")

@@ -7,7 +7,7 @@ import ../../steps {
   Way, address_of, click_at, click_each, drag, label_of, make_moves, open_for, remark, tab_to,
   tally,
 }
-import ./maker_steps { draw, open_finished, open_small_board, yes }
+import ./maker_steps { draw, open_game_with_goal, open_layout_without_goal, yes }
 
 with test_tabs
 
@@ -80,7 +80,7 @@ test "a level can be made, shared and won by a mouse, by touch on a phone, or by
 }
 
 test "a new title keeps the link, which can be tried at once, and a new arrow takes it away" {
-  tab = open_finished()
+  tab = open_game_with_goal()
   tab.type("Title", "Q")
   for key in ["u", "h", "shift+r"] { tab.press_in("Title", key) }
   expect tally(tab) == "1 move if you declare now"
@@ -97,7 +97,7 @@ test "a new title keeps the link, which can be tried at once, and a new arrow ta
 }
 
 test "there's no link while the words are too short or too long" {
-  tab = open_finished()
+  tab = open_game_with_goal()
   for (field, size, reason) in [
     ("Title", 0, "A title has 1 to 40 characters, and this has 0."),
     ("Title", 41, "A title has 1 to 40 characters, and this has 41."),
@@ -111,7 +111,7 @@ test "there's no link while the words are too short or too long" {
 }
 
 test "a level can be finished while nothing can be saved" {
-  tab = open_small_board()
+  tab = open_layout_without_goal()
   tab.set_storage_full(true)
   draw(tab, "C~B")
   tab.click("Set the goal")
