@@ -1,5 +1,5 @@
 import test_tabs { css, open_tab }
-import ./steps { make_moves, on_floor }
+import ./steps { in_hand, make_moves, on_floor }
 
 with test_tabs
 
@@ -22,6 +22,17 @@ test "the game's keys rest while the help is open, and work again afterward" {
   expect on_floor(tab) == "pqCA"
   tab.press("u")
   expect on_floor(tab) == "pqCART"
+}
+
+test "Escape closes each dialog, and leaves the arrow in hand" {
+  tab = open_tab("/?level=rats")
+  tab.click("Box S")
+  for label in ["Help", "Levels", "Make a level"] {
+    tab.click(label)
+    expect tab.count(css("dialog")) == 1
+    tab.press("escape")
+    expect tab.count(css("dialog")) == 0 and in_hand(tab) == "S.next"
+  }
 }
 
 test "the page fits a small phone" {

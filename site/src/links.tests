@@ -37,6 +37,14 @@ test "a roomy level goes by its maker's solution, which can be beaten" {
   expect tab.texts(css(".outcome h3")) == ["Won in 3 moves. That equals its maker."]
 }
 
+test "a win in more moves than a roomy level's maker took earns fewer stars" {
+  set_time_limit(2m)
+  tab = open_tab(address_of(roomy_tree()))
+  make_moves(tab, `q>8 q>5 5/4 5\6`)
+  expect tab.texts(css(".outcome h3")) == ["Won in 4 moves. It can be done in 3."]
+  expect tab.count(css(".outcome .earned")) == 2 and tally(tab) == "4 moves maker’s par 3"
+}
+
 test "the slowest level opens, and gives a hint" {
   set_time_limit(3m)
   tab = open_tab(address_of(slowest()))

@@ -4,7 +4,8 @@ import ../drawing/routes { route }
 import ../rules/attempt { Attempt }
 import ../rules/reach { handles }
 import ../steps {
-  begin_drag, click_at, drag, make_moves, on_floor, remark, start_of, take_in_hand, tally,
+  begin_drag, board, click_at, drag, in_hand, make_moves, on_floor, remark, start_of, take_in_hand,
+  tally,
 }
 import ../words
 
@@ -25,6 +26,30 @@ test "an arrow that's dropped on bare floor, or off the board, goes back" {
   expect tally(tab) == "0 moves par 1" and tab.count(css(".held, .loose")) == 0
   tab.click("Box A")
   expect tab.count(css(".held")) == 1
+}
+
+test "a click or a drag on bare floor puts the arrow back, and a drag back to its box keeps it" {
+  (tab, box, bare) = (open_tab("/"), vec2(420.0, 320.0), vec2(420.0, 460.0))
+  for to in [bare, vec2(520.0, 460.0)] {
+    tab.click("Box A")
+    expect in_hand(tab) == "A.next"
+    drag(tab, from: bare, to)
+    expect in_hand(tab) is none
+  }
+
+  begin_drag(tab, from: box, to: bare)
+  tab.point_at(board, box.x, box.y)
+  tab.pointer_up()
+  expect remark(tab) == "You have A.next in hand. Choose C or T to point it at."
+  expect tally(tab) == "0 moves par 1"
+}
+
+test "an arrow lands on a box from 55 away, and not from 61" {
+  tab = open_tab("/")
+  drag(tab, from: vec2(420.0, 320.0), to: vec2(640.0, 381.0))
+  expect in_hand(tab) is none and tally(tab) == "0 moves par 1"
+  drag(tab, from: vec2(420.0, 320.0), to: vec2(640.0, 375.0))
+  expect tally(tab) == "1 move par 1" and tab.count(css(".outcome .earned")) == 3
 }
 
 test "a drop on a distant box is refused" {
@@ -49,6 +74,25 @@ test "a finger drags too, unless it's interrupted" {
     expect on_floor(tab) == (if is_interrupted { "pqCART" } else { "pqCAT" })
     expect tab.count(css(".held, .loose")) == 0
   }
+}
+
+test "a second finger calls off the drag of an arrow" {
+  tab = open_tab("/")
+  begin_drag(tab, from: vec2(420.0, 320.0), to: vec2(640.0, 320.0), way: :touch)
+  expect tab.texts(css(".aimed-at")) == ["T"]
+  tab.finger_down(board, 240.0, 280.0, finger: 2)
+  for finger in [1, 2] { tab.finger_up(finger) }
+  expect on_floor(tab) == "pqCART" and tally(tab) == "0 moves par 1"
+}
+
+test "the mouse's click counts while a finger drags, and ends that drag" {
+  tab = open_tab("/")
+  begin_drag(tab, from: vec2(100.0, 170.0), to: vec2(100.0, 170.0))
+  begin_drag(tab, from: vec2(420.0, 320.0), to: vec2(640.0, 320.0), way: :touch)
+  expect in_hand(tab) == "A.next"
+  tab.pointer_up()
+  tab.finger_up()
+  expect in_hand(tab) == "p" and tally(tab) == "0 moves par 1"
 }
 
 test "a drag from a box with two arrows takes the one on that side" {
@@ -112,10 +156,10 @@ test "whatever is in hand, a drag from an arrow's tail moves that arrow" {
   tab = open_tab("/?level=prune")
   arrow = each(tree.memory.arrows)
   tail = route(tree.puzzle.floor, arrow, tree.memory.arrows, tree.missing()).tail
-  for in_hand in tree.memory.arrows.filter(
+  for taken in tree.memory.arrows.filter(
     other => other.owner == arrow.owner or other.owner == 'p'
   ) {
-    take_in_hand(tab, in_hand)
+    take_in_hand(tab, taken)
 
     // This is on the half of the tail that lies over its box.
     from = tail.mix(center(tree.puzzle.floor, arrow.owner), 0.15)
@@ -129,10 +173,10 @@ test "a drag from a node moves one of its own arrows, and the one in hand if tha
   node = each(handles + tree.memory.boxes)
   own = tree.memory.arrows_from(node)
   outsider = tree.memory.arrows.first_where(arrow => tree.targets(arrow).has(node))
-  for in_hand in tree.memory.arrows.filter(arrow => own.has(arrow) or arrow == outsider) {
-    take_in_hand(tab, in_hand)
+  for taken in tree.memory.arrows.filter(arrow => own.has(arrow) or arrow == outsider) {
+    take_in_hand(tab, taken)
     moved = moved_by_drag(tab, tree, node, center(tree.puzzle.floor, node))
     expect moved.size == min(1, own.size) and moved.all(arrow => own.has(arrow))
-    if own.has(in_hand) { expect moved == [in_hand] }
+    if own.has(taken) { expect moved == [taken] }
   }
 }

@@ -4,7 +4,9 @@ import random
 import test_tabs { BrowserTab, css, open_tab }
 import vectors { vec2 }
 import ../../making/samples { small_draft }
-import ../../steps { Way, board, click_at, drag, label_of, make_moves, on_floor, remark, tally }
+import ../../steps {
+  Way, board, click_at, drag, in_hand, label_of, make_moves, on_floor, remark, tally,
+}
 import ./maker_steps {
   draw, goal, is_asking, link_of, no, open_draft, open_layout_with_goal, open_layout_without_goal,
   plan_of, saved_draft, settled_heading, small_plan, yes,
@@ -34,6 +36,33 @@ test "a click on bare floor asks before it costs the moves and the goal" {
   expect not is_asking(tab)
   tab.click("Set the goal")
   expect on_floor(tab) == "pqABCD" and tab.is_disabled("Undo")
+}
+
+test "the name that was chosen stays on offer after a no, and is used by a yes" {
+  tab = open_layout_with_goal()
+  tab.type("Name", "Z")
+  for (answer, pieces, offered) in [(no, "pqABC", "Z"), (yes, "pqABCZ", "D")] {
+    click_at(tab, vec2(620.0, 250.0))
+    expect tab.is_visible("Add box Z?")
+    tab.click(answer)
+    expect on_floor(tab) == pieces and tab.value("Name") == offered
+  }
+}
+
+test "a maker who is back at the start hasn't won, and is asked before starting over" {
+  tab = open_layout_without_goal()
+  tab.click("Set the goal")
+  make_moves(tab, "q>C q>A")
+  expect tab.count(css(".won, .outcome")) == 0 and remark(tab) == "Every box is still held."
+  expect tally(tab) == "0 moves if you declare now"
+  tab.click("Box A")
+  expect in_hand(tab) == "A.next"
+  tab.click("Start over")
+  expect tab.is_visible("This discards the 2 moves in your game. It can’t be undone.")
+  tab.click(no)
+  expect in_hand(tab) is none
+  tab.click("Undo")
+  expect tab.attribute("Handle q", "aria-description") == "q points at C"
 }
 
 test "removing a box or an arrow asks, and so does drawing one, but moving and renaming don't" {
@@ -225,6 +254,15 @@ test "a tab that hasn't heard of the draft still asks before it begins another" 
   tab.store(:local, "draft", json.encode(draft), is_heard: false)
   tab.click("Begin with just p and q")
   expect saved_draft(tab) == draft and tab.is_visible("Replace your draft?")
+}
+
+test "one yes replaces the draft, even if another tab has changed it meanwhile" {
+  tab = open_draft(small_draft("", solution: ""))
+  for label in ["Make a level", "Begin with just p and q"] { tab.click(label) }
+  expect tab.is_visible("This browser keeps one draft, so “Untitled” will be lost.")
+  tab.store(:local, "draft", json.encode(small_draft("A>C", solution: "A>C")))
+  tab.click("Replace")
+  expect on_floor(tab) == "pq" and not is_asking(tab)
 }
 
 test "work that couldn't be saved is asked about too" {

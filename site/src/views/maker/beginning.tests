@@ -1,4 +1,4 @@
-import test_tabs { css }
+import test_tabs { css, open_tab }
 import ../../making/samples { slowest, small_design }
 import ../../rules/model
 import ../../steps { address_of, make_move, make_moves, on_floor, remark, tally }
@@ -22,6 +22,17 @@ test "the page asks before it replaces a draft" {
   tab.click(choice)
   tab.click("Replace")
   expect on_floor(tab) == pieces and tab.count(css("dialog")) == 0
+}
+
+test "the level to copy begins at the one that's open, or else at the first" {
+  (address, first) = each(
+    ("/?level=rats", "16. Rats!"),
+    (address_of(small_design("A>C")), "This level"),
+    ("/?level=made#oops", "1. Cart to cat"),
+  )
+  tab = open_tab(address)
+  tab.click("Make a level")
+  expect tab.texts(css("option[value='{tab.value("Level to copy")}']")) == [first]
 }
 
 test "a made level can be copied too" {

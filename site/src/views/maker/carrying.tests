@@ -43,6 +43,16 @@ test "a piece goes back if its drag is refused or called off" {
   expect plan_of(tab) == small_plan and remark(tab).starts_with(words)
 }
 
+test "a second finger calls off the drag of a piece" {
+  tab = open_copy("/?level=cat")
+  before = plan_of(tab)
+  begin_drag(tab, from: vec2(640.0, 320.0), to: vec2(640.0, 360.0), way: :touch)
+  expect tab.attribute(css(".carried"), "transform") == "translate(640 360)"
+  tab.finger_down(board, 240.0, 280.0, finger: 2)
+  for finger in [1, 2] { tab.finger_up(finger) }
+  expect plan_of(tab) == before and tally(tab) == "4 of 10 boxes"
+}
+
 test "a drag that just misses a box keeps the boxes and the link" {
   tab = open_layout_with_goal()
   before = link_of(tab)
@@ -97,6 +107,15 @@ test "a drag across the floor is no click, even if it's called off or comes back
   if is_called_off { tab.press("escape") }
   tab.point_at(board, 800.0, 250.0)
   tab.point_at(board, 620.0, 250.0)
+  tab.pointer_up()
+  expect plan_of(tab) == small_plan
+}
+
+test "the mouse's drag across the floor is no click, even if a touch is interrupted meanwhile" {
+  tab = open_draft(small_draft("", solution: ""))
+  tab.finger_down(board, 620.0, 50.0)
+  begin_drag(tab, from: vec2(520.0, 450.0), to: vec2(620.0, 250.0))
+  tab.cancel_touch()
   tab.pointer_up()
   expect plan_of(tab) == small_plan
 }

@@ -7,7 +7,9 @@ import ../../steps {
   Way, address_of, click_at, click_each, drag, label_of, make_moves, open_for, remark, tab_to,
   tally,
 }
-import ./maker_steps { draw, open_game_with_goal, open_layout_without_goal, yes }
+import ./maker_steps {
+  draw, link_of, open_game_with_goal, open_layout_with_goal, open_layout_without_goal, yes,
+}
 
 with test_tabs
 
@@ -94,6 +96,17 @@ test "a new title keeps the link, which can be tried at once, and a new arrow ta
   tab.click(yes)
   expect not tab.is_visible("Copy link") and tab.value("Title") == "Quiz"
   expect tab.texts(css(".obstacle")) == ["There will be a link here once you’ve set the goal."]
+}
+
+test "the word Copied goes when the link changes, and moving a piece back restores the link" {
+  tab = open_layout_with_goal()
+  first = link_of(tab)
+  tab.click("Copy link")
+  expect tab.is_visible("Copied.")
+  tab.press_in("Box C", "right")
+  expect link_of(tab) != first and not tab.is_visible("Copied.")
+  tab.press_in("Box C", "left")
+  expect link_of(tab) == first
 }
 
 test "there's no link while the words are too short or too long" {
