@@ -59,27 +59,32 @@ test "on any level, whatever is in hand, the two clicks that a hint names make j
   set_time_limit(2m)
   at = each(0..levels.size)
   tab = open_tab("/?level={levels[at].id}")
-  var game = start_of(levels[at].id), dice = random.new(u64(at))
+  var attempt = start_of(levels[at].id), dice = random.new(u64(at))
 
   // A detour takes the hints off the path that they'd follow from the start.
   for _ in 0..3 {
-    choices = all_choices(game.puzzle.floor, game.memory)
+    choices = all_choices(attempt.puzzle.floor, attempt.game.memory)
     move = choices[dice.below(choices.size)]
-    expect game.play(move)
-    if solver.hint(game) is some(:try_move(_, _)) { make_move(tab, move) } else { game.undo() }
+    expect attempt.play(move)
+    if solver.hint(attempt) is some(:try_move(_, _)) {
+      make_move(tab, move)
+    } else {
+      attempt.undo()
+    }
   }
 
-  while solver.hint(game) is some(:try_move(move, _)) {
-    earlier = [game.memory.arrows, game.memory.arrows_from(move.owner), []][dice.below(3)]
+  while solver.hint(attempt) is some(:try_move(move, _)) {
+    earlier =
+      [attempt.game.memory.arrows, attempt.game.memory.arrows_from(move.owner), []][dice.below(3)]
     if not earlier.is_empty() { take_in_hand(tab, earlier[dice.below(earlier.size)]) }
     tab.press("h")
     expect remark(tab).starts_with("Between us, I’d point {words.name(move)} at {move.target}.")
     click_each(tab, [move.owner, move.target].map(label_of))
-    expect game.play(move)
-    expect_shows(tab, game)
+    expect attempt.play(move)
+    expect_shows(tab, attempt.game)
   }
 
-  expect game.is_won()
+  expect attempt.is_won()
 }
 
 test "however the owner is clicked, only the first click since the hint was asked for keeps it" {

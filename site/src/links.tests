@@ -3,9 +3,9 @@ import test_tabs { BrowserTab, css, open_tab }
 import ./making/design { Design }
 import ./making/link
 import ./making/samples {
-  designed, places, roomy_tree, slowest, small_arrows, small_design, small_places,
+  designed, laid_out, places, roomy_tree, slowest, small_arrows, small_design, small_places,
 }
-import ./levels/level
+import ./rules/memory { Memory }
 import ./rules/model
 import ./rules/notation
 import ./steps { address_of, make_moves, on_floor, remark, tally }
@@ -59,7 +59,7 @@ test "the largest level opens, fits a phone, and is won at par by its hints" {
   plan = Design {
     ..designed(spots, start, "", title: "W".repeat(40)),
     brief: "🧹".repeat(200),
-    solution: model.wander(level.puzzle(spots, start, start), 40),
+    solution: model.wander(laid_out(spots, start).floor(), Memory(notation.arrows(start)), 40),
   }
 
   tab = open_tab(address_of(plan))

@@ -35,7 +35,7 @@ var has_clicked_owner = false
 pub live has_goal = @current is not none
 pub live is_won = @has_goal and @game.is_won()
 pub live has_losses = @has_goal and not @game.losses().is_empty()
-pub live targets = @held.map(arrow => @game.targets(arrow)) else []
+pub live targets = @held.map(arrow => @game.game.targets(arrow)) else []
 
 pub live hinted_box: Node? = if @notice is some(:hint(:try_move(move, _))) {
   move.target
@@ -79,7 +79,7 @@ fn save() {
 }
 
 pub fn pick_up(arrow: Arrow) {
-  if @is_won or not @game.memory.arrows.has(arrow) { return }
+  if @is_won or not @game.game.memory.arrows.has(arrow) { return }
   @held = arrow
   @notice = none
 }
@@ -103,7 +103,7 @@ pub fn touch(node: Node) {
   }
 
   // A second click on the owner changes to its other arrow, if it has two.
-  own = @game.memory.arrows_from(node)
+  own = @game.game.memory.arrows_from(node)
   if own.first_where(arrow => arrow != @held) is some(arrow) {
     pick_up(arrow)
   } else {
@@ -134,7 +134,7 @@ pub fn ask_for_hint() {
   if @notice is some(:hint(_)) { return }
   hint = @current?.hint(@game) else return
   @held = match hint {
-    :try_move(move, _) => @game.memory.arrows.first_where(arrow => arrow.shares_tail(move))
+    :try_move(move, _) => @game.game.memory.arrows.first_where(arrow => arrow.shares_tail(move))
     :go_back(_) => none
   }
 
@@ -143,7 +143,7 @@ pub fn ask_for_hint() {
 
 pub fn undo() {
   put_down()
-  if @game.turns.is_empty() { return }
+  if @game.game.turns.is_empty() { return }
   @game.undo()
   save()
 }
@@ -152,7 +152,7 @@ pub action start_over() {
   skip if running
 
   put_down()
-  if @game.turns.is_empty() { return }
+  if @game.game.turns.is_empty() { return }
 
   // A maker's game follows their draft.
   if @scene is :setting_goal {

@@ -2,7 +2,7 @@
 import storage
 import ./levels/course
 import ./levels/level { Level }
-import ./rules/attempt { Attempt, replay }
+import ./rules/attempt { Attempt }
 import ./rules/reach { Arrow }
 import ./rules/scores { Scores }
 
@@ -26,12 +26,15 @@ pub fn first_unwon() -> Level {
 }
 
 pub fn resume(played: Level) -> Attempt {
-  replay(played.puzzle, @unfinished.value.get(played.id) else [])
+  attempt.resume(played.puzzle, @unfinished.value.get(played.id) else [])
 }
 
 // A won game leaves only its score, so that the level starts afresh next time.
-pub fn save(played: Level, game: Attempt) {
-  if game.is_won() { @saved.change(it => it.record(played.id, game.turns.size)) }
-  moves = if game.is_won() { [] } else { game.moves_made() }
+pub fn save(played: Level, attempt: Attempt) {
+  if attempt.is_won() {
+    @saved.change(it => it.record(played.id, attempt.game.turns.size))
+  }
+
+  moves = if attempt.is_won() { [] } else { attempt.game.moves_made() }
   @unfinished.change(it => it[played.id] = moves)
 }

@@ -85,30 +85,30 @@ test "however a level is left, it's found as it was, unless it was won" {
   set_time_limit(2m)
   var dice = random.new(each(1, 2, 3))
   ids = ["cat", "gem", "salt"]
-  var games = ids.map(id => start_of(id)), at = 0, tab = open_tab("/")
+  var attempts = ids.map(id => start_of(id)), at = 0, tab = open_tab("/")
   for _ in 0..12 {
     for _ in 0..2 {
-      choices = if games[at].is_won() {
+      choices = if attempts[at].is_won() {
         []
       } else {
-        all_choices(games[at].puzzle.floor, games[at].memory)
+        all_choices(attempts[at].puzzle.floor, attempts[at].game.memory)
       }
 
       roll = dice.below(8)
       if roll == 0 {
         tab.press("shift+r")
-        games[at] = start_of(ids[at])
+        attempts[at] = start_of(ids[at])
       } else if roll <= 2 or choices.is_empty() {
         tab.press("u")
-        games[at].undo()
+        attempts[at].undo()
       } else {
         move = choices[dice.below(choices.size)]
         make_move(tab, move)
-        expect games[at].play(move)
+        expect attempts[at].play(move)
       }
     }
 
-    if games[at].is_won() { games[at] = start_of(ids[at]) }
+    if attempts[at].is_won() { attempts[at] = start_of(ids[at]) }
     match dice.below(4) {
       0 => tab.reload()
       1 => {
@@ -126,7 +126,7 @@ test "however a level is left, it's found as it was, unless it was won" {
       }
     }
 
-    expect_shows(tab, games[at])
+    expect_shows(tab, attempts[at].game)
   }
 }
 

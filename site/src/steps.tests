@@ -5,6 +5,7 @@ import ./levels/course
 import ./making/design { Design }
 import ./making/link
 import ./rules/attempt { Attempt }
+import ./rules/game { Game }
 import ./rules/notation
 import ./rules/reach { Arrow, Node, is_handle }
 import ./words
@@ -107,7 +108,7 @@ pub fn in_hand(tab: BrowserTab) -> Text? {
   if tab.count(css(".held")) == 0 { none } else { tab.attribute(css(".held"), "data-arrow") }
 }
 
-pub fn expect_shows(tab: BrowserTab, game: Attempt) {
+pub fn expect_shows(tab: BrowserTab, game: Game) {
   expect tally(tab).starts_with("{game.turns.size} move")
   expect tab.count(css(".pointer")) == game.memory.arrows.size
   for arrow in game.memory.arrows {

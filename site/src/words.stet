@@ -40,8 +40,8 @@ pub fn par(played: Level) -> Text {
 }
 
 // How far the floor is from the goal, as in "2 arrows to place, 1 box to lose".
-pub fn work_left(game: Attempt) -> Text {
-  (arrows, boxes) = (game.missing().size, game.unwanted().size)
+pub fn work_left(attempt: Attempt) -> Text {
+  (arrows, boxes) = (attempt.missing().size, attempt.unwanted().size)
   to_place = "{arrows.with_noun("arrow", "arrows")} to place"
   if boxes == 0 { to_place } else { "{to_place}, {boxes.with_noun("box", "boxes")} to lose" }
 }
@@ -50,7 +50,7 @@ pub fn work_left(game: Attempt) -> Text {
 pub type Notice = no_arrow(Node) | too_far(Arrow) | hint(Hint) | goal_set | goal_refused(Objection)
 
 // What the janitor has to say. There's no level yet while a maker is setting its goal.
-pub fn remark(game: Attempt, held: Arrow?, notice: Notice?, played: Level?) -> Text {
+pub fn remark(attempt: Attempt, held: Arrow?, notice: Notice?, played: Level?) -> Text {
   match (notice, held) {
     (some(:no_arrow(box)), _) => "Box {box} has no arrow of its own to move."
     (some(:too_far(move)), _) =>
@@ -62,8 +62,8 @@ pub fn remark(game: Attempt, held: Arrow?, notice: Notice?, played: Level?) -> T
     }
     (some(:goal_set), _) => "So that’s the goal. I’ve made a note of it."
     (some(:goal_refused(reason)), _) => explanation(reason)
-    (none, some(arrow)) => offer(arrow, game.targets(arrow))
-    (none, none) => report(game, has_goal: played is not none)
+    (none, some(arrow)) => offer(arrow, attempt.game.targets(arrow))
+    (none, none) => report(attempt, has_goal: played is not none)
   }
 }
 
@@ -89,8 +89,8 @@ fn offer(arrow: Arrow, targets: [Node]) -> Text {
   "You have {name(arrow)} in hand. Choose {listing(targets, joiner: "or")} to point it at."
 }
 
-fn report(game: Attempt, has_goal: Bool) -> Text {
-  turn = game.turns.last()
+fn report(attempt: Attempt, has_goal: Bool) -> Text {
+  turn = attempt.game.turns.last()
     else return "Drag an arrow to a nearby box. Or click where it starts, and then where it should point."
   chore = if turn.swept.is_empty() {
     "Every box is still held."
@@ -99,13 +99,13 @@ fn report(game: Attempt, has_goal: Bool) -> Text {
   }
 
   if not has_goal { return chore }
-  if game.is_won() { return "{chore} And that’s the goal. Spotless!" }
-  if game.losses().is_empty() { return chore }
-  if game.losses() == turn.swept and turn.swept.size > 1 {
+  if attempt.is_won() { return "{chore} And that’s the goal. Spotless!" }
+  if attempt.losses().is_empty() { return chore }
+  if attempt.losses() == turn.swept and turn.swept.size > 1 {
     return "{chore} The goal needs them, so you’d best undo."
   }
 
-  warning = "The goal needs {listing(game.losses())}, so you’d best undo."
+  warning = "The goal needs {listing(attempt.losses())}, so you’d best undo."
   if turn.swept.is_empty() { warning } else { "{chore} {warning}" }
 }
 

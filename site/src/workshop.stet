@@ -69,7 +69,7 @@ pub fn set_brief(text: Str) { @saved.change(it => it.brief = text) }
 // If this tab has missed another's moves, it catches up with those instead of overwriting them.
 pub fn save(game: Attempt) {
   seen = copy @moves
-  @saved.change(it => if it.moves == seen { it.moves = game.moves_made() })
+  @saved.change(it => if it.moves == seen { it.moves = game.game.moves_made() })
 }
 
 // Asks first, if the request would cost the maker any work. Returns false if they say no.

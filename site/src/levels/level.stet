@@ -24,8 +24,8 @@ pub data Level {
 
 pub fn Level.is_roomy(self) -> Bool { @kind is :roomy(_) }
 
-pub fn Level.hint(self, game: Attempt) -> Hint? {
-  if @kind is :roomy(route) { route.hint(game) } else { solver.hint(game) }
+pub fn Level.hint(self, attempt: Attempt) -> Hint? {
+  if @kind is :roomy(route) { route.hint(attempt) } else { solver.hint(attempt) }
 }
 
 // The levels are constants, so a flaw in one stops the build.

@@ -47,7 +47,7 @@ pub fn Design.to_level(self) -> Level? {
 pub spec fn has_true_par(made: Level) -> Bool {
   can_win_in(made.puzzle, made.puzzle.start, made.par)
     and if made.kind is :roomy(route) {
-      identical(route.won.puzzle, made.puzzle) and made.par == route.won.turns.size
+      identical(route.won.puzzle, made.puzzle) and made.par == route.won.game.turns.size
     } else {
       every fewer in 0..made.par { not can_win_in(made.puzzle, made.puzzle.start, fewer) }
     }
@@ -61,7 +61,7 @@ pub spec fn is_made_from(made: Level, plan: Design) -> Bool {
     and made.puzzle.start.arrows == plan.arrows
     and any route: Solution {
       identical(route.won.puzzle, made.puzzle)
-        and route.won.turns.map(turn => turn.move) == plan.solution
+        and route.won.game.turns.map(turn => turn.move) == plan.solution
     }
 }
 
@@ -76,7 +76,7 @@ pub fn untitled(route: Solution) -> Level {
     title: "",
     brief: "",
     lesson: "",
-    par: route.won.turns.size,
+    par: route.won.game.turns.size,
     puzzle: made,
     kind: :roomy(route),
   }

@@ -68,10 +68,10 @@ type Steps = List<Step> where it.size <= 36
 // The positions that some moves pass through, by the model, or none if it refuses one. Each piece
 // goes by its number in the layout, so these shouldn't depend on its name or its place.
 fn trail(start: Layout, moves: [Arrow]) -> List<List<(Int?, Int, Int?)>>? {
-  puzzle = Puzzle(start.floor(), start.arrows, start.arrows)
+  floor = start.floor()
   var positions: List<Position> = [start.arrows]
   for at, move in moves {
-    if not model.moves_from(puzzle, positions[at]).has(move) { return none }
+    if not model.moves_from(floor, positions[at]).has(move) { return none }
     positions.push(model.after_move(positions[at], move))
   }
 
@@ -112,10 +112,10 @@ test "through any moving and renaming, a model sees the same game and the same g
   }
 
   for step in steps {
-    game = rehearse(draft.start, draft.moves) else panic("the layout is ready")
+    game = rehearse(draft.start, draft.moves)?.game else panic("the layout is ready")
     match step {
       :play(pick) => {
-        choices = model.moves_from(game.puzzle, position_of(game.memory))
+        choices = model.moves_from(game.floor, position_of(game.memory))
         if not choices.is_empty() { draft.moves.push(choices[Int(pick) % choices.size]) }
       }
       :undo => _ = draft.moves.pop()

@@ -1,6 +1,6 @@
 // What moving or renaming a piece does to the maker's game and goal. Nothing here is ever run.
-import ../rules/attempt { Attempt, is_replay }
 import ../rules/floor { Floor }
+import ../rules/game { Game, is_replay, turns_follow }
 import ../rules/memory { Memory }
 import ../rules/moves { is_allowed, is_outcome, rewired }
 import ../rules/reach { Arrow, Node, is_chain, is_handle, is_reachable }
@@ -48,13 +48,13 @@ fn replays_alike(
     and are_carried(moves, kept, start.floor(), changed.floor(), trade)
   claim result
 
-  (before, after) = (rehearse(start, moves), rehearse(changed, kept))
+  (before, after) = (rehearse(start, moves)?.game, rehearse(changed, kept)?.game)
   proof same_boxes_are_held(start.arrows, changed.arrows, trade)
   if before is some(game) {
     prove after is not none
     if after is some(again) {
-      proof starts_agree(game.puzzle.start, again.puzzle.start, trade)
-      proof attempt.turns_follow(game)
+      proof starts_agree(game.start, again.start, trade)
+      proof turns_follow(game)
       proof games_agree(game, again, kept, game.turns.size, trade)
     }
   }
@@ -84,7 +84,7 @@ spec fn is_same_position(before: Memory, after: Memory, trade: Trade) -> Bool {
 }
 
 // Every position that the game had is there again, after the same number of moves.
-spec fn is_same_game(before: Attempt?, after: Attempt?, trade: Trade) -> Bool {
+spec fn is_same_game(before: Game?, after: Game?, trade: Trade) -> Bool {
   game = before else return true
   after is some(again)
     and again.turns.size >= game.turns.size

@@ -16,17 +16,17 @@ test "a link that's cut short anywhere, or runs on, doesn't open" {
   for size in 0..text.size { expect open(text.first_bytes(size)) is none }
 }
 
-fn win_by_hints(made: Level, take game: Attempt) -> Int {
+fn win_by_hints(made: Level, take attempt: Attempt) -> Int {
   for _ in 0..100 {
-    match made.hint(game) {
-      some(:try_move(move, _)) => expect game.play(move)
-      some(:go_back(undos)) => for _ in 0..undos { game.undo() }
+    match made.hint(attempt) {
+      some(:try_move(move, _)) => expect attempt.play(move)
+      some(:go_back(undos)) => for _ in 0..undos { attempt.undo() }
       none => break
     }
   }
 
-  expect game.is_won()
-  game.turns.size
+  expect attempt.is_won()
+  attempt.game.turns.size
 }
 
 test "if a link with one wrong character still opens, the hints win it at par" {
@@ -47,13 +47,13 @@ test "following the hints wins, wherever a player has wandered to" {
   made = open(write(each(hurry_up(), roomy_tree()))) else panic("both are levels")
   var dice = random.new(1)
   for length in 0..100 {
-    var game = Attempt(made.puzzle)
+    var attempt = Attempt(made.puzzle)
     for _ in 0..length % 10 {
-      choices = model.moves_from(made.puzzle, model.position_of(game.memory))
-      if game.is_won() or choices.is_empty() { break }
-      expect game.play(choices[dice.below(choices.size)])
+      choices = model.moves_from(made.puzzle.floor, model.position_of(attempt.game.memory))
+      if attempt.is_won() or choices.is_empty() { break }
+      expect attempt.play(choices[dice.below(choices.size)])
     }
 
-    _ = win_by_hints(made, game)
+    _ = win_by_hints(made, attempt)
   }
 }

@@ -1,5 +1,6 @@
 // The maker's own way from a layout to its goal, and the hints that it gives.
-import ../rules/attempt { Attempt, Turn, replay }
+import ../rules/attempt { Attempt, declared_won, resume, turns_are_a_win }
+import ../rules/game { Game, Turn, is_replay }
 import ../rules/memory { Memory }
 import ../rules/puzzle { Puzzle }
 import ../rules/reach { Arrow }
@@ -17,7 +18,7 @@ pub fn rehearse(start: Layout, moves: [Arrow]) -> Attempt? {
   }
 
   claim if result is some(game) {
-    identical(game.puzzle.floor, start.floor()) and attempt.is_replay(game, moves)
+    identical(game.puzzle.floor, start.floor()) and is_replay(game.game, moves)
   } else {
     not start.is_ready()
   }
@@ -27,11 +28,11 @@ pub fn rehearse(start: Layout, moves: [Arrow]) -> Attempt? {
     panic("a layout that's ready has no flaw")
   }
 
-  replay(unset, moves)
+  resume(unset, moves)
 }
 
 // The game's moves, less any that only led back to an earlier position.
-pub fn without_detours(game: Attempt) -> List<Arrow> {
+pub fn without_detours(game: Game) -> List<Arrow> {
   var kept = List<Turn>()
   for at, turn in game.turns {
     kept.push(turn)
@@ -45,69 +46,72 @@ pub fn without_detours(game: Attempt) -> List<Arrow> {
 }
 
 pub type Solution { pub readonly won: Attempt }
-  claim @won.memory.matches(@won.puzzle.goal) and 1 <= @won.turns.size <= 40
+  claim @won.game.memory.matches(@won.puzzle.goal) and 1 <= @won.game.turns.size <= 40
 
 // Takes the position that these moves reach to be the goal. It's none if they break any rule.
 pub fn declare(start: Layout, moves: [Arrow]) -> Solution? {
   claim if result is some(found) {
-    found.won.puzzle.start.arrows == start.arrows and found.won.moves_made() == moves
+    found.won.puzzle.start.arrows == start.arrows and found.won.game.moves_made() == moves
   }
 
   if not 1 <= moves.size <= most_moves { return none }
-  tried = try rehearse(start, moves)
+  tried = try rehearse(start, moves)?.game
   if tried.turns.size < moves.size or without_detours(tried) != moves { return none }
-  Solution { won: tried.declared_won() }
+  Solution { won: declared_won(tried) }
 }
 
 // Where a position comes in the solution, as the number of moves that are left.
 fn Solution.moves_left(self, position: Memory) -> Int? {
-  @won.turns.size - (try @won.turns.find_last_where(turn => turn.before.matches(position)))
+  @won.game.turns.size
+    - (try @won.game.turns.find_last_where(turn => turn.before.matches(position)))
 }
 
 // The solution's next move, or else the fewest undos back to a position on it. This is none if the
 // game is already won.
-pub fn Solution.hint(self, game: Attempt) -> Hint? {
-  claim (result is none) == game.is_won()
+pub fn Solution.hint(self, attempt: Attempt) -> Hint? {
+  claim (result is none) == attempt.is_won()
   claim if result is some(:try_move(move, left)) {
-    @moves_left(game.memory) == left and move == @won.turns[@won.turns.size - left].move
+    @moves_left(attempt.game.memory) == left
+      and move == @won.game.turns[@won.game.turns.size - left].move
   }
 
   claim if result is some(:go_back(undos)) {
-    1 <= undos <= game.turns.size
-      and @moves_left(after_undoing(game, undos)) is not none
-      and every fewer in 0..undos { @moves_left(after_undoing(game, fewer)) is none }
+    1 <= undos <= attempt.game.turns.size
+      and @moves_left(after_undoing(attempt.game, undos)) is not none
+      and every fewer in 0..undos { @moves_left(after_undoing(attempt.game, fewer)) is none }
   }
 
-  if game.is_won() { return none }
-  if @moves_left(game.memory) is some(left) {
-    return :try_move(@won.turns[@won.turns.size - left].move, left)
+  if attempt.is_won() { return none }
+  if @moves_left(attempt.game.memory) is some(left) {
+    return :try_move(@won.game.turns[@won.game.turns.size - left].move, left)
   }
 
-  last = game.turns.find_last_where(turn => @moves_left(turn.before) is not none)
+  last = attempt.game.turns.find_last_where(turn => @moves_left(turn.before) is not none)
     else panic("the start is on the solution")
-  :go_back(game.turns.size - last)
+  :go_back(attempt.game.turns.size - last)
 }
 
 // Following the hints wins from any position. A hinted move is accepted, and then the game is won
 // or the next hint has fewer moves left. Nothing calls this, since it's here to be proved.
-pub fn hints_make_progress(route: Solution, take game: Attempt) -> ProofOnly<Bool> {
-  proved require identical(game.puzzle, route.won.puzzle)
+pub fn hints_make_progress(route: Solution, take attempt: Attempt) -> ProofOnly<Bool> {
+  proved require identical(attempt.puzzle, route.won.puzzle)
   claim result
 
-  some(:try_move(move, left)) = route.hint(game) else return proof_only(true)
-  spec turn = route.won.turns[route.won.turns.size - left]
-  spec next = after_undoing(route.won, left - 1)
-  proof attempt.turns_are_a_win(route.won)
-  spec before = game.memory
-  is_accepted = game.play(move)
+  some(:try_move(move, left)) = route.hint(attempt) else return proof_only(true)
+  spec turn = route.won.game.turns[route.won.game.turns.size - left]
+  spec next = after_undoing(route.won.game, left - 1)
+  proof turns_are_a_win(route.won)
+  spec before = attempt.game.memory
+  is_accepted = attempt.play(move)
   prove is_accepted
-  proof winning.outcomes_match(turn.before, before, move, next, game.memory)
+  proof winning.outcomes_match(turn.before, before, move, next, attempt.game.memory)
   prove if left == 1 {
-    game.is_won()
+    attempt.is_won()
   } else {
-    route.moves_left(game.memory) is some(fewer) and fewer < left
+    route.moves_left(attempt.game.memory) is some(fewer) and fewer < left
   }
 
-  is_nearer = game.is_won() or (route.hint(game) is some(:try_move(_, fewer)) and fewer < left)
+  is_nearer =
+    attempt.is_won() or (route.hint(attempt) is some(:try_move(_, fewer)) and fewer < left)
   proof_only(is_accepted and is_nearer)
 }

@@ -2,8 +2,8 @@ import ../rules/model { Position, position_of }
 import ../rules/notation { arrows }
 import ./samples { laid_out, small_arrows, small_board, small_places }
 
-fn after(moves: Str) -> Attempt {
-  rehearse(small_board(), arrows(moves)) else panic("the small board is ready")
+fn after(moves: Str) -> Game {
+  rehearse(small_board(), arrows(moves))?.game else panic("the small board is ready")
 }
 
 test "a layout can't be played until every box is held, and both handles have arrows" {
@@ -37,7 +37,7 @@ fn square() -> Layout {
 }
 
 test "a solution can have 40 moves, and not 41" {
-  moves = model.wander(rehearse(square(), [])?.puzzle else panic("the square is ready"), 41)
+  moves = model.wander(square().floor(), Memory(square().arrows), 41)
   for count in 1..=41 {
     expect (declare(square(), moves[..count]) is none) == (count == 41)
   }
@@ -49,11 +49,11 @@ test "detours are dropped just as they are in a model, and what's left can be de
   picks: Picks,
 ) {
   for start in [small_board(), square()] {
-    var game = rehearse(start, []) else panic("both are ready")
+    var game = rehearse(start, [])?.game else panic("both are ready")
     var trail: List<Position> = [position_of(game.memory)], kept = List<Arrow>()
     for pick in picks {
       now = trail[kept.size]
-      choices = model.moves_from(game.puzzle, now)
+      choices = model.moves_from(game.floor, now)
       if choices.is_empty() { break }
       move = choices[Int(pick) % choices.size]
       next = model.after_move(now, move)
@@ -80,5 +80,5 @@ test "a hint follows the solution from wherever it's joined, or else leads back 
     ("q>C q>A A>C", some(:go_back(1))),
     ("q>C A>C", none),
   )
-  expect route.hint(replay(route.won.puzzle, arrows(moves))) == advice
+  expect route.hint(resume(route.won.puzzle, arrows(moves))) == advice
 }

@@ -18,11 +18,11 @@ fn after(text: Str) -> Attempt {
 test "a move sweeps the box that it lets go of, and can win" {
   expect not fresh().is_won()
   attempt = after("A>C")
-  expect attempt.dustpan() == ['B'] and attempt.losses().is_empty() and attempt.is_won()
+  expect attempt.game.dustpan() == ['B'] and attempt.losses().is_empty() and attempt.is_won()
 }
 
 test "a box that the other handle holds stays until that lets go too" {
-  expect after("q>B A>C").dustpan().is_empty() and not after("q>B A>C").is_won()
+  expect after("q>B A>C").game.dustpan().is_empty() and not after("q>B A>C").is_won()
   expect after("q>B A>C q>A").is_won()
 }
 
@@ -41,7 +41,7 @@ test "a swept box can't point or be pointed at" {
 
 test "undo goes back a move at a time, and stops at the start" {
   var attempt = after("A>C C>A")
-  expect attempt.dustpan() == ['B', 'D']
+  expect attempt.game.dustpan() == ['B', 'D']
   attempt.undo()
   expect attempt == after("A>C")
   attempt.undo()

@@ -1,5 +1,6 @@
 // A slow, plain version of the game, for tests to compare with. It's written from the rules alone,
 // and mustn't call the real moves, sweep or search, or it would share their mistakes.
+import ./floor { Floor }
 import ./memory { Memory }
 import ./puzzle { Puzzle }
 import ./reach { Arrow, Node }
@@ -13,12 +14,12 @@ pub fn position_of(memory: Memory) -> Position {
 
 pub fn boxes_in(position: Position) -> Set<Node> { Set.of(position.map(arrow => arrow.target)) }
 
-pub fn moves_from(puzzle: Puzzle, position: Position) -> List<Arrow> {
+pub fn moves_from(floor: Floor, position: Position) -> List<Arrow> {
   var found = List<Arrow>()
   boxes = boxes_in(position)
   for arrow in position {
     for target in boxes {
-      (from, to) = (puzzle.floor.spots[arrow.owner], puzzle.floor.spots[target])
+      (from, to) = (floor.spots[arrow.owner], floor.spots[target])
       is_near = (to.x - from.x).pow(2) + (to.y - from.y).pow(2) <= 240 * 240
       if is_near and target != arrow.owner and target != arrow.target {
         found.push(Arrow { ..arrow, target })
@@ -43,10 +44,10 @@ pub fn after_move(take position: Position, move: Arrow) -> Position {
 }
 
 // Some moves from the start that sweep no arrow, and never return to a position.
-pub fn wander(puzzle: Puzzle, count: Int) -> List<Arrow> {
-  var trail: List<Position> = [position_of(puzzle.start)], made = List<Arrow>()
+pub fn wander(floor: Floor, start: Memory, count: Int) -> List<Arrow> {
+  var trail: List<Position> = [position_of(start)], made = List<Arrow>()
   for at in 0..count {
-    move = moves_from(puzzle, trail[at]).first_where(choice => {
+    move = moves_from(floor, trail[at]).first_where(choice => {
       next = after_move(trail[at], choice)
       next.size == trail[at].size and not trail.has(next)
     }) else panic("there's no room to wander in")
@@ -74,7 +75,7 @@ pub fn explore(puzzle: Puzzle) -> Atlas {
   waiting.push_back(start)
   while waiting.pop_front() is some(position) {
     if position == goal { continue }
-    for move in moves_from(puzzle, position) {
+    for move in moves_from(puzzle.floor, position) {
       next = after_move(position, move)
       sources.get_or_insert(next, []).push(position)
       if routes.has(next) { continue }

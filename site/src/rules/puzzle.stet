@@ -25,10 +25,11 @@ pub fn Puzzle.new(floor: Floor, start: [Arrow], goal: [Arrow]) -> Puzzle {
   Puzzle { floor, start: as_written(start), goal: as_written(goal) }
 }
 
-pub fn Puzzle.with_goal(self, goal: Memory) -> Puzzle {
-  proved require goal.is_well_formed()
+// The puzzle of getting from one position of a game to another.
+pub fn Puzzle.between(floor: Floor, start: Memory, goal: Memory) -> Puzzle {
+  proved require start.is_well_formed() and goal.is_well_formed()
 
-  Puzzle { ..self, goal }
+  Puzzle { floor, start, goal }
 }
 
 spec fn is_flawless(arrows: [Arrow]) -> Bool {

@@ -1,6 +1,6 @@
 // Moves, written as the assignments that a program would make. A program has no names for its
 // boxes, so it has to get to each one from a handle.
-import ./attempt { Turn }
+import ./game { Turn }
 import ./memory { Memory }
 import ./reach { Arrow, Node, is_handle }
 

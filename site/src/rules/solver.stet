@@ -1,5 +1,6 @@
 // Finds the shortest way to the goal, for hints and for checking each level's par.
 import ./attempt { Attempt }
+import ./game { Game }
 import ./memory { Memory }
 import ./moves
 import ./puzzle { Puzzle }
@@ -114,44 +115,46 @@ fn search(puzzle: Puzzle, start: Memory, edit dead_ends: DeadEnds) -> List<Arrow
 // Either the next move of a shortest win, or how many moves have to be undone before there is one.
 pub type Hint = try_move(move: Arrow, moves_to_win: Int) | go_back(moves: Int)
 
-spec fn is_true_of(game: Attempt, advice: Hint) -> Bool {
+spec fn is_true_of(attempt: Attempt, advice: Hint) -> Bool {
   match advice {
-    :try_move(move, count) => can_win_by(game.puzzle, game.memory, move, count)
-      and every fewer in 0..count { not can_win_in(game.puzzle, game.memory, fewer) }
-    :go_back(count) => 1 <= count <= game.turns.size
-      and can_win(game.puzzle, after_undoing(game, count))
-      and every fewer in 0..count { not can_win(game.puzzle, after_undoing(game, fewer)) }
+    :try_move(move, count) => can_win_by(attempt.puzzle, attempt.game.memory, move, count)
+      and every fewer in 0..count { not can_win_in(attempt.puzzle, attempt.game.memory, fewer) }
+    :go_back(count) => 1 <= count <= attempt.game.turns.size
+      and can_win(attempt.puzzle, after_undoing(attempt.game, count))
+      and every fewer in 0..count {
+        not can_win(attempt.puzzle, after_undoing(attempt.game, fewer))
+      }
   }
 }
 
-pub spec fn after_undoing(game: Attempt, count: Int) -> Memory {
+pub spec fn after_undoing(game: Game, count: Int) -> Memory {
   require 0 <= count <= game.turns.size
 
   if count == 0 { game.memory } else { game.turns[game.turns.size - count].before }
 }
 
 // This is none if the attempt is already won.
-pub fn hint(take game: Attempt) -> Hint? {
-  claim (result is none) == (old game).is_won()
-  claim if result is some(advice) { is_true_of(old game, advice) }
+pub fn hint(take attempt: Attempt) -> Hint? {
+  claim (result is none) == (old attempt).is_won()
+  claim if result is some(advice) { is_true_of(old attempt, advice) }
 
-  spec asked = game
-  prove can_win_in(game.puzzle, game.memory, 0) == game.is_won()
+  spec asked = attempt
+  prove can_win_in(attempt.puzzle, attempt.game.memory, 0) == attempt.is_won()
 
   // The searches share these, so that no position is tried again for each move that's undone.
   var dead_ends = DeadEnds()
-  for undone in 0..=game.turns.size {
-    invariant game.turns == asked.turns[..asked.turns.size - undone]
-    invariant game.memory == after_undoing(asked, undone)
+  for undone in 0..=attempt.game.turns.size {
+    invariant attempt.game.turns == asked.game.turns[..asked.game.turns.size - undone]
+    invariant attempt.game.memory == after_undoing(asked.game, undone)
 
     // No win is lost by skipping the dead ends.
-    invariant are_hopeless(game.puzzle, dead_ends)
+    invariant are_hopeless(attempt.puzzle, dead_ends)
 
-    if search(game.puzzle, game.memory, edit dead_ends) is some(path) {
+    if search(attempt.puzzle, attempt.game.memory, edit dead_ends) is some(path) {
       return if undone > 0 { :go_back(undone) } else { :try_move(try path.first(), path.size) }
     }
 
-    game.undo()
+    attempt.undo()
   }
 
   panic("every level can be won from its start")

@@ -1,4 +1,5 @@
 import ../levels/course { levels }
+import ./attempt { resume }
 import ./floor { Floor }
 import ./model { Atlas, position_of }
 import ./notation { arrows }
@@ -22,14 +23,14 @@ test "it gives up when every box is there and the goal is still out of reach" {
 
 fn played(level_id: Str, route: [Arrow]) -> Attempt {
   level = course.find(level_id) else panic("there's no such level")
-  var game = Attempt(level.puzzle)
-  for move in route { expect game.play(move) }
-  game
+  var attempt = Attempt(level.puzzle)
+  for move in route { expect attempt.play(move) }
+  attempt
 }
 
 test "at a dead end that has lost nothing that the goal needs, the hint is to go back" {
-  game = played("prune", arrows(`p>2 5/6 5\4 p>5`))
-  expect game.losses().is_empty() and hint(game) == :go_back(1)
+  attempt = played("prune", arrows(`p>2 5/6 5\4 p>5`))
+  expect attempt.losses().is_empty() and hint(attempt) == :go_back(1)
 }
 
 test "after a detour, the hint goes on from where things stand" {
@@ -49,23 +50,24 @@ test "a hint stays quick, however long the player has wandered in a dead end" {
   )
   aside = "q>W>X>Y>Z>W W~X X~Y"
   puzzle = Puzzle(floor, arrows(`p>A/B>H>B A\C ` + aside), arrows(`p>A/C A\B>A ` + aside))
-  game = attempt.replay(puzzle, arrows("B>A" + " q>X q>W".repeat(4_000)))
-  expect game.losses().is_empty() and hint(game) == :go_back(8_001)
+  attempt = resume(puzzle, arrows("B>A" + " q>X q>W".repeat(4_000)))
+  expect attempt.losses().is_empty() and hint(attempt) == :go_back(8_001)
 }
 
-fn check_hint(game: Attempt, atlas: Atlas) {
-  now = position_of(game.memory)
-  match hint(game) {
+fn check_hint(attempt: Attempt, atlas: Atlas) {
+  now = position_of(attempt.game.memory)
+  match hint(attempt) {
     none => expect atlas.moves_to_win.get(now) == 0
     some(:try_move(move, left)) => {
-      expect model.moves_from(game.puzzle, now).has(move)
+      expect model.moves_from(attempt.puzzle.floor, now).has(move)
       expect atlas.moves_to_win.get(now) == left
       expect atlas.moves_to_win.get(model.after_move(now, move)) == left - 1
     }
     some(:go_back(undos)) => {
       expect not atlas.moves_to_win.has(now)
-      expect game.turns.find_last_where(turn => atlas.moves_to_win.has(position_of(turn.before)))
-        == game.turns.size - undos
+      expect attempt.game.turns.find_last_where(
+        turn => atlas.moves_to_win.has(position_of(turn.before))
+      ) == attempt.game.turns.size - undos
     }
   }
 }

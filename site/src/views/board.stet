@@ -19,7 +19,8 @@ live standing = handles + play.game.puzzle.start.boxes.filter(box => not janitor
 
 data Drawn { arrow: Arrow, line: Route }
 
-live drawn = play.game.memory.arrows.map(arrow => Drawn { arrow, line: goal.route_on_floor(arrow) })
+live drawn =
+  play.game.game.memory.arrows.map(arrow => Drawn { arrow, line: goal.route_on_floor(arrow) })
 
 pub view Board() {
   <svg
@@ -76,7 +77,7 @@ view Placed(node: Node) {
 
   <g class="placed" style.transform="translate({@spot.x}px, {@spot.y}px)">
     <g class="tumbler" class.in-pan={janitor.in_pan.has(node)}>
-      if is_handle(node) or play.game.memory.boxes.has(node) {
+      if is_handle(node) or play.game.game.memory.boxes.has(node) {
         <Piece node={node}/>
       } else {
         <g class="swept" role="img" aria-label="Swept box {node}"><Carton box={node}/></g>
@@ -87,7 +88,7 @@ view Placed(node: Node) {
 
 // The empty on.pointermove makes a piece keep hold of the pointer when a drag leaves the board.
 view Piece(node: Node) {
-  live own = play.game.memory.arrows_from(node)
+  live own = play.game.game.memory.arrows_from(node)
 
   // A box that was swept, or went with its level, never heard the pointer or the focus leave.
   task start_unlit { program.leave(node) }

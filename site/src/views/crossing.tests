@@ -114,9 +114,9 @@ fn points_on(node: Node, middle: Point) -> List<Point> {
   (square + [vec2(0.0, edge + 7.0)]).map(offset => middle + offset)
 }
 
-fn expect_keeps_its_face(tab: BrowserTab, game: Attempt, node: Node) {
-  (room, arrows) = (game.puzzle.floor, game.memory.arrows)
-  tails = arrows.map(arrow => route(room, arrow, arrows, game.missing()).tail)
+fn expect_keeps_its_face(tab: BrowserTab, attempt: Attempt, node: Node) {
+  (room, arrows) = (attempt.puzzle.floor, attempt.game.memory.arrows)
+  tails = arrows.map(arrow => route(room, arrow, arrows, attempt.missing()).tail)
   for point in points_on(node, center(room, node)) {
     if tails.any(tail => (tail - point).length() < 13.0) { continue }
     tab.point_at(board, point.x, point.y)
@@ -130,7 +130,7 @@ test "however a piece is crowded, it has all of its face but the tails, and hint
   plan = squeezed(wall, middle, seed: u64(Int(wall) * 1000 + Int(middle)))
   made = plan.to_level() else panic("the design keeps the rules")
   (tab, room) = (open_tab(address_of(plan)), made.puzzle.floor)
-  var game = Attempt(made.puzzle)
+  var attempt = Attempt(made.puzzle)
 
   // These are the letter's middle and its corners. A handle's letter is smaller.
   spot = center(room, middle)
@@ -139,15 +139,15 @@ test "however a piece is crowded, it has all of its face but the tails, and hint
     expect not has_arrow_at(tab, ".goal .diagram", vec2(spot.x + x, spot.y + y))
   }
 
-  for node in [middle, 'A', 'B'] { expect_keeps_its_face(tab, game, node) }
-  while made.hint(game) is some(:try_move(move, _)) {
+  for node in [middle, 'A', 'B'] { expect_keeps_its_face(tab, attempt, node) }
+  while made.hint(attempt) is some(:try_move(move, _)) {
     tab.press("h")
-    expect_keeps_its_face(tab, game, middle)
+    expect_keeps_its_face(tab, attempt, middle)
     for node in [move.owner, move.target] { click_at(tab, center(room, node)) }
 
-    expect game.play(move)
-    expect_shows(tab, game)
+    expect attempt.play(move)
+    expect_shows(tab, attempt.game)
   }
 
-  expect game.is_won()
+  expect attempt.is_won()
 }

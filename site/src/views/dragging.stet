@@ -31,7 +31,7 @@ pub live box_under_tip: Node? = box_at(@tip)
 
 fn box_at(point: Point?) -> Node? {
   at = try point
-  play.game.memory.boxes.first_where(
+  play.game.game.memory.boxes.first_where(
     box => (center(play.game.puzzle.floor, box) - at).length() < catch_radius
   )
 }

@@ -1,7 +1,7 @@
 import test_tabs { BrowserTab, css, open_tab }
 import vectors { vec2 }
 import ../drawing/routes { route }
-import ../rules/attempt { Attempt }
+import ../rules/game { Game }
 import ../rules/reach { handles }
 import ../steps {
   begin_drag, board, click_at, drag, in_hand, make_moves, on_floor, remark, start_of, take_in_hand,
@@ -134,12 +134,12 @@ test "a drag from a box that has no arrow isn't a click on it" {
 
 // Drags from a point to a box that the node's arrows can reach, and gives the arrows that were
 // moved, as they were before. Then it takes the move back.
-fn moved_by_drag(tab: BrowserTab, game: Attempt, node: Node, from: Point) -> List<Arrow> {
+fn moved_by_drag(tab: BrowserTab, game: Game, node: Node, from: Point) -> List<Arrow> {
   own = game.memory.arrows_from(node)
   box = game.memory.boxes.first_where(
     other => other != node and own.all(arrow => game.targets(arrow).has(other))
   ) else panic("the node's arrows have nowhere to go")
-  drag(tab, from, to: center(game.puzzle.floor, box))
+  drag(tab, from, to: center(game.floor, box))
 
   moved = game.memory.arrows
     .filter(arrow => tab.count(css("[data-arrow='{words.name(arrow)}']")) == 1)
@@ -149,20 +149,20 @@ fn moved_by_drag(tab: BrowserTab, game: Attempt, node: Node, from: Point) -> Lis
 }
 
 // Its boxes have two arrows, one or none.
-const tree = start_of("prune")
+const tree = start_of("prune").game
 
 test "whatever is in hand, a drag from an arrow's tail moves that arrow" {
   set_time_limit(2m)
   tab = open_tab("/?level=prune")
   arrow = each(tree.memory.arrows)
-  tail = route(tree.puzzle.floor, arrow, tree.memory.arrows, tree.missing()).tail
+  tail = route(tree.floor, arrow, tree.memory.arrows, start_of("prune").missing()).tail
   for taken in tree.memory.arrows.filter(
     other => other.owner == arrow.owner or other.owner == 'p'
   ) {
     take_in_hand(tab, taken)
 
     // This is on the half of the tail that lies over its box.
-    from = tail.mix(center(tree.puzzle.floor, arrow.owner), 0.15)
+    from = tail.mix(center(tree.floor, arrow.owner), 0.15)
     expect moved_by_drag(tab, tree, arrow.owner, from) == [arrow]
   }
 }
@@ -175,7 +175,7 @@ test "a drag from a node moves one of its own arrows, and the one in hand if tha
   outsider = tree.memory.arrows.first_where(arrow => tree.targets(arrow).has(node))
   for taken in tree.memory.arrows.filter(arrow => own.has(arrow) or arrow == outsider) {
     take_in_hand(tab, taken)
-    moved = moved_by_drag(tab, tree, node, center(tree.puzzle.floor, node))
+    moved = moved_by_drag(tab, tree, node, center(tree.floor, node))
     expect moved.size == min(1, own.size) and moved.all(arrow => own.has(arrow))
     if own.has(taken) { expect moved == [taken] }
   }

@@ -14,7 +14,7 @@ live chalked = if @has_chalk { play.game.missing() } else { [] }
 
 // Real and chalked arrows share their lanes, so that neither hides the other.
 pub fn route_on_floor(arrow: Arrow) -> Route {
-  route(play.game.puzzle.floor, arrow, play.game.memory.arrows, @chalked)
+  route(play.game.puzzle.floor, arrow, play.game.game.memory.arrows, @chalked)
 }
 
 pub view Goal() {

@@ -17,12 +17,12 @@ const stroke_time = 150ms
 var carried: List<Node> = []
 var visiting: Point? = none
 
-live swept = play.game.dustpan()
+live swept = play.game.game.dustpan()
 pub live in_pan = @swept.filter(box => @carried.has(box))
 pub live is_done = @in_pan == @swept and @visiting is none
 
 // The arrows of swept boxes that he hasn't reached yet.
-pub live litter: List<Arrow> = play.game.turns
+pub live litter: List<Arrow> = play.game.game.turns
   .flat_map(turn => turn.before.arrows.filter(arrow => turn.swept.has(arrow.owner)))
   .filter(arrow => not @in_pan.has(arrow.owner) and not @in_pan.has(arrow.target))
 

@@ -9,7 +9,7 @@ import ./janitor
 import ./stars { Stars }
 
 pub view Outcome(played: Level) {
-  live moves = play.game.turns.size
+  live moves = play.game.game.turns.size
 
   <section class="outcome">
     <Stars earned={scores.stars(@moves, played.par)} is_fresh={true}/>

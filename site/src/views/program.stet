@@ -8,7 +8,7 @@ import ../rules/script
 var inspected: Node? = none
 
 pub live traced: List<Arrow> = match @inspected {
-  some(node) if play.held is none => script.chain_to(play.game.memory, node) else []
+  some(node) if play.held is none => script.chain_to(play.game.game.memory, node) else []
   else => []
 }
 
@@ -29,7 +29,7 @@ pub view Caption() {
 }
 
 pub view Program() {
-  turns = play.game.turns
+  turns = play.game.game.turns
 
   <section>
     <h3 class="eyebrow">"Your moves, as code"</h3>

@@ -99,7 +99,7 @@ test "the focus shows all that the pointer does, and neither leaves anything beh
   id = each(course.chapters.map(chapter => chapter.levels[0].id))
   tab = open_tab("/?level={id}")
   at_rest = shown(tab)
-  for node in handles + start_of(id).memory.boxes {
+  for node in handles + start_of(id).game.memory.boxes {
     tab.hover(label_of(node))
     pointed_at = shown(tab)
     tab.hover("Levels")
@@ -117,7 +117,7 @@ test "no chain stays lit once the pointer and the focus have left, however its b
   make_moves(tab, "A>T")
   tab.click("Next level")
   way_back = each("u", "shift+r", "another level")
-  for box in start_of("carpet").memory.boxes {
+  for box in start_of("carpet").game.memory.boxes {
     tab.hover(label_of(box))
     if way_back == "another level" {
       tab.back()

@@ -3,7 +3,8 @@ import test_tabs { BrowserTab, css, open_tab }
 import vectors { vec2 }
 import ../drawing/routes { Point, center, route }
 import ../levels/course { levels }
-import ../rules/attempt { Attempt, replay }
+import ../rules/attempt { Attempt, resume }
+import ../rules/game { Game, replay }
 import ../rules/model
 import ../rules/reach { Arrow, Node }
 import ../rules/solver
@@ -57,7 +58,7 @@ test "four arrows between two boxes have tails that don't overlap" {
 
 test "no tail covers an arrow's point at the start of Pass the salt" {
   tab = open_level("salt", has_chalk: each(true, false))
-  names = start_of("salt").memory.arrows.map(words.name)
+  names = start_of("salt").game.memory.arrows.map(words.name)
   expect names.size == 8 and tally(tab) == "0 moves par 6"
   for point in names.map(name => point_of(tab, name)) {
     for tail in names.map(name => tail_of(tab, name)) {
@@ -97,20 +98,20 @@ const forked: List<Text> = levels
 
 // Of the level's first 3,000 positions, this plays to the one where a point comes nearest to the
 // tail of an arrow that's drawn before it. It gives that tail's owner too.
-fn crowd(tab: BrowserTab, id: Str) -> (Attempt, Node) {
+fn crowd(tab: BrowserTab, id: Str) -> (Game, Node) {
   puzzle = start_of(id).puzzle
-  var least = 100.0, found = (Attempt(puzzle), 'p')
+  var least = 100.0, found = (Attempt(puzzle).game, 'p')
   plays = model.explore(puzzle).routes.values()
   for moves in plays[..min(plays.size, 3_000)] {
-    game = replay(puzzle, moves)
-    arrows = game.memory.arrows
-    lines = arrows.map(arrow => route(puzzle.floor, arrow, arrows, game.missing()))
+    attempt = resume(puzzle, moves)
+    arrows = attempt.game.memory.arrows
+    lines = arrows.map(arrow => route(puzzle.floor, arrow, arrows, attempt.missing()))
     for at, arrow in arrows {
       for later in lines[at..] {
         gap = (later.tip - lines[at].tail).length()
-        if gap < least and not game.is_won() {
+        if gap < least and not attempt.is_won() {
           least = gap
-          found = (game, arrow.owner)
+          found = (attempt.game, arrow.owner)
         }
       }
     }
@@ -150,11 +151,11 @@ test "however crowded a box is, nothing lies over any part of its tails" {
 test "wherever an arrow is dragged, its tail keeps off its box's other one" {
   set_time_limit(2m)
   (id, box) = each(("prune", '5'), ("salt", 'L'))
-  (tab, game) = (open_tab("/?level={id}"), start_of(id))
+  (tab, game) = (open_tab("/?level={id}"), start_of(id).game)
   tails = game.memory.arrows_from(box).map(arrow => tail_of(tab, words.name(arrow)))
   tab.point_at(board, tails[0].middle.x, tails[0].middle.y)
   tab.pointer_down()
-  for point in ring_around(center(game.puzzle.floor, box), 90.0, 24) {
+  for point in ring_around(center(game.floor, box), 90.0, 24) {
     tab.point_at(board, point.x, point.y)
     dragged = tail_in(tab, ".loose")
     expect (dragged.middle - tails[1].middle).length() >= dragged.radius + tails[1].radius
@@ -192,10 +193,10 @@ fn Tail.across(self, from: Point) -> (Point, Point, Point) {
 test "whatever is in hand, a click or a drag on a tail takes its arrow, but a lit box keeps its face" {
   set_time_limit(3m)
   (id, box) = each(("prune", '8'), ("salt", 'L'), ("cat", 'q'))
-  (tab, game) = (open_tab("/?level={id}"), start_of(id))
+  (tab, game) = (open_tab("/?level={id}"), start_of(id).game)
   own = game.memory.arrows_from(box)
   name = words.name(each(own))
-  (middle, inner, outer) = tail_of(tab, name).across(center(game.puzzle.floor, box))
+  (middle, inner, outer) = tail_of(tab, name).across(center(game.floor, box))
   outsiders = [true, false].filter_map(
     is_lit => game.memory.arrows.first_where(
       arrow => arrow.owner != box and game.targets(arrow).has(box) == is_lit
@@ -211,7 +212,7 @@ test "whatever is in hand, a click or a drag on a tail takes its arrow, but a li
       take_in_hand(tab, held)
       click_at(tab, point)
       if point == inner and game.targets(held).has(box) {
-        expect_shows(tab, replay(game.puzzle, [Arrow { ..held, target: box }]))
+        expect_shows(tab, replay(game.floor, game.start, [Arrow { ..held, target: box }]))
       } else {
         expect in_hand(tab) == name and tally(tab).starts_with("0 moves")
       }
@@ -223,9 +224,9 @@ test "whatever is in hand, a click or a drag on a tail takes its arrow, but a li
 
 test "a click anywhere on the face of a hinted box makes the hinted move" {
   set_time_limit(2m)
-  (tab, game) = (open_tab("/?level=salt"), start_of("salt"))
-  some(:try_move(move, _)) = solver.hint(game) else panic("the level can be won")
-  for point in ring_around(center(game.puzzle.floor, move.target), 28.0, 24) {
+  (tab, game) = (open_tab("/?level=salt"), start_of("salt").game)
+  some(:try_move(move, _)) = solver.hint(start_of("salt")) else panic("the level can be won")
+  for point in ring_around(center(game.floor, move.target), 28.0, 24) {
     tab.press("h")
     click_at(tab, point)
     expect tab.count(css("[aria-description*='{words.statement(move)}']")) == 1

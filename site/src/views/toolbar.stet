@@ -28,7 +28,7 @@ pub fn press_key(event: KeyEvent) {
 }
 
 pub view Toolbar(played: Level) {
-  live moves = play.game.turns.size
+  live moves = play.game.game.turns.size
 
   <div class="toolbar">
     <p class="tally">
@@ -45,12 +45,12 @@ pub view Toolbar(played: Level) {
 pub view WaysBack() {
   <button
     class.primary={play.has_losses}
-    disabled={play.game.turns.is_empty()}
+    disabled={play.game.game.turns.is_empty()}
     on.click={play.undo()}
   >
     <Icon name={icons.undo_2}/>"Undo"
   </button>
-  <button disabled={play.game.turns.is_empty()} on.click={play.start_over()}>
+  <button disabled={play.game.game.turns.is_empty()} on.click={play.start_over()}>
     <Icon name={icons.rotate_ccw}/>"Start over"
   </button>
 }

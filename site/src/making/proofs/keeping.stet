@@ -59,13 +59,13 @@ proof fn move_has_same_outcome(
 }
 
 // The second game is a replay of `saved`, which has the first one's moves.
-proof fn games_agree(before: Attempt, after: Attempt, saved: [Arrow], count: Int, trade: Trade) {
+proof fn games_agree(before: Game, after: Game, saved: [Arrow], count: Int, trade: Trade) {
   require trade.spares_handles() and 0 <= count <= before.turns.size
-  require is_same_position(before.puzzle.start, after.puzzle.start, trade)
+  require is_same_position(before.start, after.start, trade)
   require is_replay(after, saved) and saved.size >= before.turns.size
   require every at, turn in before.turns {
     saved[at] == trade.arrow(turn.move)
-      and after.puzzle.floor.are_neighbors(saved[at].owner, saved[at].target)
+      and after.floor.are_neighbors(saved[at].owner, saved[at].target)
   }
 
   decreases count
@@ -74,14 +74,14 @@ proof fn games_agree(before: Attempt, after: Attempt, saved: [Arrow], count: Int
     is_same_position(before.position(at), after.position(at), trade)
   }
 
-  attempt.turns_follow(before)
-  attempt.turns_follow(after)
+  turns_follow(before)
+  turns_follow(after)
   if count > 0 {
     last = count - 1
     games_agree(before, after, saved, last, trade)
     move_stays_allowed(
-      before.puzzle.floor,
-      after.puzzle.floor,
+      before.floor,
+      after.floor,
       before.position(last),
       after.position(last),
       before.turns[last].move,

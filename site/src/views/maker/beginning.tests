@@ -73,7 +73,8 @@ test "a solution of 41 moves is refused, and one of 40 is taken" {
   set_time_limit(2m)
   tab = open_copy("/?level=salt")
   tab.click("Set the goal")
-  for move in model.wander(steps.start_of("salt").puzzle, 41) { make_move(tab, move) }
+  salt = steps.start_of("salt").puzzle
+  for move in model.wander(salt.floor, salt.start, 41) { make_move(tab, move) }
 
   tab.click("Declare the goal")
   expect remark(tab) == "The solution has 41 moves, and can have at most 40."

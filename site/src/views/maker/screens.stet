@@ -59,7 +59,7 @@ pub view LayingOut() {
 }
 
 pub view SettingGoal() {
-  live length = solution.without_detours(play.game).size
+  live length = solution.without_detours(play.game.game).size
 
   <main>
     <section class="brief">
@@ -93,7 +93,7 @@ view Counts(children: view()) {
     <p class="tally">children()</p>
     <p class="declared muted">
       if workshop.route is some(route) {
-        "{route.won.turns.size.with_noun("move", "moves")} in the declared solution"
+        "{route.won.game.turns.size.with_noun("move", "moves")} in the declared solution"
       } else {
         "No goal is declared yet"
       }
