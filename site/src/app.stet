@@ -1,10 +1,12 @@
 // Sweep What Nobody Holds, a puzzle about pointers and garbage collection.
 import site
 import widgets/dialog
+import ./address
 import ./levels/course
 import ./levels/level { Level }
-import ./play
+import ./player
 import ./progress
+import ./rules/attempt { Attempt }
 import ./views/room { Room }
 import ./views/stars { Stars }
 import ./views/goal { Goal }
@@ -27,17 +29,19 @@ claim never uses Draft.change_layout except [Draft.carry_out]
 view Page() {
   <div class="page" on.keydown={press_key(event)}>
     <TopBar/>
-    match play.scene {
-      :playing(played) => <Game played={played}/>
+    match address.scene {
+      :playing(played) => if player.current is some(attempt) {
+        <Playing played={played} attempt={attempt}/>
+      }
       :laying_out => <LayingOut/>
-      :setting_goal => <SettingGoal/>
+      :setting_goal => if workshop.rehearsal is some(game) { <SettingGoal game={game}/> }
       :broken_link => <BrokenLink/>
     }
     <dialog.ConfirmDialog/>
   </div>
 }
 
-view Game(played: Level) {
+view Playing(played: Level, attempt: Attempt) {
   <main>
     <section class="brief">
       <p class="eyebrow">
@@ -54,12 +58,16 @@ view Game(played: Level) {
       <p>{played.brief}</p>
     </section>
     <section class="play" aria-label="Memory">
-      <Room/>
-      <Toolbar played={played}/>
+      <Room game={attempt.game} report={words.goal_report(attempt)}/>
+      <Toolbar played={played} moves={attempt.game.turns.size}/>
     </section>
     <aside>
-      if play.is_won { <Outcome played={played}/> } else { <Goal/> }
-      <Program/>
+      if player.is_won {
+        <Outcome played={played} moves={attempt.game.turns.size}/>
+      } else {
+        <Goal attempt={attempt}/>
+      }
+      <Program turns={attempt.game.turns}/>
     </aside>
   </main>
 }

@@ -4,6 +4,7 @@ import ./making/draft { Draft, Objection, Request }
 import ./making/solution { most_moves }
 import ./making/layout { Layout, Refusal, least_gap, most_boxes }
 import ./rules/attempt { Attempt }
+import ./rules/game { Game }
 import ./rules/memory { Memory }
 import ./rules/reach { Arrow, Node, is_handle }
 import ./rules/solver { Hint }
@@ -47,23 +48,24 @@ pub fn work_left(attempt: Attempt) -> Text {
 }
 
 // The answer to something that the player did, which changed nothing on the floor.
-pub type Notice = no_arrow(Node) | too_far(Arrow) | hint(Hint) | goal_set | goal_refused(Objection)
+pub type Notice =
+  | no_arrow(Node)
+  | too_far(Arrow)
+  | hint(Hint, is_roomy: Bool)
+  | goal_set
+  | goal_refused(Objection)
 
-// What the janitor has to say. There's no level yet while a maker is setting its goal.
-pub fn remark(attempt: Attempt, held: Arrow?, notice: Notice?, played: Level?) -> Text {
-  match (notice, held) {
+// What the janitor has to say. With no notice and nothing in hand, he gives his report.
+pub fn remark(game: Game, in_hand: Arrow?, notice: Notice?, report: Str) -> Text {
+  match (notice, in_hand) {
     (some(:no_arrow(box)), _) => "Box {box} has no arrow of its own to move."
     (some(:too_far(move)), _) =>
       "Box {move.target} is too far from {move.owner}. An arrow only stretches so far."
-    (some(:hint(hint)), _) => if played?.is_roomy() == true {
-      makers_advice(hint)
-    } else {
-      advice(hint)
-    }
+    (some(:hint(hint, is_roomy)), _) => if is_roomy { makers_advice(hint) } else { advice(hint) }
     (some(:goal_set), _) => "So that’s the goal. I’ve made a note of it."
     (some(:goal_refused(reason)), _) => explanation(reason)
-    (none, some(arrow)) => offer(arrow, attempt.game.targets(arrow))
-    (none, none) => report(attempt, has_goal: played is not none)
+    (none, some(arrow)) => offer(arrow, game.targets(arrow))
+    (none, none) => report
   }
 }
 
@@ -89,16 +91,21 @@ fn offer(arrow: Arrow, targets: [Node]) -> Text {
   "You have {name(arrow)} in hand. Choose {listing(targets, joiner: "or")} to point it at."
 }
 
-fn report(attempt: Attempt, has_goal: Bool) -> Text {
-  turn = attempt.game.turns.last()
+// What the latest move swept.
+pub fn sweep_report(game: Game) -> Text {
+  turn = game.turns.last()
     else return "Drag an arrow to a nearby box. Or click where it starts, and then where it should point."
-  chore = if turn.swept.is_empty() {
+  if turn.swept.is_empty() {
     "Every box is still held."
   } else {
     "Nobody held {listing(turn.swept, joiner: "or")}, so I swept up."
   }
+}
 
-  if not has_goal { return chore }
+// The same, and what that means for the goal.
+pub fn goal_report(attempt: Attempt) -> Text {
+  chore = sweep_report(attempt.game)
+  turn = attempt.game.turns.last() else return chore
   if attempt.is_won() { return "{chore} And that’s the goal. Spotless!" }
   if attempt.losses().is_empty() { return chore }
   if attempt.losses() == turn.swept and turn.swept.size > 1 {

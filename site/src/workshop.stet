@@ -8,7 +8,7 @@ import ./making/layout { Layout }
 import ./making/solution { Solution }
 import ./making/design { Design, is_brief, is_title }
 import ./making/link
-import ./rules/attempt { Attempt }
+import ./rules/game { Game }
 import ./words
 
 live saved = storage.slot("draft", Draft { start: bare })
@@ -67,9 +67,9 @@ pub fn set_title(text: Str) { @saved.change(it => it.title = text) }
 pub fn set_brief(text: Str) { @saved.change(it => it.brief = text) }
 
 // If this tab has missed another's moves, it catches up with those instead of overwriting them.
-pub fn save(game: Attempt) {
+pub fn save(game: Game) {
   seen = copy @moves
-  @saved.change(it => if it.moves == seen { it.moves = game.game.moves_made() })
+  @saved.change(it => if it.moves == seen { it.moves = game.moves_made() })
 }
 
 // Asks first, if the request would cost the maker any work. Returns false if they say no.

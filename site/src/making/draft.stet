@@ -101,7 +101,7 @@ fn Draft.after(self, request: Request) -> Draft {
 
 // The solution that declaring the goal now would keep.
 fn Draft.way_to_floor(self) -> List<Arrow> {
-  rehearse(@start, @moves).map(tried => without_detours(tried.game)) else []
+  rehearse(@start, @moves).map(game => without_detours(game)) else []
 }
 
 pub fn Draft.change_layout(edit self, change: Edit) {

@@ -112,7 +112,7 @@ test "through any moving and renaming, a model sees the same game and the same g
   }
 
   for step in steps {
-    game = rehearse(draft.start, draft.moves)?.game else panic("the layout is ready")
+    game = rehearse(draft.start, draft.moves) else panic("the layout is ready")
     match step {
       :play(pick) => {
         choices = model.moves_from(game.floor, position_of(game.memory))

@@ -48,7 +48,7 @@ fn replays_alike(
     and are_carried(moves, kept, start.floor(), changed.floor(), trade)
   claim result
 
-  (before, after) = (rehearse(start, moves)?.game, rehearse(changed, kept)?.game)
+  (before, after) = (rehearse(start, moves), rehearse(changed, kept))
   proof same_boxes_are_held(start.arrows, changed.arrows, trade)
   if before is some(game) {
     prove after is not none

@@ -1,8 +1,8 @@
 // The maker's own way from a layout to its goal, and the hints that it gives.
-import ../rules/attempt { Attempt, declared_won, resume, turns_are_a_win }
-import ../rules/game { Game, Turn, is_replay }
+import ../rules/attempt { Attempt, declared_won, turns_are_a_win }
+import ../rules/game { Game, Turn, is_replay, replay }
 import ../rules/memory { Memory }
-import ../rules/puzzle { Puzzle }
+import ../rules/puzzle { as_written }
 import ../rules/reach { Arrow }
 import ../rules/solver { Hint, after_undoing }
 import ../rules/winning { can_win_by, can_win_in }
@@ -10,25 +10,18 @@ import ./layout { Layout }
 
 pub const most_moves = 40
 
-// The maker's game after these moves, or none if the layout isn't ready to be played. There's no
-// goal yet, so the start stands in for one.
-pub fn rehearse(start: Layout, moves: [Arrow]) -> Attempt? {
+// The maker's game after these moves, or none if the layout isn't ready to be played.
+pub fn rehearse(start: Layout, moves: [Arrow]) -> Game? {
+  claim if result is some(game) { start.is_ready() and game.start.arrows == start.arrows }
   claim if result is some(game) {
-    start.is_ready() and game.puzzle.start.arrows == start.arrows
-  }
-
-  claim if result is some(game) {
-    identical(game.puzzle.floor, start.floor()) and is_replay(game.game, moves)
+    identical(game.floor, start.floor()) and is_replay(game, moves)
   } else {
     not start.is_ready()
   }
 
   if not start.is_ready() { return none }
-  unset = Puzzle(start.floor(), start.arrows, start.arrows) catch _ {
-    panic("a layout that's ready has no flaw")
-  }
-
-  resume(unset, moves)
+  position = as_written(start.arrows) catch _ { panic("a layout that's ready has no flaw") }
+  replay(start.floor(), position, moves)
 }
 
 // The game's moves, less any that only led back to an earlier position.
@@ -55,7 +48,7 @@ pub fn declare(start: Layout, moves: [Arrow]) -> Solution? {
   }
 
   if not 1 <= moves.size <= most_moves { return none }
-  tried = try rehearse(start, moves)?.game
+  tried = try rehearse(start, moves)
   if tried.turns.size < moves.size or without_detours(tried) != moves { return none }
   Solution { won: declared_won(tried) }
 }

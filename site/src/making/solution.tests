@@ -1,9 +1,10 @@
+import ../rules/attempt { resume }
 import ../rules/model { Position, position_of }
 import ../rules/notation { arrows }
 import ./samples { laid_out, small_arrows, small_board, small_places }
 
 fn after(moves: Str) -> Game {
-  rehearse(small_board(), arrows(moves))?.game else panic("the small board is ready")
+  rehearse(small_board(), arrows(moves)) else panic("the small board is ready")
 }
 
 test "a layout can't be played until every box is held, and both handles have arrows" {
@@ -49,7 +50,7 @@ test "detours are dropped just as they are in a model, and what's left can be de
   picks: Picks,
 ) {
   for start in [small_board(), square()] {
-    var game = rehearse(start, [])?.game else panic("both are ready")
+    var game = rehearse(start, []) else panic("both are ready")
     var trail: List<Position> = [position_of(game.memory)], kept = List<Arrow>()
     for pick in picks {
       now = trail[kept.size]

@@ -1,7 +1,11 @@
 // The floor on which the game is played.
 import ../drawing/routes { Point, Route, center, face, loose_route, route, tail_outline }
+import ../hand
 import ../play
-import ../rules/floor { height, stretch, width }
+import ../player
+import ../rules/floor { Floor, height, stretch, width }
+import ../rules/game { Game }
+import ../rules/memory { Memory }
 import ../rules/reach { Arrow, Field, Node, handles, is_handle }
 import ../words
 import ./dragging
@@ -12,22 +16,22 @@ import ./pieces {
 }
 import ./program
 
-live room = play.game.puzzle.floor
-
-// A swept box stands in its place until the janitor comes for it.
-live standing = handles + play.game.puzzle.start.boxes.filter(box => not janitor.in_pan.has(box))
-
 data Drawn { arrow: Arrow, line: Route }
 
-live drawn =
-  play.game.game.memory.arrows.map(arrow => Drawn { arrow, line: goal.route_on_floor(arrow) })
+live drawn: List<Drawn> = play.game.map(game => game.memory.arrows.map(arrow => Drawn {
+  arrow,
+  line: goal.route_on_floor(game, arrow),
+})) else []
 
-pub view Board() {
+pub view Board(game: Game) {
+  // A swept box stands in its place until the janitor comes for it.
+  live standing = handles + game.start.boxes.filter(box => not janitor.in_pan.has(box))
+
   <svg
     class="board"
-    class.holding={play.held is not none}
+    class.holding={hand.arrow is not none}
     class.dragging={dragging.tip is not none}
-    class.won={play.is_won}
+    class.won={player.is_won}
     viewBox="0 0 {width} {height + hall_height}"
     role="group"
     aria-label="Boxes and arrows"
@@ -36,22 +40,26 @@ pub view Board() {
     on.pointercancel={dragging.cancel()}
   >
     <Tiles
-      reach_from={play.held.map(arrow => center(@room, arrow.owner))}
-      on.click={play.put_down()}
+      reach_from={hand.arrow.map(arrow => center(game.floor, arrow.owner))}
+      on.click={hand.put_down()}
     />
-    <BetweenPieces floor={@room} nodes={@standing}/>
+    <BetweenPieces floor={game.floor} nodes={@standing}/>
     <goal.ChalkMarks/>
     <program.Caption/>
     <Dustpan/>
     <g class="litter" aria-hidden="true">
       for arrow in janitor.litter key words.name(arrow) {
-        <ArrowShape arrow={arrow} line={route(@room, arrow, janitor.litter)}/>
+        <ArrowShape arrow={arrow} line={route(game.floor, arrow, janitor.litter)}/>
       }
     </g>
-    for node in handles + play.game.puzzle.start.boxes { <Placed node={node}/> }
-    <Arrows/>
+    for node in handles + game.start.boxes {
+      <Placed floor={game.floor} memory={game.memory} node={node}/>
+    }
+    <Arrows floor={game.floor}/>
     <Janitor/>
-    if play.held is some(arrow) and dragging.tip is some(tip) { <Loose arrow={arrow} tip={tip}/> }
+    if hand.arrow is some(arrow) and dragging.tip is some(tip) {
+      <Loose floor={game.floor} arrow={arrow} tip={tip}/>
+    }
   </svg>
 }
 
@@ -72,13 +80,13 @@ pub view Tiles(reach_from: Point?, ...svg) {
 }
 
 // A box keeps this element when it's swept, so that it slides to the dustpan, and back on Undo.
-view Placed(node: Node) {
-  live spot = janitor.place_in_pan(node) else center(@room, node)
+view Placed(floor: Floor, memory: Memory, node: Node) {
+  live spot = janitor.place_in_pan(node) else center(floor, node)
 
   <g class="placed" style.transform="translate({@spot.x}px, {@spot.y}px)">
     <g class="tumbler" class.in-pan={janitor.in_pan.has(node)}>
-      if is_handle(node) or play.game.game.memory.boxes.has(node) {
-        <Piece node={node}/>
+      if is_handle(node) or memory.boxes.has(node) {
+        <Piece memory={memory} node={node}/>
       } else {
         <g class="swept" role="img" aria-label="Swept box {node}"><Carton box={node}/></g>
       }
@@ -87,8 +95,8 @@ view Placed(node: Node) {
 }
 
 // The empty on.pointermove makes a piece keep hold of the pointer when a drag leaves the board.
-view Piece(node: Node) {
-  live own = play.game.game.memory.arrows_from(node)
+view Piece(memory: Memory, node: Node) {
+  live own = memory.arrows_from(node)
 
   // A box that was swept, or went with its level, never heard the pointer or the focus leave.
   task start_unlit { program.leave(node) }
@@ -96,13 +104,13 @@ view Piece(node: Node) {
   <g
     class="piece"
     class.target={play.targets.has(node)}
-    class.hinted={play.hinted_box == node}
+    class.hinted={hand.hinted_box == node}
     class.aimed-at={dragging.box_under_tip == node}
     role="button"
     tabindex="0"
     aria-label={words.label(node)}
     aria-description={@own.map(words.statement).join(", ")}
-    aria-pressed={play.held?.owner == node}
+    aria-pressed={hand.arrow?.owner == node}
     on.pointerdown={dragging.press(event, @own)}
     on.pointermove={}
     on.click={if dragging.accept_click() { play.touch(node) }}
@@ -119,15 +127,15 @@ view Piece(node: Node) {
 }
 
 // The keyboard reaches each arrow through its owner, so these are only for the pointer.
-view Arrows() {
-  <clipPath id="lit-faces"><AllBut holes={play.targets.map(box => face(@room, box))}/></clipPath>
+view Arrows(floor: Floor) {
+  <clipPath id="lit-faces"><AllBut holes={play.targets.map(box => face(floor, box))}/></clipPath>
   for one in @drawn key words.statement(one.arrow) {
     (arrow, line) = (one.arrow, one.line)
     <TailHoles arrow={arrow}/>
     <g
       class="pointer"
       class.traced={program.traced.has(arrow)}
-      class.held={play.held == arrow}
+      class.held={hand.arrow == arrow}
       role="presentation"
       aria-hidden="true"
       data-arrow={words.name(arrow)}
@@ -162,11 +170,11 @@ view TailGrip(arrow: Arrow, tail: Point) {
   />
 }
 
-view Loose(arrow: Arrow, tip: Point) {
+view Loose(floor: Floor, arrow: Arrow, tip: Point) {
   tails = others(arrow).map(other => other.line.tail)
 
   <g class="loose" clip-path="url(#holes-{number_of(arrow)})">
-    <ArrowShape arrow={arrow} line={loose_route(@room, arrow.owner, tip, tails)}/>
+    <ArrowShape arrow={arrow} line={loose_route(floor, arrow.owner, tip, tails)}/>
   </g>
 }
 

@@ -1,8 +1,10 @@
 // Dragging an arrow, with a mouse or a finger.
 import vectors { vec2 }
 import ../drawing/routes { Point, center }
+import ../hand
 import ../play
 import ../rules/floor { width }
+import ../rules/game { Game }
 import ../rules/reach { Arrow, Node }
 import ./goal
 
@@ -23,17 +25,15 @@ var gesture = Gesture.idle
 
 // Where the dragged arrow ends. Escape or Undo takes it out of the hand while the button is down.
 pub live tip: Point? = match @gesture {
-  :dragging(drag) if play.held == drag.arrow => drag.tip
+  :dragging(drag) if hand.arrow == drag.arrow => drag.tip
   else => none
 }
 
 pub live box_under_tip: Node? = box_at(@tip)
 
 fn box_at(point: Point?) -> Node? {
-  at = try point
-  play.game.game.memory.boxes.first_where(
-    box => (center(play.game.puzzle.floor, box) - at).length() < catch_radius
-  )
+  (at, game) = (try point, try play.game)
+  game.memory.boxes.first_where(box => (center(game.floor, box) - at).length() < catch_radius)
 }
 
 // Begins a press on something that has these arrows. A second finger calls off the first one's
@@ -76,7 +76,7 @@ pub fn release(event: PointerEvent) {
         // A drag that ends on its own box was probably meant as a click, so the arrow stays in
         // hand.
         some(box) => if box != drag.arrow.owner { play.point_at(box) }
-        none => play.put_down()
+        none => hand.put_down()
       }
 
       @gesture = :dropped
@@ -86,7 +86,7 @@ pub fn release(event: PointerEvent) {
 }
 
 pub fn cancel() {
-  if @tip is not none { play.put_down() }
+  if @tip is not none { hand.put_down() }
   @gesture = :idle
 }
 
@@ -98,11 +98,12 @@ pub fn on_screen(event: PointerEvent) -> Point { vec2(event.client_x, event.clie
 // The arrow that a press means: the one whose tail it's on, or else the one in hand, or else the
 // one on that side of the box.
 fn grabbed(arrows: [Arrow], point: Point) -> Arrow? {
-  nearest = try arrows.min_by(arrow => distance_to_tail(arrow, point))
-  if distance_to_tail(nearest, point) <= tail_radius { return nearest }
-  arrows.first_where(arrow => arrow == play.held) else nearest
+  game = try play.game
+  nearest = try arrows.min_by(arrow => distance_to_tail(game, arrow, point))
+  if distance_to_tail(game, nearest, point) <= tail_radius { return nearest }
+  arrows.first_where(arrow => arrow == hand.arrow) else nearest
 }
 
-fn distance_to_tail(arrow: Arrow, point: Point) -> F64 {
-  (goal.route_on_floor(arrow).tail - point).length()
+fn distance_to_tail(game: Game, arrow: Arrow, point: Point) -> F64 {
+  (goal.route_on_floor(game, arrow).tail - point).length()
 }

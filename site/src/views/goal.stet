@@ -1,29 +1,33 @@
 // The goal, as a small picture and as chalk marks on the floor.
 import storage
 import vectors { vec2 }
+import ../player
+import ../rules/attempt { Attempt }
 import ../rules/floor { width }
 import ../drawing/routes { Point, Route, center, route }
-import ../play
+import ../rules/game { Game }
 import ../rules/reach { Arrow }
 import ../words
 import ./pieces { ArrowShape, Diagram, translate }
 
 live shows_chalk = storage.slot("chalk", true)
-live has_chalk = @shows_chalk.value and play.has_goal
-live chalked = if @has_chalk { play.game.missing() } else { [] }
+
+// The attempt whose goal is chalked on the floor, if any is.
+live chalked_for: Attempt? = if @shows_chalk.value { player.current } else { none }
+live chalked = @chalked_for?.missing() else []
 
 // Real and chalked arrows share their lanes, so that neither hides the other.
-pub fn route_on_floor(arrow: Arrow) -> Route {
-  route(play.game.puzzle.floor, arrow, play.game.game.memory.arrows, @chalked)
+pub fn route_on_floor(game: Game, arrow: Arrow) -> Route {
+  route(game.floor, arrow, game.memory.arrows, @chalked)
 }
 
-pub view Goal() {
-  puzzle = play.game.puzzle
+pub view Goal(attempt: Attempt) {
+  puzzle = attempt.puzzle
 
   <section class="goal">
     <header>
       <h3 class="eyebrow">"Goal"</h3>
-      <small class="work-left muted">{words.work_left(play.game)}</small>
+      <small class="work-left muted">{words.work_left(attempt)}</small>
     </header>
     <Diagram
       floor={puzzle.floor}
@@ -44,17 +48,16 @@ pub view Goal() {
 }
 
 pub view ChalkMarks() {
-  room = play.game.puzzle.floor
-
-  if @has_chalk {
+  if @chalked_for is some(attempt) {
+    floor = attempt.puzzle.floor
     <g class="chalk-marks" aria-hidden="true">
       for arrow in @chalked key words.name(arrow) {
-        <ArrowShape arrow={arrow} line={route_on_floor(arrow)} is_chalk={true}/>
+        <ArrowShape arrow={arrow} line={route_on_floor(attempt.game, arrow)} is_chalk={true}/>
       }
-      for box in play.game.losses() {
+      for box in attempt.losses() {
         <rect
           class="outline"
-          transform={translate(center(room, box))}
+          transform={translate(center(floor, box))}
           x="-30"
           y="-30"
           width="60"
@@ -62,10 +65,10 @@ pub view ChalkMarks() {
           rx="10"
         />
       }
-      for box in play.game.unwanted() {
+      for box in attempt.unwanted() {
         <path
           class="cross"
-          transform={translate(cross_origin(center(room, box)))}
+          transform={translate(cross_origin(center(floor, box)))}
           d="M 33 -47 l 14 14 m 0 -14 l -14 14"
         />
       }

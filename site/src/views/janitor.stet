@@ -3,6 +3,7 @@
 import vectors { vec2 }
 import ../drawing/routes { Point, center }
 import ../play
+import ../player
 import ../rules/reach { Arrow, Node }
 
 const home: Point = vec2(44.0, 560.0)
@@ -17,12 +18,12 @@ const stroke_time = 150ms
 var carried: List<Node> = []
 var visiting: Point? = none
 
-live swept = play.game.game.dustpan()
+live swept = play.game?.dustpan() else []
 pub live in_pan = @swept.filter(box => @carried.has(box))
 pub live is_done = @in_pan == @swept and @visiting is none
 
 // The arrows of swept boxes that he hasn't reached yet.
-pub live litter: List<Arrow> = play.game.game.turns
+pub live litter: List<Arrow> = (play.game?.turns else [])
   .flat_map(turn => turn.before.arrows.filter(arrow => turn.swept.has(arrow.owner)))
   .filter(arrow => not @in_pan.has(arrow.owner) and not @in_pan.has(arrow.target))
 
@@ -31,7 +32,7 @@ task do_rounds {
 
   @carried = @in_pan
   while @swept.first_where(box => not @carried.has(box)) is some(box) {
-    @visiting = center(play.game.puzzle.floor, box) + stance
+    @visiting = play.game.map(game => center(game.floor, box) + stance)
     await sleep(walk_time)
     @carried.push(box)
     await sleep(stroke_time)
@@ -64,7 +65,7 @@ pub view Janitor() {
   <g
     class="janitor"
     class.working={@visiting is not none}
-    class.pleased={play.is_won and @visiting is none}
+    class.pleased={player.is_won and @visiting is none}
     style.transform="translate({@spot.x}px, {@spot.y}px)"
     aria-hidden="true"
   >

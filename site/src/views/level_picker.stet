@@ -1,9 +1,9 @@
 // A dialog with a picture of each level. None is locked, so a teacher can send a class to any.
 import icons { Icon }
 import widgets/dialog
+import ../address
 import ../levels/course
 import ../levels/level { Level }
-import ../play
 import ../progress
 import ./pieces { Diagram, goal_picture }
 import ./stars { Stars }
@@ -28,7 +28,7 @@ pub view LevelPicker(on.close) {
 }
 
 view LevelCard(choice: Level, on.choose) {
-  live is_current = choice.id == play.current?.id
+  live is_current = choice.id == address.open_level?.id
 
   <a
     class="level-card"

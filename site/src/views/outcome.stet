@@ -2,18 +2,15 @@
 import icons { Icon }
 import ../levels/course
 import ../levels/level { Level }
-import ../play
 import ../progress
 import ../rules/scores
 import ./janitor
 import ./stars { Stars }
 
-pub view Outcome(played: Level) {
-  live moves = play.game.game.turns.size
-
+pub view Outcome(played: Level, moves: Int) {
   <section class="outcome">
-    <Stars earned={scores.stars(@moves, played.par)} is_fresh={true}/>
-    <h3>"Won in {@moves.with_noun("move", "moves")}. {verdict(played, @moves)}"</h3>
+    <Stars earned={scores.stars(moves, played.par)} is_fresh={true}/>
+    <h3>"Won in {moves.with_noun("move", "moves")}. {verdict(played, moves)}"</h3>
     <p>{played.lesson}</p>
     if played.kind is not :built_in {
       <a class="button primary" href="?" autofocus={janitor.is_done}>

@@ -1,14 +1,16 @@
 // The player's moves as code, and the chain that holds the box under the pointer or the focus.
 import extra/code_view
+import ../hand
 import ../play
 import ../rules/floor { height, width }
+import ../rules/game { Turn }
 import ../rules/reach { Arrow, Node }
 import ../rules/script
 
 var inspected: Node? = none
 
-pub live traced: List<Arrow> = match @inspected {
-  some(node) if play.held is none => script.chain_to(play.game.game.memory, node) else []
+pub live traced: List<Arrow> = match (@inspected, play.game) {
+  (some(node), some(game)) if hand.arrow is none => script.chain_to(game.memory, node) else []
   else => []
 }
 
@@ -28,9 +30,7 @@ pub view Caption() {
   }
 }
 
-pub view Program() {
-  turns = play.game.game.turns
-
+pub view Program(turns: [Turn]) {
   <section>
     <h3 class="eyebrow">"Your moves, as code"</h3>
     if turns.is_empty() {

@@ -1,13 +1,16 @@
 // The board, and what the janitor says about it.
-import ../play
+import ../address
+import ../hand
+import ../player
+import ../rules/game { Game }
 import ../words
 import ./board { Board }
 
-pub view Room() {
+pub view Room(game: Game, report: Str) {
   <div class="room">
-    <Board key={play.current?.id else ""}/>
-    <p class="remark" class.alarm={play.has_losses} role="status">
-      {words.remark(play.game, play.held, play.notice, play.current)}
+    <Board key={address.open_level?.id else ""} game={game}/>
+    <p class="remark" class.alarm={player.has_losses} role="status">
+      {words.remark(game, hand.arrow, hand.notice, report)}
     </p>
   </div>
 }

@@ -1,13 +1,15 @@
 // The buttons under the board, and the keys that do the same.
 import icons { Icon }
 import widgets/shortcuts { Command }
+import ../hand
 import ../levels/level { Level }
 import ../play
+import ../player
 import ../words
 
-type Order = undo | start_over | hint | put_down
+type Shortcut = undo | start_over | hint | put_down
 
-pub const commands: List<Command<Order>> = [
+pub const commands: List<Command<Shortcut>> = [
   Command { id: :undo, label: "Undo", keys: "u" },
   Command { id: :undo, label: "Undo", keys: "mod+z" },
   Command { id: :start_over, label: "Start over", keys: "shift+r" },
@@ -18,39 +20,33 @@ pub const commands: List<Command<Order>> = [
 var listener = shortcuts.Listener()
 
 pub fn press_key(event: KeyEvent) {
-  order = @listener.press(event, commands) else return
-  match order {
-    :undo => play.undo()
-    :start_over => play.start_over()
-    :hint => if not event.repeat { play.ask_for_hint() }
-    :put_down => play.put_down()
+  shortcut = @listener.press(event, commands) else return
+  match shortcut {
+    :undo => play.give(:undo)
+    :start_over => play.give(:start_over)
+    :hint => if not event.repeat { play.give(:hint) }
+    :put_down => hand.put_down()
   }
 }
 
-pub view Toolbar(played: Level) {
-  live moves = play.game.game.turns.size
-
+pub view Toolbar(played: Level, moves: Int) {
   <div class="toolbar">
     <p class="tally">
-      <b>{@moves.with_noun("move", "moves")}</b>" "
+      <b>{moves.with_noun("move", "moves")}</b>" "
       <span class="muted">{words.par(played)}</span>
     </p>
-    <button class="ghost" disabled={play.is_won} on.click={play.ask_for_hint()}>
+    <button class="ghost" disabled={player.is_won} on.click={play.give(:hint)}>
       <Icon name={icons.lightbulb}/>"Hint"
     </button>
-    <WaysBack/>
+    <WaysBack has_moves={moves > 0}/>
   </div>
 }
 
-pub view WaysBack() {
-  <button
-    class.primary={play.has_losses}
-    disabled={play.game.game.turns.is_empty()}
-    on.click={play.undo()}
-  >
+pub view WaysBack(has_moves: Bool) {
+  <button class.primary={player.has_losses} disabled={not has_moves} on.click={play.give(:undo)}>
     <Icon name={icons.undo_2}/>"Undo"
   </button>
-  <button disabled={play.game.game.turns.is_empty()} on.click={play.start_over()}>
+  <button disabled={not has_moves} on.click={play.give(:start_over)}>
     <Icon name={icons.rotate_ccw}/>"Start over"
   </button>
 }

@@ -2,21 +2,21 @@
 import icons { Icon }
 import router
 import widgets/dialog
+import ../../address
 import ../../editing
 import ../../levels/course
 import ../../making/draft { bare, start_of }
 import ../../making/layout { Layout }
-import ../../play
 import ../../workshop
 
 pub view Beginning(on.close) {
   // A made level can be copied while it's open.
-  live sources = match play.current {
+  live sources = match address.open_level {
     some(open) if open.kind is not :built_in => course.levels + [open]
     else => course.levels
   }
 
-  var source = @sources.find_where(other => other.id == play.current?.id) else 0
+  var source = @sources.find_where(other => other.id == address.open_level?.id) else 0
 
   action begin(start: Layout) {
     skip if running

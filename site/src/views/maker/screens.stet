@@ -2,10 +2,11 @@
 import icons { Icon }
 import router
 import ../../editing
+import ../../maker
 import ../../making/layout { most_boxes }
+import ../../rules/game { Game }
 import ../../words
 import ../../workshop
-import ../../play
 import ../../making/solution
 import ../program { Program }
 import ../room { Room }
@@ -58,8 +59,8 @@ pub view LayingOut() {
   </main>
 }
 
-pub view SettingGoal() {
-  live length = solution.without_detours(play.game.game).size
+pub view SettingGoal(game: Game) {
+  live length = solution.without_detours(game).size
 
   <main>
     <section class="brief">
@@ -71,19 +72,19 @@ pub view SettingGoal() {
       <p><a href="?level=draft">"Back to the layout"</a></p>
     </section>
     <section class="play" aria-label="Memory">
-      <Room/>
+      <Room game={game} report={words.sweep_report(game)}/>
       <div class="toolbar">
         <Counts>
           <b>{@length.with_noun("move", "moves")}</b>" "
           <span class="muted">"if you declare now"</span>
         </Counts>
         <div class="buttons">
-          <WaysBack/>
-          <button class="primary" on.click={play.declare_goal()}>"Declare the goal"</button>
+          <WaysBack has_moves={not game.turns.is_empty()}/>
+          <button class="primary" on.click={maker.declare_goal()}>"Declare the goal"</button>
         </div>
       </div>
     </section>
-    <aside><Sharing/><Program/></aside>
+    <aside><Sharing/><Program turns={game.turns}/></aside>
   </main>
 }
 

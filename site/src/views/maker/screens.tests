@@ -106,8 +106,7 @@ test "through any play, one length is the link's, and the other is what declarin
       1 => tab.press("shift+r")
       2 => tab.click("Declare the goal")
       else => {
-        game =
-          solution.rehearse(small_board(), saved_draft(tab).moves)?.game else panic("it's ready")
+        game = solution.rehearse(small_board(), saved_draft(tab).moves) else panic("it's ready")
         choices = all_choices(game.floor, game.memory)
         if choices.is_empty() { continue }
         move = choices[dice.below(choices.size)]
