@@ -21,10 +21,9 @@ import ./making/draft { Draft }
 
 const config = site.Config { base: "./" }
 
-// No control can go around the question that a maker is asked before they lose any work.
-claim never uses workshop.carry_out except [workshop.grant]
-claim never uses Draft.carry_out except [workshop.carry_out]
-claim never uses Draft.change_layout except [Draft.carry_out]
+// No control can edit the layout, start over or declare a goal except by the function that asks.
+claim never uses Draft.carry_out except [workshop.grant]
+claim never uses Draft.after except [Draft.carry_out]
 
 view Page() {
   <div class="page" on.keydown={press_key(event)}>

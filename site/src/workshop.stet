@@ -1,4 +1,6 @@
-// The one draft that's saved in this browser.
+// The one draft that's saved in this browser. Only this file can change it, and each change that
+// could discard a maker's work is asked about here: a new draft in `begin`, and the rest in
+// `grant`.
 import storage
 import worker
 import widgets/dialog
@@ -20,10 +22,13 @@ pub live brief = @saved.value.brief
 live moves = @saved.value.moves
 live declared = @saved.value.solution
 
-pub live has_moves = @saved.value.has_work()
+pub live has_work = @saved.value.has_work()
 
 // The maker's game, once the layout is ready for one.
 pub live rehearsal = solution.rehearse(@start, @moves)
+
+// The solution that declaring the goal now would keep.
+pub live way_to_floor = draft.way_to_floor(@rehearsal)
 
 // The way to the goal, once there is one. The goal's picture and the link need no more than this.
 pub live route = solution.declare(@start, @declared)
@@ -58,11 +63,6 @@ pub fn find_par() {
   @searched = (given, made)
 }
 
-// A tab that was asleep may not have heard of the draft.
-pub fn catch_up() { @saved.read_again() }
-
-pub fn begin(from: Layout) { @saved.set(Draft { start: from }) }
-
 pub fn set_title(text: Str) { @saved.change(it => it.title = text) }
 pub fn set_brief(text: Str) { @saved.change(it => it.brief = text) }
 
@@ -75,25 +75,36 @@ pub fn save(game: Game) {
 // Asks first, if the request would cost the maker any work. Returns false if they say no.
 pub fn grant(request: Request) -> Bool {
   var agreed: Draft? = none
-  while carry_out(request, agreed) is some(at_stake) {
-    if not await dialog.confirm(
+  while @saved.change(it => it.carry_out(request, agreed)) is :ask_about(at_stake) {
+    is_agreed = await dialog.confirm(
       words.question(request),
       detail: words.loss(request, at_stake),
       accept: "Yes, discard",
       decline: "No, keep",
       is_destructive: true,
-    ) {
-      return false
-    }
-
+    )
+    if not is_agreed { return false }
     agreed = at_stake
   }
 
   true
 }
 
-// If the maker has to be asked, this gives the draft to ask about, which is the newest that's
-// saved.
-fn carry_out(request: Request, agreed: Draft?) -> Draft? {
-  @saved.change(it => if it.carry_out(request, agreed) { none } else { some(copy it) })
+// Asks first, if there's any draft to replace, even one with no moves. Returns false if they say
+// no.
+pub fn begin(from: Layout) -> Bool {
+  // A tab that was asleep may not have heard of the draft.
+  @saved.read_again()
+  if @has_draft {
+    is_agreed = await dialog.confirm(
+      "Replace your draft?",
+      detail: "This browser keeps one draft, so “{@title}” will be lost.",
+      accept: "Replace",
+      is_destructive: true,
+    )
+    if not is_agreed { return false }
+  }
+
+  @saved.set(Draft { start: from })
+  true
 }

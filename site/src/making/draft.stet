@@ -1,6 +1,7 @@
 // A level that's being made.
 import json { Json }
 import ../rules/floor { Floor }
+import ../rules/game { Game }
 import ../rules/puzzle { Puzzle }
 import ../rules/reach { Arrow }
 import ./layout { Edit, Layout, Place, Refusal }
@@ -38,21 +39,28 @@ pub type Objection =
   | move_too_far(Arrow)
   | bad_length(moves: Int)
 
-// Returns false, and changes nothing, if the maker has to be asked first. `agreed` is the draft
-// that they last said yes about, so a yes doesn't cover work that another tab has added since.
-pub fn Draft.carry_out(edit self, request: Request, agreed: Draft?) -> Bool {
-  claim if fails { identical(self, old self) } else { result or identical(self, old self) }
+// What came of a request that wasn't refused. If the maker has to be asked, nothing has changed,
+// and this is the draft to ask about.
+pub type Reply = done | ask_about(Draft)
+
+// `agreed` is the draft that the maker last said yes about, so a yes doesn't cover work that
+// another tab has added since.
+pub fn Draft.carry_out(edit self, request: Request, agreed: Draft?) -> Reply {
+  claim if fails { identical(self, old self) }
+  claim if succeeds and result is :ask_about(at_stake) {
+    identical(self, old self) and at_stake == self
+  }
 
   // Without a yes, no move is lost, and a declared solution stays.
   claim agreed == old self or keeps_the_work(old self, self, request)
 
   // They're asked just when there's something to lose, and never if the request would be refused.
   claim if succeeds {
-    result == (agreed == old self or not is_costly(old self, request))
+    (result is :done) == (agreed == old self or not is_costly(old self, request))
   }
 
   claim fails == (old self).after(request) fails _
-  claim if succeeds and result { (old self).after(request) returns self }
+  claim if succeeds and result is :done { (old self).after(request) returns self }
 
   wanted = @after(request)
   is_loss = match request {
@@ -60,9 +68,9 @@ pub fn Draft.carry_out(edit self, request: Request, agreed: Draft?) -> Bool {
     else => wanted.moves != @moves or (wanted.solution != @solution and not @solution.is_empty())
   }
 
-  if is_loss and agreed != self { return false }
+  if is_loss and agreed != self { return :ask_about(copy self) }
   self = wanted
-  true
+  :done
 }
 
 spec fn keeps_the_work(before: Draft, after: Draft, request: Request) -> Bool {
@@ -80,76 +88,80 @@ spec fn is_costly(draft: Draft, request: Request) -> Bool {
       and draft.start.after(change) returns changed
       and changed != draft.start
     :start_over => draft.moves.size > 0
-    :declare_goal => draft.solution.size > 0 and draft.way_to_floor() != draft.solution
+    :declare_goal =>
+      draft.solution.size > 0 and way_to_floor(rehearse(draft.start, draft.moves)) != draft.solution
   }
 }
 
-fn Draft.after(self, request: Request) -> Draft {
-  var wanted = copy self
-  match request {
-    :change(change) => wanted.change_layout(change)
-    :start_over => wanted.moves = []
-    :declare_goal => {
-      way = @way_to_floor()
-      if not 1 <= way.size <= most_moves { fail Objection.bad_length(way.size) }
-      wanted.solution = way
-    }
-  }
-
-  wanted
-}
-
-// The solution that declaring the goal now would keep.
-fn Draft.way_to_floor(self) -> List<Arrow> {
-  rehearse(@start, @moves).map(game => without_detours(game)) else []
-}
-
-pub fn Draft.change_layout(edit self, change: Edit) {
-  claim if fails { identical(self, old self) }
-  claim @title == old @title and @brief == old @brief
-
-  claim if @start == old @start { self == old self }
+// The draft that a request makes, once the maker has agreed to it.
+pub fn Draft.after(self, request: Request) -> Draft {
+  claim if succeeds { result.title == @title and result.brief == @brief }
+  claim if succeeds and request is :change(_) and result.start == @start { result == self }
 
   // Beyond the layout's own rules, an edit is refused just when it would put a move out of reach.
-  claim if (old @start).after(change) returns wanted {
-    (before, after) = ((old @start).floor(), wanted.floor())
-    succeeds
-        == (wanted == old @start
-          or change is not :move(_)
-          or (stay_in_reach(old @moves, before, after)
-            and stay_in_reach(old @solution, before, after)))
-      and if succeeds { @start == wanted }
-  } else {
-    fails
+  claim if request is :change(change) {
+    if @start.after(change) returns wanted {
+      (before, after) = (@start.floor(), wanted.floor())
+      succeeds
+          == (wanted == @start
+            or change is not :move(_)
+            or (stay_in_reach(@moves, before, after) and stay_in_reach(@solution, before, after)))
+        and if succeeds { result.start == wanted }
+    } else {
+      fails
+    }
   }
 
   // A goal never outlives the boxes and arrows that it was set among.
-  claim if @start != old @start and change is not :move(_) | :rename(_, _) {
-    @moves.is_empty() and @solution.is_empty()
+  claim if succeeds
+      and result.start != @start
+      and request is not :change(:move(_) | :rename(_, _)) {
+    result.moves.is_empty() and result.solution.is_empty()
   }
 
-  claim if change is :move(_) { @moves == old @moves and @solution == old @solution }
-  claim if @start != old @start and change is :rename(box, name) {
-    layout.are_renamed(old @moves, @moves, box, name)
-      and layout.are_renamed(old @solution, @solution, box, name)
+  claim if succeeds and request is :change(:move(_)) {
+    result.moves == @moves and result.solution == @solution
   }
 
-  changed = @start.after(change) catch refusal { fail Objection.bad_layout(refusal) }
-  if changed == @start { return }
-  match change {
-    :move(_) => @check_reach(changed)
-    :rename(box, name) => {
-      @moves = layout.renamed_arrows(@moves, box, name)
-      @solution = layout.renamed_arrows(@solution, box, name)
+  claim if succeeds and result.start != @start and request is :change(:rename(box, name)) {
+    layout.are_renamed(@moves, result.moves, box, name)
+      and layout.are_renamed(@solution, result.solution, box, name)
+  }
+
+  match request {
+    :start_over => Draft { ..self, moves: [] }
+    :declare_goal => {
+      way = way_to_floor(rehearse(@start, @moves))
+      if not 1 <= way.size <= most_moves { fail Objection.bad_length(way.size) }
+      Draft { ..self, solution: way }
     }
-    :add(_) | :remove(_) | :draw(_) | :erase(_) => {
-      @moves = []
-      @solution = []
+    :change(change) => {
+      start = @start.after(change) catch refusal { fail Objection.bad_layout(refusal) }
+      if start == @start { return self }
+      match change {
+        :move(_) => {
+          @check_reach(start)
+          Draft { ..self, start }
+        }
+        :rename(box, name) => Draft {
+          ..self,
+          start,
+          moves: layout.renamed_arrows(@moves, box, name),
+          solution: layout.renamed_arrows(@solution, box, name),
+        }
+        :add(_) | :remove(_) | :draw(_) | :erase(_) => Draft {
+          ..self,
+          start,
+          moves: [],
+          solution: [],
+        }
+      }
     }
   }
-
-  @start = changed
 }
+
+// The solution that declaring the goal now would keep.
+pub fn way_to_floor(rehearsal: Game?) -> List<Arrow> { rehearsal.map(without_detours) else [] }
 
 // The maker's moves are replayed from the start, so one that no longer reached would be lost, along
 // with all that come after it.

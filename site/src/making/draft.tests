@@ -13,8 +13,10 @@ test "every level's start can be copied, and is ready to be played" {
     and copied.is_ready()
 }
 
+// Makes an edit as a maker who has already said yes.
 fn objection_to(edit draft: Draft, change: Edit) -> Objection? {
-  draft.change_layout(change) catch objection { return objection }
+  reply = draft.carry_out(:change(change), agreed: copy draft) catch objection { return objection }
+  expect reply is :done
   none
 }
 
@@ -42,14 +44,13 @@ test "a saved move that could never be made holds no piece in place" {
 
 test "adding, removing, drawing and erasing each discard the moves and the goal" {
   var draft = small_draft("q>C A>C", solution: "q>C")
-  draft.change_layout(
-    each(
-      Edit.add(places("D@620,150")[0]),
-      :remove('B'),
-      :draw(arrows("C~B")[0]),
-      :erase(arrows("B>C")[0]),
-    )
+  change = each(
+    Edit.add(places("D@620,150")[0]),
+    :remove('B'),
+    :draw(arrows("C~B")[0]),
+    :erase(arrows("B>C")[0]),
   )
+  expect objection_to(edit draft, change) is none
   expect draft.moves.is_empty() and draft.solution.is_empty()
 }
 

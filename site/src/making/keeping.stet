@@ -16,8 +16,7 @@ pub fn keeps_the_game(before: Draft, change: Edit) -> ProofOnly<Bool> {
   proved require change is :move(_) | :rename(_, _)
   claim result
 
-  var after = copy before
-  after.change_layout(change) catch _ { return proof_only(after == before) }
+  after = before.after(:change(change)) catch _ { return proof_only(true) }
   (old_floor, floor) = (before.start.floor(), after.start.floor())
   var trade = Trade { one: 'p', other: 'p' }
   if change is :rename(box, name) and after.start != before.start {

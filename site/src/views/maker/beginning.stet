@@ -21,20 +21,7 @@ pub view Beginning(on.close) {
   action begin(start: Layout) {
     skip if running
 
-    workshop.catch_up()
-    if workshop.has_draft {
-      detail = "This browser keeps one draft, so “{workshop.title}” will be lost."
-      if not await dialog.confirm(
-        "Replace your draft?",
-        detail: detail,
-        accept: "Replace",
-        is_destructive: true,
-      ) {
-        return
-      }
-    }
-
-    workshop.begin(start)
+    if not await workshop.begin(start) { return }
     editing.choose(none)
     router.push("?level=draft")
     await on.close()

@@ -7,7 +7,6 @@ import ../../making/layout { most_boxes }
 import ../../rules/game { Game }
 import ../../words
 import ../../workshop
-import ../../making/solution
 import ../program { Program }
 import ../room { Room }
 import ../toolbar { WaysBack }
@@ -31,7 +30,7 @@ pub view LayingOut() {
       <p>
         "Click the floor to add a box, and a box or a handle to draw its arrows. " "Move one by dragging, or with the arrow keys."
       </p>
-      if workshop.has_moves {
+      if workshop.has_work {
         <p class="warning">
           "Adding or removing a box, or drawing or removing an arrow, discards your moves and the goal."
         </p>
@@ -60,8 +59,6 @@ pub view LayingOut() {
 }
 
 pub view SettingGoal(game: Game) {
-  live length = solution.without_detours(game).size
-
   <main>
     <section class="brief">
       <p class="eyebrow">"Make a level, step 2 of 2"</p>
@@ -75,7 +72,7 @@ pub view SettingGoal(game: Game) {
       <Room game={game} report={words.sweep_report(game)}/>
       <div class="toolbar">
         <Counts>
-          <b>{@length.with_noun("move", "moves")}</b>" "
+          <b>{workshop.way_to_floor.size.with_noun("move", "moves")}</b>" "
           <span class="muted">"if you declare now"</span>
         </Counts>
         <div class="buttons">

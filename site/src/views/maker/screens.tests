@@ -8,6 +8,7 @@ import ./maker_steps {
   add_boxes, draw, goal, is_asking, link_of, move_piece, open_draft, open_game_with_goal,
   open_layout_without_goal, plan_of, saved_draft, settled_heading, small_plan, yes,
 }
+import ../../making/solution
 
 with test_tabs
 
