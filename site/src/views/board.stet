@@ -9,6 +9,7 @@ import ../rules/memory { Memory }
 import ../rules/reach { Arrow, Field, Node, handles, is_handle }
 import ../words
 import ./dragging
+import ./gesture { Pressable }
 import ./goal
 import ./janitor { Dustpan, Janitor }
 import ./pieces {
@@ -94,14 +95,13 @@ view Placed(floor: Floor, memory: Memory, node: Node) {
   </g>
 }
 
-// The empty on.pointermove makes a piece keep hold of the pointer when a drag leaves the board.
 view Piece(memory: Memory, node: Node) {
   live own = memory.arrows_from(node)
 
   // A box that was swept, or went with its level, never heard the pointer or the focus leave.
   task start_unlit { program.leave(node) }
 
-  <g
+  <Pressable
     class="piece"
     class.target={play.targets.has(node)}
     class.hinted={hand.hinted_box == node}
@@ -111,8 +111,7 @@ view Piece(memory: Memory, node: Node) {
     aria-label={words.label(node)}
     aria-description={@own.map(words.statement).join(", ")}
     aria-pressed={hand.arrow?.owner == node}
-    on.pointerdown={dragging.press(event, @own)}
-    on.pointermove={}
+    on.press={dragging.press(value, @own)}
     on.click={if dragging.accept_click() { play.touch(node) }}
     on.pointerenter={program.inspect(node)}
     on.pointerleave={program.leave(node)}
@@ -123,7 +122,7 @@ view Piece(memory: Memory, node: Node) {
   >
     <Halo node={node}/>
     if is_handle(node) { <Handle handle={node}/> } else { <Carton box={node}/> }
-  </g>
+  </Pressable>
 }
 
 // The keyboard reaches each arrow through its owner, so these are only for the pointer.
@@ -132,7 +131,7 @@ view Arrows(floor: Floor) {
   for one in @drawn key words.statement(one.arrow) {
     (arrow, line) = (one.arrow, one.line)
     <TailHoles arrow={arrow}/>
-    <g
+    <Pressable
       class="pointer"
       class.traced={program.traced.has(arrow)}
       class.held={hand.arrow == arrow}
@@ -140,34 +139,31 @@ view Arrows(floor: Floor) {
       aria-hidden="true"
       data-arrow={words.name(arrow)}
       clip-path="url(#holes-{number_of(arrow)})"
-      on.pointerdown={dragging.press(event, [arrow])}
-      on.pointermove={}
+      on.press={dragging.press(value, [arrow])}
       on.click={if dragging.accept_click() { play.pick_up(arrow) }}
     >
       <path class="grip" d={line.shaft()} clip-path="url(#between-pieces-{floor_picture})"/>
       <ArrowShape arrow={arrow} line={line}/>
       <TailGrip arrow={arrow} tail={line.tail}/>
-    </g>
+    </Pressable>
   }
 }
 
 // A tail takes its own clicks, except where it lies on a lit box, since those are aimed at the box.
 view TailGrip(arrow: Arrow, tail: Point) {
-  <path
-    class="tail-grip"
+  <Pressable
     role="presentation"
-    d={tail_outline(arrow, tail)}
-    clip-path="url(#lit-faces)"
-    on.pointerdown={
-      event.stop_propagation()
-      dragging.press(event, [arrow])
+    on.press={
+      value.stop_propagation()
+      dragging.press(value, [arrow])
     }
-    on.pointermove={}
     on.click={
       event.stop_propagation()
       if dragging.accept_click() { play.touch_tail(arrow) }
     }
-  />
+  >
+    <path class="tail-grip" d={tail_outline(arrow, tail)} clip-path="url(#lit-faces)"/>
+  </Pressable>
 }
 
 view Loose(floor: Floor, arrow: Arrow, tip: Point) {

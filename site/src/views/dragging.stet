@@ -1,15 +1,11 @@
 // Dragging an arrow, with a mouse or a finger.
-import vectors { vec2 }
 import ../drawing/routes { Point, center }
 import ../hand
 import ../play
-import ../rules/floor { width }
 import ../rules/game { Game }
 import ../rules/reach { Arrow, Node }
+import ./gesture { Gesture }
 import ./goal
-
-// A press that wanders by fewer of the screen's pixels than this is still a click.
-pub const slack = 10.0
 
 // An arrow that's let go this close to a box's middle lands on it.
 const catch_radius = 58.0
@@ -17,15 +13,15 @@ const catch_radius = 58.0
 // A press this close to where an arrow starts is on its tail.
 const tail_radius = 12.0
 
-data Press { pointer: Int, on_screen: Point, arrows: List<Arrow> }
-data Drag { pointer: Int, arrow: Arrow, tip: Point }
-type Gesture = idle | pressed(Press) | dragging(Drag) | dropped
+// A press could mean any of several arrows, until it becomes a drag and takes one of them.
+type Grip = one_of(List<Arrow>) | taken(arrow: Arrow, tip: Point)
 
-var gesture = Gesture.idle
+var pointer = Gesture.idle
+var grip: Grip? = none
 
 // Where the dragged arrow ends. Escape or Undo takes it out of the hand while the button is down.
-pub live tip: Point? = match @gesture {
-  :dragging(drag) if hand.arrow == drag.arrow => drag.tip
+pub live tip: Point? = match @grip {
+  some(:taken(arrow, tip)) if hand.arrow == arrow => tip
   else => none
 }
 
@@ -36,64 +32,53 @@ fn box_at(point: Point?) -> Node? {
   game.memory.boxes.first_where(box => (center(game.floor, box) - at).length() < catch_radius)
 }
 
-// Begins a press on something that has these arrows. A second finger calls off the first one's
-// drag.
+// Begins a press on something that has these arrows.
 pub fn press(event: PointerEvent, arrows: List<Arrow>) {
   cancel()
-  if event.button == 0 {
-    @gesture = :pressed(Press { pointer: event.id, on_screen: on_screen(event), arrows })
-  }
+  @pointer.press(event)
+  @grip = :one_of(arrows)
 }
 
-// The event has to be the board's own, since its position is measured from the board's corner.
 pub fn follow(event: PointerEvent) {
-  if @gesture is :idle | :dropped { return }
-  scale = F64(width) / event.width
-  point = vec2(event.x, event.y) * scale
-  match @gesture {
-    :pressed(start) if start.pointer == event.id => {
-      moved = on_screen(event) - start.on_screen
-      if moved.length() < slack { return }
-      arrow = grabbed(start.arrows, point - moved * scale) else {
-        // There's nothing to drag, but it's no longer a click either.
-        @gesture = :dropped
-        return
-      }
-
+  drag = @pointer.follow(event) else return
+  match @grip {
+    some(:taken(arrow, _)) => @grip = :taken(arrow, drag.at)
+    some(:one_of(arrows)) if grabbed(arrows, drag.at - drag.shift) is some(arrow) => {
       play.pick_up(arrow)
-      @gesture = :dragging(Drag { pointer: event.id, arrow, tip: point })
+      @grip = :taken(arrow, drag.at)
     }
-    :dragging(drag) if drag.pointer == event.id => @gesture = :dragging(Drag { ..drag, tip: point })
-    else => return
+
+    // There's nothing to drag, but it's no longer a click either.
+    else => @pointer = :dropped
   }
 }
 
 pub fn release(event: PointerEvent) {
-  match @gesture {
-    :pressed(start) if start.pointer == event.id => @gesture = :idle
-    :dragging(drag) if drag.pointer == event.id => {
-      match @box_under_tip {
-        // A drag that ends on its own box was probably meant as a click, so the arrow stays in
-        // hand.
-        some(box) => if box != drag.arrow.owner { play.point_at(box) }
-        none => hand.put_down()
-      }
-
-      @gesture = :dropped
-    }
-    else => return
+  if not @pointer.release(event) { return }
+  match @box_under_tip {
+    // A drag that ends on its own box was probably meant as a click, so the arrow stays in hand.
+    some(box) => if box != hand.arrow?.owner { play.point_at(box) }
+    none => hand.put_down()
   }
+
+  @grip = none
 }
 
 pub fn cancel() {
   if @tip is not none { hand.put_down() }
-  @gesture = :idle
+  forget_press()
 }
 
-// The browser sends a click at the end of a drag too, and this is false for that one.
-pub fn accept_click() -> Bool { replace(edit @gesture, :idle) is not :dropped }
+// If a press is still going on, the click is another pointer's, which takes over from it.
+pub fn accept_click() -> Bool {
+  if @pointer is not :dropped { forget_press() }
+  @pointer.accept_click()
+}
 
-pub fn on_screen(event: PointerEvent) -> Point { vec2(event.client_x, event.client_y) }
+fn forget_press() {
+  @pointer = :idle
+  @grip = none
+}
 
 // The arrow that a press means: the one whose tail it's on, or else the one in hand, or else the
 // one on that side of the box.

@@ -3,68 +3,51 @@ import vectors { vec2 }
 import ../../drawing/routes { Point }
 import ../../editing
 import ../../making/layout { Place }
-import ../../rules/floor { width }
 import ../../rules/reach { Node }
-import ../dragging { on_screen, slack }
+import ../gesture { Gesture, floor_point }
 
 // A pointer puts pieces on a grid of this size, so that they line up. It's also a key's step.
 const grid = 10
 
+var pointer = Gesture.idle
+
+// The piece that was pressed, as it stood then, and where it would land once it's being dragged.
+var carried: Place? = none
+pub var landing: Place? = none
+
 // A press on bare floor has no piece to carry, but it's followed too, to tell a drag from a click.
-data Grip { pointer: Int, pressed_at: Point, from: Place?, to: Place? = none }
-
-var grip: Grip? = none
-
-// The browser sends a click at the end of a drag too, which isn't to count.
-var has_dragged = false
-
-// Where the piece that's being dragged would land.
-pub live landing: Place? = @grip?.to
-
 pub fn press(event: PointerEvent, place: Place?) {
-  @has_dragged = false
-  @grip = if event.button == 0 {
-    Grip { pointer: event.id, pressed_at: on_screen(event), from: place }
-  } else {
-    none
-  }
+  @pointer.press(event)
+  @carried = place
+  @landing = none
 }
 
-// The event has to be the plan's own, since its width gives the scale.
 pub fn follow(event: PointerEvent) {
-  held = @grip else return
-  moved = on_screen(event) - held.pressed_at
-  if held.pointer != event.id or (not @has_dragged and moved.length() < slack) { return }
-  @has_dragged = true
-  from = held.from else return
-  point = vec2(F64(from.x), F64(from.y)) + moved * (F64(width) / event.width)
-  @grip = Grip { ..held, to: on_grid(from.node, point) }
+  drag = @pointer.follow(event) else return
+  @landing = @carried.map(from => on_grid(from.node, vec2(F64(from.x), F64(from.y)) + drag.shift))
 }
 
 pub fn release(event: PointerEvent) {
-  if @grip?.pointer != event.id { return }
+  if not @pointer.release(event) { return }
   if @landing is some(place) { editing.apply(:move(place)) }
-  @grip = none
+  put_back()
 }
 
-// Lets go of the piece. The pointer may still be down, and may yet make a drag.
-pub fn cancel() {
-  @grip = @grip.map(held => Grip { ..held, from: none, to: none })
+// The gesture goes on without its piece, since the pointer may still be down, and yet make a drag.
+pub fn put_back() {
+  @carried = none
+  @landing = none
 }
-
-fn accept_click() -> Bool { not replace(edit @has_dragged, false) }
 
 pub fn click_piece(node: Node) {
-  if accept_click() { editing.touch(node) }
+  if @pointer.accept_click() { editing.touch(node) }
 }
 
 // A click on bare floor lets go of the chosen piece, or else adds a box there.
 pub fn click_floor(event: PointerEvent) {
-  if not accept_click() { return }
+  if not @pointer.accept_click() { return }
   if editing.chosen is not none { return editing.choose(none) }
-  editing.apply(
-    :add(on_grid(editing.next_name, vec2(event.x, event.y) * (F64(width) / event.width)))
-  )
+  editing.apply(:add(on_grid(editing.next_name, floor_point(event))))
 }
 
 table direction(key: Str) -> (Int, Int)? {

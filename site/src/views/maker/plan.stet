@@ -7,6 +7,7 @@ import ../../rules/reach { Node, is_handle }
 import ../../words
 import ../../workshop
 import ../board { Tiles }
+import ../gesture { Pressable }
 import ../pieces { ArrowShape, BetweenPieces, Carton, Halo, Handle, translate }
 import ./carrying
 
@@ -24,14 +25,15 @@ pub view Plan() {
     aria-label="Boxes and arrows"
     on.pointermove={carrying.follow(event)}
     on.pointerup={carrying.release(event)}
-    on.pointercancel={carrying.cancel()}
+    on.pointercancel={carrying.put_back()}
   >
-    <Tiles
-      reach_from={editing.chosen.map(place => center(@room, place.node))}
-      on.pointerdown={carrying.press(event, none)}
-      on.pointermove={}
+    <Pressable
+      role="presentation"
+      on.press={carrying.press(value, none)}
       on.click={carrying.click_floor(event)}
-    />
+    >
+      <Tiles reach_from={editing.chosen.map(place => center(@room, place.node))}/>
+    </Pressable>
     for place in workshop.start.places key place.node { <Piece place={place}/> }
     <BetweenPieces floor={@room} nodes={workshop.start.places.map(place => place.node)}/>
     <g class="drawn" aria-hidden="true">
@@ -48,7 +50,6 @@ pub view Plan() {
   </svg>
 }
 
-// The empty on.pointermove makes a piece keep hold of the pointer while it's dragged.
 view Piece(place: Place) {
   live is_chosen = editing.chosen == place
   live is_stray = @strays.has(place.node)
@@ -62,7 +63,7 @@ view Piece(place: Place) {
     if @is_chosen { Window.focus("panel") }
   }
 
-  <g
+  <Pressable
     class="piece"
     class.target={editing.is_target(place.node)}
     class.chosen={@is_chosen}
@@ -73,8 +74,7 @@ view Piece(place: Place) {
     aria-label={words.label(place.node)}
     aria-description={@facts.join(", ")}
     aria-pressed={@is_chosen}
-    on.pointerdown={carrying.press(event, place)}
-    on.pointermove={}
+    on.press={carrying.press(value, place)}
     on.click={carrying.click_piece(place.node)}
     on.keydown={carrying.nudge(event, place)}
     on.keydown.enter.prevent={press(event)}
@@ -85,7 +85,7 @@ view Piece(place: Place) {
     if @is_stray {
       <rect class="stray-mark" x="-31" y="-31" width="62" height="66" rx="10"/>
     }
-  </g>
+  </Pressable>
 }
 
 view Shape(node: Node) {

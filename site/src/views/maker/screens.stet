@@ -21,7 +21,7 @@ pub view LayingOut() {
   <main
     on.keydown.escape={
       editing.choose(none)
-      carrying.cancel()
+      carrying.put_back()
     }
   >
     <section class="brief">
