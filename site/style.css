@@ -69,7 +69,7 @@ aside > section { display: flex; flex-direction: column; gap: 0.5rem }
 
 .piece { cursor: pointer; outline: none; transition: opacity 0.15s }
 .halo { fill: transparent; stroke: transparent; stroke-width: 3 }
-.holding .piece:not(.target, [aria-pressed="true"]) { opacity: 0.55 }
+.aiming .piece:not(.target, [aria-pressed="true"]) { opacity: 0.55 }
 .target .halo { fill: #9dffb822; stroke: #9dffb8 }
 .target:is(:hover, .aimed-at) .halo { fill: #9dffb877; stroke-width: 6 }
 :is(.hinted, .chosen) .halo { fill: #ffcb4755; stroke: var(--brass); stroke-width: 6 }

@@ -43,7 +43,7 @@ test "a second click after a hint takes the box's other arrow, and the hint goes
 test "a second click after a hint puts an only arrow back" {
   tab = open_tab("/")
   click_each(tab, ["Hint", "Box A", "Box A"])
-  expect tab.count(css(".held, .hinted")) == 0
+  expect tab.count(css(".in-hand, .hinted")) == 0
   tab.click("Box T")
   expect remark(tab) == "Box T has no arrow of its own to move." and tally(tab) == "0 moves par 1"
 }

@@ -56,15 +56,15 @@ test "the largest level opens, fits a phone, and is won at par by its hints" {
   set_time_limit(2m)
   spots = "p@100,100 A@240,100 B@380,100 C@520,100 D@520,240 E@380,240 F@240,240 G@100,240 H@240,380 I@380,380 J@520,380 q@660,380"
   start = "p>A>B>C>D>E>F>G>H>I>J>D q>J~I~H~G~F~E~D~C~B~A~G"
-  plan = Design {
+  design = Design {
     ..designed(spots, start, "", title: "W".repeat(40)),
     brief: "🧹".repeat(200),
     solution: model.wander(laid_out(spots, start).floor(), Memory(notation.arrows(start)), 40),
   }
 
-  tab = open_tab(address_of(plan))
+  tab = open_tab(address_of(design))
   tab.resize(340, 700)
-  expect address_of(plan).size < 2_000 and not tab.overflows_horizontally(css("html"))
+  expect address_of(design).size < 2_000 and not tab.overflows_horizontally(css("html"))
   for _ in 0..40 {
     tab.press("h")
     tab.click(css(".hinted"))
@@ -136,7 +136,7 @@ test "a link that can't be read, or breaks a rule, gets a message and changes no
 
   ring = designed(small_places + " X@620,150 Y@620,350", small_arrows + " X>Y>X", "A>C")
   expect_refused(
-    [ring, small_design("p>B"), eleven].map(plan => link.write(plan)) + ["★", "%E0%A4%A"]
+    [ring, small_design("p>B"), eleven].map(design => link.write(design)) + ["★", "%E0%A4%A"]
   )
 }
 

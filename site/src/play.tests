@@ -42,9 +42,9 @@ test "Undo and Start over drop an arrow that's in hand" {
   tab = open_tab("/")
   make_moves(tab, "A>C")
   tab.click("Box A")
-  expect tab.count(css(".held")) == 1
+  expect tab.count(css(".in-hand")) == 1
   tab.click(each("Undo", "Start over"))
-  expect tab.count(css(".held")) == 0 and on_floor(tab) == "pqCART"
+  expect tab.count(css(".in-hand")) == 0 and on_floor(tab) == "pqCART"
 }
 
 test "a won level takes no more moves" {
@@ -58,7 +58,7 @@ test "a won level hands over no arrow, until Undo" {
   make_moves(tab, "A>T")
   tab.press("h")
   tab.press_in("Box A", "enter")
-  expect tab.count(css(".held, .target, .hinted")) == 0 and tab.is_disabled("Hint")
+  expect tab.count(css(".in-hand, .target, .hinted")) == 0 and tab.is_disabled("Hint")
   tab.click("Undo")
   make_moves(tab, "A>C")
   expect on_floor(tab) == "pqCA"

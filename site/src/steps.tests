@@ -87,7 +87,7 @@ pub fn label_of(node: Node) -> Text {
 pub fn take_in_hand(tab: BrowserTab, arrow: Arrow) {
   owner = label_of(arrow.owner)
   tab.click(owner)
-  if tab.count(css(".held:not([data-arrow='{words.name(arrow)}'])")) > 0 { tab.click(owner) }
+  if tab.count(css(".in-hand:not([data-arrow='{words.name(arrow)}'])")) > 0 { tab.click(owner) }
 }
 
 pub fn make_move(tab: BrowserTab, move: Arrow) {
@@ -105,7 +105,7 @@ pub fn tally(tab: BrowserTab) -> Text { tab.texts(css(".tally")).join("") }
 
 // The name of the arrow that's in hand.
 pub fn in_hand(tab: BrowserTab) -> Text? {
-  if tab.count(css(".held")) == 0 { none } else { tab.attribute(css(".held"), "data-arrow") }
+  if tab.count(css(".in-hand")) == 0 { none } else { tab.attribute(css(".in-hand"), "data-arrow") }
 }
 
 pub fn expect_shows(tab: BrowserTab, game: Game) {
@@ -117,4 +117,4 @@ pub fn expect_shows(tab: BrowserTab, game: Game) {
   }
 }
 
-pub fn address_of(plan: Design) -> Text { "/?level=made#{link.write(plan)}" }
+pub fn address_of(design: Design) -> Text { "/?level=made#{link.write(design)}" }

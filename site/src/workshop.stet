@@ -20,7 +20,7 @@ pub live start = @saved.value.start
 pub live title = @saved.value.title
 pub live brief = @saved.value.brief
 live moves = @saved.value.moves
-live declared = @saved.value.solution
+live declared_moves = @saved.value.solution
 
 pub live has_work = @saved.value.has_work()
 
@@ -31,25 +31,25 @@ pub live rehearsal = solution.rehearse(@start, @moves)
 pub live way_to_floor = draft.way_to_floor(@rehearsal)
 
 // The way to the goal, once there is one. The goal's picture and the link need no more than this.
-pub live route = solution.declare(@start, @declared)
+pub live declared = solution.declare(@start, @declared_moves)
 
 // The level that the latest search made, and the solution that it was given.
 var searched: (Solution, Level)? = none
 
 // The level without its words, once its par has been found for the draft as it is now.
 pub live finished: Level? = match @searched {
-  some((given, made)) if given == @route => made
+  some((given, made)) if given == @declared => made
   else => none
 }
 
 // The part of the draft's link that holds the level, if it would open.
-pub live packed: Text? = if @route is not none and is_title(@title) and is_brief(@brief) {
+pub live packed: Text? = if @declared is not none and is_title(@title) and is_brief(@brief) {
   link.write(Design {
     title: @title,
     brief: @brief,
     places: @start.places,
     arrows: @start.arrows,
-    solution: @declared,
+    solution: @declared_moves,
   })
 } else {
   none
@@ -58,7 +58,7 @@ pub live packed: Text? = if @route is not none and is_title(@title) and is_brief
 // The search can take seconds, so it's left to a worker, unless none can be loaded.
 pub fn find_par() {
   if @finished is not none { return }
-  given = @route else return
+  given = @declared else return
   made = await worker.run(() => design.untitled(given)) else design.untitled(given)
   @searched = (given, made)
 }

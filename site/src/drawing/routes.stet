@@ -15,13 +15,13 @@ const head_length = 15.0
 const lane_gap = 0.32
 const all_lanes = 0.8
 
-// The room between a lane and the floor's edge, which a chalked arrow needs for its mark.
+// The space between a lane and the floor's edge, which a chalked arrow needs for its mark.
 const wall_gap = 8.0
 
-// The least room between the middles of a box's tails, which keeps even their outlines apart.
+// The least space between the middles of a box's tails, which keeps even their outlines apart.
 const tail_gap = 23.0
 
-// The room that a tail leaves between its edge and an arrow's point, where it can.
+// The space that a tail leaves between its edge and an arrow's point, where it can.
 const point_gap = 6.0
 
 // The degrees by which a tail can slide round its box, least first. 45° spans over `tail_gap`.

@@ -23,12 +23,12 @@ test "arrows between the same boxes each get a lane" {
 
 test "no arrow that a level allows has a third box in its way" {
   puzzle = levels[each(0..levels.size)].puzzle
-  (room, start) = (puzzle.floor, puzzle.start)
-  for arrow in start.arrows + start.arrows.flat_map(first => moves.choices(room, start, first)) {
-    line = route(room, arrow, [arrow])
+  (floor, start) = (puzzle.floor, puzzle.start)
+  for arrow in start.arrows + start.arrows.flat_map(first => moves.choices(floor, start, first)) {
+    line = route(floor, arrow, [arrow])
     for box in start.boxes.filter(box => box != arrow.owner and box != arrow.target) {
       for step in 0..=10 {
-        expect (line.tail.mix(line.tip, F64(step) / 10.0) - center(room, box)).length() > 60.0
+        expect (line.tail.mix(line.tip, F64(step) / 10.0) - center(floor, box)).length() > 60.0
       }
     }
   }
@@ -47,7 +47,7 @@ fn chalkings(puzzle: Puzzle, position: [Arrow]) -> List<List<Arrow>> {
 test "in every position that play can reach, a box's tails are apart, and on its edge" {
   set_time_limit(5m)
   puzzle = levels[each(0..levels.size)].puzzle
-  for position, _ in model.explore(puzzle).routes {
+  for position, _ in model.explore(puzzle).paths {
     for chalked in chalkings(puzzle, position) {
       tails = position.map(arrow => route(puzzle.floor, arrow, position, chalked).tail)
       for at, arrow in position {
@@ -80,13 +80,13 @@ test "against any wall, tails are apart and in view, and so is the middle of eac
   var dice = random.new(seed)
   (across, down) = (140 + dice.below(101), 140 + dice.below(101))
   (left, top) = ([31, 729 - across][dice.below(2)], [31, 465 - down][dice.below(2)])
-  room = Floor([
+  floor = Floor([
     ('A', left, top),
     ('B', left + across, top),
     ('C', left + across, top + down),
     ('D', left, top + down),
   ])
-  boxes = room.spots.keys()
+  boxes = floor.spots.keys()
   var real = List<Arrow>(), chalked = List<Arrow>()
   for at, owner in boxes {
     var fields: List<Field> = Field.all
@@ -100,7 +100,7 @@ test "against any wall, tails are apart and in view, and so is the middle of eac
     }
   }
 
-  lines = (real + chalked).map(arrow => route(room, arrow, real, chalked))
+  lines = (real + chalked).map(arrow => route(floor, arrow, real, chalked))
   expect lines.all(line => 7.0 <= line.middle().x <= 753.0 and 7.0 <= line.middle().y <= 493.0)
   for at, arrow in real {
     (tail, edge) = (lines[at].tail, extent(arrow) - 1.0)

@@ -5,9 +5,10 @@ import ../rules/floor { Floor }
 import ../rules/notation
 import ../rules/puzzle { Puzzle }
 
-// A roomy level is a made one with too many positions to search, so it goes by its maker's
-// solution.
-pub type Kind = built_in | made | roomy(Solution)
+pub type Kind = built_in | made(Roominess)
+
+// A roomy level has too many positions to search, so it goes by its maker's solution.
+pub type Roominess = searchable | roomy(Solution)
 
 pub data Level {
   // This is in saved scores, and in a built-in level's address, so it mustn't change.
@@ -22,10 +23,10 @@ pub data Level {
   kind: Kind = :built_in,
 }
 
-pub fn Level.is_roomy(self) -> Bool { @kind is :roomy(_) }
+pub fn Level.is_roomy(self) -> Bool { @kind is :made(:roomy(_)) }
 
 pub fn Level.hint(self, attempt: Attempt) -> Hint? {
-  if @kind is :roomy(route) { route.hint(attempt) } else { solver.hint(attempt) }
+  if @kind is :made(:roomy(solution)) { solution.hint(attempt) } else { solver.hint(attempt) }
 }
 
 // The levels are constants, so a flaw in one stops the build.

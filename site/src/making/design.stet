@@ -7,8 +7,8 @@ import ../rules/reach { Arrow, is_handle, is_reachable }
 import ../rules/solver
 import ../rules/winning { can_win_in }
 import ./layout { Layout, Place }
-import ./room
-import ./solution { Solution }
+import ./roominess
+import ./solution { Solution, declare }
 
 pub const longest_title = 40
 pub const longest_brief = 200
@@ -39,51 +39,51 @@ pub fn Design.to_level(self) -> Level? {
 
   if not is_title(@title) or not is_brief(@brief) { return none }
   start = Layout(@places, @arrows) catch _ { return none }
-  Level { ..untitled(try solution.declare(start, @solution)), title: @title, brief: @brief }
+  Level { ..untitled(try declare(start, @solution)), title: @title, brief: @brief }
 }
 
 // The level can be won in its par, and in no fewer moves unless it's roomy. If it is, its hints
 // come from a solution to that same puzzle.
 pub spec fn has_true_par(made: Level) -> Bool {
   can_win_in(made.puzzle, made.puzzle.start, made.par)
-    and if made.kind is :roomy(route) {
-      identical(route.won.puzzle, made.puzzle) and made.par == route.won.game.turns.size
+    and if made.kind is :made(:roomy(solution)) {
+      identical(solution.won.puzzle, made.puzzle) and made.par == solution.won.game.turns.size
     } else {
       every fewer in 0..made.par { not can_win_in(made.puzzle, made.puzzle.start, fewer) }
     }
 }
 
 // The level has the design's words, places and start, and the design's solution ends at its goal.
-pub spec fn is_made_from(made: Level, plan: Design) -> Bool {
-  made.title == plan.title
-    and made.brief == plan.brief
-    and layout.has_just(made.puzzle.floor, plan.places)
-    and made.puzzle.start.arrows == plan.arrows
-    and any route: Solution {
-      identical(route.won.puzzle, made.puzzle)
-        and route.won.game.turns.map(turn => turn.move) == plan.solution
+pub spec fn is_made_from(made: Level, design: Design) -> Bool {
+  made.title == design.title
+    and made.brief == design.brief
+    and layout.has_just(made.puzzle.floor, design.places)
+    and made.puzzle.start.arrows == design.arrows
+    and any solution: Solution {
+      identical(solution.won.puzzle, made.puzzle)
+        and solution.won.game.turns.map(turn => turn.move) == design.solution
     }
 }
 
 // A solution's level, without its words. This can take a second or two.
-pub fn untitled(route: Solution) -> Level {
-  claim has_true_par(result) and identical(result.puzzle, route.won.puzzle)
+pub fn untitled(solution: Solution) -> Level {
+  claim has_true_par(result) and identical(result.puzzle, solution.won.puzzle)
 
-  made = route.won.puzzle
-  proof attempt.turns_are_a_win(route.won)
+  made = solution.won.puzzle
+  proof attempt.turns_are_a_win(solution.won)
   roomy = Level {
     id: id_of(made),
     title: "",
     brief: "",
     lesson: "",
-    par: route.won.game.turns.size,
+    par: solution.won.game.turns.size,
     puzzle: made,
-    kind: :roomy(route),
+    kind: :made(:roomy(solution)),
   }
 
-  if room.is_roomy(made) { return roomy }
+  if roominess.is_roomy(made) { return roomy }
   shortest = solver.solve(made, made.start) else panic("its maker has won it")
-  Level { ..roomy, par: shortest.size, kind: :made }
+  Level { ..roomy, par: shortest.size, kind: :made(:searchable) }
 }
 
 // This spells out the places, the start and the goal, in an order that doesn't depend on how they

@@ -1,12 +1,12 @@
 import ./samples { designed, roomy_tree, slowest, small_arrows, small_design, small_places }
 
-fn opened(plan: Design) -> Level { plan.to_level() else panic("the design breaks a rule") }
+fn opened(design: Design) -> Level { design.to_level() else panic("the design breaks a rule") }
 
 test "par is the fewest moves, whatever the maker took, unless the level is roomy" {
   set_time_limit(2m)
-  (plan, par, is_roomy) =
+  (design, par, is_roomy) =
     each((small_design("q>C A>C q>A"), 1, false), (slowest(), 16, false), (roomy_tree(), 3, true))
-  made = opened(plan)
+  made = opened(design)
   expect made.par == par and made.is_roomy() == is_roomy
 }
 
@@ -20,19 +20,24 @@ test "a title has 1 to 40 characters and a brief up to 200, however many bytes t
   letter = each("a", "é", "★", "🧹")
   (title, brief, is_allowed) =
     each((1, 0, true), (40, 200, true), (0, 0, false), (41, 0, false), (1, 201, false))
-  plan = Design { ..small_design("A>C"), title: letter.repeat(title), brief: letter.repeat(brief) }
-  expect (plan.to_level() is not none) == is_allowed
+  design = Design {
+    ..small_design("A>C"),
+    title: letter.repeat(title),
+    brief: letter.repeat(brief),
+  }
+
+  expect (design.to_level() is not none) == is_allowed
 }
 
 test "a level's id depends on its places, start and goal, and on nothing else" {
-  plan = small_design("A>C")
-  id = opened(plan).id
+  design = small_design("A>C")
+  id = opened(design).id
   expect id
     == "made: A@250,250 B@430,150 C@430,350 p@100,150 q@250,420; "
       + "A.next=B B.next=C p.next=A q.next=A; A.next=C p.next=A q.next=A"
   alike = [
-    Design { ..plan, title: "Quiz", brief: "Drop B." },
-    Design { ..plan, places: plan.places.reversed(), arrows: plan.arrows.reversed() },
+    Design { ..design, title: "Quiz", brief: "Drop B." },
+    Design { ..design, places: design.places.reversed(), arrows: design.arrows.reversed() },
     small_design("q>C A>C q>A"),
   ]
   unlike = [

@@ -229,11 +229,11 @@ pub fn Layout.floor(self) -> Floor {
   Floor(@places.map(place => (place.node, place.x, place.y)))
 }
 
-pub spec fn has_just(room: Floor, places: [Place]) -> Bool {
+pub spec fn has_just(floor: Floor, places: [Place]) -> Bool {
   (every place in places {
-    room.spots.get(place.node) is some(spot) and spot.x == place.x and spot.y == place.y
+    floor.spots.get(place.node) is some(spot) and spot.x == place.x and spot.y == place.y
   })
-    and every node, _ in room.spots {
+    and every node, _ in floor.spots {
       any place in places { place.node == node }
     }
 }

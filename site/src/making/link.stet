@@ -4,7 +4,9 @@ import codec
 import ../levels/level { Level }
 import ./design { Design, has_true_par, is_made_from }
 
-pub fn write(plan: Design) -> Text { codec.base64_with(bytes.encode(plan), codec.base64_url_safe) }
+pub fn write(design: Design) -> Text {
+  codec.base64_with(bytes.encode(design), codec.base64_url_safe)
+}
 
 pub fn read(text: Str) -> Design? {
   bytes.try_decode<Design>(try codec.from_base64_exact(text, codec.base64_url_safe))
@@ -18,10 +20,12 @@ pub fn open(text: Str) -> Level? {
 }
 
 // A link opens exactly the level that was made. Nothing calls this, since it's here to be proved.
-pub fn opens_what_was_made(plan: Design) -> ProofOnly<Bool> {
+pub fn opens_what_was_made(design: Design) -> ProofOnly<Bool> {
   claim result
 
-  text = write(plan)
+  text = write(design)
   (found, opened) = (read(text), open(text))
-  proof_only(found == plan and if opened is some(made) { is_made_from(made, plan) } else { true })
+  proof_only(
+    found == design and if opened is some(made) { is_made_from(made, design) } else { true }
+  )
 }

@@ -86,14 +86,14 @@ pub fn Solution.hint(self, attempt: Attempt) -> Hint? {
 
 // Following the hints wins from any position. A hinted move is accepted, and then the game is won
 // or the next hint has fewer moves left. Nothing calls this, since it's here to be proved.
-pub fn hints_make_progress(route: Solution, take attempt: Attempt) -> ProofOnly<Bool> {
-  proved require identical(attempt.puzzle, route.won.puzzle)
+pub fn hints_make_progress(solution: Solution, take attempt: Attempt) -> ProofOnly<Bool> {
+  proved require identical(attempt.puzzle, solution.won.puzzle)
   claim result
 
-  some(:try_move(move, left)) = route.hint(attempt) else return proof_only(true)
-  spec turn = route.won.game.turns[route.won.game.turns.size - left]
-  spec next = after_undoing(route.won.game, left - 1)
-  proof turns_are_a_win(route.won)
+  some(:try_move(move, left)) = solution.hint(attempt) else return proof_only(true)
+  spec turn = solution.won.game.turns[solution.won.game.turns.size - left]
+  spec next = after_undoing(solution.won.game, left - 1)
+  proof turns_are_a_win(solution.won)
   spec before = attempt.game.memory
   is_accepted = attempt.play(move)
   prove is_accepted
@@ -101,10 +101,10 @@ pub fn hints_make_progress(route: Solution, take attempt: Attempt) -> ProofOnly<
   prove if left == 1 {
     attempt.is_won()
   } else {
-    route.moves_left(attempt.game.memory) is some(fewer) and fewer < left
+    solution.moves_left(attempt.game.memory) is some(fewer) and fewer < left
   }
 
   is_nearer =
-    attempt.is_won() or (route.hint(attempt) is some(:try_move(_, fewer)) and fewer < left)
+    attempt.is_won() or (solution.hint(attempt) is some(:try_move(_, fewer)) and fewer < left)
   proof_only(is_accepted and is_nearer)
 }

@@ -74,12 +74,12 @@ test "detours are dropped just as they are in a model, and what's left can be de
 }
 
 test "a hint follows the solution from wherever it's joined, or else leads back to it" {
-  route = declare(small_board(), arrows("q>C B>A A>C")) else panic("that's a solution")
+  solution = declare(small_board(), arrows("q>C B>A A>C")) else panic("that's a solution")
   (moves, advice) = each(
     ("", some(Hint.try_move(arrows("q>C")[0], 3))),
     ("q>C B>A B>C", some(:try_move(arrows("B>A")[0], 2))),
     ("q>C q>A A>C", some(:go_back(1))),
     ("q>C A>C", none),
   )
-  expect route.hint(resume(route.won.puzzle, arrows(moves))) == advice
+  expect solution.hint(resume(solution.won.puzzle, arrows(moves))) == advice
 }

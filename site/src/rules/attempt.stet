@@ -1,4 +1,4 @@
-// One try at a level: a game that began at the puzzle's start, and can be held up to its goal.
+// One try at a level: a game that began at the puzzle's start, and is judged by its goal.
 import ./game { Game, Turn, is_history, is_replay, replay }
 import ./memory { Memory }
 import ./moves

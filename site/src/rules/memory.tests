@@ -25,7 +25,7 @@ test "memories match in any order, but not with a different handle or field" {
 }
 
 test "the chain that marks a box is a shortest one" {
-  expect reach.mark(arrows("p>A>B>C>D q>C")).get('D') == arrows("q>C>D")
+  expect reach.shortest_chains(arrows("p>A>B>C>D q>C")).get('D') == arrows("q>C>D")
 }
 
 type Pick = Int where 0 <= it < 8

@@ -62,15 +62,15 @@ pub fn wander(floor: Floor, start: Memory, count: Int) -> List<Arrow> {
 // Every position that a puzzle can get into, including the hopeless ones.
 pub data Atlas {
   // For each position, some moves that lead to it from the start.
-  routes: Map<Position, List<Arrow>>,
+  paths: Map<Position, List<Arrow>>,
   // For each position that can still be won, the fewest moves that do it.
   moves_to_win: Map<Position, Int>,
 }
 
 pub fn explore(puzzle: Puzzle) -> Atlas {
   (start, goal) = (position_of(puzzle.start), position_of(puzzle.goal))
-  var routes = Map<Position, List<Arrow>>(), sources = Map<Position, List<Position>>()
-  routes[start] = []
+  var paths = Map<Position, List<Arrow>>(), sources = Map<Position, List<Position>>()
+  paths[start] = []
   var waiting = Deque<Position>()
   waiting.push_back(start)
   while waiting.pop_front() is some(position) {
@@ -78,8 +78,8 @@ pub fn explore(puzzle: Puzzle) -> Atlas {
     for move in moves_from(puzzle.floor, position) {
       next = after_move(position, move)
       sources.get_or_insert(next, []).push(position)
-      if routes.has(next) { continue }
-      routes[next] = routes[position] + [move]
+      if paths.has(next) { continue }
+      paths[next] = paths[position] + [move]
       waiting.push_back(next)
     }
   }
@@ -99,5 +99,5 @@ pub fn explore(puzzle: Puzzle) -> Atlas {
     distance += 1
   }
 
-  Atlas { routes, moves_to_win }
+  Atlas { paths, moves_to_win }
 }

@@ -70,46 +70,46 @@ pub fn held(arrows: [Arrow]) -> List<Node> {
 }
 
 // For each node that a handle reaches, a chain of arrows that leads to it.
-pub type Marks = Map<Node, List<Arrow>>
+pub type Chains = Map<Node, List<Arrow>>
 
 // This spreads out from the handles one arrow at a time, so each chain that it finds is a shortest
 // one.
-pub fn mark(arrows: [Arrow]) -> Marks {
+pub fn shortest_chains(arrows: [Arrow]) -> Chains {
   claim every node: Node { result.has(node) == is_reachable(arrows, node) }
   claim every node, chain in result { is_chain(arrows, chain, node) }
   claim is_closed(arrows, result.keys())
   claim never panics
   claim terminates
 
-  var marks = Marks()
-  marks['p'] = []
-  marks['q'] = []
+  var chains = Chains()
+  chains['p'] = []
+  chains['q'] = []
   loop {
-    invariant marks.has('p') and marks.has('q')
+    invariant chains.has('p') and chains.has('q')
 
-    // Each mark carries its own evidence, so nothing unreachable is ever marked.
-    invariant every node, chain in marks { is_chain(arrows, chain, node) }
-    decreases unmarked(arrows, marks.keys())
+    // Each node comes with its own evidence, so nothing unreachable ever gets in.
+    invariant every node, chain in chains { is_chain(arrows, chain, node) }
+    decreases unmarked(arrows, chains.keys())
 
-    frontier = arrows.filter(arrow => marks.has(arrow.owner) and not marks.has(arrow.target))
+    frontier = arrows.filter(arrow => chains.has(arrow.owner) and not chains.has(arrow.target))
     if frontier.is_empty() {
-      proof marks_are_complete(arrows, marks.keys())
-      return marks
+      proof marks_are_complete(arrows, chains.keys())
+      return chains
     }
 
-    spec before = marks
+    spec before = chains
     for at, arrow in frontier {
-      invariant every node, _ in before { marks.has(node) }
-      invariant at == 0 or marks.has(frontier[0].target)
-      invariant every node, chain in marks { is_chain(arrows, chain, node) }
+      invariant every node, _ in before { chains.has(node) }
+      invariant at == 0 or chains.has(frontier[0].target)
+      invariant every node, chain in chains { is_chain(arrows, chain, node) }
 
-      if marks.has(arrow.target) { continue }
-      var chain = marks.get(arrow.owner) else panic("the frontier's owners are marked")
+      if chains.has(arrow.target) { continue }
+      var chain = chains.get(arrow.owner) else panic("the frontier's owners have chains")
       chain.push(arrow)
-      marks[arrow.target] = chain
+      chains[arrow.target] = chain
     }
 
-    proof marking_makes_progress(arrows, before.keys(), marks.keys(), frontier[0])
+    proof marking_makes_progress(arrows, before.keys(), chains.keys(), frontier[0])
   }
 }
 

@@ -5,7 +5,9 @@ import ./memory { Memory }
 import ./reach { Arrow, Node, is_handle }
 
 // A shortest chain from a handle to a node. It's empty for a handle, and none for a swept box.
-pub fn chain_to(memory: Memory, node: Node) -> List<Arrow>? { reach.mark(memory.arrows).get(node) }
+pub fn chain_to(memory: Memory, node: Node) -> List<Arrow>? {
+  reach.shortest_chains(memory.arrows).get(node)
+}
 
 // A chain as code, such as `p.next.left`.
 pub fn expression(chain: [Arrow]) -> Text {

@@ -21,10 +21,10 @@ test "it gives up when every box is there and the goal is still out of reach" {
   expect solve_row("p>A>B>C q>A", "p>A>C q>B>C") is none
 }
 
-fn played(level_id: Str, route: [Arrow]) -> Attempt {
+fn played(level_id: Str, path: [Arrow]) -> Attempt {
   level = course.find(level_id) else panic("there's no such level")
   var attempt = Attempt(level.puzzle)
-  for move in route { expect attempt.play(move) }
+  for move in path { expect attempt.play(move) }
   attempt
 }
 
@@ -77,14 +77,14 @@ test "hints agree with the model at every dead end, and after a spread of detour
   level = levels[each(0..levels.size)]
   atlas = model.explore(level.puzzle)
   var winnable = List<List<Arrow>>(), lost = List<List<Arrow>>()
-  for position, route in atlas.routes {
+  for position, path in atlas.paths {
     boxes = model.boxes_in(position)
     if atlas.moves_to_win.has(position) {
-      winnable.push(route)
+      winnable.push(path)
     } else if level.puzzle.goal.boxes.all(box => boxes.has(box)) {
-      check_hint(played(level.id, route), atlas)
+      check_hint(played(level.id, path), atlas)
     } else {
-      lost.push(route)
+      lost.push(path)
     }
   }
 
@@ -94,8 +94,8 @@ test "hints agree with the model at every dead end, and after a spread of detour
 
   // For the same reason, a level that has more of them gets fewer hints here.
   samples = max(5, 10_000 / winnable.size)
-  for routes in [winnable, lost] {
-    for group in routes.chunks(routes.size.ceil_div(samples)) {
+  for paths in [winnable, lost] {
+    for group in paths.chunks(paths.size.ceil_div(samples)) {
       check_hint(played(level.id, group[0]), atlas)
     }
   }

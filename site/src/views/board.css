@@ -23,15 +23,15 @@
 .pointer { cursor: grab }
 .grip { fill: none; stroke: transparent; stroke-width: 26 }
 .tail-grip { fill: transparent }
-.holding .pointer:not(.held) { opacity: 0.45 }
+.aiming .pointer:not(.in-hand) { opacity: 0.45 }
 
 /* With an arrow in hand, only the grips take clicks, since they keep off the lit boxes. */
-.holding .pointer { pointer-events: none }
-.holding .grip { pointer-events: stroke }
-.holding .tail-grip { pointer-events: fill }
+.aiming .pointer { pointer-events: none }
+.aiming .grip { pointer-events: stroke }
+.aiming .tail-grip { pointer-events: fill }
 
-.held, .traced, .pointer:hover { filter: brightness(1.2) drop-shadow(0 0 6px #fffc) }
-.dragging .held { opacity: 0.2 }
+.in-hand, .traced, .pointer:hover { filter: brightness(1.2) drop-shadow(0 0 6px #fffc) }
+.dragging .in-hand { opacity: 0.2 }
 .dragging .piece, .dragging .pointer { cursor: grabbing }
 .loose { pointer-events: none; filter: drop-shadow(0 4px 3px #0008) }
 .won .piece, .won .pointer { cursor: default }

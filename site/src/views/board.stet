@@ -30,7 +30,7 @@ pub view Board(game: Game) {
 
   <svg
     class="board"
-    class.holding={hand.arrow is not none}
+    class.aiming={hand.arrow is not none}
     class.dragging={dragging.tip is not none}
     class.won={player.is_won}
     viewBox="0 0 {width} {height + hall_height}"
@@ -134,7 +134,7 @@ view Arrows(floor: Floor) {
     <Pressable
       class="pointer"
       class.traced={program.traced.has(arrow)}
-      class.held={hand.arrow == arrow}
+      class.in-hand={hand.arrow == arrow}
       role="presentation"
       aria-hidden="true"
       data-arrow={words.name(arrow)}

@@ -115,9 +115,9 @@ fn points_on(node: Node, middle: Point) -> List<Point> {
 }
 
 fn expect_keeps_its_face(tab: BrowserTab, attempt: Attempt, node: Node) {
-  (room, arrows) = (attempt.puzzle.floor, attempt.game.memory.arrows)
-  tails = arrows.map(arrow => route(room, arrow, arrows, attempt.missing()).tail)
-  for point in points_on(node, center(room, node)) {
+  (floor, arrows) = (attempt.puzzle.floor, attempt.game.memory.arrows)
+  tails = arrows.map(arrow => route(floor, arrow, arrows, attempt.missing()).tail)
+  for point in points_on(node, center(floor, node)) {
     if tails.any(tail => (tail - point).length() < 13.0) { continue }
     tab.point_at(board, point.x, point.y)
     expect tab.count(css("[aria-label='{label_of(node)}']:hover")) == 1
@@ -127,13 +127,13 @@ fn expect_keeps_its_face(tab: BrowserTab, attempt: Attempt, node: Node) {
 test "however a piece is crowded, it has all of its face but the tails, and hints can be followed" {
   set_time_limit(3m)
   (wall, middle) = (each(Wall.all), each('C', 'q'))
-  plan = squeezed(wall, middle, seed: u64(Int(wall) * 1000 + Int(middle)))
-  made = plan.to_level() else panic("the design keeps the rules")
-  (tab, room) = (open_tab(address_of(plan)), made.puzzle.floor)
+  design = squeezed(wall, middle, seed: u64(Int(wall) * 1000 + Int(middle)))
+  made = design.to_level() else panic("the design keeps the rules")
+  (tab, floor) = (open_tab(address_of(design)), made.puzzle.floor)
   var attempt = Attempt(made.puzzle)
 
   // These are the letter's middle and its corners. A handle's letter is smaller.
-  spot = center(room, middle)
+  spot = center(floor, middle)
   (half, foot) = if is_handle(middle) { (9.0, 12.0) } else { (14.0, 16.0) }
   for (x, y) in [(0.0, 0.0), (-half, -8.0), (half, -8.0), (-half, foot), (half, foot)] {
     expect not has_arrow_at(tab, ".goal .diagram", vec2(spot.x + x, spot.y + y))
@@ -143,7 +143,7 @@ test "however a piece is crowded, it has all of its face but the tails, and hint
   while made.hint(attempt) is some(:try_move(move, _)) {
     tab.press("h")
     expect_keeps_its_face(tab, attempt, middle)
-    for node in [move.owner, move.target] { click_at(tab, center(room, node)) }
+    for node in [move.owner, move.target] { click_at(tab, center(floor, node)) }
 
     expect attempt.play(move)
     expect_shows(tab, attempt.game)

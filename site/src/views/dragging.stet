@@ -11,7 +11,7 @@ import ./goal
 const catch_radius = 58.0
 
 // A press this close to where an arrow starts is on its tail.
-const tail_radius = 12.0
+const grab_radius = 12.0
 
 // A press could mean any of several arrows, until it becomes a drag and takes one of them.
 type Grip = one_of(List<Arrow>) | taken(arrow: Arrow, tip: Point)
@@ -85,7 +85,7 @@ fn forget_press() {
 fn grabbed(arrows: [Arrow], point: Point) -> Arrow? {
   game = try play.game
   nearest = try arrows.min_by(arrow => distance_to_tail(game, arrow, point))
-  if distance_to_tail(game, nearest, point) <= tail_radius { return nearest }
+  if distance_to_tail(game, nearest, point) <= grab_radius { return nearest }
   arrows.first_where(arrow => arrow == hand.arrow) else nearest
 }
 

@@ -17,15 +17,15 @@ test "an arrow can be dragged by its box or by its shaft" {
   begin_drag(tab, from: each(vec2(420.0, 320.0), vec2(475.0, 235.0)), to: vec2(250.0, 300.0))
   expect tab.count(css(".loose")) == 1 and tab.texts(css(".aimed-at")) == ["C"]
   tab.pointer_up()
-  expect on_floor(tab) == "pqCA" and tab.count(css(".held, .loose")) == 0
+  expect on_floor(tab) == "pqCA" and tab.count(css(".in-hand, .loose")) == 0
 }
 
 test "an arrow that's dropped on bare floor, or off the board, goes back" {
   tab = open_tab("/")
   drag(tab, from: vec2(420.0, 320.0), to: each(vec2(420.0, 450.0), vec2(900.0, 320.0)))
-  expect tally(tab) == "0 moves par 1" and tab.count(css(".held, .loose")) == 0
+  expect tally(tab) == "0 moves par 1" and tab.count(css(".in-hand, .loose")) == 0
   tab.click("Box A")
-  expect tab.count(css(".held")) == 1
+  expect tab.count(css(".in-hand")) == 1
 }
 
 test "a click or a drag on bare floor puts the arrow back, and a drag back to its box keeps it" {
@@ -63,7 +63,7 @@ test "Escape calls off a drag" {
   begin_drag(tab, from: vec2(420.0, 320.0), to: vec2(640.0, 320.0))
   tab.press("escape")
   tab.pointer_up()
-  expect on_floor(tab) == "pqCART" and tab.count(css(".held, .loose")) == 0
+  expect on_floor(tab) == "pqCART" and tab.count(css(".in-hand, .loose")) == 0
 }
 
 test "a finger drags too, unless it's interrupted" {
@@ -72,7 +72,7 @@ test "a finger drags too, unless it's interrupted" {
     begin_drag(tab, from: vec2(420.0, 320.0), to: vec2(640.0, 320.0), way: :touch)
     if is_interrupted { tab.cancel_touch() } else { tab.finger_up() }
     expect on_floor(tab) == (if is_interrupted { "pqCART" } else { "pqCAT" })
-    expect tab.count(css(".held, .loose")) == 0
+    expect tab.count(css(".in-hand, .loose")) == 0
   }
 }
 
@@ -99,7 +99,7 @@ test "a drag from a box with two arrows takes the one on that side" {
   tab = open_tab("/?level=prune")
   (x, name) = each((368.0, "5.left"), (392.0, "5.right"))
   begin_drag(tab, from: vec2(x, 95.0), to: vec2(380.0, 220.0))
-  expect tab.attribute(css(".held"), "data-arrow") == name
+  expect tab.attribute(css(".in-hand"), "data-arrow") == name
 }
 
 test "with an arrow in hand, a click on another arrow's tail chooses the box under it" {

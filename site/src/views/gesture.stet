@@ -63,7 +63,7 @@ fn in_floor_units(pixels: Point, event: PointerEvent) -> Point {
 fn on_screen(event: PointerEvent) -> Point { vec2(event.client_x, event.client_y) }
 
 // A part of a board that a gesture can begin on. Having an on.pointermove, even an empty one, makes
-// it keep hold of the pointer, so that the board hears a drag that goes beyond its edge.
+// it capture the pointer, so that the board hears a drag that goes beyond its edge.
 pub view Pressable(on.press: PointerEvent, children: view(), ...g) {
   <g on.pointerdown={on.press(event)} on.pointermove={} ...>children()</g>
 }

@@ -12,7 +12,7 @@ pub view Outcome(played: Level, moves: Int) {
     <Stars earned={scores.stars(moves, played.par)} is_fresh={true}/>
     <h3>"Won in {moves.with_noun("move", "moves")}. {verdict(played, moves)}"</h3>
     <p>{played.lesson}</p>
-    if played.kind is not :built_in {
+    if played.kind is :made(_) {
       <a class="button primary" href="?" autofocus={janitor.is_done}>
         "Play the {course.levels.size} levels"<Icon name={icons.arrow_right}/>
       </a>

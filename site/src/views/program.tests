@@ -44,11 +44,11 @@ fn listed_lines(tab: BrowserTab) -> List<Text> {
 }
 
 // The nodes that are nearest to the two ends of a shaft, whose path is `M x y Q x y x y`.
-fn drawn_ends(tab: BrowserTab, room: Floor, name: Str) -> List<Node> {
+fn drawn_ends(tab: BrowserTab, floor: Floor, name: Str) -> List<Node> {
   path = tab.attribute(css("[data-arrow='{name}'] .shaft"), "d") else panic("a shaft has no path")
   numbers = path.split(' ').list().filter_map(word => word.to_float())
   [vec2(numbers[0], numbers[1]), vec2(numbers[4], numbers[5])].filter_map(
-    end => room.spots.keys().min_by(node => (center(room, node) - end).length())
+    end => floor.spots.keys().min_by(node => (center(floor, node) - end).length())
   )
 }
 

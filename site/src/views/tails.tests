@@ -101,7 +101,7 @@ const forked: List<Text> = levels
 fn crowd(tab: BrowserTab, id: Str) -> (Game, Node) {
   puzzle = start_of(id).puzzle
   var least = 100.0, found = (Attempt(puzzle).game, 'p')
-  plays = model.explore(puzzle).routes.values()
+  plays = model.explore(puzzle).paths.values()
   for moves in plays[..min(plays.size, 3_000)] {
     attempt = resume(puzzle, moves)
     arrows = attempt.game.memory.arrows
@@ -202,17 +202,17 @@ test "whatever is in hand, a click or a drag on a tail takes its arrow, but a li
       arrow => arrow.owner != box and game.targets(arrow).has(box) == is_lit
     )
   )
-  for held in own + outsiders {
+  for taken in own + outsiders {
     for point in [middle, inner, outer] {
-      take_in_hand(tab, held)
+      take_in_hand(tab, taken)
       begin_drag(tab, from: point, to: vec2(20.0, 480.0))
       expect in_hand(tab) == name
       tab.pointer_up()
 
-      take_in_hand(tab, held)
+      take_in_hand(tab, taken)
       click_at(tab, point)
-      if point == inner and game.targets(held).has(box) {
-        expect_shows(tab, replay(game.floor, game.start, [Arrow { ..held, target: box }]))
+      if point == inner and game.targets(taken).has(box) {
+        expect_shows(tab, replay(game.floor, game.start, [Arrow { ..taken, target: box }]))
       } else {
         expect in_hand(tab) == name and tally(tab).starts_with("0 moves")
       }

@@ -9,7 +9,7 @@ test "a hint hands over the right arrow, and isn't a move" {
   tab.click("Hint")
   tab.press("h")
   expect remark(tab) == "Between us, I’d point q at P. You’re 2 moves from the goal."
-  expect tab.attribute(css(".held"), "data-arrow") == "q" and tab.texts(css(".hinted")) == ["P"]
+  expect tab.attribute(css(".in-hand"), "data-arrow") == "q" and tab.texts(css(".hinted")) == ["P"]
   expect tally(tab) == "0 moves par 2"
 }
 
@@ -25,7 +25,7 @@ test "a hint leads out of a dead end, and on to a win" {
   make_moves(tab, `p>2 5/6 5\4 p>5`)
   tab.click("Hint")
   expect remark(tab) == "There’s no way to the goal from here. Undo 1 move."
-  expect tab.count(css(".held, .hinted")) == 0
+  expect tab.count(css(".in-hand, .hinted")) == 0
   tab.click("Undo")
   for left in ["3 moves", "2 moves", "1 move"] {
     tab.click("Hint")

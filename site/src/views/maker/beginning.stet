@@ -12,7 +12,7 @@ import ../../workshop
 pub view Beginning(on.close) {
   // A made level can be copied while it's open.
   live sources = match address.open_level {
-    some(open) if open.kind is not :built_in => course.levels + [open]
+    some(open) if open.kind is :made(_) => course.levels + [open]
     else => course.levels
   }
 

@@ -11,7 +11,7 @@ import ../gesture { Pressable }
 import ../pieces { ArrowShape, BetweenPieces, Carton, Halo, Handle, translate }
 import ./carrying
 
-live room = workshop.start.floor()
+live floor = workshop.start.floor()
 live strays = workshop.start.strays()
 
 pub view Plan() {
@@ -19,7 +19,7 @@ pub view Plan() {
 
   <svg
     class="board"
-    class.holding={editing.pending is not none}
+    class.aiming={editing.pending is not none}
     viewBox="0 0 {width} {height}"
     role="group"
     aria-label="Boxes and arrows"
@@ -32,13 +32,13 @@ pub view Plan() {
       on.press={carrying.press(value, none)}
       on.click={carrying.click_floor(event)}
     >
-      <Tiles reach_from={editing.chosen.map(place => center(@room, place.node))}/>
+      <Tiles reach_from={editing.chosen.map(place => center(@floor, place.node))}/>
     </Pressable>
     for place in workshop.start.places key place.node { <Piece place={place}/> }
-    <BetweenPieces floor={@room} nodes={workshop.start.places.map(place => place.node)}/>
+    <BetweenPieces floor={@floor} nodes={workshop.start.places.map(place => place.node)}/>
     <g class="drawn" aria-hidden="true">
       for arrow in arrows key words.name(arrow) {
-        <ArrowShape arrow={arrow} line={route(@room, arrow, arrows)}/>
+        <ArrowShape arrow={arrow} line={route(@floor, arrow, arrows)}/>
       }
       if carrying.landing is some(place) {
         <g class="carried" transform="translate({place.x} {place.y})">
@@ -68,7 +68,7 @@ view Piece(place: Place) {
     class.target={editing.is_target(place.node)}
     class.chosen={@is_chosen}
     class.stray={@is_stray}
-    transform={translate(center(@room, place.node))}
+    transform={translate(center(@floor, place.node))}
     role="button"
     tabindex="0"
     aria-label={words.label(place.node)}

@@ -90,8 +90,8 @@ view Counts(children: view()) {
   <div class="counts">
     <p class="tally">children()</p>
     <p class="declared muted">
-      if workshop.route is some(route) {
-        "{route.won.game.turns.size.with_noun("move", "moves")} in the declared solution"
+      if workshop.declared is some(solution) {
+        "{solution.won.game.turns.size.with_noun("move", "moves")} in the declared solution"
       } else {
         "No goal is declared yet"
       }

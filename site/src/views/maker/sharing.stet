@@ -32,17 +32,17 @@ pub view Sharing() {
       <p class="obstacle muted" role="status">{obstacle()}</p>
     }
   </section>
-  if workshop.route is some(route) { <DeclaredGoal route={route}/> }
+  if workshop.declared is some(solution) { <DeclaredGoal solution={solution}/> }
 }
 
-view DeclaredGoal(route: Solution) {
-  task follow_route {
-    restart on route
+view DeclaredGoal(solution: Solution) {
+  task follow_solution {
+    restart on solution
 
     await workshop.find_par()
   }
 
-  puzzle = route.won.puzzle
+  puzzle = solution.won.puzzle
 
   <section class="goal">
     <h3 class="eyebrow">

@@ -41,7 +41,7 @@ fn place_small_board(tab: BrowserTab, way: Way) {
 
 test "a level can be made, shared and won by a mouse, by touch on a phone, or by keys alone" {
   set_time_limit(3m)
-  (way, plan) = (each(Way.mouse, :touch, :enter), hurry_up())
+  (way, design) = (each(Way.mouse, :touch, :enter), hurry_up())
   maker = open_for(way, "/?level=draft", browser: "teacher")
   place_small_board(maker, way)
   for arrow in notation.arrows("q>A p>A>B>C") {
@@ -53,14 +53,14 @@ test "a level can be made, shared and won by a mouse, by touch on a phone, or by
   }
 
   click_each(maker, ["Set the goal"], way)
-  for move in plan.solution {
+  for move in design.solution {
     click_each(maker, [label_of(move.owner), label_of(move.target)], way)
   }
 
   expect maker.texts(css(".swept")) == ["B"]
   click_each(maker, ["Declare the goal"], way)
-  fill(maker, way, "Title", plan.title)
-  fill(maker, way, "Brief", plan.brief)
+  fill(maker, way, "Title", design.title)
+  fill(maker, way, "Brief", design.brief)
   click_each(maker, ["Copy link"], way)
   expect maker.is_visible("Copied.") and maker.copied() == maker.value("Link")
   if way == :touch { expect not maker.overflows_horizontally(css("html")) }
@@ -68,8 +68,8 @@ test "a level can be made, shared and won by a mouse, by touch on a phone, or by
   (site, some(query)) = maker.value("Link").cut('?') else panic("a link has a query")
   expect site.starts_with("http")
   player = open_for(way, "/?{query}", browser: "student")
-  expect player.texts(css(".brief h2, .brief h2 + p")) == [plan.title, plan.brief]
-  expect link.read(query.cut('#').1 else "")?.places == plan.places
+  expect player.texts(css(".brief h2, .brief h2 + p")) == [design.title, design.brief]
+  expect link.read(query.cut('#').1 else "")?.places == design.places
     and tally(player) == "0 moves par 1"
   expect player.count(css(".placed[style*='translate(430px, 350px)'] [aria-label='Box C']")) == 1
   click_each(player, ["Hint"], way)
