@@ -1,13 +1,11 @@
 // The curves along which arrows are drawn.
 import vectors { Vec2, vec2 }
 import ../rules/floor { Floor, height, width }
+import ../rules/footprint
 import ../rules/reach { Arrow, Node, is_handle }
 
 pub type Point = Vec2<F64>
 
-const half_box = 31.0
-const handle_radius = 27.0
-const side_depth = 4.0
 const head_length = 15.0
 
 // These are fractions of an arrow's length. Lanes crowd together before they spread any wider, or
@@ -145,12 +143,8 @@ fn ends(arrow: Arrow) -> (Node, Node) {
 // x⁴ + y⁴ = r⁴.
 fn rim(floor: Floor, node: Node, toward: Point, margin: F64 = 0.0) -> Point {
   way = (toward - center(floor, node)).normalize() else vec2(1.0, 0.0)
-  radius = if is_handle(node) {
-    handle_radius
-  } else {
-    half_box / (way.x.powi(4) + way.y.powi(4)).pow(0.25)
-  }
-
+  half = F64(footprint.of(node).half)
+  radius = if is_handle(node) { half } else { half / (way.x.powi(4) + way.y.powi(4)).pow(0.25) }
   center(floor, node) + way * (radius + margin)
 }
 
@@ -180,9 +174,9 @@ pub fn face(floor: Floor, box: Node) -> Text {
 
 // An SVG path round a whole piece, with the side that shows below it.
 pub fn piece_outline(floor: Floor, node: Node) -> Text {
-  (half, corner) = if is_handle(node) { (handle_radius, handle_radius) } else { (half_box, 10.0) }
-  across = 2.0 * (half - corner)
-  down = across + side_depth
+  size = footprint.of(node)
+  (half, corner) = (F64(size.half), F64(size.corner))
+  (across, down) = (F64(size.width()) - 2.0 * corner, F64(size.height()) - 2.0 * corner)
   arc = "a {corner} {corner} 0 0 1"
   "M {pair(center(floor, node) + vec2(corner - half, -half))} "
     + "h {across} {arc} {corner} {corner} v {down} {arc} {-corner} {corner} "

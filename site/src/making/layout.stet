@@ -1,5 +1,6 @@
 // A start as its maker lays it out. Nothing is swept here, so it may have boxes that nobody holds.
 import ../rules/floor { Floor, height, stretch, width }
+import ../rules/footprint { side_depth }
 import ../rules/reach { Arrow, Node, handles, is_handle, is_reachable }
 
 pub const most_boxes = 10
@@ -111,10 +112,9 @@ fn check_places(places: [Place]) {
   }
 }
 
-// A piece is drawn with its side showing, 4 units deep, below its top.
 fn is_on_floor(place: Place) -> Bool {
-  half = if is_handle(place.node) { 27 } else { 31 }
-  half <= place.x <= width - half and half <= place.y <= height - half - 4
+  half = footprint.of(place.node).half
+  half <= place.x <= width - half and half <= place.y <= height - half - side_depth
 }
 
 fn check_arrows(places: [Place], arrows: [Arrow]) {

@@ -13,7 +13,7 @@ import ./gesture { Pressable }
 import ./goal
 import ./janitor { Dustpan, Janitor }
 import ./pieces {
-  AllBut, ArrowShape, BetweenPieces, Carton, Halo, Handle, floor_picture, hall_height, translate,
+  AllBut, ArrowShape, BetweenPieces, Halo, Shape, floor_picture, hall_height, translate,
 }
 import ./program
 
@@ -89,7 +89,7 @@ view Placed(floor: Floor, memory: Memory, node: Node) {
       if is_handle(node) or memory.boxes.has(node) {
         <Piece memory={memory} node={node}/>
       } else {
-        <g class="swept" role="img" aria-label="Swept box {node}"><Carton box={node}/></g>
+        <g class="swept" role="img" aria-label="Swept box {node}"><Shape node={node}/></g>
       }
     </g>
   </g>
@@ -121,7 +121,7 @@ view Piece(memory: Memory, node: Node) {
     on.keydown.space.prevent={if not event.repeat { play.touch(node) }}
   >
     <Halo node={node}/>
-    if is_handle(node) { <Handle handle={node}/> } else { <Carton box={node}/> }
+    <Shape node={node}/>
   </Pressable>
 }
 

@@ -1,6 +1,7 @@
 // The shapes that the board and the small pictures of it share. Nodes are drawn around the origin.
 import ../drawing/routes { Point, Route, center, piece_outline, route, tail_radius }
 import ../rules/floor { Floor, height, width }
+import ../rules/footprint { side_depth }
 import ../rules/memory { Memory }
 import ../rules/reach { Arrow, Field, Node, handles, is_handle }
 
@@ -13,16 +14,32 @@ pub const goal_picture = 1
 
 pub fn translate(point: Point) -> Text { "translate({point.x} {point.y})" }
 
-pub view Carton(box: Node) {
-  <rect class="carton-side" x="-31" y="-27" width="62" height="62" rx="10"/>
-  <rect class="carton" x="-31" y="-31" width="62" height="60" rx="10"/>
-  <path class="tape" d="M -8 -31 h 16 v 13 l -4 -3 l -4 3 l -4 -3 l -4 3 z"/>
+pub view Shape(node: Node) {
+  if is_handle(node) { <Handle handle={node}/> } else { <Carton box={node}/> }
+}
+
+view Carton(box: Node) {
+  size = footprint.of_box
+  (edge, across) = (-size.half, size.width())
+
+  <rect
+    class="carton-side"
+    x={edge}
+    y={edge + side_depth}
+    width={across}
+    height={across}
+    rx={size.corner}
+  />
+  <rect class="carton" x={edge} y={edge} width={across} height={across - 2} rx={size.corner}/>
+  <path class="tape" d="M -8 {edge} h 16 v 13 l -4 -3 l -4 3 l -4 -3 l -4 3 z"/>
   <text class="letter" y="16">"{box}"</text>
 }
 
-pub view Handle(handle: Node) {
-  <circle class="handle-side" cy="4" r="27"/>
-  <circle class="handle" r="27"/>
+view Handle(handle: Node) {
+  radius = footprint.of_handle.half
+
+  <circle class="handle-side" cy={side_depth} r={radius}/>
+  <circle class="handle" r={radius}/>
   <circle class="handle-face" r="20"/>
   <text class="letter variable" y="6">"{handle}"</text>
 }
@@ -84,14 +101,13 @@ pub view ArrowShape(
 
 // A still picture of some memory.
 pub view Diagram(floor: Floor, memory: Memory, picture: Int = goal_picture, ...svg) {
+  nodes = handles + memory.boxes
+
   <svg class="diagram" viewBox="0 0 {width} {height}" ...>
-    for handle in handles {
-      <g transform={translate(center(floor, handle))}><Handle handle={handle}/></g>
+    for node in nodes {
+      <g transform={translate(center(floor, node))}><Shape node={node}/></g>
     }
-    for box in memory.boxes {
-      <g transform={translate(center(floor, box))}><Carton box={box}/></g>
-    }
-    <BetweenPieces floor={floor} nodes={handles + memory.boxes} picture={picture}/>
+    <BetweenPieces floor={floor} nodes={nodes} picture={picture}/>
     for at, arrow in memory.arrows key at {
       <ArrowShape arrow={arrow} line={route(floor, arrow, memory.arrows)} picture={picture}/>
     }

@@ -3,12 +3,12 @@ import ../../drawing/routes { center, route }
 import ../../editing
 import ../../making/layout { Place, least_gap }
 import ../../rules/floor { height, width }
-import ../../rules/reach { Node, is_handle }
+import ../../rules/footprint
 import ../../words
 import ../../workshop
 import ../board { Tiles }
 import ../gesture { Pressable }
-import ../pieces { ArrowShape, BetweenPieces, Carton, Halo, Handle, translate }
+import ../pieces { ArrowShape, BetweenPieces, Halo, Shape, translate }
 import ./carrying
 
 live floor = workshop.start.floor()
@@ -83,11 +83,15 @@ view Piece(place: Place) {
     <Halo node={place.node}/>
     <Shape node={place.node}/>
     if @is_stray {
-      <rect class="stray-mark" x="-31" y="-31" width="62" height="66" rx="10"/>
+      size = footprint.of(place.node)
+      <rect
+        class="stray-mark"
+        x={-size.half}
+        y={-size.half}
+        width={size.width()}
+        height={size.height()}
+        rx={size.corner}
+      />
     }
   </Pressable>
-}
-
-view Shape(node: Node) {
-  if is_handle(node) { <Handle handle={node}/> } else { <Carton box={node}/> }
 }
