@@ -44,13 +44,17 @@ pub view Board(game: Game) {
       reach_from={hand.arrow.map(arrow => center(game.floor, arrow.owner))}
       on.click={hand.put_down()}
     />
-    <BetweenPieces floor={game.floor} nodes={@standing}/>
+    <BetweenPieces floor={game.floor} nodes={@standing} picture={floor_picture}/>
     <goal.ChalkMarks/>
     <program.Caption/>
     <Dustpan/>
     <g class="litter" aria-hidden="true">
       for arrow in janitor.litter key words.name(arrow) {
-        <ArrowShape arrow={arrow} line={route(game.floor, arrow, janitor.litter)}/>
+        <ArrowShape
+          arrow={arrow}
+          line={route(game.floor, arrow, janitor.litter)}
+          picture={floor_picture}
+        />
       }
     </g>
     for node in handles + game.start.boxes {
@@ -142,8 +146,8 @@ view Arrows(floor: Floor) {
       on.press={dragging.press(value, [arrow])}
       on.click={if dragging.accept_click() { play.pick_up(arrow) }}
     >
-      <path class="grip" d={line.shaft()} clip-path="url(#between-pieces-{floor_picture})"/>
-      <ArrowShape arrow={arrow} line={line}/>
+      <path class="grip" d={line.shaft()} clip-path="url(#between-pieces-{floor_picture.number})"/>
+      <ArrowShape arrow={arrow} line={line} picture={floor_picture}/>
       <TailGrip arrow={arrow} tail={line.tail}/>
     </Pressable>
   }
@@ -170,7 +174,11 @@ view Loose(floor: Floor, arrow: Arrow, tip: Point) {
   tails = others(arrow).map(other => other.line.tail)
 
   <g class="loose" clip-path="url(#holes-{number_of(arrow)})">
-    <ArrowShape arrow={arrow} line={loose_route(floor, arrow.owner, tip, tails)}/>
+    <ArrowShape
+      arrow={arrow}
+      line={loose_route(floor, arrow.owner, tip, tails)}
+      picture={floor_picture}
+    />
   </g>
 }
 

@@ -8,7 +8,7 @@ import ../drawing/routes { Point, Route, center, route }
 import ../rules/game { Game }
 import ../rules/reach { Arrow }
 import ../words
-import ./pieces { ArrowShape, Diagram, translate }
+import ./pieces { ArrowShape, Diagram, floor_picture, translate }
 
 live shows_chalk = storage.slot("chalk", true)
 
@@ -52,7 +52,12 @@ pub view ChalkMarks() {
     floor = attempt.puzzle.floor
     <g class="chalk-marks" aria-hidden="true">
       for arrow in @chalked key words.name(arrow) {
-        <ArrowShape arrow={arrow} line={route_on_floor(attempt.game, arrow)} is_chalk={true}/>
+        <ArrowShape
+          arrow={arrow}
+          line={route_on_floor(attempt.game, arrow)}
+          picture={floor_picture}
+          is_chalk={true}
+        />
       }
       for box in attempt.losses() {
         <rect

@@ -1,16 +1,9 @@
-import icons { Icon }
-import widgets/dialog
 import widgets/shortcuts
+import ./titled_dialog { TitledDialog }
 import ./toolbar
 
 pub view Help(on.close) {
-  <dialog.Dialog class="help" aria-label="How to play" on.close={on.close()}>
-    <header>
-      <h2>"How to play"</h2>
-      <button class="ghost icon" aria-label="Close" on.click={on.close()}>
-        <Icon name={icons.x}/>
-      </button>
-    </header>
+  <TitledDialog class="help" title="How to play" on.close={on.close()}>
     <p>
       <b>"Boxes are objects, and arrows are pointers. "</b>
       "The two brass handles, p and q, are your program’s only variables."
@@ -36,5 +29,5 @@ pub view Help(on.close) {
     <h3 class="eyebrow">"Keys"</h3>
     <p>"Tab goes from box to box, and Enter clicks one."</p>
     <shortcuts.Sheet commands={toolbar.commands}/>
-  </dialog.Dialog>
+  </TitledDialog>
 }

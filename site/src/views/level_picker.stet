@@ -1,21 +1,14 @@
 // A dialog with a picture of each level. None is locked, so a teacher can send a class to any.
-import icons { Icon }
-import widgets/dialog
 import ../address
 import ../levels/course
 import ../levels/level { Level }
 import ../progress
-import ./pieces { Diagram, goal_picture }
+import ./pieces { Diagram }
 import ./stars { Stars }
+import ./titled_dialog { TitledDialog }
 
 pub view LevelPicker(on.close) {
-  <dialog.Dialog class="picker" aria-label="Choose a level" on.close={on.close()}>
-    <header>
-      <h2>"Choose a level"</h2>
-      <button class="ghost icon" aria-label="Close" on.click={on.close()}>
-        <Icon name={icons.x}/>
-      </button>
-    </header>
+  <TitledDialog class="picker" title="Choose a level" on.close={on.close()}>
     for chapter in course.chapters {
       <section>
         <h3 class="eyebrow">{chapter.title}</h3>
@@ -24,7 +17,7 @@ pub view LevelPicker(on.close) {
         </div>
       </section>
     }
-  </dialog.Dialog>
+  </TitledDialog>
 }
 
 view LevelCard(choice: Level, on.choose) {
@@ -37,12 +30,7 @@ view LevelCard(choice: Level, on.choose) {
     autofocus={@is_current}
     on.click={on.choose()}
   >
-    <Diagram
-      floor={choice.puzzle.floor}
-      memory={choice.puzzle.start}
-      picture={goal_picture + course.number(choice)}
-      aria-hidden="true"
-    />
+    <Diagram floor={choice.puzzle.floor} memory={choice.puzzle.start} aria-hidden="true"/>
     <b>"{course.number(choice)}. {choice.title}"</b>
     <span class="record">
       <Stars earned={progress.stars(choice)}/>

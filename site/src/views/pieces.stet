@@ -8,9 +8,15 @@ import ../rules/reach { Arrow, Field, Node, handles, is_handle }
 // The janitor and his dustpan stand in a hall below the floor.
 pub const hall_height = 120
 
-// Each picture on the page has a number, since an id in a url() can only be made from numbers.
-pub const floor_picture = 0
-pub const goal_picture = 1
+// Ids are shared by the whole page, so each picture has a number for its own. An id in a url() can
+// only be made from numbers.
+pub type Picture { pub readonly number: Int }
+
+// The game's floor or the layout's, which are never shown together.
+pub const floor_picture = Picture { number: 0 }
+
+// There are too many numbers for two pictures ever to draw the same one.
+fn new_picture() -> Picture { Picture { number: 1 + Random.below(1 << 52) } }
 
 pub fn translate(point: Point) -> Text { "translate({point.x} {point.y})" }
 
@@ -71,24 +77,19 @@ pub view AllBut(holes: List<Text>) {
 
 // Every picture with arrows has one of these. It cuts the pieces out of the arrows, which so pass
 // behind them, and can't hide their letters or take their clicks. Only a tail lies on a piece.
-pub view BetweenPieces(floor: Floor, nodes: List<Node>, picture: Int = floor_picture) {
-  <clipPath id="between-pieces-{picture}">
+pub view BetweenPieces(floor: Floor, nodes: List<Node>, picture: Picture) {
+  <clipPath id="between-pieces-{picture.number}">
     <AllBut holes={nodes.map(node => piece_outline(floor, node))}/>
   </clipPath>
 }
 
-pub view ArrowShape(
-  arrow: Arrow,
-  line: Route,
-  is_chalk: Bool = false,
-  picture: Int = floor_picture,
-) {
+pub view ArrowShape(arrow: Arrow, line: Route, picture: Picture, is_chalk: Bool = false) {
   <g
     class="arrow field-{arrow.field.name}"
     class.from-handle={is_handle(arrow.owner)}
     class.chalk={is_chalk}
   >
-    <g clip-path="url(#between-pieces-{picture})">
+    <g clip-path="url(#between-pieces-{picture.number})">
       <path class="shaft" d={line.shaft()}/>
       <path class="head" d={line.head()}/>
     </g>
@@ -100,16 +101,17 @@ pub view ArrowShape(
 }
 
 // A still picture of some memory.
-pub view Diagram(floor: Floor, memory: Memory, picture: Int = goal_picture, ...svg) {
+pub view Diagram(floor: Floor, memory: Memory, ...svg) {
+  var picture = new_picture()
   nodes = handles + memory.boxes
 
   <svg class="diagram" viewBox="0 0 {width} {height}" ...>
     for node in nodes {
       <g transform={translate(center(floor, node))}><Shape node={node}/></g>
     }
-    <BetweenPieces floor={floor} nodes={nodes} picture={picture}/>
+    <BetweenPieces floor={floor} nodes={nodes} picture={@picture}/>
     for at, arrow in memory.arrows key at {
-      <ArrowShape arrow={arrow} line={route(floor, arrow, memory.arrows)} picture={picture}/>
+      <ArrowShape arrow={arrow} line={route(floor, arrow, memory.arrows)} picture={@picture}/>
     }
   </svg>
 }

@@ -1,4 +1,5 @@
 import test_tabs { css, open_tab }
+import ../levels/course { levels }
 import ../steps { board, label_of, start_of }
 
 with test_tabs
@@ -22,4 +23,15 @@ test "the hole that's cut in the arrows for a piece is just where the piece is d
 
   expect upper.width == lower.width
   for part in parts { expect tab.attribute(part, rounding)?.to_float() == corner }
+}
+
+test "each small picture's arrows are cut by its own pieces, and by no other picture's" {
+  tab = open_tab("/")
+  tab.click("Levels")
+  cards = levels.map(level => ".level-card[href$='={level.id}']")
+  for picture in cards + [".goal"] {
+    id = tab.attribute(css("{picture} clipPath"), "id") else panic("a cut-out has an id")
+    cut = tab.count(css("{picture} [clip-path='url(#{id})'] > .shaft"))
+    expect tab.count(css("#{id}")) == 1 and 0 < cut == tab.count(css("{picture} .arrow"))
+  }
 }

@@ -1,13 +1,12 @@
 // A dialog that leads to the draft, or begins a new one.
-import icons { Icon }
 import router
-import widgets/dialog
 import ../../address
 import ../../editing
 import ../../levels/course
 import ../../making/draft { bare, start_of }
 import ../../making/layout { Layout }
 import ../../workshop
+import ../titled_dialog { TitledDialog }
 
 pub view Beginning(on.close) {
   // A made level can be copied while it's open.
@@ -27,13 +26,7 @@ pub view Beginning(on.close) {
     await on.close()
   }
 
-  <dialog.Dialog aria-label="Begin a level" on.close={on.close()}>
-    <header>
-      <h2>"Begin a level"</h2>
-      <button class="ghost icon" aria-label="Close" on.click={on.close()}>
-        <Icon name={icons.x}/>
-      </button>
-    </header>
+  <TitledDialog title="Begin a level" on.close={on.close()}>
     <div class="stack">
       if workshop.has_draft {
         <a class="button primary" href="?level=draft" autofocus on.click={on.close()}>
@@ -57,5 +50,5 @@ pub view Beginning(on.close) {
         "Begin with a copy"
       </button>
     </div>
-  </dialog.Dialog>
+  </TitledDialog>
 }

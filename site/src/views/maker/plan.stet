@@ -8,7 +8,7 @@ import ../../words
 import ../../workshop
 import ../board { Tiles }
 import ../gesture { Pressable }
-import ../pieces { ArrowShape, BetweenPieces, Halo, Shape, translate }
+import ../pieces { ArrowShape, BetweenPieces, Halo, Shape, floor_picture, translate }
 import ./carrying
 
 live floor = workshop.start.floor()
@@ -35,10 +35,14 @@ pub view Plan() {
       <Tiles reach_from={editing.chosen.map(place => center(@floor, place.node))}/>
     </Pressable>
     for place in workshop.start.places key place.node { <Piece place={place}/> }
-    <BetweenPieces floor={@floor} nodes={workshop.start.places.map(place => place.node)}/>
+    <BetweenPieces
+      floor={@floor}
+      nodes={workshop.start.places.map(place => place.node)}
+      picture={floor_picture}
+    />
     <g class="drawn" aria-hidden="true">
       for arrow in arrows key words.name(arrow) {
-        <ArrowShape arrow={arrow} line={route(@floor, arrow, arrows)}/>
+        <ArrowShape arrow={arrow} line={route(@floor, arrow, arrows)} picture={floor_picture}/>
       }
       if carrying.landing is some(place) {
         <g class="carried" transform="translate({place.x} {place.y})">

@@ -1,0 +1,15 @@
+import icons { Icon }
+import widgets/dialog { Dialog }
+
+// A dialog that's named by its heading, and has a button to close it.
+pub view TitledDialog(title: Str, on.close, children: view(), ...dialog) {
+  <Dialog aria-label={title} on.close={on.close()} ...>
+    <header>
+      <h2>{title}</h2>
+      <button class="ghost icon" aria-label="Close" on.click={on.close()}>
+        <Icon name={icons.x}/>
+      </button>
+    </header>
+    children()
+  </Dialog>
+}
