@@ -29,12 +29,24 @@ pub fn declared_won(game: Game) -> Attempt {
 // Returns false, and changes nothing, if the move isn't legal.
 pub fn Attempt.play(edit self, move: Arrow) -> Bool {
   claim identical(@puzzle, old @puzzle)
+  claim result == moves.is_allowed(@puzzle.floor, old @game.memory, move)
+  claim if result {
+    moves.is_outcome(old @game.memory, move, @game.memory)
+      and @game.moves_made() == (old @game).moves_made() + [move]
+  } else {
+    identical(self, old self)
+  }
 
   @game.play(move)
 }
 
 pub fn Attempt.undo(edit self) {
   claim identical(@puzzle, old @puzzle)
+  claim if (old @game.turns).last() is some(turn) {
+    @game.turns + [turn] == old @game.turns and @game.memory == turn.before
+  } else {
+    identical(self, old self)
+  }
 
   @game.undo()
 }

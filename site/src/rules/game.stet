@@ -182,7 +182,7 @@ pub fn Game.dustpan(self) -> List<Node> {
 }
 
 proof fn box_is_in_one_place(floor: Floor, start: Memory, turns: [Turn], now: Memory, box: Node) {
-  require is_history(floor, start, turns, now)
+  require start.is_well_formed() and is_history(floor, start, turns, now)
   claim now.boxes.count_of(box) + turns.flat_map(turn => turn.swept).count_of(box)
     == Int(start.boxes.has(box))
 
