@@ -2,7 +2,6 @@
 import ../rules/attempt { Attempt, declared_won, turns_are_a_win }
 import ../rules/game { Game, Turn, is_replay, replay }
 import ../rules/memory { Memory }
-import ../rules/puzzle { as_written }
 import ../rules/reach { Arrow }
 import ../rules/solver { Hint, after_undoing }
 import ../rules/winning { can_win_by, can_win_in }
@@ -20,8 +19,7 @@ pub fn rehearse(start: Layout, moves: [Arrow]) -> Game? {
   }
 
   if not start.is_ready() { return none }
-  position = as_written(start.arrows) catch _ { panic("a layout that's ready has no flaw") }
-  replay(start.floor(), position, moves)
+  replay(start.floor(), Memory(start.arrows), moves)
 }
 
 // The game's moves, less any that only led back to an earlier position.

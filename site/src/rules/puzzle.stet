@@ -37,7 +37,7 @@ spec fn is_flawless(arrows: [Arrow]) -> Bool {
 }
 
 // A Memory never holds garbage, so a mistyped part would otherwise be swept without a word.
-pub fn as_written(arrows: [Arrow]) -> Memory {
+fn as_written(arrows: [Arrow]) -> Memory {
   claim succeeds == is_flawless(arrows)
   claim if succeeds { result.arrows == arrows }
 
