@@ -1,149 +1,176 @@
 # Sweep What Nobody Holds
 
-A puzzle about pointers and garbage collection. Memory is a floor of boxes joined by arrows, anchored by two handles, `p` and `q`. You point one arrow at a time at another nearby box, and after each move a janitor sweeps up every box that no handle can reach. Eighteen levels have you splice chains, remove rings, prune trees and reverse lists in as few moves as you can. Each move is also written out as the assignment that a program would make.
+This puzzle teaches programming students about pointers and garbage collection. Memory is a floor of boxes joined by arrows, and two handles, `p` and `q`, anchor them. You move one arrow at a time, and a janitor sweeps up the boxes that you've let go of. Eighteen levels have you splice chains, remove rings, prune trees and reverse lists in as few moves as you can. Anyone can make more, and share them as links.
 
-Drag an arrow to a box, or click where it starts and then where it should point. Rest the pointer on a box, or Tab to it, to see the chain that holds it. With a keyboard, Tab and Enter do the clicking, U undoes, H gives a hint and Shift+R starts over. Each level has its own address, such as `?level=mirror`. Anyone can also [make a level](#making-a-level), and share it as a link.
+It's a web page written in Stet, whose pages are experimental. It has only been tried in Chromium.
 
-It's written in Stet, whose pages are experimental. It has only been tried in Chromium.
+## Start it and play
 
-    stet run --watch    # serves it on port 8080, and needs Node 22.15 or later
-    stet test           # runs the tests, some of them in Chromium
-    stet prove          # proves the claims
-    stet release        # writes the site to site/dist
+You need Stet, and Node 22.15 or later. Run this in the project's folder:
 
-## The rules
+    stet run --watch
 
-These are proved, for any boxes and arrows:
+1. Once the page is built, open http://127.0.0.1:8080/?level=cat. That's the first level, Cart to cat.
+2. Click box A to take its arrow in hand. The boxes that it can reach light up.
+3. Click box T. Nobody holds R now, so the janitor sweeps it up.
 
-- **The janitor removes exactly the unreachable boxes.** After a move, a box is still there if and only if some chain of arrows leads to it from a handle, so a ring that only points to itself goes. A swept box's arrows go with it, no arrow is left pointing at it, and no other arrow changes but the one that was moved. His search always ends.
-- **A level is won exactly when the surviving boxes and arrows are those of the goal.**
-- **Undo after a move restores everything as it was,** including every swept box and its arrows, and the earlier moves that can be undone.
-- **A move is accepted exactly when it points an existing arrow at another nearby box that's still on the floor,** and not at the arrow's own box. Nearby means within 240 units. The moved arrow always survives the sweep, and a move that's refused changes nothing. The boxes to light for an arrow are exactly those that it would be accepted at.
-- **Each field has one arrow, both handles always keep theirs, and no arrow points at its own box or at a handle,** after any moves and undos.
-- **The floor and the dustpan together hold each starting box exactly once,** and nothing else, after any moves and undos. Each turn records the move that was made and the boxes that it swept, and the turns lead from the level's start to what's on the floor.
-- **The search finds a shortest win, and gives up only if there's none.** From any position that isn't won, its hint names the first move of a shortest win and that win's length, or else the fewest undos after which there is a win. A roomy level's hints don't come from this search.
-- The boxes that count as lost are exactly the swept ones that the goal needs, and while there are any, no moves can win.
-- The arrows to chalk are exactly the goal's that the floor lacks, and the boxes to cross out are exactly those on the floor that the goal lacks.
-- A level's start and goal have exactly the arrows that were read from its text, and it keeps the floor that it's given.
-- Resuming a level makes exactly the saved moves, up to the first that the rules refuse.
-- Recording a win keeps the better result for that level, and doesn't add, change or remove any other level's.
+The page says "Won in 1 move. Nobody can do it in fewer.", gives you three stars, and writes your move as code:
 
-These are proved of [made levels](#making-a-level). A *design* is what a link holds: the words, the places, the start and the maker's solution. A *roomy* level is one with too many positions to search.
+    p.next.next = p.next.next.next
+    # swept: R
 
-- **A level that opens, from any link at all, can be won in its par,** and in no fewer moves unless it's roomy.
-- **A link reads back as the design that it was written from.** If it opens, the level has that design's words, places and start, and its goal is where the design's solution ends.
-- **In a roomy level, each hinted move is accepted, and either wins or leaves fewer moves to go.** If the player has left the maker's solution, a hint gives the fewest undos back to it. There's a hint for every position that isn't won.
-- No edit or link can give a layout that breaks a rule about names, places or arrows. A level that opens also has every box held, and a solution of 1 to 40 moves.
-- Removing a box removes just that box and the arrows from it and to it. No other edit leaves fewer pieces.
-- The boxes to mark are exactly those that no handle reaches. A layout is ready exactly when there are none, and both handles have arrows.
-- **After a piece is moved or renamed, the maker's moves and their solution replay through the same positions,** with the same boxes and arrows but for the new name. So the goal is the same, and so is what each Undo brings back. Nothing else in the layout changes.
-- The maker's moves and solution stop an edit only when it would move a piece so far that one of those moves no longer reached.
-- Adding or removing a box, or drawing or removing an arrow, discards the moves and the goal. An edit that's refused, or changes nothing, leaves the draft as it was.
-- **No edit, Start over or Declare the goal loses a move or a declared solution without a yes to that very draft.** The maker is asked exactly when one of them would, and never about one that's refused. Which moves a new solution keeps is only tested.
+### Moves
 
-The proofs stop here:
+- A move points one arrow at another *nearby* box that's still on the floor. Nearby means within 240 units, and a circle shows that while an arrow is in hand. A move that's refused changes nothing.
+- An arrow never points at its own box or at a handle. There's no null, so a chain ends in a box that has no arrow.
+- A handle has one arrow. Moving it costs a move like any other, and the goal says where it has to end up. A box has at most two arrows, in different fields.
+- A swept box leaves the game at once. The janitor only acts that out, so you never wait for him.
+- Undo takes its move off the count, and Start over can't be undone. A won level takes no more moves until you do one of those.
 
-- They cover site/src/rules and site/src/making, and not the page around them. It passes on the clicks, chooses which kind of hint a level gets, puts a draft into its link and draws the answers.
-- The compiler checks that the page applies those edits and requests only through the function that asks. That it passes on only a real yes is tested, and so is what a move, an Undo or a new draft does to the saved one.
-- They don't say that an edit which keeps the rules is accepted, or that a design which keeps them opens. Both are only tested.
-- They say that an answer is right, and not that one always comes. Only the janitor's search is proved to end without a panic. A hint would panic on a level that couldn't be won from its start.
+### Controls
 
-The 18 levels are checked as the page is built. The check is proved to refuse a start or a goal exactly when no handle reaches part of it, a handle doesn't have just its one `next` arrow, a field has two arrows, or an arrow points at its own box or at a handle.
+- Drag an arrow to a box, or click where it starts and then where it should point. A second click on its box or handle takes the other arrow, or puts an only arrow back. A click or a mouse drag on bare floor puts it back too.
+- A tap, Enter and Space count as clicks, and Tab goes from piece to piece. U undoes, H gives a hint and Shift+R starts over. Enter, Space or H that's held down counts once.
+- Rest the pointer on a box, or Tab to it, to see the chain that holds it.
+- An arrow passes behind any piece in its way, even while it's dragged, and has no tail where it comes out. So a piece keeps its letter, and any click or drag that begins on it.
+- A box's tails slide round its edge to keep apart, and to keep off the points of arrows where there's room. A tail lies on top of any other arrow, even a dragged one.
+- A click or a drag on a tail takes that tail's arrow, except that a click on the part that lies on a lit box makes the move. A drag from elsewhere on a box takes its arrow that's in hand, or else the one on that side.
 
-These are only tested:
+### Hints, stars and saving
 
-- Each of the 18 levels can be won, and the par that's written in it is the fewest moves. Each par is compared with the proved search, and with a separate model that tries every position of the level.
-- Hints do return. They're tried at every dead end that has lost nothing that the goal needs, and after a spread of detours and losses. Following them wins every level at par. The page waits while a hint is found, so none of the 18 may have over 25,000 winnable positions. Light pruning has the most.
-- Clicking where a hinted arrow starts, and then where it should point, makes exactly the hinted move. That's tried on every level, from a detour all the way to a win, and on made levels in which arrows run through a piece.
-- A piece keeps its letter and its clicks when arrows run through it. That's tried in Chromium, for a box and a handle by each wall.
-- No two tails overlap, with the chalk on or off. That's tried in every position that the 18 levels can reach, and on generated boxes against the floor's walls. At the start and the goal of each of the 18, no tail covers the point of an arrow.
-- Both tails of a box can be read, and a click or a drag on one takes its arrow. That's tried in Chromium, at some crowded boxes, and with different arrows in hand.
-- The moves as code. An interpreter runs the listed assignments from the level's start, and has to get the arrows on the floor and the boxes that each comment calls swept. That's tried on every level, for a shortest win and for generated moves and undos, and on three levels against the arrows that the page draws.
-- Reading a level's text, and where its boxes stand.
-- A won level takes no more moves. Only a win earns a score, under its own level.
-- Saving a half-played level's moves in the browser, and reading them back.
-- That a link that's cut short doesn't open, and the limits on a title and a brief.
-- Which levels are roomy, and which of a maker's moves are dropped. Both are compared with the model.
-- Which made levels share their results, and that the 18 levels keep theirs.
-- That adding a box and drawing or removing an arrow do what they say, and that a draft is saved.
-- The questions that a maker is asked: their words, each way of answering, double clicks and taps, held keys, and two tabs at once. Random presses with no yes lose nothing but what's undone.
-- That a drag which begins on no piece changes nothing, that the panels have room for a place in 40 sizes of window, and that the two lengths agree with the link.
-- That a draft still has its link after a piece is moved or renamed, that the goal's picture and the par follow, and that the arrow keys don't wait for the par.
-- Making a level and winning it by mouse, by touch at a phone's size, and by keys alone.
-- Everything on the screen: clicks, drags, keys, the drawing, the lit boxes and chains, the chalk, the room to scroll by, the janitor's rounds and words, and the stars.
+- A hint costs nothing. It names the first move of a shortest win and that win's length, or else the fewest undos after which there is a win.
+- A hint puts its arrow in hand, and marks the box to point it at. Your first click on the arrow's box, handle or tail changes nothing, and a further one on the box or handle ends the hint. Asking again gives you another first click, with no second search.
+- *Par* is the fewest moves that win, and earns three stars. Up to two moves more earn two, and any other win earns one.
+- No level is locked, and each has its own address.
+- The browser keeps your best results. It also keeps a half-played level, with the moves to undo, while a won level starts afresh. If two tabs play the same level, the one that changed it last is kept.
 
-## What the brief left open
+## Make a level and share it
 
-- *Nearby* is a distance on the floor, the same for every arrow, and is shown as a circle while you hold one.
-- A handle's arrow moves like any other. That costs a move, and the goal says where the handles have to end up.
-- An arrow always points at a box, and never at its own. There's no null, so a chain ends in a box that has no arrow.
-- A box has at most two arrows. Their tails slide round its edge to keep apart, and to keep off the points of arrows where there's room. Where a tail meets another arrow, even one that's being dragged, the tail is on top.
-- An arrow passes behind any piece in its way, even while it's dragged, so it never hides a letter. A click, tap or drag that begins on a box or a handle goes to that piece, whatever arrow passes by.
-- A click or a drag that begins on a tail takes that tail's arrow, except that a click on the part that lies on a lit box makes the move. A drag from elsewhere on a box with two arrows takes the one in hand, or else the one on that side.
-- A hint puts its arrow in hand and marks the box to point it at. The first click on the arrow's box, handle or tail keeps both, and the advice. A further click on the box or handle takes its other arrow or puts an only arrow back, and the hint goes. Asking again makes the next click a first click, with no second search. A tap, Enter and Space count as clicks, and Enter, Space or H that's held down counts once.
-- A box leaves the game at once. The janitor only acts that out, so you never wait for him.
-- Undo takes its move off the count, hints cost nothing, and no level is locked. A won level takes no more moves until you undo or start over.
-- Par earns three stars, up to two moves more earn two, and any other win earns one. Best results are saved in the browser.
-- A half-played level is saved too, and comes back with the moves to undo. If two tabs play the same level, the one that changed it last is kept. A won level starts afresh next time, and Start over can't be undone.
+You lay out a start, play from it, and declare the floor to be the goal. The link that you get holds the whole level. To try it:
 
-## Making a level
+1. In Cart to cat, press *Make a level*, and then *Begin with a copy*.
+2. Leave the layout as it is, and press *Set the goal*.
+3. Click R and then A, which sweeps T away. Press *Declare the goal*.
+4. Give it a title, and press *Copy link* to share it, or *Try it* to play it. The link opens wherever the page is served, so share one from a site that others can reach.
 
-A maker lays out a start, plays from it, declares the floor to be the goal, and gets a link that holds the whole level. These must always hold:
+### The draft
 
-- **Every level that opens, from any link at all, can be won in its par, and following its hints from any position wins it.**
-- **A link opens exactly the level that was made:** its words, places, start and goal.
-- **Moving or renaming a piece never loses the maker's moves or goal,** and changes nothing in them but that piece's place or name.
-- **A maker's moves and declared goal are never discarded or replaced unless they said yes to it, or took a move back by Undo.**
-- **In every level that opens, clicking the middle of a hinted arrow's box or handle, and then the middle of its target, makes exactly the hinted move.**
+- *Make a level* begins a draft, or returns to it. A draft begins with just p and q, or with a copy of any level's start, and is titled "Untitled". A made level can be copied while it's open.
+- The browser keeps one draft, and its tabs follow each other's changes. A tab that has missed another's moves catches up, and drops the move or Undo that would have overwritten them.
 
-The rules:
+### The layout
 
-- A draft begins with just p and q, or with a copy of any level's start. One draft is kept in the browser, and the page asks before replacing it.
-- There are at most 10 boxes, each named by a different capital, digit, ! or ★. Boxes and handles stand wholly on the floor, with their middles at least 140 apart. A handle has at most one arrow, and a box at most two, in different fields. Every arrow points at another nearby box. An edit that would break one of these is refused, with the reason.
-- Removing a box removes the arrows from it and to it. Nothing is swept while laying out. Boxes that no handle reaches are marked, and the maker can't go on until every box is held and both handles have arrows.
-- A title has 1 to 40 characters, and a brief up to 200.
-- The maker's moves are the solution, less any that only led back to an earlier position. It has 1 to 40 moves. Adding or removing a box, or drawing or removing an arrow, discards the moves and the goal.
-- Once a goal is declared, the page gives the length of the declared solution. The maker's game also counts the moves that would be kept "if you declare now".
-- The page asks first, and says what would be lost: before adding or removing a box, or drawing or removing an arrow, while there are moves or a goal, before Start over while the maker's game has moves, and before Declare the goal replaces a solution with a different one. No or Escape leaves the draft as it was, and a double click or a held key never says yes. Nothing is asked when there's nothing to lose, or when the action would be refused. A player's Start over doesn't ask.
-- Moving a piece, renaming a box and changing the words keep the moves and the goal, and the goal's picture and the link follow at once. Par is found afresh, since a piece's new place may open or close a shorter way, and the maker doesn't wait for it.
-- A piece can't be moved to where the declared solution, or a move that Undo can take back, would no longer reach. It stays where it was, and the page names the move. To put it there anyway, the maker undoes that move, or declares a goal that doesn't use it.
-- A level is *roomy* if play can reach over 25,000 positions that still have all the goal's boxes. If it isn't, par is the fewest moves that win, and hints are the usual ones. If it is, the solution's length is the "maker's par", and a hint gives the solution's next move, or else the fewest undos back to a position on it.
-- A link that's cut short, can't be read or breaks a rule gets a plain message, and changes nothing that's saved.
+- A click on bare floor lets go of the chosen piece, or else adds a box. A click on a piece chooses it, and the panel then draws and removes its arrows, and moves, renames or removes it.
+- A drag moves a piece on a grid of 10, and an arrow key moves it by 10. A drag that begins on no piece changes nothing. The panel takes exact places, and shows them whole in any window from a phone's width up.
+- There are at most 10 boxes, each named by a different capital, digit, ! or ★. Pieces have their middles at least 140 apart. They stand wholly on the floor as they're drawn, so a box's middle is from (31, 31) to (729, 465).
+- Arrows keep the rules for [moves](#moves), and a field takes no new arrow until its old one is removed. An edit that would break a rule is refused, with the reason. Edits have no Undo.
+- Removing a box removes the arrows from it and to it, but nothing is swept. Boxes that no handle reaches are marked, and you can't go on until every box is held and both handles have arrows.
+
+### The goal
+
+- Your moves are the solution, less any that only led back to an earlier position. Undo takes those back too. A solution has 1 to 40 moves.
+- A declared goal stays through later moves. The page gives its solution's length, and your game also counts the moves that would be kept "if you declare now".
+- A piece can't go where the solution, or a move that Undo can take back, would no longer reach. It stays where it was, and the page names the move. To put it there anyway, undo that move, or declare a goal that doesn't use it.
+- The goal's picture and the link follow each change at once. Par is found afresh, since a piece's new place may open or close a shorter way. A worker finds it while you go on, and the goal's heading says so. If no worker can be loaded, the page searches by itself, and waits.
+- A level is *roomy* if play can reach over 25,000 positions that still have all the goal's boxes, without going past the goal. It's then too large to search, so the solution's length is its "maker's par". Its hints give the solution's next move, or else the fewest undos back to a position on it.
+
+### When the page asks
+
+| The page asks before you | If there's | A yes discards |
+|-|-|-|
+| add or remove a box or an arrow | a move or a goal | the moves and the goal |
+| start over in the maker's game | a move | the moves |
+| declare the goal | a different solution | that solution |
+| begin a draft | a draft | that draft |
+
+The question says what would be lost. No or Escape changes nothing, and a double click or a held key never says yes. The page asks nothing else, so it doesn't ask a player, or about something that it would refuse. If another tab changes the draft meanwhile, a yes to one of the first three brings up the question again, for the draft as it now is.
+
+### The link
+
+- A title has 1 to 40 characters and a brief up to 200, counted in Unicode code points. Words that don't fit stay in the draft, but there's no link until they're mended.
+- A link that's cut short, can't be read, breaks a rule or has a solution that returns to an earlier position gets a plain message, and changes nothing that's saved. A link isn't signed, so one that's changed into another sound level opens that level.
 - Two made levels share a best result and a half-played game exactly when their places, start and goal are the same. They never touch the 18 levels' results or stars.
 
-How it's done:
+## The rules that must always hold
 
-- *Make a level*, in the top bar, begins a draft or returns to it. A made level can be copied while it's open.
-- A click on bare floor adds a box, or lets go of the chosen piece if there is one. A click on a piece chooses it, and the panel then draws and removes its arrows, and moves, renames or removes it. A drag moves a piece on a grid of 10, and an arrow key moves it by 10. A drag that begins on no piece changes nothing. The panel also takes exact places, and shows their three digits whole in any window from a phone's width up.
-- A field that has an arrow takes no other until that one is removed. Edits to the layout have no Undo.
-- A worker finds the draft's par, and the goal's heading says so meanwhile. If no worker can be loaded, the page searches by itself, and waits.
+1. The janitor removes exactly the boxes that no chain of arrows reaches from a handle, including rings that only point to each other.
+2. A level is won exactly when the surviving boxes and arrows are those of the goal.
+3. Undo restores everything as it was, including every swept box and its arrows.
+4. Every level that opens, from any link at all, can be won in its par, and following its hints from any position wins it.
+5. A link opens exactly the level that was made, with its words, places, start and goal.
+6. Moving or renaming a piece never loses the maker's moves or goal, and changes nothing in them but that piece's place or name. Changing the words keeps them too.
+7. A maker's moves and declared goal are never discarded or replaced unless they said yes to it, or took a move back by Undo.
+8. In every level that opens, clicking the middle of a hinted arrow's box or handle, and then the middle of its target, makes exactly the hinted move.
 
-What the ticket left open:
+## What is proved, and what is only tested
 
-- A new draft is titled "Untitled". A character is a Unicode code point. Words that are too long or too short stay in the draft, but there's no link until they're mended.
-- *Wholly on the floor* goes by a piece as it's drawn, so a box's middle is from (31, 31) to (729, 465).
-- Play stops at the goal, so positions that lie only beyond it don't count toward being roomy.
-- The maker's Undo takes back moves that were dropped from the solution too. A declared goal stays through later moves, until another is declared.
-- A link whose solution returns to an earlier position is refused. A link isn't signed, so one that's changed into another sound level opens that level.
-- Tabs share the draft, and follow each other's changes. If one changes it while another is asking about it, a yes there brings up the question again, for the draft as it now is. A tab that has missed another's moves catches up with them, and drops the move or Undo that would have overwritten them.
+`stet prove` proves the claims, and `stet test` runs the tests, some of them in Chromium.
 
-The slowest level that a search could find takes 2 to 3 seconds to open, and under 1 for a hint, in Chromium on a desktop machine. The page waits meanwhile. As a draft, its par takes about as long to show, but an arrow key is answered within a tenth of a second.
+### Proved
+
+These are proved of the game, for any boxes and arrows:
+
+- Rules 1, 2 and 3 hold, and the janitor's search always ends. A swept box's arrows go with it, and no arrow is left pointing at it.
+- A move is accepted exactly when it keeps the rules, and the boxes to light are exactly those where it would be. The moved arrow survives the sweep, and every other stays as it was unless its box is swept.
+- After any moves and undos, each field has one arrow, both handles keep theirs, and none points at its own box or at a handle. The floor and the dustpan together have each starting box exactly once, and the recorded turns lead from the start to the floor.
+- The search finds a shortest win, and gives up only if there's none. The move, the length and the undos in its hints are right.
+- The arrows to chalk and the boxes to cross out are exactly the differences from the goal. The boxes that count as lost are exactly the swept ones that the goal needs, and while there are any, no moves can win.
+- A level has exactly the arrows that were read from its text, and the floor that it's given. The build refuses one of the 18 exactly when no handle reaches part of its start or goal, a handle hasn't just its one `next` arrow, a field has two, or an arrow points at its own box or at a handle.
+- Resuming a level makes exactly the saved moves, up to the first that's refused. Recording a win keeps the better result, and changes no other level's.
+
+These are proved of made levels:
+
+- A level that opens can be won in its par, and in no fewer moves unless it's roomy. If it's roomy, every position that isn't won has a hint, and a hinted move is accepted and either wins or leaves fewer to go. A hint to undo gives the fewest undos.
+- A link reads back as what was written, and if it opens, it keeps rule 5. Every box in it is held, and its solution has 1 to 40 moves.
+- No edit or link gives a layout that breaks a rule about names, places or arrows. Only removing a box leaves fewer pieces, and it takes just that box and its arrows. The marked boxes, and whether a layout is ready, are exactly right.
+- Rule 6 holds for moving and renaming, at every position of the maker's game and solution, and nothing else in the layout changes. The maker's moves stop an edit only when one would no longer reach.
+- Rule 7 holds for edits, Start over and Declare the goal, and the maker is asked about those exactly as the table says. An edit in its first row does discard both, and one that's refused or changes nothing leaves the draft as it was. The compiler checks that the page makes these changes only through the function that asks.
+
+The proofs cover site/src/rules and site/src/making, and not the page around them. They say that an answer is right, and not that one always comes. Only the janitor's search is proved never to panic, and a hint would panic on a level that couldn't be won from its start.
+
+### Only tested
+
+- Each of the 18 levels can be won, and its par is the fewest moves. Both the proved search and a separate model that tries every position agree with it.
+- Hints do come, and following them wins each of the 18 at par. They're tried at every dead end that has lost nothing, and after a spread of detours and losses.
+- Rule 8 is tried on every level, and on made levels in which arrows run through a piece.
+- Tails keep apart in every position of the 18 levels, and on generated boxes against the walls. At each start and goal they keep off the arrows' points. Clicks and drags on crowded tails are tried in Chromium.
+- An interpreter runs the moves' code on every level, and has to get the arrows on the floor and the boxes that were swept.
+- The model checks which levels are roomy, and which of a maker's moves a solution keeps.
+- That an edit which keeps the rules is accepted, and that a link which keeps them opens, are only tested. So are adding a box, drawing and removing arrows, the limits on words, links that are cut short, and which levels share results.
+- The questions are tested with each way of answering, double clicks, held keys, random presses and two tabs at once. Only tests show that the page passes on just a real yes, and what a move, an Undo, new words or a new draft do to the saved draft.
+- Everything else is only tested, including reading a level's text, saving, scoring only a win, choosing the kind of hint, putting a draft into its link, and all that's on the screen. The two examples above are tests, and so is making and winning a level by mouse, by touch and by keys alone.
+
+### Measured
+
+The page waits while it opens a made level or finds a hint. These times are for the slowest level that a search could find, in the page from `stet build`, over 14 runs in headless Chromium on a shared four-core machine.
+
+| | Usually | At worst |
+|-|-|-|
+| Opening its link | 6.5 s | 7.4 s |
+| Its first hint | 2 s | 3.5 s |
+| Showing its par in a draft | 3.8 s | 4.2 s |
+| An arrow key in that draft | 0.05 s | 0.15 s |
 
 ## The code
 
-It's all in site/src, with the tests beside it.
+It's all in site/src, with the tests beside it. `stet release` writes the site to site/dist.
 
-| | |
+| Where | What it has |
 |-|-|
-| rules/ | The game, with no vars or views. Start at reach.stet, then memory.stet, moves.stet and attempt.stet. winning.stet says what a win in so many moves is, and solver.stet finds one. model.tests and interpreter.tests are what the tests compare with, so they mustn't share the game's logic. |
-| levels/ | The levels, written in the notation of rules/notation.stet. The build checks a new level's form, and the tests check its par and spacing. |
-| making/ | The rules for made levels, also with no vars or views. A layout and a solution make a design, which a link holds. draft.stet says when the maker is asked, and keeping.stet what moving and renaming keep. |
-| drawing/ | The arrows' curves, and where their tails sit. |
-| play.stet, progress.stet, words.stet | The game in progress, the saved scores and moves, and what the janitor says. |
-| workshop.stet, editing.stet | The saved draft, and what its maker has chosen. |
-| app.stet, views/ | The page, with the maker's part in views/maker. |
+| rules/ | These are the game's rules, with no vars or views. Read reach.stet, memory.stet, moves.stet and game.stet in that order. A `Game` has no goal, and an `Attempt` adds one. winning.stet says what a win is, solver.stet finds one, and footprint.stet has a piece's size. |
+| levels/ | The levels are written in the notation of rules/notation.stet. The build checks a new one's form, and the tests check its par and spacing. The page waits for a hint, so a level may have at most 25,000 winnable positions. |
+| making/ | These are the rules for made levels, also with no vars or views. A layout and a solution make a design, which a link holds. draft.stet says what each request does, and keeping.stet proves rule 6. |
+| drawing/ | This has the arrows' curves, and where their tails sit. |
+| address.stet, hand.stet, play.stet | The address chooses the scene, and the hand has the arrow that was picked up. play.stet turns clicks into orders, as order.stet lists them. |
+| player.stet, maker.stet | Each obeys those orders for its own kind of game. |
+| progress.stet, workshop.stet | These save the scores and half-played games, and the draft. workshop.stet asks all the questions. |
+| editing.stet, words.stet | These have what's chosen in the layout, and what the janitor and the questions say. |
+| app.stet, views/ | This is the page, with the maker's part in views/maker. Both floors share pieces.stet and gesture.stet. |
+| steps.tests, views/maker/maker_steps.tests, making/samples.tests | The tests share these helpers. |
 
-Of Stet's own parts, it uses the look, icons, dialog, shortcuts and code_view. It leaves these:
+The spec functions, rules/model.tests and rules/interpreter.tests are what the code is compared with, so they mustn't share its logic.
+
+Of Stet's own parts, the page uses the look, icons, dialog, shortcuts and code_view. It leaves these:
 
 - extra/undo hides its steps, and the dustpan and the code listing are read from them.
 - Tooltips would cover the arrows that they explain, so a box's chain is named in a caption under the floor.

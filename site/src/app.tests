@@ -1,5 +1,5 @@
 import test_tabs { css, open_tab }
-import ./steps { in_hand, make_moves, on_floor }
+import ./steps { click_each, in_hand, make_moves, on_floor, tally }
 
 with test_tabs
 
@@ -10,6 +10,25 @@ test "the page opens on the first level, and shows its goal" {
   expect tab.texts(css(".goal .letter")) == ["p", "q", "C", "A", "T"]
   expect tab.name_of(css(".goal .diagram"))
     == "p points at C, C.next points at A, A.next points at T, q points at C"
+}
+
+test "the README's example of playing goes as it says" {
+  tab = open_tab("/?level=cat")
+  click_each(tab, ["Box A", "Box T"])
+  expect tab.texts(css(".outcome h3")) == ["Won in 1 move. Nobody can do it in fewer."]
+  expect tab.count(css(".outcome .earned")) == 3
+  expect tab.texts(css(".program")) == ["p.next.next = p.next.next.next # swept: R"]
+}
+
+test "the README's example of making a level goes as it says" {
+  tab = open_tab("/?level=cat")
+  click_each(tab, ["Make a level", "Begin with a copy", "Set the goal", "Box R", "Box A"])
+  expect tab.texts(css(".swept")) == ["T"]
+  tab.click("Declare the goal")
+  tab.type("Title", "Car")
+  click_each(tab, ["Copy link", "Try it"])
+  expect tab.texts(css("h2")) == ["Car"] and tally(tab) == "0 moves par 1"
+  expect tab.copied()?.ends_with(tab.address()) == true
 }
 
 test "the game's keys rest while the help is open, and work again afterward" {
