@@ -1,6 +1,5 @@
-// The one draft that's saved in this browser. Only this file can change it, and each change that
-// could discard a maker's work is asked about here: a new draft in `begin`, and the rest in
-// `grant`.
+// The one draft that's saved in this browser. Only this file can change it, so no control can go
+// around the questions that `grant` and `begin` ask.
 import storage
 import worker
 import widgets/dialog
@@ -90,8 +89,7 @@ pub fn grant(request: Request) -> Bool {
   true
 }
 
-// Asks first, if there's any draft to replace, even one with no moves. Returns false if they say
-// no.
+// Asks first, if there's any draft to replace, even an empty one. Returns false if they say no.
 pub fn begin(from: Layout) -> Bool {
   // A tab that was asleep may not have heard of the draft.
   @saved.read_again()
